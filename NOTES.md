@@ -1,0 +1,20 @@
+# Notes
+
+## Open questions
+- **Who is an owner?** SPEC.md speaks of teams and of owners. Here one account owns one fleet, and
+  a team shares that account. There are no roles.
+- **How far does an approval reach?** Here it covers one setting on one machine, and only the value
+  that the owner saw. A machine that later takes a third value is not corrected without a new one.
+- **When has a silent agent "failed to report"?** Here after seven days, so that dead machines
+  can't outvote live ones. A fleet that reports less often needs a longer time.
+
+## What must always hold
+1. A majority alone never changes my machine. Its agent gets a correction only if I approved that
+   very change, on that machine, and haven't withdrawn it.
+2. A finding tells me exactly how many peers agree and how many disagree.
+3. A section that an agent failed to report is unknown. It counts for neither side, and is never
+   taken to mean that its settings are missing.
+4. I'm never told to give a machine a minority's value, or a value that's naturally unique, such as
+   another machine's hostname.
+5. Nobody else sees or changes my fleet, and an agent speaks only for its own machine.
+6. A decision that the service acknowledged isn't lost.
