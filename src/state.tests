@@ -1,0 +1,44 @@
+// These tests break each rule in `State.rules` on purpose. The routes never do, so nothing else
+// would notice if a rule were weakened or removed.
+
+// Returns whether the rules let `user_id` make this edit, starting from a State in which Ann has
+// the machines m0 and m1.
+fn is_allowed(user_id: Str, make_edit: fn(edit State)) -> Bool {
+  var before = State {}
+  for number in 0..2 { add_machine(edit before, "ann", number) }
+  var after = copy before, tx = saved_state.fake_tx(user_id, Moment.epoch())
+  make_edit(edit after)
+  saved_state.run_rules(before, after, edit tx)
+  tx.broken_rule is none
+}
+
+fn new_machine(id: Str) -> Machine { Machine { name: "host-{id}" } }
+
+fn add_machine(edit state: State, owner: Str, number: Int) {
+  id = "m{number}"
+  state.machines.put((owner, id), Private(owner, new_machine(id)))
+}
+
+test "only its owner adds or removes a machine" {
+  expect is_allowed("ann", state => state.machines.remove(("ann", "m0")))
+  expect not is_allowed("bo", state => state.machines.remove(("ann", "m0")))
+  expect not is_allowed("bo", state => add_machine(edit state, "ann", 2))
+}
+
+test "a row belongs to the owner in its key" {
+  machine = Private("ann", new_machine("m2"))
+  expect not is_allowed("bo", state => state.machines.insert(("bo", "m2"), machine))
+}
+
+test "a fleet has at most 2,000 machines" {
+  expect is_allowed("ann", state => for i in 2..2_000 { add_machine(edit state, "ann", i) })
+  expect not is_allowed("ann", state => for i in 2..2_001 { add_machine(edit state, "ann", i) })
+}
+
+test "a removed member's rows are deleted, and nobody else's are" {
+  var state = State {}, tx = saved_state.fake_tx("ann", Moment.epoch())
+  for i in 0..1_500 { add_machine(edit state, "ann", i) }
+  add_machine(edit state, "bo", 1_500)
+  while state.remove_member(edit tx, "ann") {}
+  expect state.machines.all().keys() == [("bo", "m1500")]
+}
