@@ -1,7 +1,9 @@
 // Who may see what. Handlers look inside rows only through a Viewer, which opens one owner's fleet.
+import error
 import server/http
 import server/private_rows { Private, Reader }
 import server/saved_state { Tx }
+import ./state { Machine, State }
 
 pub check Viewer { reader: Reader }
 
@@ -19,6 +21,18 @@ pub fn writer_for(tx: Tx) -> Viewer {
   Viewer { reader: private_rows.read_as(tx.user_id) }
 }
 
+// Opens the fleet of the machine that an agent has signed in as. The agent's routes compare it
+// with its peers, but only answer about its own machine.
+pub fn agent_for(state: State, machine_id: Str) -> Viewer {
+  claim if succeeds {
+    state.machines.row((result.reader.owner, machine_id)) is not none
+  }
+
+  ((owner, _), _) =
+    state.machines.find(it => it.id, machine_id) else fail error.new(401, code: "key_revoked")
+  Viewer { reader: private_rows.read_as(owner) }
+}
+
 pub fn Viewer.owner(self) -> Str { @reader.owner }
 
 // Looks inside a row that was found under the viewer's owner.
@@ -27,4 +41,9 @@ pub fn Viewer.open<T>(self, stored: Private<T>) -> read T {
   claim stored.owner == @reader.owner
 
   stored.read(@reader) else panic("the row is in another owner's fleet")
+}
+
+// Someone else's machine gets 404, as if it didn't exist.
+pub fn Viewer.machine(self, state: State, id: Str) -> Machine {
+  @open(error.found(state.machines.get((@owner(), id))))
 }

@@ -10,3 +10,10 @@ fn enter(path: Str, name: Str) -> TestClient {
 }
 
 pub fn named(name: Str) -> Text { json.object().put("name", name).finish() }
+
+pub data Agent { id: Text, client: TestClient }
+
+pub fn enroll(owner: TestClient, name: Str) -> Agent {
+  reply = owner.post("/machines", named(name))
+  Agent { id: reply.text_at("id"), client: as_user(name).with_login(reply, token_at: "key") }
+}

@@ -1,38 +1,80 @@
 // The routes by which an owner manages the machines in their fleet.
+import codec
 import json { Json }
+import server/auth
 import server/http { Created, Reply, Request, Response, SignedIn }
 import server/private_rows { Private }
 import server/verbs { Verbs }
 import ./access
 import ./paging { Page, Wanted }
+import ./sections
 import ./state { database, Machine, MachineName }
 
 pub fn add_routes(edit router: http.Router<Text>) {
   router.write("POST /machines", enroll)
   router.read("GET /machines", list)
+  router.read("GET /machines/:id", show)
+  router.write("POST /machines/:id/key", replace_key)
+  router.write("DELETE /machines/:id", remove)
 }
 
-data MachineView { id: Text, name: Text }
+// `sections` names those that are known.
+data MachineView { id: Text, name: Text, reported_at: Moment?, sections: List<Text> }
 MachineView is Json { writes_null = true }
 
-fn view(id: Str, machine: Machine) -> MachineView { MachineView { id, name: machine.name } }
+fn view(id: Str, machine: Machine, now: Moment) -> MachineView {
+  reported = machine.summary?.digests.keys() else []
+  known = reported.filter(section => sections.digest_in(machine.summary, section, now) is not none)
+  MachineView { id, name: machine.name, reported_at: machine.summary?.at, sections: known.sorted() }
+}
 
 data NewMachine is Json { name: MachineName }
 
 fn enroll(caller: SignedIn<Text>, request: Request, new: NewMachine) -> Response {
-  database.write(request, caller, (state, tx) => {
+  key = auth.new_token()
+  machine = Machine { name: new.name, key_hash: codec.hex(key.hash) }
+  response = database.write(request, caller, (state, tx) => {
     id = "machine-{tx.new_id()}"
-    machine = Machine { name: new.name }
     state.machines.insert((tx.user_id, id), Private(tx.user_id, machine))
-    Created(view(id, machine)).respond()
+    Created(view(id, machine, tx.now)).respond()
   })
+
+  response.with_token("key", key)
 }
 
 fn list(caller: SignedIn<Text>, request: Request, wanted: Wanted) -> Page<MachineView> {
+  now = Clock.now()
   database.read(request, state => {
     viewer = access.viewer_for(caller)
-    rows = state.machines.all().under(viewer.owner())
-    page = rows.page(wanted.from, wanted.limit, ((_, id), stored) => view(id, viewer.open(stored)))
+    page = state.machines.all()
+      .under(viewer.owner())
+      .page(wanted.from, wanted.limit, ((_, id), stored) => view(id, viewer.open(stored), now))
     Page { items: page.items, next: page.next }
+  })
+}
+
+fn show(caller: SignedIn<Text>, request: Request, id: Str) -> MachineView {
+  now = Clock.now()
+  database.read(request, state => view(id, access.viewer_for(caller).machine(state, id), now))
+}
+
+fn replace_key(caller: SignedIn<Text>, request: Request, id: Str) -> Response {
+  key = auth.new_token()
+  key_hash = codec.hex(key.hash)
+  response = database.write(request, caller, (state, tx) => {
+    machine = Machine { ..access.writer_for(tx).machine(state, id), key_hash }
+    tx.allow_when_full()  // A leaked key has to be stopped even then.
+    state.machines.put((tx.user_id, id), Private(tx.user_id, machine))
+    http.json_of(200, view(id, machine, tx.now))
+  })
+
+  response.with_token("key", key)
+}
+
+fn remove(caller: SignedIn<Text>, request: Request, id: Str) -> Response {
+  database.write(request, caller, (state, tx) => {
+    _ = access.writer_for(tx).machine(state, id)
+    state.machines.remove((tx.user_id, id))
+    http.empty(204)
   })
 }

@@ -1,6 +1,7 @@
 // Odd Server Out finds the machines that differ from their peers, and hands their agents the
 // corrections that an owner has approved. NOTES.md lists what must always hold.
 
+import codec
 import cores
 import settings
 import system
@@ -12,20 +13,38 @@ import server/private_rows
 import server/saved_state
 import ./access
 import ./accounts
+import ./agents
 import ./machines
 import ./state { database }
 
 // A fleet's rows can only be read through the Viewers that access.stet makes.
-claim never uses private_rows.read_as except [access.viewer_for, access.writer_for]
+claim never uses private_rows.read_as except [
+  access.viewer_for,
+  access.writer_for,
+  access.agent_for,
+]
 
 fn add_routes(edit router: http.Router<Text>) {
   accounts.add_routes(edit router)
+  agents.add_routes(edit router)
   machines.add_routes(edit router)
   router.health("/healthz", () => true)
 }
 
+// An agent signs in as its machine, and its key only works on the agents' routes. A machine's id
+// has a prefix that no member's has.
 fn sign_in(request: http.SignInRequest) -> auth.SignIn<Text> {
-  members.identify_caller(request, database.members())
+  member = members.identify_caller(request, database.members())
+  if member is :known(_) { return member }
+  agent = auth.by_hash(request.bearer(), hash => {
+    ((owner, id), _) =
+      database.state().machines.find(it => it.key_hash, codec.hex(hash)) else return :unknown
+
+    // A removed member's machines are deleted a little later.
+    if database.members().get(owner) is none { :unknown } else { :found(id, 0) }
+  })
+
+  if agent is :known(_) { auth.restrict_to_routes_of_kind("agent", agent) } else { member }
 }
 
 // HOSTS lists the names that the server answers to, and DATA is the folder for its data.

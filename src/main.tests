@@ -1,9 +1,10 @@
 // These tests run the real server on a simulated network, disk and clock.
+import json
 import server/access_test { Customer }
 import server/request_search
-import server/scenarios { anonymous, day, kill, start, wait }
+import server/scenarios { anonymous, as_user, day, kill, start, wait }
 import server/two_worlds
-import ./clients { log_in, named, sign_up }
+import ./clients { enroll, log_in, named, sign_up }
 
 fn with_server(scene: fn()) { scenarios.run(main, scene) }
 
@@ -21,11 +22,62 @@ test "a machine is enrolled, and survives a crash" with scenarios {
   })
 }
 
+const empty_summary = `{"sections":{}}`
+
+test "a summary replaces the last one, and its sections are known for a week" with scenarios {
+  with_server(() => {
+    ann = sign_up("ann")
+    web = enroll(ann, "web1")
+    digest = json.quote("a".repeat(64))
+    for (sshd, cron, known) in [(digest, digest, `["cron","sshd"]`), ("null", digest, `["cron"]`)] {
+      summary = "\{\"sections\":\{\"sshd\":{sshd},\"cron\":{cron}}}"
+      expect web.client.put("/agent/summary", summary).status() == 204
+      expect ann.get("/machines/{web.id}").json_at("sections") == known
+    }
+
+    expect web.client.put("/agent/summary", `{"sections":{"sshd":"abc"}}`).status() == 400
+    wait(7 * day)
+    expect log_in("ann").get("/machines/{web.id}").json_at("sections") == "[]"
+  })
+}
+
 // ## Access
+
+test "an agent can't act as an owner, nor an owner as an agent" with scenarios {
+  with_server(() => {
+    ann = sign_up("ann")
+    web = enroll(ann, "web1")
+    expect web.client.get("/machines").status() == 401
+    expect web.client.post("/machines", named("web2")).status() == 401
+    expect ann.put("/agent/summary", empty_summary).status() == 401
+  })
+}
+
+test "a key stops working once it's replaced, or its machine or its owner is gone" with scenarios {
+  with_server(() => {
+    ann = sign_up("ann")
+    (web, mail) = (enroll(ann, "web1"), enroll(ann, "mail1"))
+    renewed = as_user("web1").with_login(ann.post("/machines/{web.id}/key", ""), token_at: "key")
+    expect web.client.put("/agent/summary", empty_summary).status() == 401
+    expect renewed.put("/agent/summary", empty_summary).status() == 204
+
+    expect ann.delete("/machines/{web.id}").status() == 204
+    expect renewed.put("/agent/summary", empty_summary).status() == 401
+
+    expect mail.client.put("/agent/summary", empty_summary).status() == 204
+    expect ann.delete("/me").status() == 204
+    expect mail.client.put("/agent/summary", empty_summary).status() == 401
+  })
+}
 
 fn set_up_customer(name: Str) -> Customer {
   (owner, spare) = (sign_up(name), log_in(name))
-  Customer { people: [owner], leavers: [(spare, spare.new_request("POST", "/logout", ""))] }
+  agent = enroll(owner, "{name}-web1")
+  _ = agent.client.put("/agent/summary", empty_summary)
+  Customer {
+    people: [owner, agent.client],
+    leavers: [(spare, spare.new_request("POST", "/logout", ""))],
+  }
 }
 
 test "each route keeps customers apart" with scenarios {

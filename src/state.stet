@@ -1,18 +1,31 @@
 // The stored data, and the rules that it follows. Rows are kept in memory, and each change is
 // synced to a log on disk before its response is sent.
+import error
 import server/private_rows { Private }
 import server/saved_state { Tx }
 import server/store
+import ./sections { Summary }
 
 pub type MachineName = Text where 1 <= it.size <= 255
 
-pub data Machine { name: MachineName }
+// `key_hash` is the hash of its agent's key, in hex.
+pub data Machine { name: MachineName, key_hash: Text, summary: Summary? = none }
+
+pub data MachineIndexes { id: store.Index<Text>, key_hash: store.Index<Text> }
+
+pub MachineIndexes is store.Indexes<(Text, Text), Private<Machine>> {
+  fn add_keys(edit self, key: (Text, Text), stored: Private<Machine>) {
+    @id.add_unique(key.1)
+    @key_hash.add_unique(stored.read_for_index(@key_hash).key_hash)
+  }
+}
 
 // Each key begins with the id of the member who owns the fleet. Any module can find, count, save
 // and remove a `Private` row, but can only look inside one through access.stet.
 pub type State {
   // By owner and machine id.
-  pub machines: store.Table<(Text, Text), Private<Machine>> = store.Table(),
+  pub machines: store.Table<(Text, Text), Private<Machine>, store.InMemory, MachineIndexes> =
+    store.Table(),
 }
 
 pub State is store.Tables
@@ -29,15 +42,23 @@ pub fn State.remove_member(edit self, edit tx: Tx, _member_id: Str) -> Bool {
 pub State is saved_state.Stored {
   keeps_members = true
 
+  // A key may be replaced, or its machine removed, while a request that used it is waiting.
+  fn check_caller(self, user: saved_state.AppUser, _now: Moment) {
+    hash = user.key_hash else return
+    if @machines.count_by(it => it.key_hash, hash) == 0 { fail error.new(401, code: "key_revoked") }
+  }
+
   // This runs after every change, whichever route made it. If a rule is broken, nothing is saved.
   fn rules(before: State, after: State, edit tx: Tx) {
     State { machines } = after  // A new table won't compile until it's listed here.
 
-    own_machines = machines.all_changes(before.machines, ((owner, _), _, row) => {
-      owner == tx.user_id and belongs_to(row, owner)
+    // An agent signs in as its machine.
+    own_machines = machines.all_changes(before.machines, ((owner, id), old_row, row) => {
+      is_own_agent = id == tx.user_id and old_row is not none and row is not none
+      (owner == tx.user_id or is_own_agent) and belongs_to(row, owner)
     })
 
-    tx.guard_rule("only its owner changes a machine", own_machines)
+    tx.guard_rule("only its owner or its own agent changes a machine", own_machines)
 
     tx.guard_rule(
       "a fleet has at most 2,000 machines",

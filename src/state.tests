@@ -12,7 +12,7 @@ fn is_allowed(user_id: Str, make_edit: fn(edit State)) -> Bool {
   tx.broken_rule is none
 }
 
-fn new_machine(id: Str) -> Machine { Machine { name: "host-{id}" } }
+fn new_machine(id: Str) -> Machine { Machine { name: "host-{id}", key_hash: id } }
 
 fn add_machine(edit state: State, owner: Str, number: Int) {
   id = "m{number}"
@@ -23,6 +23,14 @@ test "only its owner adds or removes a machine" {
   expect is_allowed("ann", state => state.machines.remove(("ann", "m0")))
   expect not is_allowed("bo", state => state.machines.remove(("ann", "m0")))
   expect not is_allowed("bo", state => add_machine(edit state, "ann", 2))
+}
+
+test "an agent can edit its own machine, and no other" {
+  edited = Private("ann", new_machine("edited"))
+  expect is_allowed("m0", state => state.machines.put(("ann", "m0"), edited))
+  expect not is_allowed("m1", state => state.machines.put(("ann", "m0"), edited))
+  expect not is_allowed("m2", state => add_machine(edit state, "ann", 2))
+  expect not is_allowed("m0", state => state.machines.remove(("ann", "m0")))
 }
 
 test "a row belongs to the owner in its key" {

@@ -1,0 +1,36 @@
+// The routes that a machine's agent calls, with that machine's key.
+import json { Json }
+import server/http { Request, Response, SignedIn }
+import server/private_rows { Private }
+import server/verbs { Verbs }
+import ./access
+import ./sections { Digest, SectionName, Summary }
+import ./state { database, Machine }
+
+pub fn add_routes(edit router: http.Router<Text>) {
+  router.with(http.Options { caller_kinds: ["agent"], max_body: 2_000_000 }, group => {
+    group.write("PUT /agent/summary", put_summary)
+  })
+}
+
+// A null stands for a section that the agent failed to read.
+type SectionDigests = Map<SectionName, Digest?> where it.size <= 64, "can have at most 64 sections"
+data NewSummary is Json { sections: SectionDigests }
+
+fn put_summary(caller: SignedIn<Text>, request: Request, new: NewSummary) -> Response {
+  var digests = Map<Text, Digest>()
+  for section, reported in new.sections {
+    if reported is some(digest) { digests[section] = digest }
+  }
+
+  database.write(request, caller, (state, tx) => {
+    viewer = access.agent_for(state, tx.user_id)
+    machine = Machine {
+      ..viewer.machine(state, tx.user_id),
+      summary: Summary { at: tx.now, digests },
+    }
+
+    state.machines.put((viewer.owner(), tx.user_id), Private(viewer.owner(), machine))
+    http.empty(204)
+  })
+}
