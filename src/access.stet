@@ -3,6 +3,7 @@ import error
 import server/http
 import server/private_rows { Private, Reader }
 import server/saved_state { Tx }
+import ./grouping { Placement }
 import ./state { Machine, State }
 
 pub check Viewer { reader: Reader }
@@ -46,4 +47,15 @@ pub fn Viewer.open<T>(self, stored: Private<T>) -> read T {
 // Someone else's machine gets 404, as if it didn't exist.
 pub fn Viewer.machine(self, state: State, id: Str) -> Machine {
   @open(error.found(state.machines.get((@owner(), id))))
+}
+
+pub fn Viewer.placement(self, state: State, id: Str) -> Placement? {
+  @open(try state.placements.get((@owner(), id)))
+}
+
+// By machine id.
+pub fn Viewer.placements(self, state: State) -> Map<Text, Placement> {
+  var found = Map<Text, Placement>()
+  for row in state.placements.all().under(@owner()) { found[row.key().1] = @open(row.value()) }
+  found
 }

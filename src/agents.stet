@@ -4,6 +4,8 @@ import server/http { Request, Response, SignedIn }
 import server/private_rows { Private }
 import server/verbs { Verbs }
 import ./access
+import ./grouping { Packages }
+import ./groups
 import ./sections { Digest, SectionName, Summary }
 import ./state { database, Machine }
 
@@ -15,7 +17,11 @@ pub fn add_routes(edit router: http.Router<Text>) {
 
 // A null stands for a section that the agent failed to read.
 type SectionDigests = Map<SectionName, Digest?> where it.size <= 64, "can have at most 64 sections"
-data NewSummary is Json { sections: SectionDigests }
+type PackageName = Text where 1 <= it.size <= 255
+type PackageNames = List<PackageName> where it.size <= 5_000, "can have at most 5,000 packages"
+
+// If the agent failed to list the packages, its machine stays in the group that it's in.
+data NewSummary is Json { packages: PackageNames?, sections: SectionDigests }
 
 fn put_summary(caller: SignedIn<Text>, request: Request, new: NewSummary) -> Response {
   var digests = Map<Text, Digest>()
@@ -23,6 +29,7 @@ fn put_summary(caller: SignedIn<Text>, request: Request, new: NewSummary) -> Res
     if reported is some(digest) { digests[section] = digest }
   }
 
+  packages = new.packages.map(names => Frozen.of(Packages(names)))
   database.write(request, caller, (state, tx) => {
     viewer = access.agent_for(state, tx.user_id)
     machine = Machine {
@@ -31,6 +38,7 @@ fn put_summary(caller: SignedIn<Text>, request: Request, new: NewSummary) -> Res
     }
 
     state.machines.put((viewer.owner(), tx.user_id), Private(viewer.owner(), machine))
+    if packages is some(listed) { groups.regroup(edit state, edit tx, viewer, listed) }
     http.empty(204)
   })
 }

@@ -74,6 +74,7 @@ fn replace_key(caller: SignedIn<Text>, request: Request, id: Str) -> Response {
 fn remove(caller: SignedIn<Text>, request: Request, id: Str) -> Response {
   database.write(request, caller, (state, tx) => {
     _ = access.writer_for(tx).machine(state, id)
+    state.placements.remove((tx.user_id, id))
     state.machines.remove((tx.user_id, id))
     http.empty(204)
   })

@@ -2,7 +2,7 @@
 import json
 import server/access_test { Customer }
 import server/request_search
-import server/scenarios { anonymous, as_user, day, kill, start, wait }
+import server/scenarios { TestClient, anonymous, as_user, day, kill, start, wait }
 import server/two_worlds
 import ./clients { enroll, log_in, named, sign_up }
 
@@ -38,6 +38,38 @@ test "a summary replaces the last one, and its sections are known for a week" wi
     expect web.client.put("/agent/summary", `{"sections":{"sshd":"abc"}}`).status() == 400
     wait(7 * day)
     expect log_in("ann").get("/machines/{web.id}").json_at("sections") == "[]"
+  })
+}
+
+// ## Groups
+
+fn grouped_names(owner: TestClient) -> List<Text> {
+  groups = json.parse(owner.get("/groups").body)
+  groups.at("items").items().map(group => {
+    group.at("machines").items().map(machine => machine.at("name").text()).sorted().join(" ")
+  })
+}
+
+test "machines are grouped by their packages" with scenarios {
+  with_server(() => {
+    ann = sign_up("ann")
+    (web1, web2, db) = (enroll(ann, "web1"), enroll(ann, "web2"), enroll(ann, "db"))
+    _ = enroll(ann, "silent")
+    _ = db.client.put("/agent/summary", `{"packages":["libc","postgres"],"sections":{}}`)
+    for web in [web1, web2] {
+      _ = web.client.put("/agent/summary", `{"packages":["libc","nginx"],"sections":{}}`)
+    }
+
+    expect grouped_names(ann) == ["web1 web2", "db"]
+
+    // Failing to list the packages isn't the same as having none.
+    _ = web2.client.put("/agent/summary", `{"packages":null,"sections":{}}`)
+    expect grouped_names(ann) == ["web1 web2", "db"]
+
+    _ = web2.client.put("/agent/summary", `{"packages":["postgres","libc"],"sections":{}}`)
+    expect grouped_names(ann) == ["db web2", "web1"]
+    _ = ann.delete("/machines/{web1.id}")
+    expect grouped_names(ann) == ["db web2"]
   })
 }
 

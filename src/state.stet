@@ -4,6 +4,7 @@ import error
 import server/private_rows { Private }
 import server/saved_state { Tx }
 import server/store
+import ./grouping { Placement }
 import ./sections { Summary }
 
 pub type MachineName = Text where 1 <= it.size <= 255
@@ -20,11 +21,23 @@ pub MachineIndexes is store.Indexes<(Text, Text), Private<Machine>> {
   }
 }
 
+pub data PlacementIndexes { group: store.Index<(Text, Text)> }  // by owner and group
+
+pub PlacementIndexes is store.Indexes<(Text, Text), Private<Placement>> {
+  fn add_keys(edit self, key: (Text, Text), stored: Private<Placement>) {
+    @group.add((key.0, stored.read_for_index(@group).group))
+  }
+}
+
 // Each key begins with the id of the member who owns the fleet. Any module can find, count, save
 // and remove a `Private` row, but can only look inside one through access.stet.
 pub type State {
   // By owner and machine id.
   pub machines: store.Table<(Text, Text), Private<Machine>, store.InMemory, MachineIndexes> =
+    store.Table(),
+
+  // By owner and machine id. A machine has a row once its agent has listed its packages.
+  pub placements: store.Table<(Text, Text), Private<Placement>, store.InMemory, PlacementIndexes> =
     store.Table(),
 }
 
@@ -34,9 +47,10 @@ pub const database = saved_state.Database<State>.new()
 
 // Deletes a batch of a removed member's rows, and returns whether there may be more.
 pub fn State.remove_member(edit self, edit tx: Tx, _member_id: Str) -> Bool {
-  State { machines: _ } = self  // A new table won't compile until it's listed here.
+  State { machines: _, placements: _ } = self  // A new table won't compile until it's listed here.
   batch = 1_000
-  not @machines.remove_range(:under(tx.user_id), batch).is_empty()
+  not @placements.remove_range(:under(tx.user_id), batch).is_empty()
+    or not @machines.remove_range(:under(tx.user_id), batch).is_empty()
 }
 
 pub State is saved_state.Stored {
@@ -50,7 +64,7 @@ pub State is saved_state.Stored {
 
   // This runs after every change, whichever route made it. If a rule is broken, nothing is saved.
   fn rules(before: State, after: State, edit tx: Tx) {
-    State { machines } = after  // A new table won't compile until it's listed here.
+    State { machines, placements } = after  // A new table won't compile until it's listed here.
 
     // An agent signs in as its machine.
     own_machines = machines.all_changes(before.machines, ((owner, id), old_row, row) => {
@@ -60,12 +74,23 @@ pub State is saved_state.Stored {
 
     tx.guard_rule("only its owner or its own agent changes a machine", own_machines)
 
+    // One machine's summary can bring others into its group.
+    own_placements = placements.all_changes(before.placements, ((owner, _), _, row) => {
+      before.is_in_fleet(tx.user_id, owner) and belongs_to(row, owner)
+    })
+
+    tx.guard_rule("only a fleet's owner and agents change its groups", own_placements)
+
     tx.guard_rule(
       "a fleet has at most 2,000 machines",
       machines.count_under(tx.user_id) <= 2_000,
       message: "A fleet can have at most 2,000 machines.",
     )
   }
+}
+
+fn State.is_in_fleet(self, user_id: Str, owner: Str) -> Bool {
+  user_id == owner or @machines.has((owner, user_id))
 }
 
 // A row's owner decides who can read it, so it has to be the one in the row's key.

@@ -33,6 +33,13 @@ test "an agent can edit its own machine, and no other" {
   expect not is_allowed("m0", state => state.machines.remove(("ann", "m0")))
 }
 
+test "only a fleet's owner and agents change its groups" {
+  placement = Private("ann", Placement { group: "g", packages: Frozen.of(grouping.Packages([])) })
+  expect is_allowed(each("ann", "m1"), state => state.placements.put(("ann", "m0"), placement))
+  expect not is_allowed("bo", state => state.placements.put(("ann", "m0"), placement))
+  expect not is_allowed("bo", state => state.placements.put(("bo", "m0"), placement))
+}
+
 test "a row belongs to the owner in its key" {
   machine = Private("ann", new_machine("m2"))
   expect not is_allowed("bo", state => state.machines.insert(("bo", "m2"), machine))

@@ -1,0 +1,43 @@
+// Keeps each machine in a group, and shows an owner the groups.
+import json { Json }
+import server/http { Request, SignedIn }
+import server/private_rows { Private }
+import server/saved_state { Tx }
+import server/verbs { Verbs }
+import ./access { Viewer }
+import ./grouping { Packages, Placement }
+import ./state { database, State }
+
+pub fn add_routes(edit router: http.Router<Text>) { router.read("GET /groups", list) }
+
+// Saves the packages that the change's agent has reported, and regroups its machine if they're new.
+pub fn regroup(edit state: State, edit tx: Tx, viewer: Viewer, packages: Frozen<Packages>) {
+  if viewer.placement(state, tx.user_id)?.packages == packages { return }
+  fleet = viewer.placements(state)
+  new_group = tx.new_id()
+  (group, strays) = grouping.place(fleet, tx.user_id, packages, new_group)
+  owner = viewer.owner()
+  state.placements.put((owner, tx.user_id), Private(owner, Placement { group, packages }))
+  for id in strays {
+    state.placements.put((owner, id), Private(owner, Placement { ..fleet[id], group }))
+  }
+}
+
+data MemberView { id: Text, name: Text }
+data GroupView { id: Text, machines: List<MemberView> }
+data GroupsView is Json { items: List<GroupView> }
+
+// This has no pages, since a fleet's size is limited.
+fn list(caller: SignedIn<Text>, request: Request) -> GroupsView {
+  database.read(request, state => {
+    viewer = access.viewer_for(caller)
+    var groups = Map<Text, GroupView>()
+    for id, placement in viewer.placements(state) {
+      edit group =
+        groups.get_or_insert(placement.group, GroupView { id: placement.group, machines: [] })
+      group.machines.push(MemberView { id, name: viewer.machine(state, id).name })
+    }
+
+    GroupsView { items: groups.values().sorted_by(group => -group.machines.size) }
+  })
+}
