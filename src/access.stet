@@ -59,3 +59,9 @@ pub fn Viewer.placements(self, state: State) -> Map<Text, Placement> {
   for row in state.placements.all().under(@owner()) { found[row.key().1] = @open(row.value()) }
   found
 }
+
+// The ids of a machine's peers, and its own. There are none if it hasn't been placed.
+pub fn Viewer.group_of(self, state: State, id: Str) -> List<Text> {
+  placement = @placement(state, id) else return []
+  state.placements.all_with_key(it => it.group, (@owner(), placement.group)).map(row => row.key().1)
+}

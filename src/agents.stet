@@ -1,17 +1,21 @@
 // The routes that a machine's agent calls, with that machine's key.
+import error
 import json { Json }
 import server/http { Request, Response, SignedIn }
 import server/private_rows { Private }
 import server/verbs { Verbs }
 import ./access
+import ./details
 import ./grouping { Packages }
 import ./groups
-import ./sections { Digest, SectionName, Summary }
+import ./sections { Details, Digest, SectionName, Settings, Summary }
 import ./state { database, Machine }
 
 pub fn add_routes(edit router: http.Router<Text>) {
   router.with(http.Options { caller_kinds: ["agent"], max_body: 2_000_000 }, group => {
     group.write("PUT /agent/summary", put_summary)
+    group.read("GET /agent/work", work)
+    group.write("PUT /agent/sections/:section", put_details)
   })
 }
 
@@ -32,13 +36,44 @@ fn put_summary(caller: SignedIn<Text>, request: Request, new: NewSummary) -> Res
   packages = new.packages.map(names => Frozen.of(Packages(names)))
   database.write(request, caller, (state, tx) => {
     viewer = access.agent_for(state, tx.user_id)
-    machine = Machine {
-      ..viewer.machine(state, tx.user_id),
-      summary: Summary { at: tx.now, digests },
+    former = viewer.machine(state, tx.user_id)
+    machine = Machine { ..former, summary: Summary { at: tx.now, digests: Frozen.of(digests) } }
+    state.machines.put((viewer.owner(), tx.user_id), Private(viewer.owner(), machine))
+    details.release(edit state, viewer.owner(), former.summary)
+    if packages is some(listed) { groups.regroup(edit state, edit tx, viewer, listed) }
+    http.empty(204)
+  })
+}
+
+data Work is Json { send_details: List<Text> }
+
+fn work(caller: SignedIn<Text>, request: Request) -> Work {
+  now = Clock.now()
+  database.read(request, state => {
+    viewer = access.agent_for(state, caller.id)
+    Work { send_details: details.wanted_from(state, viewer, caller.id, now) }
+  })
+}
+
+data NewDetails is Json { settings: Settings }
+
+// The service works out the digest itself, so no agent can put words in another's mouth.
+fn put_details(
+  caller: SignedIn<Text>,
+  request: Request,
+  section: Str,
+  new: NewDetails,
+) -> Response {
+  sent = Frozen.of(Details { settings: new.settings })
+  digest = sent.digest()
+  database.write(request, caller, (state, tx) => {
+    viewer = access.agent_for(state, tx.user_id)
+    summary = viewer.machine(state, tx.user_id).summary
+    if not (summary is some(latest) and latest.digest(section, tx.now) == digest) {
+      fail error.conflict("These settings don't match your latest summary.", code: "wrong_digest")
     }
 
-    state.machines.put((viewer.owner(), tx.user_id), Private(viewer.owner(), machine))
-    if packages is some(listed) { groups.regroup(edit state, edit tx, viewer, listed) }
+    details.save(edit state, viewer, digest, sent)
     http.empty(204)
   })
 }

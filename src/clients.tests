@@ -1,6 +1,8 @@
 // The people and agents that the scenes are played by.
+import codec
 import json
-import server/scenarios { TestClient, anonymous, as_user }
+import sha256
+import server/scenarios { Reply, TestClient, anonymous, as_user }
 
 pub fn sign_up(name: Str) -> TestClient { enter("/join", name) }
 pub fn log_in(name: Str) -> TestClient { enter("/login", name) }
@@ -16,4 +18,61 @@ pub data Agent { id: Text, client: TestClient }
 pub fn enroll(owner: TestClient, name: Str) -> Agent {
   reply = owner.post("/machines", named(name))
   Agent { id: reply.text_at("id"), client: as_user(name).with_login(reply, token_at: "key") }
+}
+
+// A machine's sections by name, each of them written as "key=value key=value".
+pub type Setup = List<(Text, Text)>
+
+fn pairs(section: Str) -> List<(Text, Text)> {
+  section.words().map(word => (copy word.cut('=').0, copy (word.cut('=').1 else ""))).sorted()
+}
+
+fn digest(section: Str) -> Text {
+  codec.hex(sha256.sha256(pairs(section)
+    .flat_map(((key, value)) => concat([key, [0], value, [0]]))))
+}
+
+// The machine's only package is its role.
+pub fn Agent.summarize(self, role: Str, setup: Setup) -> Reply {
+  var sections = json.object()
+  for (name, section) in setup { sections = sections.put(name, digest(section)) }
+  packages: List<Text> = [role]
+  @client.put(
+    "/agent/summary",
+    json.object().put("packages", packages).object("sections", sections).finish(),
+  )
+}
+
+pub fn Agent.send(self, name: Str, section: Str) -> Reply {
+  settings = Map.of_pairs(pairs(section))
+  @client.put("/agent/sections/{name}", json.object().put("settings", settings).finish())
+}
+
+pub fn Agent.asked_for(self) -> List<Text> {
+  work = @client.get("/agent/work")
+  List.filled_by(work.int_at("send_details.size"), i => work.text_at("send_details.{i}"))
+}
+
+// Sends whatever the service asks for.
+pub fn Agent.answer(self, setup: Setup) {
+  asked = @asked_for()
+  for (name, section) in setup {
+    if asked.has(name) { expect @send(name, section).status() == 204 }
+  }
+}
+
+// Enrolls role0, role1 and so on, each with one of `sections` as its "sshd".
+pub fn summarized(owner: TestClient, role: Str, sections: [Str]) -> List<Agent> {
+  List.filled_by(sections.size, i => {
+    agent = enroll(owner, "{role}{i}")
+    expect agent.summarize(role, [("sshd", sections[i])]).status() == 204
+    agent
+  })
+}
+
+// The same, and the service then gets the details that it asks for.
+pub fn surveyed(owner: TestClient, role: Str, sections: [Str]) -> List<Agent> {
+  agents = summarized(owner, role, sections)
+  for i, agent in agents { agent.answer([("sshd", sections[i])]) }
+  agents
 }

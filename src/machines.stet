@@ -6,8 +6,8 @@ import server/http { Created, Reply, Request, Response, SignedIn }
 import server/private_rows { Private }
 import server/verbs { Verbs }
 import ./access
+import ./details
 import ./paging { Page, Wanted }
-import ./sections
 import ./state { database, Machine, MachineName }
 
 pub fn add_routes(edit router: http.Router<Text>) {
@@ -23,9 +23,8 @@ data MachineView { id: Text, name: Text, reported_at: Moment?, sections: List<Te
 MachineView is Json { writes_null = true }
 
 fn view(id: Str, machine: Machine, now: Moment) -> MachineView {
-  reported = machine.summary?.digests.keys() else []
-  known = reported.filter(section => sections.digest_in(machine.summary, section, now) is not none)
-  MachineView { id, name: machine.name, reported_at: machine.summary?.at, sections: known.sorted() }
+  sections = machine.summary?.known_sections(now) else []
+  MachineView { id, name: machine.name, reported_at: machine.summary?.at, sections }
 }
 
 data NewMachine is Json { name: MachineName }
@@ -73,9 +72,10 @@ fn replace_key(caller: SignedIn<Text>, request: Request, id: Str) -> Response {
 
 fn remove(caller: SignedIn<Text>, request: Request, id: Str) -> Response {
   database.write(request, caller, (state, tx) => {
-    _ = access.writer_for(tx).machine(state, id)
+    machine = access.writer_for(tx).machine(state, id)
     state.placements.remove((tx.user_id, id))
     state.machines.remove((tx.user_id, id))
+    details.release(edit state, tx.user_id, machine.summary)
     http.empty(204)
   })
 }

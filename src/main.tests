@@ -2,9 +2,9 @@
 import json
 import server/access_test { Customer }
 import server/request_search
-import server/scenarios { TestClient, anonymous, as_user, day, kill, start, wait }
+import server/scenarios { TestClient, anonymous, as_user, day, kill, start, stored_rows, wait }
 import server/two_worlds
-import ./clients { enroll, log_in, named, sign_up }
+import ./clients { enroll, log_in, named, sign_up, summarized, surveyed }
 
 fn with_server(scene: fn()) { scenarios.run(main, scene) }
 
@@ -73,6 +73,64 @@ test "machines are grouped by their packages" with scenarios {
   })
 }
 
+// ## Details
+
+test "details are asked for where a group differs, and once for each version" with scenarios {
+  with_server(() => {
+    ann = sign_up("ann")
+    alike = summarized(ann, "db", ["a=1", "a=1", "a=1"])
+    too_few = summarized(ann, "mail", ["a=2", "a=3"])
+    expect (alike + too_few).all(agent => agent.asked_for() == [])
+
+    web = summarized(ann, "web", ["root=no", "root=no", "root=yes"])
+    expect web.all(agent => agent.asked_for() == ["sshd"])
+    expect web[0].send("sshd", "root=no").status() == 204
+    expect web.map(agent => agent.asked_for().size) == [0, 0, 1]
+  })
+}
+
+test "a section that wasn't reported isn't a difference" with scenarios {
+  with_server(() => {
+    web = summarized(sign_up("ann"), "web", ["a=1", "a=1", "a=1", "a=2"])
+    _ = web[3].summarize("web", [])
+    expect web.all(agent => agent.asked_for() == [])
+  })
+}
+
+test "details have to match the summary" with scenarios {
+  with_server(() => {
+    web = summarized(sign_up("ann"), "web", ["root=no", "root=no", "root=yes"])
+    expect web[2].send("sshd", "root=no").status() == 409
+    expect web[2].send("cron", "root=yes").status() == 409
+    expect web[2].client.put("/agent/sections/sshd", `{"settings":{"a":"\u0000"}}`).status() == 400
+    expect web.all(agent => agent.asked_for() == ["sshd"])
+  })
+}
+
+test "details are deleted when no machine has them any more" with scenarios {
+  with_server(() => {
+    ann = sign_up("ann")
+    web = surveyed(ann, "web", ["root=no", "root=no", "root=yes"])
+    _ = ann.delete("/machines/{web[0].id}")
+    expect stored_rows("details").size == 2
+    _ = web[2].summarize("web", [("sshd", "root=no")])
+    expect stored_rows("details").size == 1
+    _ = ann.delete("/machines/{web[1].id}")
+    _ = ann.delete("/machines/{web[2].id}")
+    expect stored_rows("details").is_empty()
+  })
+}
+
+test "a removed member's whole fleet is deleted" with scenarios {
+  with_server(() => {
+    ann = sign_up("ann")
+    _ = surveyed(ann, "web", ["root=no", "root=no", "root=yes"])
+    expect ann.delete("/me").status() == 204
+    wait(10m)
+    for name in ["machines", "placements", "details"] { expect stored_rows(name).is_empty() }
+  })
+}
+
 // ## Access
 
 test "an agent can't act as an owner, nor an owner as an agent" with scenarios {
@@ -104,8 +162,7 @@ test "a key stops working once it's replaced, or its machine or its owner is gon
 
 fn set_up_customer(name: Str) -> Customer {
   (owner, spare) = (sign_up(name), log_in(name))
-  agent = enroll(owner, "{name}-web1")
-  _ = agent.client.put("/agent/summary", empty_summary)
+  agent = surveyed(owner, "{name}-web", ["a={name}", "a={name}", "a={name}-odd"])[2]
   Customer {
     people: [owner, agent.client],
     leavers: [(spare, spare.new_request("POST", "/logout", ""))],

@@ -1,5 +1,7 @@
 // What an agent says about its machine. A section is a named part of the setup, such as "sshd".
-// A summary has just a digest for each one.
+// A summary has just a digest for each one, and its details are the settings themselves.
+import codec
+import sha256 { Sha256 }
 
 pub type SectionName = Text
   where 1 <= it.size <= 64 and it.bytes.all(b => b is 'a'..='z' | '0'..='9' | '_' | '-'),
@@ -13,17 +15,40 @@ pub type Digest = Text
 const summary_lifetime = 7 * 24h
 
 // An agent's latest summary. A section that it failed to read isn't in `digests`.
-pub data Summary { at: Moment, digests: Map<Text, Digest> }
+pub data Summary { at: Moment, digests: Frozen<Map<Text, Digest>> }
 
 // Returns none if the section is unknown.
-pub fn digest_in(summary: Summary?, section: Str, now: Moment) -> Digest? {
-  claim if summary is some(latest) and now - latest.at < 168h {
-    result == latest.digests.get(section)
-  } else {
-    result is none
-  }
+pub fn Summary.digest(self, section: Str, now: Moment) -> read Digest? {
+  from self
+  claim if now - @at < 168h { result == @digests.get(section) } else { result is none }
 
-  latest = try summary
-  if now - latest.at >= summary_lifetime { return none }
-  latest.digests.get(section)
+  if now - @at >= summary_lifetime { return none }
+  @digests.get(section)
+}
+
+pub fn Summary.known_sections(self, now: Moment) -> List<Text> {
+  @digests.keys().filter(section => @digest(section, now) is not none).sorted()
+}
+
+// A digest ends each key and each value with a NUL, so neither may contain one.
+pub type Key = Text
+  where 1 <= it.size <= 255 and not it.bytes.has(0), "must be 1 to 255 bytes, with no NUL"
+
+pub type Value = Text
+  where it.size <= 4_096 and not it.bytes.has(0), "must be at most 4,096 bytes, with no NUL"
+
+pub type Settings = Map<Key, Value> where it.size <= 5_000, "can have at most 5,000 settings"
+
+// All of one section. A key that isn't here is known to be absent from the machine.
+pub data Details { settings: Settings }
+
+pub fn Details.digest(self) -> Text {
+  var hash = Sha256()
+  for key in @settings.keys().sorted() { hash.add(concat([key, [0], @settings[key], [0]])) }
+  codec.hex(hash.digest())
+}
+
+// Roughly the bytes of memory that these take, for the fleet's quota.
+pub fn Details.weight(self) -> Size {
+  256 + @settings.map((key, value) => 64 + key.size + value.size).sum()
 }

@@ -5,19 +5,25 @@ import server/private_rows { Private }
 import server/saved_state { Tx }
 import server/store
 import ./grouping { Placement }
-import ./sections { Summary }
+import ./sections { Details, Summary }
 
 pub type MachineName = Text where 1 <= it.size <= 255
 
 // `key_hash` is the hash of its agent's key, in hex.
 pub data Machine { name: MachineName, key_hash: Text, summary: Summary? = none }
 
-pub data MachineIndexes { id: store.Index<Text>, key_hash: store.Index<Text> }
+pub data MachineIndexes {
+  id: store.Index<Text>,
+  key_hash: store.Index<Text>,
+  digest: store.Index<(Text, Text)>,  // by owner, and each digest in the machine's summary
+}
 
 pub MachineIndexes is store.Indexes<(Text, Text), Private<Machine>> {
   fn add_keys(edit self, key: (Text, Text), stored: Private<Machine>) {
     @id.add_unique(key.1)
     @key_hash.add_unique(stored.read_for_index(@key_hash).key_hash)
+    summary = stored.read_for_index(@digest).summary else return
+    for _, digest in summary.digests { @digest.add((key.0, digest)) }
   }
 }
 
@@ -26,6 +32,14 @@ pub data PlacementIndexes { group: store.Index<(Text, Text)> }  // by owner and 
 pub PlacementIndexes is store.Indexes<(Text, Text), Private<Placement>> {
   fn add_keys(edit self, key: (Text, Text), stored: Private<Placement>) {
     @group.add((key.0, stored.read_for_index(@group).group))
+  }
+}
+
+pub data DetailsIndexes { weight: store.Index<Text> }  // by owner
+
+pub DetailsIndexes is store.Indexes<(Text, Text), Private<Frozen<Details>>> {
+  fn add_keys(edit self, key: (Text, Text), stored: Private<Frozen<Details>>) {
+    @weight.add_amount(key.0, stored.read_for_index(@weight).weight())
   }
 }
 
@@ -39,6 +53,10 @@ pub type State {
   // By owner and machine id. A machine has a row once its agent has listed its packages.
   pub placements: store.Table<(Text, Text), Private<Placement>, store.InMemory, PlacementIndexes> =
     store.Table(),
+
+  // By owner and digest.
+  pub details: store.Table<(Text, Text), Private<Frozen<Details>>, store.InMemory, DetailsIndexes> =
+    store.Table(),
 }
 
 pub State is store.Tables
@@ -47,9 +65,11 @@ pub const database = saved_state.Database<State>.new()
 
 // Deletes a batch of a removed member's rows, and returns whether there may be more.
 pub fn State.remove_member(edit self, edit tx: Tx, _member_id: Str) -> Bool {
-  State { machines: _, placements: _ } = self  // A new table won't compile until it's listed here.
+  // A new table won't compile until it's listed here.
+  State { machines: _, placements: _, details: _ } = self
   batch = 1_000
-  not @placements.remove_range(:under(tx.user_id), batch).is_empty()
+  not @details.remove_range(:under(tx.user_id), batch).is_empty()
+    or not @placements.remove_range(:under(tx.user_id), batch).is_empty()
     or not @machines.remove_range(:under(tx.user_id), batch).is_empty()
 }
 
@@ -64,7 +84,8 @@ pub State is saved_state.Stored {
 
   // This runs after every change, whichever route made it. If a rule is broken, nothing is saved.
   fn rules(before: State, after: State, edit tx: Tx) {
-    State { machines, placements } = after  // A new table won't compile until it's listed here.
+    // A new table won't compile until it's listed here.
+    State { machines, placements, details } = after
 
     // An agent signs in as its machine.
     own_machines = machines.all_changes(before.machines, ((owner, id), old_row, row) => {
@@ -80,6 +101,22 @@ pub State is saved_state.Stored {
     })
 
     tx.guard_rule("only a fleet's owner and agents change its groups", own_placements)
+
+    own_details = details.all_changes(before.details, ((owner, _), _, row) => {
+      before.is_in_fleet(tx.user_id, owner) and belongs_to(row, owner)
+    })
+
+    tx.guard_rule("only a fleet's owner and agents change its details", own_details)
+
+    details_fit = details.all_changes(before.details, ((owner, _), _, row) => {
+      row is none or details.sum_by(it => it.weight, owner) <= 128_000_000
+    })
+
+    tx.guard_rule(
+      "a fleet has at most 128 MB of details",
+      details_fit,
+      message: "A fleet can store at most 128 MB of details.",
+    )
 
     tx.guard_rule(
       "a fleet has at most 2,000 machines",

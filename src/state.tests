@@ -40,6 +40,23 @@ test "only a fleet's owner and agents change its groups" {
   expect not is_allowed("bo", state => state.placements.put(("bo", "m0"), placement))
 }
 
+fn add_details(edit state: State, count: Int, settings: sections.Settings) {
+  details = Private("ann", Frozen.of(Details { settings }))
+  for i in 0..count { state.details.put(("ann", "{i}"), details) }
+}
+
+test "only a fleet's owner and agents change its details" {
+  expect is_allowed(each("ann", "m1"), state => add_details(edit state, 1, Map()))
+  expect not is_allowed("bo", state => add_details(edit state, 1, Map()))
+}
+
+test "a fleet has at most 128 MB of details" {
+  var megabyte = Map<sections.Key, sections.Value>()
+  for i in 0..248 { megabyte[i.zero_pad(3)] = "v".repeat(3_964) }
+  expect is_allowed("m0", state => add_details(edit state, 128, megabyte))
+  expect not is_allowed("m0", state => add_details(edit state, 129, megabyte))
+}
+
 test "a row belongs to the owner in its key" {
   machine = Private("ann", new_machine("m2"))
   expect not is_allowed("bo", state => state.machines.insert(("bo", "m2"), machine))
