@@ -1,6 +1,7 @@
 // Finds what's normal in each group, and ranks those norms. This only proposes where to look. Each
 // finding is then decided and counted by peers.stet.
 import ./fleet { Group, Setting }
+import ./grouping { quorum }
 import ./sections { Details }
 
 // A value that most of a group has, and that some machine there is known not to. `group` is a
@@ -16,34 +17,51 @@ pub fn Norm.rank(self, groups: [Group]) -> Rank {
   (-share, -@agreeing, @setting.section[..], @setting.key[..], groups[@group].id[..])
 }
 
-// The norms are strongest first.
-pub data Survey { norms: List<Norm> }
+// How a setting varies over the groups in which it's found. `lone` counts the machines whose value
+// no peer shares, and `compared` all those whose section is known.
+pub data Spread { lone: Int = 0, compared: Int = 0 }
+
+// This is learned from the whole fleet. So two clones that are both called "localhost" don't make
+// that the norm for a third, if other groups show that hostnames are meant to differ.
+fn Spread.is_unique(self) -> Bool { 2 * @lone > @compared }
+
+// The norms are strongest first, and none of them is about a setting that's in `unique`.
+pub data Survey { norms: List<Norm> = [], unique: List<(Setting, Spread)> = [] }
 
 // Surveys every setting, or just `only`.
 pub fn Survey.new(groups: [Group], only: Setting? = none) -> Survey {
-  var norms = List<Norm>()
+  var survey = Survey {}
   for section in section_names(groups) {
-    if only is some(setting) and setting.section != section { continue }
-    for at, group in groups {
-      versions = versions_of(group, section)
-      known = versions.sum(version => version.machines)
-      reporting = group.members.count(member => member.sections.has(section))
-      for key, tally in tallies(versions, only?.key) {
-        (common, agreeing) = tally.commonest(known)
-        if 2 * agreeing <= reporting or agreeing == known { continue }
-        norms.push(Norm {
-          group: at,
-          setting: Setting { section, key },
-          common,
-          agreeing,
-          reporting,
-        })
-      }
+    if only is none or only?.section == section { survey.add_section(groups, section, only?.key) }
+  }
+
+  survey.norms.sort_by(norm => norm.rank(groups))
+  survey
+}
+
+fn Survey.add_section(edit self, groups: [Group], section: Str, only_key: Str?) {
+  var norms = List<Norm>(), spreads = Map<Text, Spread>()
+  for at, group in groups {
+    versions = versions_of(group, section)
+    known = versions.sum(version => version.machines)
+    if known < quorum { continue }
+    reporting = group.members.count(member => member.sections.has(section))
+    for key, tally in tallies(versions, only_key) {
+      edit spread = spreads.get_or_insert(key, Spread {})
+      spread.lone += tally.lone
+      spread.compared += known
+
+      (common, agreeing) = tally.commonest(known)
+      if 2 * agreeing <= reporting or agreeing == known { continue }
+      norms.push(Norm { group: at, setting: Setting { section, key }, common, agreeing, reporting })
     }
   }
 
-  norms.sort_by(norm => norm.rank(groups))
-  Survey { norms }
+  norms.retain(norm => not spreads[norm.setting.key].is_unique())
+  @norms.append(norms)
+  for key, spread in spreads {
+    if spread.is_unique() { @unique.push((Setting { section, key }, spread)) }
+  }
 }
 
 fn section_names(groups: [Group]) -> Set<Text> {
@@ -71,8 +89,9 @@ fn versions_of(group: Group, section: Str) -> List<Version> {
   versions.values()
 }
 
-// One setting in one group: how many machines have it, and its most popular value among those.
-data Tally { holders: Int = 0, leader: Str = "", followers: Int = 0 }
+// One setting in one group: how many machines have it, how many of those have a value to
+// themselves, and its most popular value.
+data Tally { holders: Int = 0, lone: Int = 0, leader: Str = "", followers: Int = 0 }
 
 // Machines that lack a setting aren't visited, so the work grows with the details that are stored,
 // and not with settings times machines.
@@ -91,6 +110,7 @@ fn tallies(versions: [Version], only_key: Str?) -> Map<Str, Tally> {
   for (key, value), machines in popularity {
     edit tally = found.get_or_insert(key, Tally {})
     tally.holders += machines
+    if machines == 1 { tally.lone += 1 }
     if machines > tally.followers {
       tally.leader = value
       tally.followers = machines

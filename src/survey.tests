@@ -38,3 +38,23 @@ test "norms are ranked by the share that agrees, and then by the number" {
   expect norms_of(groups, Setting { section: "sshd", key: "b" }) == ["b=1 4/6"]
   expect norms_of(groups, Setting { section: "cron", key: "b" }) == []
 }
+
+fn unique_keys(groups: [Group]) -> List<Text> {
+  Survey(groups).unique.map(((setting, _)) => copy setting.key)
+}
+
+expect unique_keys([group("g", ["host=a port=1", "host=b port=1", "host=c port=2"])]) == ["host"]
+expect unique_keys([group("g", ["host=a", "host=b", "?", "."])]) == []
+expect unique_keys([group("g", ["host=a", "host=b", "host=c", "host=c"])]) == []
+
+test "what one group shows to be unique isn't a norm in another" {
+  clones = group("db", ["host=localhost", "host=localhost", "host=db3"])
+  expect norms_of([clones]) == ["host=localhost 2/3"]
+  fleet = [clones, group("web", ["host=web1", "host=web2", "host=web3"])]
+  expect norms_of(fleet) == [] and norms_of(fleet, Setting { section: "sshd", key: "host" }) == []
+}
+
+test "a setting that only a few machines have is odd, even if each has its own value" {
+  machines = ["user=eve", "user=mal", "user=trudy", "", "", "", ""]
+  expect norms_of([group("g", machines)]) == ["user=absent 4/7"]
+}
