@@ -3,6 +3,7 @@ import error
 import server/http
 import server/private_rows { Private, Reader }
 import server/saved_state { Tx }
+import ./fleet { Group, Member, Section }
 import ./grouping { Placement }
 import ./state { Machine, State }
 
@@ -64,4 +65,29 @@ pub fn Viewer.placements(self, state: State) -> Map<Text, Placement> {
 pub fn Viewer.group_of(self, state: State, id: Str) -> List<Text> {
   placement = @placement(state, id) else return []
   state.placements.all_with_key(it => it.group, (@owner(), placement.group)).map(row => row.key().1)
+}
+
+// A machine as it's known at `now`, with every section or just `only`.
+pub fn Viewer.member(self, state: State, id: Str, now: Moment, only: Str? = none) -> Member {
+  machine = @machine(state, id)
+  var member = Member { id, name: machine.name, sections: Map() }
+  summary = machine.summary else return member
+  for name, _ in summary.digests {
+    if only is some(wanted) and name != wanted { continue }
+    digest = summary.digest(name, now) else continue
+    details = state.details.get((@owner(), digest)).map(stored => copy @open(stored))
+    member.sections[name] = Section { digest, details }
+  }
+
+  member
+}
+
+pub fn Viewer.fleet(self, state: State, now: Moment, only: Str? = none) -> List<Group> {
+  var groups = Map<Text, Group>()
+  for id, placement in @placements(state) {
+    edit group = groups.get_or_insert(placement.group, Group { id: placement.group, members: [] })
+    group.members.push(@member(state, id, now, only))
+  }
+
+  groups.values()
 }

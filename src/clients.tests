@@ -62,7 +62,7 @@ pub fn Agent.answer(self, setup: Setup) {
 }
 
 // Enrolls role0, role1 and so on, each with one of `sections` as its "sshd".
-pub fn summarized(owner: TestClient, role: Str, sections: [Str]) -> List<Agent> {
+pub fn summarized(owner: TestClient, role: Str, sections: [Text]) -> List<Agent> {
   List.filled_by(sections.size, i => {
     agent = enroll(owner, "{role}{i}")
     expect agent.summarize(role, [("sshd", sections[i])]).status() == 204
@@ -71,8 +71,23 @@ pub fn summarized(owner: TestClient, role: Str, sections: [Str]) -> List<Agent> 
 }
 
 // The same, and the service then gets the details that it asks for.
-pub fn surveyed(owner: TestClient, role: Str, sections: [Str]) -> List<Agent> {
+pub fn surveyed(owner: TestClient, role: Str, sections: [Text]) -> List<Agent> {
   agents = summarized(owner, role, sections)
   for i, agent in agents { agent.answer([("sshd", sections[i])]) }
   agents
 }
+
+// Each finding in a reply, as "name key=value, not common: agree/disagree/awaited/unknown".
+pub fn findings_in(page: Reply) -> List<Text> {
+  List.filled_by(page.int_at("items.size"), i => {
+    [name, key, value, common] = ["name", "key", "value", "common"].map(field => {
+      page.json_at("items.{i}.{field}").replace(`"`, "")
+    }) else panic("there are four fields")
+
+    counts =
+      ["agree", "disagree", "awaited", "unknown"].map(n => page.json_at("items.{i}.peers.{n}"))
+    "{name} {key}={value}, not {common}: {counts.join("/")}"
+  })
+}
+
+pub fn findings(owner: TestClient) -> List<Text> { findings_in(owner.get("/findings?limit=200")) }

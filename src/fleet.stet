@@ -1,8 +1,11 @@
 // A fleet as it's known at one moment, in plain values that can be compared without the store.
-import ./peers { Reading }
+import json { Json }
+import ./peers { Count, Reading }
 import ./sections { Details, Key, SectionName }
 
 pub data Setting { section: SectionName, key: Key }
+pub Setting is Ordered
+pub Setting is Json
 
 // A section that was reported. `details` is none until some agent has sent them.
 pub data Section { digest: Text, details: Frozen<Details>? }
@@ -24,4 +27,60 @@ pub fn Member.reading(self, setting: Setting) -> Reading {
   section = @sections.get(setting.section) else return :unknown
   details = section.details else return :awaited
   :known(details.settings.get(setting.key))
+}
+
+// A machine that differs from most of its peers. A value is none where the setting is absent.
+pub data Finding {
+  machine: Text,
+  name: Text,
+  group: Text,
+  section: Text,
+  key: Text,
+  value: Text?,
+  common: Text?,
+  peers: Count,
+}
+
+pub Finding is Json { writes_null = true }
+
+// Returns none unless the member at `at` is odd for not having `common`.
+pub fn Group.finding(self, at: Size, setting: Setting, common: Text?) -> Finding? {
+  require at < @members.size
+  claim if result is some(found) {
+    found.machine == @members[at].id
+      and found.section == setting.section
+      and found.key == setting.key
+      and found.common == common
+      and found.value != common
+      and @members[at].reading(setting) == :known(found.value)
+  }
+
+  // The machine itself differs, but isn't one of its own peers.
+  claim if result is some(found) {
+    found.peers.agree == @members.count(it => it.reading(setting) == :known(common))
+      and found.peers.disagree == @members.count(it => it.reading(setting).differs_from(common)) - 1
+      and found.peers.unknown == @members.count(it => not it.sections.has(setting.section))
+      and found.peers.awaited == @members.count(it => it.reading(setting) is :awaited)
+  }
+
+  claim if result is some(found) {
+    2 * found.peers.agree > @members.count(it => it.sections.has(setting.section))
+  }
+
+  member = @members[at]
+  own = member.reading(setting)
+  :known(value) = own else return none
+  if value == common { return none }  // This saves counting the peers of every ordinary machine.
+  var others = @members.map(it => it.reading(setting))
+  others.remove(at)
+  Finding {
+    machine: member.id,
+    name: member.name,
+    group: @id,
+    section: setting.section,
+    key: setting.key,
+    value,
+    common,
+    peers: try peers.oddity(own, others, common),
+  }
 }

@@ -4,7 +4,7 @@ import server/access_test { Customer }
 import server/request_search
 import server/scenarios { TestClient, anonymous, as_user, day, kill, start, stored_rows, wait }
 import server/two_worlds
-import ./clients { enroll, log_in, named, sign_up, summarized, surveyed }
+import ./clients { enroll, findings, findings_in, log_in, named, sign_up, summarized, surveyed }
 
 fn with_server(scene: fn()) { scenarios.run(main, scene) }
 
@@ -128,6 +128,78 @@ test "a removed member's whole fleet is deleted" with scenarios {
     expect ann.delete("/me").status() == 204
     wait(10m)
     for name in ["machines", "placements", "details"] { expect stored_rows(name).is_empty() }
+  })
+}
+
+// ## Findings
+
+test "oddities are ranked by how strongly the peers agree, and hostnames aren't odd"
+    with scenarios {
+  with_server(() => {
+    ann = sign_up("ann")
+    web = surveyed(ann, "web", [
+      "host=a root=no port=22",
+      "host=b root=no port=22",
+      "host=c root=no port=22",
+      "host=d root=no port=2222",
+      "host=e root=yes",
+    ])
+
+    _ = surveyed(ann, "db", ["host=localhost", "host=localhost", "host=db2 debug=on"])
+    all = findings(ann)
+    expect all.size == 4 and all[0] == "web4 root=yes, not no: 4/0/0/0"
+    expect all[1] == "db2 debug=on, not null: 2/0/0/0"
+    expect all[2..].sorted()
+      == ["web3 port=2222, not 22: 3/1/0/0", "web4 port=null, not 22: 3/1/0/0"]
+    expect findings_in(ann.get("/findings?machine={web[3].id}"))
+      == ["web3 port=2222, not 22: 3/1/0/0"]
+    expect ann.get("/unique-settings").json_at("items")
+      == `[{"section":"sshd","key":"host","machines":8,"unshared":6}]`
+  })
+}
+
+test "a peer that fails to report, or falls silent, is left out of the count" with scenarios {
+  with_server(() => {
+    ann = sign_up("ann")
+    web = surveyed(ann, "web", ["a=2", "a=1", "a=1", "a=1", "a=1"])
+    _ = web[4].summarize("web", [("sshd", "a=3")])
+    expect findings(ann) == ["web0 a=2, not 1: 3/0/1/0"]
+    _ = web[4].summarize("web", [])
+    expect findings(ann) == ["web0 a=2, not 1: 3/0/0/1"]
+
+    wait(6 * day)
+    for i in 0..3 {
+      _ = web[i].summarize("web", [("sshd", if i == 0 { "a=2" } else { "a=1" })])
+    }
+
+    wait(day)
+    expect findings(log_in("ann")) == ["web0 a=2, not 1: 2/0/0/2"]
+    _ = web[0].summarize("web", [])
+    expect findings(log_in("ann")) == []
+  })
+}
+
+test "the pages of a list have each item once" with scenarios {
+  with_server(() => {
+    ann = sign_up("ann")
+    _ = surveyed(
+      ann,
+      "web",
+      List.filled_by(7, i => "x/1={i} x&2={i} a={i / 5} b={i / 6} c={i / 4}"),
+    )
+    for (path, size) in [("/findings", 6), ("/unique-settings", 2)] {
+      whole = ann.get(path)
+      expect whole.int_at("items.size") == size
+      var from = ""
+      for i in 0..size {
+        page = ann.get("{path}?limit=1&from={from}")
+        expect page.json_at("items") == "[{whole.json_at("items.{i}")}]"
+        expect (page.json_at("next") == "null") == (i == size - 1)
+        if i < size - 1 { from = page.text_at("next") }
+      }
+
+      expect ann.get("{path}?from=!").status() == 400
+    }
   })
 }
 

@@ -1,0 +1,99 @@
+// Shows an owner the oddities in their fleet, strongest first.
+import json { Json }
+import server/http { Request, SignedIn }
+import server/verbs { Verbs }
+import ./access
+import ./fleet { Finding, Group, Setting }
+import ./paging { Page, PageSize }
+import ./state { database }
+import ./survey { Rank, Survey }
+
+pub fn add_routes(edit router: http.Router<Text>) {
+  router.read("GET /findings", list)
+  router.read("GET /unique-settings", list_unique)
+}
+
+// A page's last finding. It's a place in the ranking and not an offset, so that dealing with one
+// page doesn't make the next skip any.
+data Cursor is Json {
+  share: F64,
+  agreeing: Int,
+  section: Text,
+  key: Text,
+  group: Text,
+  machine: Text,
+}
+
+fn Cursor.new(rank: Rank, machine: Str) -> Cursor {
+  (share, agreeing, section, key, group) = rank
+  Cursor { share, agreeing, section, key, group, machine }
+}
+
+fn Cursor.rank(self) -> Rank { (@share, @agreeing, @section[..], @key[..], @group[..]) }
+
+data Wanted is http.Query { machine: Text? = none, from: Text = "", limit: PageSize = 50 }
+
+fn list(caller: SignedIn<Text>, request: Request, wanted: Wanted) -> Page<Finding> {
+  now = Clock.now()
+  after = paging.decode_cursor<Cursor>(wanted.from)
+  database.read(request, state => {
+    viewer = access.viewer_for(caller)
+    if wanted.machine is some(id) { _ = viewer.machine(state, id) }
+    page_of(viewer.fleet(state, now), wanted, after)
+  })
+}
+
+fn page_of(groups: [Group], wanted: Wanted, after: Cursor?) -> Page<Finding> {
+  var items = List<Finding>(), last: Cursor? = none
+  for norm in Survey(groups).norms {
+    rank = norm.rank(groups)
+    if after is some(cursor) and rank < cursor.rank() { continue }
+    group = groups[norm.group]
+    for at, member in group.members {
+      if wanted.machine is some(id) and member.id != id { continue }
+      if after is some(cursor) and rank == cursor.rank() and member.id <= cursor.machine {
+        continue
+      }
+
+      finding = group.finding(at, norm.setting, norm.common) else continue
+      if items.size == wanted.limit {
+        return Page { items, next: last.map(it => paging.encode_cursor(it)) }
+      }
+
+      items.push(finding)
+      last = Cursor(rank, member.id)
+    }
+  }
+
+  Page { items, next: none }
+}
+
+data UniqueView { section: Text, key: Text, machines: Int, unshared: Int }
+
+fn list_unique(
+  caller: SignedIn<Text>,
+  request: Request,
+  wanted: paging.Wanted,
+) -> Page<UniqueView> {
+  now = Clock.now()
+  after = paging.decode_cursor<Setting>(wanted.from)
+  database.read(request, state => {
+    var unique = Survey(access.viewer_for(caller).fleet(state, now)).unique
+    if after is some(last) { unique.retain(((setting, _)) => setting > last) }
+    unique.sort_with((a, b) => a.0 < b.0)
+    items = unique.first_items(wanted.limit).map(((it, spread)) => {
+      UniqueView {
+        section: it.section,
+        key: it.key,
+        machines: spread.compared,
+        unshared: spread.lone,
+      }
+    })
+
+    has_more = unique.size > wanted.limit
+    Page {
+      items,
+      next: if has_more { paging.encode_cursor(unique[wanted.limit - 1].0) } else { none },
+    }
+  })
+}
