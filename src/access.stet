@@ -3,7 +3,7 @@ import error
 import server/http
 import server/private_rows { Private, Reader }
 import server/saved_state { Tx }
-import ./fleet { Group, Member, Section }
+import ./fleet { Group, Member, Section, Setting }
 import ./grouping { Placement }
 import ./state { Machine, State }
 
@@ -90,4 +90,17 @@ pub fn Viewer.fleet(self, state: State, now: Moment, only: Str? = none) -> List<
   }
 
   groups.values()
+}
+
+// Whether the owner has already dealt with a machine's having `value` in place of `common`.
+pub fn Viewer.is_settled(
+  self,
+  state: State,
+  id: Str,
+  setting: Setting,
+  value: Text?,
+  common: Text?,
+) -> Bool {
+  stored = state.decisions.get((@owner(), id, setting.section, setting.key)) else return false
+  @open(stored).settles(value, common)
 }

@@ -91,3 +91,18 @@ pub fn findings_in(page: Reply) -> List<Text> {
 }
 
 pub fn findings(owner: TestClient) -> List<Text> { findings_in(owner.get("/findings?limit=200")) }
+
+// Decides about the setting "a" in "sshd".
+pub fn decide(owner: TestClient, choice: Str, agent: Agent, value: Text?, common: Text?) -> Reply {
+  about = json.object().put("machine", agent.id).put("section", "sshd").put("key", "a")
+  owner.post(
+    "/decisions",
+    about.put("choice", choice).put("value", value).put("common", common).finish(),
+  )
+}
+
+// Reports a new "sshd" for one of the "web" machines.
+pub fn Agent.change_to(self, section: Str) {
+  expect @summarize("web", [("sshd", section)]).status() == 204
+  @answer([("sshd", section)])
+}

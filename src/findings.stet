@@ -2,10 +2,10 @@
 import json { Json }
 import server/http { Request, SignedIn }
 import server/verbs { Verbs }
-import ./access
+import ./access { Viewer }
 import ./fleet { Finding, Group, Setting }
 import ./paging { Page, PageSize }
-import ./state { database }
+import ./state { database, State }
 import ./survey { Rank, Survey }
 
 pub fn add_routes(edit router: http.Router<Text>) {
@@ -39,11 +39,18 @@ fn list(caller: SignedIn<Text>, request: Request, wanted: Wanted) -> Page<Findin
   database.read(request, state => {
     viewer = access.viewer_for(caller)
     if wanted.machine is some(id) { _ = viewer.machine(state, id) }
-    page_of(viewer.fleet(state, now), wanted, after)
+    page_of(state, viewer, now, wanted, after)
   })
 }
 
-fn page_of(groups: [Group], wanted: Wanted, after: Cursor?) -> Page<Finding> {
+fn page_of(
+  state: State,
+  viewer: Viewer,
+  now: Moment,
+  wanted: Wanted,
+  after: Cursor?,
+) -> Page<Finding> {
+  groups = viewer.fleet(state, now)
   var items = List<Finding>(), last: Cursor? = none
   for norm in Survey(groups).norms {
     rank = norm.rank(groups)
@@ -55,7 +62,11 @@ fn page_of(groups: [Group], wanted: Wanted, after: Cursor?) -> Page<Finding> {
         continue
       }
 
-      finding = group.finding(at, norm.setting, norm.common) else continue
+      :known(value) = member.reading(norm.setting) else continue
+      if value == norm.common { continue }
+      if viewer.is_settled(state, member.id, norm.setting, value, norm.common) { continue }
+      finding = group.finding(at, norm.setting, norm.common)
+        else panic("the survey's norm doesn't have a majority")
       if items.size == wanted.limit {
         return Page { items, next: last.map(it => paging.encode_cursor(it)) }
       }
@@ -66,6 +77,17 @@ fn page_of(groups: [Group], wanted: Wanted, after: Cursor?) -> Page<Finding> {
   }
 
   Page { items, next: none }
+}
+
+// The finding about one setting on one machine, whether or not it has been settled.
+pub fn find(groups: [Group], machine_id: Str, setting: Setting) -> Finding? {
+  for norm in Survey(groups, setting).norms {
+    group = groups[norm.group]
+    at = group.members.find_where(member => member.id == machine_id) else continue
+    return group.finding(at, setting, norm.common)
+  }
+
+  none
 }
 
 data UniqueView { section: Text, key: Text, machines: Int, unshared: Int }

@@ -70,7 +70,6 @@ pub fn Group.finding(self, at: Size, setting: Setting, common: Text?) -> Finding
   member = @members[at]
   own = member.reading(setting)
   :known(value) = own else return none
-  if value == common { return none }  // This saves counting the peers of every ordinary machine.
   var others = @members.map(it => it.reading(setting))
   others.remove(at)
   Finding {

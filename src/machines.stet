@@ -73,6 +73,7 @@ fn replace_key(caller: SignedIn<Text>, request: Request, id: Str) -> Response {
 fn remove(caller: SignedIn<Text>, request: Request, id: Str) -> Response {
   database.write(request, caller, (state, tx) => {
     machine = access.writer_for(tx).machine(state, id)
+    _ = state.decisions.remove_range(:under((tx.user_id, id)))
     state.placements.remove((tx.user_id, id))
     state.machines.remove((tx.user_id, id))
     details.release(edit state, tx.user_id, machine.summary)

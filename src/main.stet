@@ -14,6 +14,7 @@ import server/saved_state
 import ./access
 import ./accounts
 import ./agents
+import ./decisions
 import ./findings
 import ./groups
 import ./machines
@@ -29,6 +30,7 @@ claim never uses private_rows.read_as except [
 fn add_routes(edit router: http.Router<Text>) {
   accounts.add_routes(edit router)
   agents.add_routes(edit router)
+  decisions.add_routes(edit router)
   findings.add_routes(edit router)
   groups.add_routes(edit router)
   machines.add_routes(edit router)

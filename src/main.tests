@@ -1,10 +1,13 @@
 // These tests run the real server on a simulated network, disk and clock.
 import json
+import tasks
 import server/access_test { Customer }
 import server/request_search
 import server/scenarios { TestClient, anonymous, as_user, day, kill, start, stored_rows, wait }
 import server/two_worlds
-import ./clients { enroll, findings, findings_in, log_in, named, sign_up, summarized, surveyed }
+import ./clients {
+  decide, enroll, findings, findings_in, log_in, named, sign_up, summarized, surveyed,
+}
 
 fn with_server(scene: fn()) { scenarios.run(main, scene) }
 
@@ -124,10 +127,13 @@ test "details are deleted when no machine has them any more" with scenarios {
 test "a removed member's whole fleet is deleted" with scenarios {
   with_server(() => {
     ann = sign_up("ann")
-    _ = surveyed(ann, "web", ["root=no", "root=no", "root=yes"])
+    web = surveyed(ann, "web", ["a=2", "a=1", "a=1"])
+    expect decide(ann, "accept", web[0], "2", "1").status() == 201
     expect ann.delete("/me").status() == 204
     wait(10m)
-    for name in ["machines", "placements", "details"] { expect stored_rows(name).is_empty() }
+    for name in ["machines", "placements", "details", "decisions"] {
+      expect stored_rows(name).is_empty()
+    }
   })
 }
 
@@ -200,6 +206,73 @@ test "the pages of a list have each item once" with scenarios {
 
       expect ann.get("{path}?from=!").status() == 400
     }
+  })
+}
+
+// ## Decisions
+
+test "an accepted oddity is hidden until its value changes or the decision is withdrawn"
+    with scenarios {
+  with_server(() => {
+    ann = sign_up("ann")
+    web = surveyed(ann, "web", ["a=2", "a=1", "a=1"])
+    id = decide(ann, "accept", web[0], "2", "1").text_at("id")
+    expect findings(ann) == []
+    expect ann.get("/decisions?machine={web[0].id}").text_at("items.0.status") == "accepted"
+    expect ann.get("/decisions?machine={web[1].id}").int_at("items.size") == 0
+
+    web[0].change_to("a=3")
+    expect findings(ann) == ["web0 a=3, not 1: 2/0/0/0"]
+    web[0].change_to("a=2")
+    expect findings(ann) == []
+
+    expect ann.delete("/decisions/{id}").status() == 204
+    expect findings(ann) == ["web0 a=2, not 1: 2/0/0/0"]
+    expect ann.delete("/decisions/{id}").status() == 404
+  })
+}
+
+test "a decision has to be about a finding as it stands now" with scenarios {
+  with_server(() => {
+    ann = sign_up("ann")
+    web = surveyed(ann, "web", ["a=2", "a=1", "a=1"])
+    expect decide(ann, "adopt", web[1], "1", "2").status() == 409
+    expect decide(ann, "adopt", web[0], "3", "1").status() == 409
+    expect decide(ann, "adopt", web[0], "2", none).status() == 409
+    for i in 1..3 { web[i].change_to("a=4") }
+    expect decide(ann, "adopt", web[0], "2", "1").text_at("error") == "stale_finding"
+
+    // Leaving `common` out mustn't be read as "remove the setting".
+    vague = json.object().put("machine", web[0].id).put("section", "sshd").put("key", "a")
+    expect ann.post("/decisions", vague.put("choice", "adopt").put("value", "2").finish()).status()
+      == 400
+    expect decide(ann, "adopt", web[0], "2", "4").status() == 201
+
+    expect ann.delete("/machines/{web[0].id}").status() == 204
+    expect ann.get("/decisions").int_at("items.size") == 0
+  })
+}
+
+test "a value that's naturally unique can't be adopted" with scenarios {
+  with_server(() => {
+    ann = sign_up("ann")
+    db = surveyed(ann, "db", ["a=db0", "a=localhost", "a=localhost"])
+    _ = surveyed(ann, "web", ["a=web0", "a=web1", "a=web2"])
+    expect decide(ann, "adopt", db[0], "db0", "localhost").status() == 409
+  })
+}
+
+test "when an oddity is accepted and adopted at once, only one of those succeeds" with scenarios {
+  with_server(() => {
+    ann = sign_up("ann")
+    web = surveyed(ann, "web", ["a=2", "a=1", "a=1"])
+    choices = ["accept", "adopt"]
+    statuses = simulate(
+      only: [],
+      () => tasks.map_index(2, i => decide(ann, choices[i], web[0], "2", "1").status()),
+    )
+    expect statuses.sorted() == [201, 409]
+    expect ann.get("/decisions").text_at("items.0.choice") == choices[try statuses.find(201)]
   })
 }
 

@@ -4,6 +4,7 @@ import error
 import server/private_rows { Private }
 import server/saved_state { Tx }
 import server/store
+import ./decision { Decision }
 import ./grouping { Placement }
 import ./sections { Details, Summary }
 
@@ -43,6 +44,15 @@ pub DetailsIndexes is store.Indexes<(Text, Text), Private<Frozen<Details>>> {
   }
 }
 
+pub type DecisionKey = (Text, Text, Text, Text)             // owner, machine id, section and key
+pub data DecisionIndexes { id: store.Index<(Text, Text)> }  // by owner and id
+
+pub DecisionIndexes is store.Indexes<DecisionKey, Private<Decision>> {
+  fn add_keys(edit self, key: DecisionKey, stored: Private<Decision>) {
+    @id.add_unique((key.0, stored.read_for_index(@id).id))
+  }
+}
+
 // Each key begins with the id of the member who owns the fleet. Any module can find, count, save
 // and remove a `Private` row, but can only look inside one through access.stet.
 pub type State {
@@ -57,6 +67,9 @@ pub type State {
   // By owner and digest.
   pub details: store.Table<(Text, Text), Private<Frozen<Details>>, store.InMemory, DetailsIndexes> =
     store.Table(),
+
+  pub decisions: store.Table<DecisionKey, Private<Decision>, store.InMemory, DecisionIndexes> =
+    store.Table(),
 }
 
 pub State is store.Tables
@@ -66,9 +79,10 @@ pub const database = saved_state.Database<State>.new()
 // Deletes a batch of a removed member's rows, and returns whether there may be more.
 pub fn State.remove_member(edit self, edit tx: Tx, _member_id: Str) -> Bool {
   // A new table won't compile until it's listed here.
-  State { machines: _, placements: _, details: _ } = self
+  State { machines: _, placements: _, details: _, decisions: _ } = self
   batch = 1_000
-  not @details.remove_range(:under(tx.user_id), batch).is_empty()
+  not @decisions.remove_range(:under(tx.user_id), batch).is_empty()
+    or not @details.remove_range(:under(tx.user_id), batch).is_empty()
     or not @placements.remove_range(:under(tx.user_id), batch).is_empty()
     or not @machines.remove_range(:under(tx.user_id), batch).is_empty()
 }
@@ -85,7 +99,13 @@ pub State is saved_state.Stored {
   // This runs after every change, whichever route made it. If a rule is broken, nothing is saved.
   fn rules(before: State, after: State, edit tx: Tx) {
     // A new table won't compile until it's listed here.
-    State { machines, placements, details } = after
+    State { machines, placements, details, decisions } = after
+
+    own_decisions = decisions.all_changes(before.decisions, ((owner, _, _, _), _, row) => {
+      owner == tx.user_id and belongs_to(row, owner)
+    })
+
+    tx.guard_rule("only a fleet's owner makes or withdraws a decision", own_decisions)
 
     // An agent signs in as its machine.
     own_machines = machines.all_changes(before.machines, ((owner, id), old_row, row) => {
@@ -122,6 +142,12 @@ pub State is saved_state.Stored {
       "a fleet has at most 2,000 machines",
       machines.count_under(tx.user_id) <= 2_000,
       message: "A fleet can have at most 2,000 machines.",
+    )
+
+    tx.guard_rule(
+      "a fleet has at most 50,000 decisions",
+      decisions.count_under(tx.user_id) <= 50_000,
+      message: "A fleet can have at most 50,000 decisions.",
     )
   }
 }

@@ -57,6 +57,23 @@ test "a fleet has at most 128 MB of details" {
   expect not is_allowed("m0", state => add_details(edit state, 129, megabyte))
 }
 
+fn add_decisions(edit state: State, count: Int) {
+  for i in 0..count {
+    adopted = Decision { id: "{i}", choice: :adopt, value: "1", common: "2", at: Moment.epoch() }
+    state.decisions.put(("ann", "m0", "sshd", "{i}"), Private("ann", adopted))
+  }
+}
+
+test "only a fleet's owner makes a decision, and not even the machine's own agent" {
+  expect is_allowed("ann", state => add_decisions(edit state, 1))
+  expect not is_allowed(each("bo", "m0", ""), state => add_decisions(edit state, 1))
+}
+
+test "a fleet has at most 50,000 decisions" {
+  expect is_allowed("ann", state => add_decisions(edit state, 50_000))
+  expect not is_allowed("ann", state => add_decisions(edit state, 50_001))
+}
+
 test "a row belongs to the owner in its key" {
   machine = Private("ann", new_machine("m2"))
   expect not is_allowed("bo", state => state.machines.insert(("bo", "m2"), machine))

@@ -1,0 +1,120 @@
+// The routes by which an owner accepts an oddity or adopts the common value.
+import error
+import json { Json }
+import server/http { Created, Reply, Request, Response, SignedIn }
+import server/private_rows { Private }
+import server/verbs { Verbs }
+import ./access { Viewer }
+import ./decision { Choice, Decision, Status }
+import ./findings
+import ./fleet { Setting }
+import ./paging { Page, PageSize }
+import ./sections { Key, SectionName }
+import ./state { database, DecisionKey, State }
+
+pub fn add_routes(edit router: http.Router<Text>) {
+  router.write("POST /decisions", decide)
+  router.read("GET /decisions", list)
+  router.write("DELETE /decisions/:id", withdraw)
+}
+
+data DecisionView {
+  id: Text,
+  machine: Text,
+  section: Text,
+  key: Text,
+  choice: Choice,
+  value: Text?,
+  common: Text?,
+  decided_at: Moment,
+  status: Status,
+}
+
+DecisionView is Json { writes_null = true }
+
+fn view(
+  state: State,
+  viewer: Viewer,
+  row_key: DecisionKey,
+  decision: Decision,
+  now: Moment,
+) -> DecisionView {
+  (_, machine, section, key) = row_key
+  reading = viewer.member(state, machine, now, section).reading(Setting { section, key })
+  Decision { id, choice, value, common, at } = decision
+  DecisionView {
+    id,
+    machine,
+    section,
+    key,
+    choice,
+    value,
+    common,
+    decided_at: at,
+    status: decision.status(reading),
+  }
+}
+
+// The owner repeats the finding's two values, so that they never approve one that they haven't
+// seen. Both have to be sent, since a null means that the setting is absent.
+data NewDecision is Json {
+  machine: Text,
+  section: SectionName,
+  key: Key,
+  value: Text??,
+  common: Text??,
+  choice: Choice,
+}
+
+fn decide(caller: SignedIn<Text>, request: Request, new: NewDecision) -> Response {
+  value = error.check_field("value", new.value, "is needed")
+  common = error.check_field("common", new.common, "is needed")
+  setting = Setting { section: new.section, key: new.key }
+  database.write(request, caller, (state, tx) => {
+    viewer = access.writer_for(tx)
+    _ = viewer.machine(state, new.machine)
+    if viewer.is_settled(state, new.machine, setting, value, common) {
+      fail error.conflict("Withdraw the earlier decision first.", code: "already_decided")
+    }
+
+    current = findings.find(viewer.fleet(state, tx.now, setting.section), new.machine, setting)
+    if not (current is some(finding) and finding.value == value and finding.common == common) {
+      fail error.conflict("There's no such finding now.", code: "stale_finding")
+    }
+
+    key: DecisionKey = (tx.user_id, new.machine, new.section, new.key)
+    decision = Decision { id: tx.new_id(), choice: new.choice, value, common, at: tx.now }
+    state.decisions.put(key, Private(tx.user_id, decision))
+    Created(view(state, viewer, key, decision, tx.now)).respond()
+  })
+}
+
+data Wanted is http.Query { machine: Text? = none, from: Text = "", limit: PageSize = 50 }
+
+fn list(caller: SignedIn<Text>, request: Request, wanted: Wanted) -> Page<DecisionView> {
+  now = Clock.now()
+  database.read(request, state => {
+    viewer = access.viewer_for(caller)
+    var rows = state.decisions.all().under(viewer.owner())
+    if wanted.machine is some(id) {
+      _ = viewer.machine(state, id)
+      rows = rows.under((viewer.owner(), id))
+    }
+
+    page = rows.page(
+      wanted.from,
+      wanted.limit,
+      (key, stored) => view(state, viewer, key, viewer.open(stored), now),
+    )
+    Page { items: page.items, next: page.next }
+  })
+}
+
+fn withdraw(caller: SignedIn<Text>, request: Request, id: Str) -> Response {
+  database.write(request, caller, (state, tx) => {
+    ((_, machine, section, key), _) =
+      error.found(state.decisions.find(it => it.id, (tx.user_id, id)))
+    state.decisions.remove((tx.user_id, machine, section, key))
+    http.empty(204)
+  })
+}
