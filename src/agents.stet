@@ -5,6 +5,7 @@ import server/http { Request, Response, SignedIn }
 import server/private_rows { Private }
 import server/verbs { Verbs }
 import ./access
+import ./corrections { Correction }
 import ./details
 import ./grouping { Packages }
 import ./groups
@@ -45,13 +46,17 @@ fn put_summary(caller: SignedIn<Text>, request: Request, new: NewSummary) -> Res
   })
 }
 
-data Work is Json { send_details: List<Text> }
+data Work is Json { send_details: List<Text>, corrections: List<Correction> }
 
 fn work(caller: SignedIn<Text>, request: Request) -> Work {
   now = Clock.now()
   database.read(request, state => {
     viewer = access.agent_for(state, caller.id)
-    Work { send_details: details.wanted_from(state, viewer, caller.id, now) }
+    machine = viewer.member(state, caller.id, now)
+    Work {
+      send_details: details.wanted_from(state, viewer, machine, now),
+      corrections: corrections.pending_for(state, viewer, machine),
+    }
   })
 }
 

@@ -106,3 +106,12 @@ pub fn Agent.change_to(self, section: Str) {
   expect @summarize("web", [("sshd", section)]).status() == 204
   @answer([("sshd", section)])
 }
+
+// Each correction, as "key: current to desired".
+pub fn Agent.corrections(self) -> List<Text> {
+  work = @client.get("/agent/work")
+  List.filled_by(work.int_at("corrections.size"), i => {
+    shown = ["key", "current", "desired"].map(field => work.json_at("corrections.{i}.{field}"))
+    "{shown[0]}: {shown[1]} to {shown[2]}".replace(`"`, "")
+  })
+}

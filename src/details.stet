@@ -2,6 +2,7 @@
 // are stored by their digest, so one upload serves every machine in the fleet that has the same.
 import server/private_rows { Private }
 import ./access { Viewer }
+import ./fleet { Member }
 import ./grouping { quorum }
 import ./sections { Details, Summary }
 import ./state { State }
@@ -13,13 +14,14 @@ fn is_disputed(group: [Summary], section: Str, now: Moment) -> Bool {
 }
 
 // The sections that a machine's agent should send. The usual side of a dispute is asked as well as
-// the odd one, until one of its machines has answered.
-pub fn wanted_from(state: State, viewer: Viewer, machine_id: Str, now: Moment) -> List<Text> {
-  summary = viewer.machine(state, machine_id).summary else return []
-  group = viewer.group_of(state, machine_id).filter_map(id => viewer.machine(state, id).summary)
-  summary.known_sections(now).filter(section => {
-    not state.details.has((viewer.owner(), summary.digests[section]))
-      and is_disputed(group, section, now)
+// the odd one, until one of its machines has answered. A section that the owner has decided about
+// is asked for even if it's undisputed, since only its details show whether a correction is due.
+pub fn wanted_from(state: State, viewer: Viewer, machine: Member, now: Moment) -> List<Text> {
+  group = viewer.group_of(state, machine.id).filter_map(id => viewer.machine(state, id).summary)
+  awaited = machine.sections.keys().filter(name => machine.sections[name].details is none)
+  awaited.sorted().filter(section => {
+    state.decisions.count_under((viewer.owner(), machine.id, section)) > 0
+      or is_disputed(group, section, now)
   })
 }
 

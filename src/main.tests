@@ -276,6 +276,83 @@ test "when an oddity is accepted and adopted at once, only one of those succeeds
   })
 }
 
+// ## Corrections
+
+test "only an adoption leads to a correction, and only on its own machine" with scenarios {
+  with_server(() => {
+    ann = sign_up("ann")
+    web = surveyed(ann, "web", ["a=2", "a=2", "a=2", "a=1", "a=1", "a=1", "a=1"])
+    expect findings(ann).size == 3 and web.all(agent => agent.corrections() == [])
+    expect decide(web[0].client, "adopt", web[0], "2", "1").status() == 401
+
+    _ = decide(ann, "accept", web[1], "2", "1")
+    id = decide(ann, "adopt", web[0], "2", "1").text_at("id")
+    expect web[0].corrections() == ["a: 2 to 1"]
+    expect web[1..].all(agent => agent.corrections() == [])
+
+    _ = ann.delete("/decisions/{id}")
+    expect web[0].corrections() == []
+  })
+}
+
+test "a correction is sent whenever the machine is known to have the value that the owner saw"
+    with scenarios {
+  with_server(() => {
+    ann = sign_up("ann")
+    web = surveyed(ann, "web", ["a=2", "a=1", "a=1"])
+    expect decide(ann, "adopt", web[0], "2", "1").text_at("status") == "pending"
+    for (section, status) in [("a=1", "applied"), ("a=2 b=1", "pending"), ("a=3", "lapsed")] {
+      web[0].change_to(section)
+      expect ann.get("/decisions").text_at("items.0.status") == status
+      expect web[0].corrections().size == if status == "pending" { 1 } else { 0 }
+    }
+
+    _ = web[0].summarize("web", [])
+    expect web[0].corrections() == []
+      and ann.get("/decisions").text_at("items.0.status") == "unknown"
+
+    // The approval doesn't depend on the peers any more.
+    for agent in web[1..] { _ = ann.delete("/machines/{agent.id}") }
+    web[0].change_to("a=2")
+    expect web[0].corrections() == ["a: 2 to 1"]
+  })
+}
+
+test "a new majority doesn't change what was approved" with scenarios {
+  with_server(() => {
+    ann = sign_up("ann")
+    web = surveyed(ann, "web", ["a=2", "a=1", "a=1"])
+    _ = decide(ann, "adopt", web[0], "2", "1")
+    for agent in web[1..] { agent.change_to("") }
+    expect web[0].corrections() == ["a: 2 to 1"]
+    expect findings(ann) == ["web0 a=2, not null: 2/0/0/0"]
+    _ = decide(ann, "adopt", web[0], "2", none)
+    expect web[0].corrections() == ["a: 2 to null"]
+  })
+}
+
+// This runs many times, each with a different crash, power loss or disk fault.
+test "whatever fails, an acknowledged adoption or withdrawal is kept" with scenarios {
+  with_server(() => {
+    ann = sign_up("ann")
+    web = surveyed(ann, "web", ["a=2", "a=3", "a=1", "a=1", "a=1"])
+    earlier = decide(ann, "adopt", web[1], "3", "1").text_at("id")
+    retrying = ann.with_header("idempotency-key", "k")
+    replies = simulate(() => tasks.map_index(2, i => {
+      if i == 0 {
+        decide(retrying, "adopt", web[0], "2", "1")
+      } else {
+        ann.delete("/decisions/{earlier}")
+      }
+    }))
+
+    if replies[0].end is :status(201) { expect web[0].corrections() == ["a: 2 to 1"] }
+    if replies[1].end is :status(204) { expect web[1].corrections() == [] }
+    expect decide(retrying, "adopt", web[0], "2", "1").status() == 201
+    expect web[0].corrections() == ["a: 2 to 1"]
+  })
+}
+
 // ## Access
 
 test "an agent can't act as an owner, nor an owner as an agent" with scenarios {
@@ -307,7 +384,15 @@ test "a key stops working once it's replaced, or its machine or its owner is gon
 
 fn set_up_customer(name: Str) -> Customer {
   (owner, spare) = (sign_up(name), log_in(name))
-  agent = surveyed(owner, "{name}-web", ["a={name}", "a={name}", "a={name}-odd"])[2]
+  sections =
+    List.filled_by(5, i => "a={name}-{max(i, 2)} {name}-host={i} {name}-uuid={i} b={i / 4}")
+  agents = surveyed(owner, "{name}-web", sections)
+  agent = agents[4]
+  _ = decide(owner, "adopt", agent, "{name}-4", "{name}-2")
+  for path in ["/findings", "/unique-settings"] {
+    _ = owner.get("{path}?limit=1&from={owner.get("{path}?limit=1").text_at("next")}")
+  }
+
   Customer {
     people: [owner, agent.client],
     leavers: [(spare, spare.new_request("POST", "/logout", ""))],
