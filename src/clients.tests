@@ -92,9 +92,16 @@ pub fn findings_in(page: Reply) -> List<Text> {
 
 pub fn findings(owner: TestClient) -> List<Text> { findings_in(owner.get("/findings?limit=200")) }
 
-// Decides about the setting "a" in "sshd".
-pub fn decide(owner: TestClient, choice: Str, agent: Agent, value: Text?, common: Text?) -> Reply {
-  about = json.object().put("machine", agent.id).put("section", "sshd").put("key", "a")
+// Decides about a setting in "sshd".
+pub fn decide(
+  owner: TestClient,
+  choice: Str,
+  agent: Agent,
+  value: Text?,
+  common: Text?,
+  key: Str = "a",
+) -> Reply {
+  about = json.object().put("machine", agent.id).put("section", "sshd").put("key", key)
   owner.post(
     "/decisions",
     about.put("choice", choice).put("value", value).put("common", common).finish(),
