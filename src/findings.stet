@@ -9,8 +9,11 @@ import ./state { database, State }
 import ./survey { Rank, Survey }
 
 pub fn add_routes(edit router: http.Router<Text>) {
-  router.read("GET /findings", list)
-  router.read("GET /unique-settings", list_unique)
+  // These compare a whole fleet, which may be at its quota of details.
+  router.with(http.Options { memory: 1 << 30 }, group => {
+    group.read("GET /findings", list)
+    group.read("GET /unique-settings", list_unique)
+  })
 }
 
 // A page's last finding. It's a place in the ranking and not an offset, so that dealing with one

@@ -16,6 +16,7 @@ pub fn Packages.new(names: [Text]) -> Packages {
 
 // The share of two machines' packages that both have, from 0 to 1.
 fn likeness(a: Packages, b: Packages) -> F64 {
+  if a == b { return 1.0 }  // This is the usual case, and covers two empty lists.
   var i = 0, j = 0, shared = 0
   while i < a.hashes.size and j < b.hashes.size {
     (left, right) = (a.hashes[i], b.hashes[j])
@@ -24,8 +25,7 @@ fn likeness(a: Packages, b: Packages) -> F64 {
     if right <= left { j += 1 }
   }
 
-  either = a.hashes.size + b.hashes.size - shared
-  if either == 0 { 1.0 } else { F64(shared) / F64(either) }
+  F64(shared) / F64(a.hashes.size + b.hashes.size - shared)
 }
 
 const least_likeness = 0.7
