@@ -3,6 +3,7 @@ import error
 import server/http
 import server/private_rows { Private, Reader }
 import server/saved_state { Tx }
+import ./decision { Decision }
 import ./fleet { Group, Member, Section, Setting }
 import ./grouping { Placement }
 import ./state { Machine, State }
@@ -69,6 +70,14 @@ pub fn Viewer.group_of(self, state: State, id: Str) -> List<Text> {
 
 // A machine as it's known at `now`, with every section or just `only`.
 pub fn Viewer.member(self, state: State, id: Str, now: Moment, only: Str? = none) -> Member {
+  // A section is only there if the machine's latest summary has it.
+  claim if succeeds {
+    result.id == id and every name, section in result.sections {
+      state.machines.row((@owner(), id))?.read(@reader)?.summary is some(latest)
+        and latest.digest(name, now) == section.digest
+    }
+  }
+
   machine = @machine(state, id)
   var member = Member { id, name: machine.name, sections: Map() }
   summary = machine.summary else return member
@@ -92,15 +101,8 @@ pub fn Viewer.fleet(self, state: State, now: Moment, only: Str? = none) -> List<
   groups.values()
 }
 
-// Whether the owner has already dealt with a machine's having `value` in place of `common`.
-pub fn Viewer.is_settled(
-  self,
-  state: State,
-  id: Str,
-  setting: Setting,
-  value: Text?,
-  common: Text?,
-) -> Bool {
-  stored = state.decisions.get((@owner(), id, setting.section, setting.key)) else return false
-  @open(stored).settles(value, common)
+pub fn Viewer.decision(self, state: State, id: Str, setting: Setting) -> Decision? {
+  claim result == state.decisions.row((@owner(), id, setting.section, setting.key))?.read(@reader)
+
+  @open(try state.decisions.get((@owner(), id, setting.section, setting.key)))
 }

@@ -3,37 +3,47 @@
 import json { Json }
 import ./access { Viewer }
 import ./fleet { Member, Setting }
+import ./sections { Key, SectionName }
 import ./state { State }
 
 // A value is none where the setting is absent, so a `desired` of none means to remove it.
-pub data Correction { section: Text, key: Text, current: Text?, desired: Text? }
+pub data Correction { section: SectionName, key: Key, current: Text?, desired: Text? }
 pub Correction is Json { writes_null = true }
 
 pub fn pending_for(state: State, viewer: Viewer, machine: Member) -> List<Correction> {
-  // The owner approved this very change on this machine, and it still has the value that they saw.
   claim every it in result {
-    state.decisions.row((viewer.owner(), machine.id, it.section, it.key)) is some(stored)
-      and viewer.open(stored).choice is :adopt
-      and viewer.open(stored).value == it.current
-      and viewer.open(stored).common == it.desired
-      and machine.sections.get(it.section)?.details is some(details)
-      and details.settings.get(it.key) == it.current
+    correction(state, viewer, machine, Setting { section: it.section, key: it.key }) == it
   }
 
-  var corrections = List<Correction>()
-  for ((_, _, section, key), stored) in state.decisions.all()
-      .under((viewer.owner(), machine.id))
-      .to_list() {
-    decision = viewer.open(stored)
-    if decision.status(machine.reading(Setting { section, key })) is :pending {
-      corrections.push(Correction {
-        section,
-        key,
-        current: decision.value,
-        desired: decision.common,
-      })
+  keys = state.decisions.all().under((viewer.owner(), machine.id)).keys()
+  keys.filter_map(((_, _, section, key)) => correction(state, viewer, machine, Setting {
+    section,
+    key,
+  }))
+}
+
+fn correction(state: State, viewer: Viewer, machine: Member, setting: Setting) -> Correction? {
+  // There's one exactly if the owner adopted a value here, and the machine is known to have the one
+  // that they meant to replace.
+  claim if viewer.decision(state, machine.id, setting) is some(approved)
+      and approved.choice is :adopt
+      and machine.reading(setting) == :known(approved.value) {
+    result == Correction {
+      section: setting.section,
+      key: setting.key,
+      current: approved.value,
+      desired: approved.common,
     }
+  } else {
+    result is none
   }
 
-  corrections
+  decision = try viewer.decision(state, machine.id, setting)
+  if decision.status(machine.reading(setting)) is not :pending { return none }
+  Correction {
+    section: setting.section,
+    key: setting.key,
+    current: decision.value,
+    desired: decision.common,
+  }
 }

@@ -73,7 +73,7 @@ fn decide(caller: SignedIn<Text>, request: Request, new: NewDecision) -> Respons
   database.write(request, caller, (state, tx) => {
     viewer = access.writer_for(tx)
     _ = viewer.machine(state, new.machine)
-    if viewer.is_settled(state, new.machine, setting, value, common) {
+    if viewer.decision(state, new.machine, setting)?.settles(value, common) == true {
       fail error.conflict("Withdraw the earlier decision first.", code: "already_decided")
     }
 

@@ -67,7 +67,10 @@ fn page_of(
 
       :known(value) = member.reading(norm.setting) else continue
       if value == norm.common { continue }
-      if viewer.is_settled(state, member.id, norm.setting, value, norm.common) { continue }
+      if viewer.decision(state, member.id, norm.setting)?.settles(value, norm.common) == true {
+        continue
+      }
+
       finding = group.finding(at, norm.setting, norm.common)
         else panic("the survey's norm doesn't have a majority")
       if items.size == wanted.limit {

@@ -21,6 +21,8 @@ pub data MachineIndexes {
 
 pub MachineIndexes is store.Indexes<(Text, Text), Private<Machine>> {
   fn add_keys(edit self, key: (Text, Text), stored: Private<Machine>) {
+    claim every id: Text { @id.has(id) == ((old @id).has(id) or id == key.1) }
+
     @id.add_unique(key.1)
     @key_hash.add_unique(stored.read_for_index(@key_hash).key_hash)
     summary = stored.read_for_index(@digest).summary else return
@@ -105,7 +107,9 @@ pub State is saved_state.Stored {
       owner == tx.user_id and belongs_to(row, owner)
     })
 
-    tx.guard_rule("only a fleet's owner makes or withdraws a decision", own_decisions)
+    kept_own_decisions =
+      tx.keeps_rule("only a fleet's owner makes or withdraws a decision", own_decisions)
+    proved require kept_own_decisions
 
     // An agent signs in as its machine.
     own_machines = machines.all_changes(before.machines, ((owner, id), old_row, row) => {
@@ -113,20 +117,26 @@ pub State is saved_state.Stored {
       (owner == tx.user_id or is_own_agent) and belongs_to(row, owner)
     })
 
-    tx.guard_rule("only its owner or its own agent changes a machine", own_machines)
+    kept_own_machines =
+      tx.keeps_rule("only its owner or its own agent changes a machine", own_machines)
+    proved require kept_own_machines
 
     // One machine's summary can bring others into its group.
     own_placements = placements.all_changes(before.placements, ((owner, _), _, row) => {
       before.is_in_fleet(tx.user_id, owner) and belongs_to(row, owner)
     })
 
-    tx.guard_rule("only a fleet's owner and agents change its groups", own_placements)
+    kept_own_placements =
+      tx.keeps_rule("only a fleet's owner and agents change its groups", own_placements)
+    proved require kept_own_placements
 
     own_details = details.all_changes(before.details, ((owner, _), _, row) => {
       before.is_in_fleet(tx.user_id, owner) and belongs_to(row, owner)
     })
 
-    tx.guard_rule("only a fleet's owner and agents change its details", own_details)
+    kept_own_details =
+      tx.keeps_rule("only a fleet's owner and agents change its details", own_details)
+    proved require kept_own_details
 
     details_fit = details.all_changes(before.details, ((owner, _), _, row) => {
       row is none or details.sum_by(it => it.weight, owner) <= 128_000_000
