@@ -125,6 +125,21 @@ test "details are deleted when no machine has them any more" with scenarios {
   })
 }
 
+test "agents that check in at the same time form one group, and are each counted once"
+    with scenarios {
+  with_server(() => {
+    ann = sign_up("ann")
+    sections = ["a=2", "a=1", "a=1"]
+    web = List.filled_by(3, i => enroll(ann, "web{i}"))
+    _ = simulate(only: [], () => tasks.map_index(3, i => {
+      expect web[i].summarize("web", [("sshd", sections[i])]).status() == 204
+      expect web[i].send("sshd", sections[i]).status() == 204
+    }))
+
+    expect findings(ann) == ["web0 a=2, not 1: 2/0/0/0"]
+  })
+}
+
 test "a removed member's whole fleet is deleted" with scenarios {
   with_server(() => {
     ann = sign_up("ann")
