@@ -18,3 +18,15 @@
    another machine's hostname.
 5. Nobody else sees or changes my fleet, and an agent speaks only for its own machine.
 6. A decision that the service acknowledged isn't lost.
+
+## Other rules
+- A machine is in no group until its agent first lists its packages. If a later summary has no list,
+  it stays where it is.
+- Groups change only when a machine's packages do. That machine prefers a group of three or more,
+  and brings along any similar machines that are in smaller ones.
+- An accepted value stays accepted when the peers move on. An adoption keeps the value that was
+  approved, and a new common value is shown as a new finding, whose decision replaces the old one.
+- An adoption outlasts the majority, the group and the unique settings that held when it was made.
+- Details are deleted once no machine's latest summary has their digest.
+- Machines' names needn't be unique, and don't affect the findings.
+- A write that would pass a fleet's quota gets 409, and nothing is dropped to make room.

@@ -2,3 +2,119 @@
 
 An HTTP service that discovers what is normal among similar servers, asks unusual ones for more
 detail, and turns the norms that an owner confirms into desired settings.
+
+    stet build
+    tmp/main
+
+It listens on `HOST`:`PORT` (127.0.0.1:8080), and saves to the folder `DATA` (data). Anyone who can
+reach it may sign up for a fleet of their own. Settings are stored unencrypted, so agents should
+leave secrets out.
+
+## Try it
+
+With the server running, this plays an owner and four agents. It needs curl and jq.
+
+```sh
+api() { curl -s -X "$2" "127.0.0.1:8080$3" -H "Authorization: Bearer $1" ${4:+--json "$4"}; }
+owner=$(curl -s 127.0.0.1:8080/join --json '{"name":"ann","password":"a long password"}' | jq -r .token)
+
+for host in web1:no web2:no web3:no web4:yes; do
+  name=${host%:*} root=${host#*:}
+  key=$(api $owner POST /machines '{"name":"'$name'"}' | jq -r .key)
+  digest=$(printf '%s\0' hostname $name root_login $root | sha256sum | cut -c1-64)
+  api $key PUT /agent/summary '{"packages":["nginx","sshd"],"sections":{"system":"'$digest'"}}'
+  api $key PUT /agent/sections/system '{"settings":{"hostname":"'$name'","root_login":"'$root'"}}'
+done
+
+api $owner GET /unique-settings   # hostname
+api $owner GET /findings          # web4 has root_login "yes", and its 3 peers agree on "no"
+api $key GET /agent/work          # no corrections
+
+adoption=$(api $owner GET /findings | jq '.items[0] | {machine, section, key, value, common, choice: "adopt"}')
+api $owner POST /decisions "$adoption"
+api $key GET /agent/work          # root_login, from "yes" to "no"
+```
+
+## For agents
+
+An agent sends its machine's key as a bearer token, and repeats these steps.
+
+1. `PUT /agent/summary` with `{"packages": [name…], "sections": {name: digest…}}`. A section is any
+   set of keys and values, such as the sshd settings or the packages' versions. Its digest is the
+   SHA-256, in hex, of each key and then its value, each followed by a NUL, in the keys' byte order.
+   Whatever the agent failed to read is null or left out.
+2. `GET /agent/work` returns `{"send_details": [name…], "corrections": […]}`.
+3. For each section that's asked for, `PUT /agent/sections/:section` with `{"settings": {key: value…}}`,
+   and then get the work again. If it doesn't match the summary, it gets 409. A section may also be
+   sent unasked, as above.
+4. Apply each correction, `{section, key, current, desired}`, if the machine still has `current`.
+   A null means that the setting is absent.
+
+`packages` only decides the group. List those that were installed on purpose, as
+`apt-mark showmanual` does, or a shared base system can make all machines look alike.
+
+## For owners
+
+| Route | What it does |
+|-|-|
+| `POST /join`, `POST /login` | Take `{name, password}`, and return the bearer `token` |
+| `POST /logout`, `DELETE /me` | End the session, or delete the account and its fleet |
+| `POST /machines` | Enrolls `{name}`, and shows its agent's `key` once |
+| `GET /machines`, `GET /machines/:id` | When each last reported, and which sections |
+| `POST /machines/:id/key`, `DELETE /machines/:id` | Replace its key, or remove it and its decisions |
+| `GET /groups` | Which machines are peers, largest group first |
+| `GET /findings` | The open oddities, strongest first. `?machine=ID` narrows it |
+| `GET /unique-settings` | The settings that it has learned to ignore |
+| `POST /decisions` | Takes a finding's `{machine, section, key, value, common}`, and a `choice` of `accept` or `adopt`. It gets 409 if that finding has changed or is already decided |
+| `GET /decisions` | The decisions, of which the adoptions are the desired settings. `?machine=ID` narrows it |
+| `DELETE /decisions/:id` | Withdraws one, which stops its correction but doesn't undo it |
+
+A list is `{items, next}`. Apart from the groups, it takes `?limit=` (up to 200) and `?from=`, which
+is the last page's `next`. An error is `{error, message}`.
+
+## How it decides
+
+- **Groups.** A machine joins the group of the one that's most like it, if they have at least 70% of
+  their combined packages in common.
+- **Details** are asked for when three or more machines of a group report a section and don't all
+  agree, or when the owner has decided about it. One answer serves every machine with that digest.
+- **A finding** is a machine that differs from a value that more than half of its group has,
+  counting those that reported the section. Lacking a setting is a value too. Its `peers` says how
+  many of the others `agree` on the common value, `disagree` with it, have details that are still
+  `awaited`, or are `unknown`. The higher the share that agrees, the higher it ranks.
+- **A setting is naturally unique** if most machines have a value that no peer shares, over all the
+  groups that have the setting and the details of at least three machines. It gets no findings.
+- **A decision** covers one value on one machine. An acceptance is `accepted` while the machine has
+  that value. An adoption is `pending`, and sent as a correction, whenever it does, and `applied`
+  once it has the adopted one. With any other value either has `lapsed`, and without the section's
+  details its status is `unknown`.
+
+A fleet can have 2,000 machines, 50,000 decisions and about 128 MB of details. A summary can have
+5,000 packages and 64 sections, and a section 5,000 settings in a body of 2 MB. Keys take up to 255
+bytes, and values 4,096. With the details full of oddities, a page of findings takes about 5 seconds
+and most of a gigabyte.
+
+## What's proved
+
+- Every correction that's worked out for a machine is a stored adoption for that machine and
+  setting, with the same two values, and the machine's details show the old one. No route lets
+  anyone but the fleet's owner save or remove a decision.
+- A finding's four counts are exactly those of the machine's peers in the group that it's given, and
+  the common value has a strict majority of those that reported.
+- A section that's missing from the latest summary, or is a week old, is unknown. An unknown machine
+  gets no finding or correction, and adding one to a group neither changes who agrees and disagrees
+  nor makes or prevents an oddity.
+- No route lets anyone outside a fleet change its rows, or lets an agent change another machine's
+  summary. Rows are only opened as their owner, or for one of the fleet's machines.
+
+The proofs trust the store and sign-in. The rules about who may change what, and the quotas, are
+also checked on every write.
+
+## What's only tested
+
+Saving a summary, forming the groups, asking for details and matching them to their machines,
+learning what's unique, the ranking and its pages, and that no finding or due correction is left
+out. So are that a decision matches a current finding, that an agent's key opens only its own routes,
+the JSON that's sent, and that acknowledged decisions survive crashes and disk faults. The server is
+compared with a plain model on generated histories, and test/largest.py runs it at its limits of
+machines and details.
