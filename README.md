@@ -48,7 +48,8 @@ An agent sends its machine's key as a bearer token, and repeats these steps.
    and then get the work again. If it doesn't match the summary, it gets 409. A section may also be
    sent unasked, as above.
 4. Apply each correction, `{section, key, current, desired}`, if the machine still has `current`.
-   A null means that the setting is absent.
+   A null means that the setting is absent. A reply ends once its corrections reach 4 MB, and the
+   rest follow when those have been applied or withdrawn.
 
 `packages` only decides the group. List those that were installed on purpose, as
 `apt-mark showmanual` does, or a shared base system can make all machines look alike.
@@ -116,5 +117,5 @@ Saving a summary, forming the groups, asking for details and matching them to th
 learning what's unique, the ranking and its pages, and that no finding or due correction is left
 out. So are that a decision matches a current finding, that an agent's key opens only its own routes,
 the JSON that's sent, and that acknowledged decisions survive crashes and disk faults. The server is
-compared with a plain model on generated histories, and test/largest.py runs it at its limits of
-machines and details.
+compared with a plain model on generated histories, and the scripts in test/ run it at its limits of
+machines, details and decisions.

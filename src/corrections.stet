@@ -10,16 +10,28 @@ import ./state { State }
 pub data Correction { section: SectionName, key: Key, current: Text?, desired: Text? }
 pub Correction is Json { writes_null = true }
 
+fn Correction.bytes(self) -> Int {
+  @section.size + @key.size + (@current?.size else 0) + (@desired?.size else 0)
+}
+
+// A machine's adoptions can add up to hundreds of megabytes, which is more than a request may send.
+const full_reply_bytes = 4_000_000
+
+// Any that don't fit in one reply follow once these have been applied or withdrawn.
 pub fn pending_for(state: State, viewer: Viewer, machine: Member) -> List<Correction> {
   claim every it in result {
     correction(state, viewer, machine, Setting { section: it.section, key: it.key }) == it
   }
 
-  keys = state.decisions.all().under((viewer.owner(), machine.id)).keys()
-  keys.filter_map(((_, _, section, key)) => correction(state, viewer, machine, Setting {
-    section,
-    key,
-  }))
+  var pending = List<Correction>(), bytes = 0
+  for (_, _, section, key) in state.decisions.all().under((viewer.owner(), machine.id)).keys() {
+    if bytes >= full_reply_bytes { break }
+    due = correction(state, viewer, machine, Setting { section, key }) else continue
+    bytes += due.bytes()
+    pending.push(due)
+  }
+
+  pending
 }
 
 fn correction(state: State, viewer: Viewer, machine: Member, setting: Setting) -> Correction? {

@@ -1,0 +1,63 @@
+#!/usr/bin/env python3
+"""Takes the built server to its quota of decisions, and prints the slowest request to each route.
+
+They're all adoptions for one machine, with the longest names, and with values as long as the quota
+of details allows. That makes the most work for its agent, and the most rows for its removal.
+"""
+from client import adopt, call, digest, join, run
+
+
+def report(agent, sections):
+    digests = {name: digest(settings) for name, settings in sections.items()}
+    call(agent["key"], "PUT", "/agent/summary", {"packages": ["web"], "sections": digests})
+    for name, settings in sections.items():
+        call(agent["key"], "PUT", "/agent/sections/" + name, {"settings": settings})
+
+
+def most_decisions():
+    owner = join("ann")
+    usual = {
+        f"{s:064}": {f"{k:0255}": f"{s:02200}" for k in range(782)} for s in range(64)
+    }
+    actual = {name: {} for name in usual}
+    odd, *peers = [call(owner, "POST", "/machines", {"name": f"web{i}"}) for i in range(3)]
+    report(odd, actual)
+    for peer in peers:
+        report(peer, usual)
+
+    findings = [
+        {"machine": odd["id"], "section": name, "key": key, "value": None, "common": common}
+        for name, settings in usual.items()
+        for key, common in settings.items()
+    ]
+    ids = [adopt(owner, finding)["id"] for finding in findings[:50_000]]
+
+    # The quota refuses one more, and drops nothing to make room.
+    adopt(owner, findings[50_000], expect=[409])
+    assert len(call(owner, "GET", "/findings?limit=200")["items"]) == len(findings) - 50_000
+    listed, cursor = [], ""
+    while cursor is not None:
+        page = call(owner, "GET", "/decisions?limit=200&from=" + cursor)
+        listed += [decision["id"] for decision in page["items"] if decision["status"] == "pending"]
+        cursor = page["next"]
+    assert listed == ids
+    call(owner, "DELETE", "/decisions/" + ids[-1])
+    adopt(owner, findings[50_000])
+
+    # The corrections come about 4 MB at a time, and the next follow when those have been applied.
+    per_reply = 4_000_000 // (64 + 255 + 2200) + 1
+    for first in [0, per_reply]:
+        corrections = call(odd["key"], "GET", "/agent/work")["corrections"]
+        assert corrections == [
+            {"section": it["section"], "key": it["key"], "current": None, "desired": it["common"]}
+            for it in findings[first : first + per_reply]
+        ]
+        for correction in corrections:
+            actual[correction["section"]][correction["key"]] = correction["desired"]
+        report(odd, actual)
+
+    call(owner, "DELETE", "/machines/" + odd["id"])
+    assert call(owner, "GET", "/decisions")["items"] == []
+
+
+run(most_decisions)
