@@ -1,4 +1,6 @@
 // Who may see what. Handlers look inside rows only through a Viewer, which opens one owner's fleet.
+part stored
+
 import error
 import server/http
 import server/private_rows { Private, Reader }
@@ -6,6 +8,7 @@ import server/saved_state { Tx }
 import ./decision { Decision }
 import ./fleet { Group, Member, Section, Setting }
 import ./grouping { Placement }
+import ./peers { Reading }
 import ./state { Machine, State }
 
 pub check Viewer { reader: Reader }
@@ -70,11 +73,19 @@ pub fn Viewer.group_of(self, state: State, id: Str) -> List<Text> {
 
 // A machine as it's known at `now`, with every section or just `only`.
 pub fn Viewer.member(self, state: State, id: Str, now: Moment, only: Str? = none) -> Member {
-  // A section is only there if the machine's latest summary has it.
+  claim if succeeds { result.id == id }
   claim if succeeds {
-    result.id == id and every name, section in result.sections {
-      state.machines.row((@owner(), id))?.read(@reader)?.summary is some(latest)
-        and latest.digest(name, now) == section.digest
+    every name: Text {
+      result.sections.get(name)?.digest
+        == if only is none or only == name { @stored_digest(state, id, name, now) } else { none }
+    }
+  }
+
+  claim if succeeds {
+    every setting: Setting {
+      if only is none or only == setting.section {
+        result.reading(setting) == @stored_reading(state, id, setting, now)
+      }
     }
   }
 
@@ -82,6 +93,10 @@ pub fn Viewer.member(self, state: State, id: Str, now: Moment, only: Str? = none
   var member = Member { id, name: machine.name, sections: Map() }
   summary = machine.summary else return member
   for name, _ in summary.digests {
+    invariant every _, section in member.sections {
+      identical(section.details, state.details.row((@owner(), section.digest))?.read(@reader))
+    }
+
     if only is some(wanted) and name != wanted { continue }
     digest = summary.digest(name, now) else continue
     details = state.details.get((@owner(), digest)).map(stored => copy @open(stored))
@@ -102,7 +117,7 @@ pub fn Viewer.fleet(self, state: State, now: Moment, only: Str? = none) -> List<
 }
 
 pub fn Viewer.decision(self, state: State, id: Str, setting: Setting) -> Decision? {
-  claim result == state.decisions.row((@owner(), id, setting.section, setting.key))?.read(@reader)
+  claim result == @stored_decision(state, id, setting)
 
   @open(try state.decisions.get((@owner(), id, setting.section, setting.key)))
 }

@@ -4,13 +4,13 @@ import json { Json }
 import server/http { Request, Response, SignedIn }
 import server/private_rows { Private }
 import server/verbs { Verbs }
-import ./access
+import ./access { Viewer }
 import ./corrections { Correction }
 import ./details
 import ./grouping { Packages }
 import ./groups
 import ./sections { Details, Digest, SectionName, Settings, Summary }
-import ./state { database, Machine }
+import ./state { database, Machine, State }
 
 pub fn add_routes(edit router: http.Router<Text>) {
   router.with(http.Options { caller_kinds: ["agent"], max_body: 2_000_000 }, group => {
@@ -49,15 +49,45 @@ fn put_summary(caller: SignedIn<Text>, request: Request, new: NewSummary) -> Res
 data Work is Json { send_details: List<Text>, corrections: List<Correction> }
 
 fn work(caller: SignedIn<Text>, request: Request) -> Work {
+  claim if succeeds {
+    any work_for(_, _, id, _) returned worked_out { id == caller.id and worked_out == result }
+  }
+
   now = Clock.now()
-  database.read(request, state => {
-    viewer = access.agent_for(state, caller.id)
-    machine = viewer.member(state, caller.id, now)
-    Work {
-      send_details: details.wanted_from(state, viewer, machine, now),
-      corrections: corrections.pending_for(state, viewer, machine),
+  database.read(
+    request,
+    state => work_for(state, access.agent_for(state, caller.id), caller.id, now),
+  )
+}
+
+fn work_for(state: State, viewer: Viewer, id: Str, now: Moment) -> Work {
+  claim if succeeds {
+    every it in result.corrections {
+      it.is_due(state, viewer, id, viewer.stored_reading(state, id, it.setting(), now))
     }
-  })
+  }
+
+  // None is left out, unless the reply is full.
+  claim if succeeds and result.corrections.sum(it => it.bytes()) < 4_000_000 {
+    every it: Correction {
+      if it.is_due(state, viewer, id, viewer.stored_reading(state, id, it.setting(), now)) {
+        result.corrections.has(it)
+      }
+    }
+  }
+
+  // Nothing else in the reply could hold a peer's value.
+  claim if succeeds {
+    every section in result.send_details {
+      viewer.stored_digest(state, id, section, now) is not none
+    }
+  }
+
+  machine = viewer.member(state, id, now)
+  Work {
+    send_details: details.wanted_from(state, viewer, machine, now),
+    corrections: corrections.pending_for(state, viewer, machine),
+  }
 }
 
 data NewDetails is Json { settings: Settings }

@@ -3,6 +3,7 @@
 import json { Json }
 import ./access { Viewer }
 import ./fleet { Member, Setting }
+import ./peers { Reading }
 import ./sections { Key, SectionName }
 import ./state { State }
 
@@ -10,7 +11,24 @@ import ./state { State }
 pub data Correction { section: SectionName, key: Key, current: Text?, desired: Text? }
 pub Correction is Json { writes_null = true }
 
-fn Correction.bytes(self) -> Int {
+pub fn Correction.setting(self) -> Setting { Setting { section: @section, key: @key } }
+
+// The owner's stored adoption has these very values, and `reading` shows the one to be replaced.
+pub spec fn Correction.is_due(
+  self,
+  state: State,
+  viewer: Viewer,
+  id: Str,
+  reading: Reading,
+) -> Bool {
+  viewer.stored_decision(state, id, @setting()) is some(approved)
+    and approved.choice is :adopt
+    and approved.value == @current
+    and approved.common == @desired
+    and reading == :known(@current)
+}
+
+pub fn Correction.bytes(self) -> Int {
   @section.size + @key.size + (@current?.size else 0) + (@desired?.size else 0)
 }
 
@@ -20,11 +38,24 @@ const full_reply_bytes = 4_000_000
 // Any that don't fit in one reply follow once these have been applied or withdrawn.
 pub fn pending_for(state: State, viewer: Viewer, machine: Member) -> List<Correction> {
   claim every it in result {
-    correction(state, viewer, machine, Setting { section: it.section, key: it.key }) == it
+    it.is_due(state, viewer, machine.id, machine.reading(it.setting()))
+  }
+
+  claim result.sum(it => it.bytes()) >= 4_000_000 or every it: Correction {
+    if it.is_due(state, viewer, machine.id, machine.reading(it.setting())) { result.has(it) }
   }
 
   var pending = List<Correction>(), bytes = 0
-  for (_, _, section, key) in state.decisions.all().under((viewer.owner(), machine.id)).keys() {
+  keys = state.decisions.all().under((viewer.owner(), machine.id)).keys()
+  for done, (_, _, section, key) in keys {
+    invariant bytes == pending.sum(it => it.bytes())
+    invariant every it: Correction {
+      if it.is_due(state, viewer, machine.id, machine.reading(it.setting()))
+          and keys[..done].has((viewer.owner(), machine.id, it.section, it.key)) {
+        pending.has(it)
+      }
+    }
+
     if bytes >= full_reply_bytes { break }
     due = correction(state, viewer, machine, Setting { section, key }) else continue
     bytes += due.bytes()
