@@ -9,6 +9,7 @@ import ./decision { Decision }
 import ./fleet { Group, Member, Section, Setting }
 import ./grouping { Placement }
 import ./peers { Reading }
+import ./sections { Details }
 import ./state { Machine, State }
 
 pub check Viewer { reader: Reader }
@@ -60,8 +61,21 @@ pub fn Viewer.placement(self, state: State, id: Str) -> Placement? {
 
 // By machine id.
 pub fn Viewer.placements(self, state: State) -> Map<Text, Placement> {
+  claim every id: Text { result.get(id) == @stored_placement(state, id) }
+
   var found = Map<Text, Placement>()
-  for row in state.placements.all().under(@owner()) { found[row.key().1] = @open(row.value()) }
+  for row in state.placements.all().under(@owner()) {
+    invariant every id: Text {
+      if _rest.rows_left().has((@owner(), id)) {
+        not found.has(id)
+      } else {
+        found.get(id) == @stored_placement(state, id)
+      }
+    }
+
+    found[row.key().1] = @open(row.value())
+  }
+
   found
 }
 
@@ -94,7 +108,7 @@ pub fn Viewer.member(self, state: State, id: Str, now: Moment, only: Str? = none
   summary = machine.summary else return member
   for name, _ in summary.digests {
     invariant every _, section in member.sections {
-      identical(section.details, state.details.row((@owner(), section.digest))?.read(@reader))
+      identical(section.details, @stored_details(state, section.digest))
     }
 
     if only is some(wanted) and name != wanted { continue }

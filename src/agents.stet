@@ -9,7 +9,7 @@ import ./corrections { Correction }
 import ./details
 import ./grouping { Packages }
 import ./groups
-import ./sections { Details, Digest, SectionName, Settings, Summary }
+import ./sections { Digest, Digested, SectionName, Settings, Summary }
 import ./state { database, Machine, State }
 
 pub fn add_routes(edit router: http.Router<Text>) {
@@ -28,12 +28,21 @@ type PackageNames = List<PackageName> where it.size <= 5_000, "can have at most 
 // If the agent failed to list the packages, its machine stays in the group that it's in.
 data NewSummary is Json { packages: PackageNames?, sections: SectionDigests }
 
-fn put_summary(caller: SignedIn<Text>, request: Request, new: NewSummary) -> Response {
+fn reported_digests(sections: SectionDigests) -> Map<Text, Digest> {
+  claim every name: Text {
+    result.get(name) == if sections.get(name) is some(some(digest)) { some(digest) } else { none }
+  }
+
   var digests = Map<Text, Digest>()
-  for section, reported in new.sections {
+  for section, reported in sections {
     if reported is some(digest) { digests[section] = digest }
   }
 
+  digests
+}
+
+fn put_summary(caller: SignedIn<Text>, request: Request, new: NewSummary) -> Response {
+  digests = reported_digests(new.sections)
   packages = new.packages.map(names => Frozen.of(Packages(names)))
   database.write(request, caller, (state, tx) => {
     viewer = access.agent_for(state, tx.user_id)
@@ -99,16 +108,15 @@ fn put_details(
   section: Str,
   new: NewDetails,
 ) -> Response {
-  sent = Frozen.of(Details { settings: new.settings })
-  digest = sent.digest()
+  sent = Digested(new.settings)
   database.write(request, caller, (state, tx) => {
     viewer = access.agent_for(state, tx.user_id)
     summary = viewer.machine(state, tx.user_id).summary
-    if not (summary is some(latest) and latest.digest(section, tx.now) == digest) {
+    if not (summary is some(latest) and latest.digest(section, tx.now) == sent.digest) {
       fail error.conflict("These settings don't match your latest summary.", code: "wrong_digest")
     }
 
-    details.save(edit state, viewer, digest, sent)
+    details.save(edit state, viewer, sent)
     http.empty(204)
   })
 }

@@ -4,7 +4,7 @@ import server/private_rows { Private }
 import ./access { Viewer }
 import ./fleet { Member }
 import ./grouping { quorum }
-import ./sections { Details, Summary }
+import ./sections { Digested, Summary }
 import ./state { State }
 
 // `group` has the summaries of a machine's whole group, including its own.
@@ -25,9 +25,11 @@ pub fn wanted_from(state: State, viewer: Viewer, machine: Member, now: Moment) -
   })
 }
 
-pub fn save(edit state: State, viewer: Viewer, digest: Str, details: Frozen<Details>) {
-  key = (viewer.owner(), digest)
-  if not state.details.has(key) { state.details.insert(key, Private(viewer.owner(), details)) }
+pub fn save(edit state: State, viewer: Viewer, sent: Digested) {
+  key = (viewer.owner(), sent.digest[..])
+  if not state.details.has(key) {
+    state.details.insert(key, Private(viewer.owner(), sent.details))
+  }
 }
 
 // Call this after replacing or removing a summary, to delete the details that only it referred to.

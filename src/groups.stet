@@ -19,6 +19,12 @@ pub fn regroup(edit state: State, edit tx: Tx, viewer: Viewer, packages: Frozen<
   owner = viewer.owner()
   state.placements.put((owner, tx.user_id), Private(owner, Placement { group, packages }))
   for id in strays {
+    invariant every anyone: Viewer, other: Text {
+      other == tx.user_id
+        or anyone.stored_placement(state, other)?.packages
+          == anyone.stored_placement(old state, other)?.packages
+    }
+
     state.placements.put((owner, id), Private(owner, Placement { ..fleet[id], group }))
   }
 }

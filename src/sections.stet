@@ -48,6 +48,18 @@ pub fn Details.digest(self) -> Text {
   codec.hex(hash.digest())
 }
 
+// Details with their digest, which is worked out before a change so as not to hold up other
+// writers.
+pub type Digested { pub readonly details: Frozen<Details>, pub readonly digest: Text }
+  claim @digest == @details.digest()
+
+pub fn Digested.new(take settings: Settings) -> Digested {
+  claim identical(result.details.settings, old settings)
+
+  details = Frozen.of(Details { settings })
+  Digested { details, digest: details.digest() }
+}
+
 // Roughly the bytes of memory that these take, for the fleet's quota.
 pub fn Details.weight(self) -> Size {
   256 + @settings.map((key, value) => 64 + key.size + value.size).sum()

@@ -4,6 +4,8 @@ import error
 import server/private_rows { Private }
 import server/saved_state { Tx }
 import server/store
+import ./access { Viewer }
+import ./changes
 import ./decision { Decision }
 import ./grouping { Placement }
 import ./sections { Details, Summary }
@@ -159,6 +161,18 @@ pub State is saved_state.Stored {
       decisions.count_under(tx.user_id) <= 50_000,
       message: "A fleet can have at most 50,000 decisions.",
     )
+
+    // These look inside the rows, so they're proved for every route and never run. The `if` leaves
+    // out the tests that break a rule on purpose.
+    if not tx.skips_proof {
+      proved require every viewer: Viewer, digest: Text {
+        changes.details_match_digest(before, after, viewer, digest)
+      }
+
+      proved require every viewer: Viewer, id: Text {
+        changes.only_own_agent_reports(before, after, viewer, id, tx.user_id, tx.now)
+      }
+    }
   }
 }
 

@@ -2,9 +2,21 @@
 // these, so they read the tables directly and mustn't share the code that they judge.
 part of access
 
+pub spec fn Viewer.stored_machine(self, state: State, id: Str) -> Machine? {
+  state.machines.row((@reader.owner, id))?.read(@reader)
+}
+
+pub spec fn Viewer.stored_placement(self, state: State, id: Str) -> Placement? {
+  state.placements.row((@reader.owner, id))?.read(@reader)
+}
+
+pub spec fn Viewer.stored_details(self, state: State, digest: Str) -> Frozen<Details>? {
+  state.details.row((@reader.owner, digest))?.read(@reader)
+}
+
 // The digest in a machine's latest summary, unless that's a week old.
 pub spec fn Viewer.stored_digest(self, state: State, id: Str, section: Str, now: Moment) -> Text? {
-  summary = try state.machines.row((@reader.owner, id))?.read(@reader)?.summary
+  summary = try @stored_machine(state, id)?.summary
   if now - summary.at < 168h { summary.digests.get(section) } else { none }
 }
 
@@ -17,7 +29,7 @@ pub spec fn Viewer.stored_reading(
   now: Moment,
 ) -> Reading {
   digest = @stored_digest(state, id, setting.section, now) else return :unknown
-  details = state.details.row((@reader.owner, digest))?.read(@reader) else return :awaited
+  details = @stored_details(state, digest) else return :awaited
   :known(details.settings.get(setting.key))
 }
 

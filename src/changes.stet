@@ -1,0 +1,37 @@
+// What a change may put inside a fleet's rows. `State.rules` has each of these proved for every
+// route, fleet and row.
+import ./access { Viewer }
+import ./state { State }
+
+// So no agent can put words in another's mouth.
+pub spec fn details_match_digest(before: State, after: State, viewer: Viewer, digest: Str) -> Bool {
+  details = viewer.stored_details(after, digest) else return true
+  identical(some(details), viewer.stored_details(before, digest)) or details.digest() == digest
+}
+
+// A machine's summary and packages come from its own agent, which can't date a summary, or change
+// its machine's name or key.
+pub spec fn only_own_agent_reports(
+  before: State,
+  after: State,
+  viewer: Viewer,
+  id: Str,
+  user_id: Str,
+  now: Moment,
+) -> Bool {
+  was = viewer.stored_machine(before, id)
+  keeps_machine = match viewer.stored_machine(after, id) {
+    none => true
+    some(machine) => {
+      (identical(machine.summary, was?.summary) or (user_id == id and machine.summary?.at == now))
+        and (user_id == viewer.owner()
+          or (machine.name == was?.name and machine.key_hash == was?.key_hash))
+    }
+  }
+
+  packages = viewer.stored_placement(after, id)?.packages
+  keeps_machine
+    and (user_id == id
+      or packages is none
+      or packages == viewer.stored_placement(before, id)?.packages)
+}
