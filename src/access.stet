@@ -6,7 +6,7 @@ import server/http
 import server/private_rows { Private, Reader }
 import server/saved_state { Tx }
 import ./decision { Decision }
-import ./fleet { Group, Member, Section, Setting }
+import ./fleet { Finding, Group, Member, Section, Setting }
 import ./grouping { Placement }
 import ./peers { Reading }
 import ./sections { Details }
@@ -95,13 +95,7 @@ pub fn Viewer.member(self, state: State, id: Str, now: Moment, only: Str? = none
     }
   }
 
-  claim if succeeds {
-    every setting: Setting {
-      if only is none or only == setting.section {
-        result.reading(setting) == @stored_reading(state, id, setting, now)
-      }
-    }
-  }
+  claim if succeeds { @has_stored_readings(state, result, now, only) }
 
   machine = @machine(state, id)
   var member = Member { id, name: machine.name, sections: Map() }
@@ -121,8 +115,33 @@ pub fn Viewer.member(self, state: State, id: Str, now: Moment, only: Str? = none
 }
 
 pub fn Viewer.fleet(self, state: State, now: Moment, only: Str? = none) -> List<Group> {
+  claim if succeeds { @is_stored_fleet(state, result, now, only) }
+
   var groups = Map<Text, Group>()
-  for id, placement in @placements(state) {
+  placements = @placements(state)
+  for id, placement in placements {
+    invariant every key, group in groups { group.id == key }
+    invariant every other: Text {
+      if not _rest.has(other) and @stored_placement(state, other) is some(placed) {
+        groups.has(placed.group)
+      }
+    }
+
+    invariant every key, group in groups {
+      every other: Text {
+        group.members.count(member => member.id == other)
+          == if not _rest.has(other) and @stored_placement(state, other)?.group == key {
+            1
+          } else {
+            0
+          }
+      }
+    }
+
+    invariant every _, group in groups {
+      every member in group.members { @has_stored_readings(state, member, now, only) }
+    }
+
     edit group = groups.get_or_insert(placement.group, Group { id: placement.group, members: [] })
     group.members.push(@member(state, id, now, only))
   }

@@ -37,6 +37,10 @@ fn Cursor.rank(self) -> Rank { (@share, @agreeing, @section[..], @key[..], @grou
 data Wanted is http.Query { machine: Text? = none, from: Text = "", limit: PageSize = 50 }
 
 fn list(caller: SignedIn<Text>, request: Request, wanted: Wanted) -> Page<Finding> {
+  claim if succeeds {
+    any page_of(_, viewer, _, _, _) returned page { viewer.owner() == caller.id and page == result }
+  }
+
   now = Clock.now()
   after = paging.decode_cursor<Cursor>(wanted.from)
   database.read(request, state => {
@@ -53,6 +57,10 @@ fn page_of(
   wanted: Wanted,
   after: Cursor?,
 ) -> Page<Finding> {
+  claim if succeeds {
+    every found in result.items { viewer.stands(state, found, now, none) }
+  }
+
   groups = viewer.fleet(state, now)
   var items = List<Finding>(), last: Cursor? = none
   for norm in Survey(groups).norms {

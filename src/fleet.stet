@@ -34,8 +34,8 @@ pub data Finding {
   machine: Text,
   name: Text,
   group: Text,
-  section: Text,
-  key: Text,
+  section: SectionName,
+  key: Key,
   value: Text?,
   common: Text?,
   peers: Count,
@@ -43,28 +43,42 @@ pub data Finding {
 
 pub Finding is Json { writes_null = true }
 
-// Returns none unless the member at `at` is odd for not having `common`.
-pub fn Group.finding(self, at: Size, setting: Setting, common: Text?) -> Finding? {
-  require at < @members.size
-  claim if result is some(found) {
-    found.machine == @members[at].id
-      and found.section == setting.section
-      and found.key == setting.key
-      and found.common == common
-      and found.value != common
-      and @members[at].reading(setting) == :known(found.value)
+pub fn Finding.setting(self) -> Setting { Setting { section: @section, key: @key } }
+
+// All that `found` says is true of this group, and most of the machines that reported agree.
+pub spec fn Group.bears_out(self, found: Finding) -> Bool {
+  setting = found.setting()
+  is_odd = found.group == @id and found.value != found.common and any it in @members {
+    it.id == found.machine and it.reading(setting) == :known(found.value)
   }
 
   // The machine itself differs, but isn't one of its own peers.
-  claim if result is some(found) {
-    found.peers.agree == @members.count(it => it.reading(setting) == :known(common))
-      and found.peers.disagree == @members.count(it => it.reading(setting).differs_from(common)) - 1
-      and found.peers.unknown == @members.count(it => not it.sections.has(setting.section))
-      and found.peers.awaited == @members.count(it => it.reading(setting) is :awaited)
-  }
+  is_counted = found.peers.agree
+      == @members.count(it => it.reading(setting) == :known(found.common))
+    and found.peers.disagree
+      == @members.count(it => it.reading(setting).differs_from(found.common)) - 1
+    and found.peers.unknown == @members.count(it => not it.sections.has(setting.section))
+    and found.peers.awaited == @members.count(it => it.reading(setting) is :awaited)
+
+  is_odd
+    and is_counted
+    and 2 * found.peers.agree > @members.count(it => it.sections.has(setting.section))
+}
+
+// Returns none unless the member at `at` is odd for not having `common`.
+pub fn Group.finding(self, at: Size, setting: Setting, common: Text?) -> Finding? {
+  require at < @members.size
+  claim (result is not none)
+    == (@members[at].reading(setting).differs_from(common)
+      and 2 * @members.count(it => it.reading(setting) == :known(common))
+        > @members.count(it => it.sections.has(setting.section)))
 
   claim if result is some(found) {
-    2 * found.peers.agree > @members.count(it => it.sections.has(setting.section))
+    found.machine == @members[at].id
+      and found.setting() == setting
+      and found.common == common
+      and @members[at].reading(setting) == :known(found.value)
+      and @bears_out(found)
   }
 
   member = @members[at]
@@ -72,6 +86,17 @@ pub fn Group.finding(self, at: Size, setting: Setting, common: Text?) -> Finding
   :known(value) = own else return none
   var others = @members.map(it => it.reading(setting))
   others.remove(at)
+  prove others.count(it => it == :known(common))
+    == @members.count(it => it.reading(setting) == :known(common))
+      - if value == common { 1 } else { 0 }
+  prove others.count(it => it is :known(other) and other != common)
+    == @members.count(it => it.reading(setting).differs_from(common))
+      - if value == common { 0 } else { 1 }
+  prove others.count(it => it == :unknown)
+    == @members.count(it => not it.sections.has(setting.section))
+  prove others.count(it => it == :awaited) == @members.count(it => it.reading(setting) is :awaited)
+  prove @members.count(it => it.sections.has(setting.section))
+    == @members.size - @members.count(it => not it.sections.has(setting.section))
   Finding {
     machine: member.id,
     name: member.name,

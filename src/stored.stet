@@ -36,3 +36,56 @@ pub spec fn Viewer.stored_reading(
 pub spec fn Viewer.stored_decision(self, state: State, id: Str, setting: Setting) -> Decision? {
   state.decisions.row((@reader.owner, id, setting.section, setting.key))?.read(@reader)
 }
+
+// `group` has each machine that's stored as being in it, once, and no others.
+pub spec fn Viewer.has_stored_members(self, state: State, group: Group) -> Bool {
+  every id: Text {
+    group.members.count(member => member.id == id)
+      == if @stored_placement(state, id)?.group == group.id { 1 } else { 0 }
+  }
+}
+
+pub spec fn Viewer.has_stored_readings(
+  self,
+  state: State,
+  member: Member,
+  now: Moment,
+  only: Str?,
+) -> Bool {
+  every setting: Setting {
+    if only is none or only == setting.section {
+      member.reading(setting) == @stored_reading(state, member.id, setting, now)
+    }
+  }
+}
+
+// `groups` is the whole fleet as it stands at `now`, with every section or just `only`.
+pub spec fn Viewer.is_stored_fleet(
+  self,
+  state: State,
+  groups: [Group],
+  now: Moment,
+  only: Str?,
+) -> Bool {
+  has_every_group = every id: Text {
+    if @stored_placement(state, id) is some(placement) {
+      groups.any(it => it.id == placement.group)
+    }
+  }
+
+  has_none_twice = every i in 0..groups.size {
+    every j in 0..i { groups[i].id != groups[j].id }
+  }
+
+  has_every_group and has_none_twice and every group in groups {
+    @has_stored_members(state, group)
+      and every member in group.members { @has_stored_readings(state, member, now, only) }
+  }
+}
+
+// `found` is a true finding about the fleet as it stands at `now`.
+pub spec fn Viewer.stands(self, state: State, found: Finding, now: Moment, only: Str?) -> Bool {
+  any groups: List<Group> {
+    @is_stored_fleet(state, groups, now, only) and any group in groups { group.bears_out(found) }
+  }
+}
