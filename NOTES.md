@@ -7,6 +7,9 @@
   that the owner saw. A machine that later takes a third value is not corrected without a new one.
 - **When has a silent agent "failed to report"?** Here after seven days, so that dead machines
   can't outvote live ones. A fleet that reports less often needs a longer time.
+- **Should an owner be able to mark a setting as unique?** Reports alone can't tell three clones
+  called localhost from three machines that rightly use port 22 (rule 4). For now the owner accepts
+  each such finding, or has the agents leave the setting out.
 
 ## What must always hold
 1. A majority alone never changes my machine. Its agent gets a correction only if I approved that
@@ -14,8 +17,11 @@
 2. A finding tells me exactly how many peers agree and how many disagree.
 3. A section that an agent failed to report is unknown. It counts for neither side, and is never
    taken to mean that its settings are missing.
-4. I'm never told to give a machine a minority's value, or a value that's naturally unique, such as
-   another machine's hostname.
+4. I'm never told to give a machine a minority's value, a value that one machine has to itself, or
+   any value for a setting that my fleet's reports show to be naturally unique, such as a hostname.
+   The reports can't always show that. If a group is called localhost, localhost, localhost, web3
+   and web4, and no other group's details outweigh it, web3 and web4 are each told that localhost is
+   the common value. Rule 1 still holds.
 5. Nobody else sees or changes my fleet, and an agent speaks only for its own machine.
 6. A decision that the service acknowledged isn't lost.
 

@@ -85,6 +85,9 @@ is the last page's `next`. An error is `{error, message}`.
   `awaited`, or are `unknown`. The higher the share that agrees, the higher it ranks.
 - **A setting is naturally unique** if most machines have a value that no peer shares, over all the
   groups that have the setting and the details of at least three machines. It gets no findings.
+  That's all that the service knows of hostnames, so one that most machines share looks like any
+  other norm. With localhost, localhost, localhost, web3 and web4, and no other details that
+  outweigh them, web3 and web4 each get a finding whose common value is localhost. Accept those.
 - **A decision** covers one value on one machine. An acceptance is `accepted` while the machine has
   that value. An adoption is `pending`, and sent as a correction, whenever it does, and `applied`
   once it has the adopted one. With any other value either has `lapsed`, and without the section's

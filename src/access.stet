@@ -11,6 +11,7 @@ import ./grouping { Placement }
 import ./peers { Reading }
 import ./sections { Details }
 import ./state { Machine, State }
+import ./uniqueness
 
 pub check Viewer { reader: Reader }
 
@@ -116,6 +117,9 @@ pub fn Viewer.member(self, state: State, id: Str, now: Moment, only: Str? = none
 
 pub fn Viewer.fleet(self, state: State, now: Moment, only: Str? = none) -> List<Group> {
   claim if succeeds { @is_stored_fleet(state, result, now, only) }
+  claim if succeeds {
+    every group in result { group.is_consistent() }
+  }
 
   var groups = Map<Text, Group>()
   placements = @placements(state)

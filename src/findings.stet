@@ -7,6 +7,7 @@ import ./fleet { Finding, Group, Setting }
 import ./paging { Page, PageSize }
 import ./state { database, State }
 import ./survey { Rank, Survey }
+import ./uniqueness
 
 pub fn add_routes(edit router: http.Router<Text>) {
   // These compare a whole fleet, which may be at its quota of details.
@@ -95,6 +96,14 @@ fn page_of(
 
 // The finding about one setting on one machine, whether or not it has been settled.
 pub fn find(groups: [Group], machine_id: Str, setting: Setting) -> Finding? {
+  proved require every group in groups { group.is_consistent() }
+  claim if result is some(found) {
+    found.machine == machine_id
+      and found.setting() == setting
+      and not uniqueness.is_unique(groups, setting)
+      and any group in groups { group.bears_out(found) }
+  }
+
   for norm in Survey(groups, setting).norms {
     group = groups[norm.group]
     at = group.members.find_where(member => member.id == machine_id) else continue

@@ -16,6 +16,17 @@ pub data Member { id: Text, name: Text, sections: Map<Text, Section> }
 // The members are in the order of their ids.
 pub data Group { id: Text, members: List<Member> }
 
+// Machines that have the same digest have the same details.
+pub spec fn Group.is_consistent(self) -> Bool {
+  every a in @members, b in @members, name: Text {
+    if a.sections.get(name) is some(first)
+        and b.sections.get(name) is some(second)
+        and first.digest == second.digest {
+      identical(first.details, second.details)
+    }
+  }
+}
+
 pub fn Member.reading(self, setting: Setting) -> Reading {
   claim (result is :unknown) == not @sections.has(setting.section)
   claim if @sections.get(setting.section)?.details is some(details) {

@@ -278,6 +278,26 @@ test "a value that's naturally unique can't be adopted" with scenarios {
   })
 }
 
+// This is the limit of rule 4 in NOTES.md.
+test "a hostname that most clones share looks like a norm, until other machines show otherwise"
+    with scenarios {
+  with_server(() => {
+    ann = sign_up("ann")
+    web = surveyed(ann, "web", ["a=localhost", "a=localhost", "a=localhost", "a=web3", "a=web4"])
+    expect findings(ann)
+      == ["web3 a=web3, not localhost: 3/1/0/0", "web4 a=web4, not localhost: 3/1/0/0"]
+    expect web.all(agent => agent.corrections() == [])
+
+    // Only the details that have arrived are evidence.
+    hosts: List<Text> = ["a=db0", "a=db1", "a=db2"]
+    db = summarized(ann, "db", hosts)
+    expect findings(ann).size == 2
+    for i, agent in db { agent.answer([("sshd", hosts[i])]) }
+    expect findings(ann) == []
+    expect decide(ann, "adopt", web[3], "web3", "localhost").status() == 409
+  })
+}
+
 test "when an oddity is accepted and adopted at once, only one of those succeeds" with scenarios {
   with_server(() => {
     ann = sign_up("ann")

@@ -52,7 +52,11 @@ pub spec fn Viewer.has_stored_readings(
   now: Moment,
   only: Str?,
 ) -> Bool {
-  every setting: Setting {
+  has_own_details = every _, section in member.sections {
+    identical(section.details, @stored_details(state, section.digest))
+  }
+
+  has_own_details and every setting: Setting {
     if only is none or only == setting.section {
       member.reading(setting) == @stored_reading(state, member.id, setting, now)
     }
@@ -86,6 +90,8 @@ pub spec fn Viewer.is_stored_fleet(
 // `found` is a true finding about the fleet as it stands at `now`.
 pub spec fn Viewer.stands(self, state: State, found: Finding, now: Moment, only: Str?) -> Bool {
   any groups: List<Group> {
-    @is_stored_fleet(state, groups, now, only) and any group in groups { group.bears_out(found) }
+    @is_stored_fleet(state, groups, now, only)
+      and not uniqueness.is_unique(groups, found.setting())
+      and any group in groups { group.bears_out(found) }
   }
 }

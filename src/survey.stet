@@ -1,8 +1,12 @@
-// Finds what's normal in each group, and ranks those norms. This only proposes where to look. Each
-// finding is then decided and counted by peers.stet.
-import ./fleet { Group, Setting }
+// Finds what's normal in each group, and ranks those norms. It's proved to leave out the settings
+// that are naturally unique. Otherwise it only proposes where to look, and each finding is then
+// decided and counted by peers.stet.
+part proofs/survey
+
+import ./fleet { Group, Member, Setting }
 import ./grouping { quorum }
 import ./sections { Details }
+import ./uniqueness
 
 // A value that most of a group has, and that some machine there is known not to. `group` is a
 // position in the fleet, and `reporting` counts the machines there that reported the section.
@@ -28,10 +32,30 @@ fn Spread.is_unique(self) -> Bool { 2 * @lone > @compared }
 // The norms are strongest first, and none of them is about a setting that's in `unique`.
 pub data Survey { norms: List<Norm> = [], unique: List<(Setting, Spread)> = [] }
 
+pub spec fn Survey.is_true_of(self, groups: [Group]) -> Bool {
+  (every norm in @norms { not uniqueness.is_unique(groups, norm.setting) })
+    and every (setting, spread) in @unique {
+      uniqueness.is_unique(groups, setting)
+        and spread.lone == uniqueness.lone_in_fleet(groups, setting)
+        and spread.compared == uniqueness.compared_in_fleet(groups, setting)
+    }
+}
+
 // Surveys every setting, or just `only`.
 pub fn Survey.new(groups: [Group], only: Setting? = none) -> Survey {
+  proved require every group in groups { group.is_consistent() }
+  claim result.is_true_of(groups)
+  claim if only is some(setting) {
+    every norm in result.norms { norm.setting == setting }
+  }
+
   var survey = Survey {}
   for section in section_names(groups) {
+    invariant survey.is_true_of(groups)
+    invariant if only is some(setting) {
+      every norm in survey.norms { norm.setting == setting }
+    }
+
     if only is none or only?.section == section { survey.add_section(groups, section, only?.key) }
   }
 
@@ -39,14 +63,61 @@ pub fn Survey.new(groups: [Group], only: Setting? = none) -> Survey {
   survey
 }
 
+spec fn is_surveyed(setting: Setting, section: Str, only_key: Str?) -> Bool {
+  setting.section == section and (only_key is none or only_key == setting.key[..])
+}
+
 fn Survey.add_section(edit self, groups: [Group], section: Str, only_key: Str?) {
+  proved require every group in groups { group.is_consistent() }
+  claim if (old self).is_true_of(groups) { @is_true_of(groups) }
+  claim every norm in @norms {
+    (old @norms).has(norm) or is_surveyed(norm.setting, section, only_key)
+  }
+
   var norms = List<Norm>(), spreads = Map<Text, Spread>()
   for at, group in groups {
+    invariant every norm in norms { is_surveyed(norm.setting, section, only_key) }
+    invariant every key, _ in spreads { only_key is none or only_key == key[..] }
+    invariant every setting: Setting {
+      if is_surveyed(setting, section, only_key) {
+        (spreads.get(setting.key)?.lone else 0) == uniqueness.lone_in_fleet(groups[..at], setting)
+          and (spreads.get(setting.key)?.compared else 0)
+            == uniqueness.compared_in_fleet(groups[..at], setting)
+      }
+    }
+
     versions = versions_of(group, section)
     known = versions.sum(version => version.machines)
     if known < quorum { continue }
     reporting = group.members.count(member => member.sections.has(section))
-    for key, tally in tallies(versions, only_key) {
+    popularity = popularity_of(versions, only_key)
+    found = tallies(popularity)
+    prove every setting: Setting {
+      if is_surveyed(setting, section, only_key) {
+        found.has(setting.key) == uniqueness.is_evidence(group, setting)
+          and (found.get(setting.key)?.lone else 0) == uniqueness.lone(group, setting)
+      }
+    } by {
+      tallies_count_lone_machines(popularity, group, setting)
+    }
+
+    prove every key, _ in found { only_key is none or only_key == key }
+
+    for key, tally in found {
+      invariant every norm in norms { is_surveyed(norm.setting, section, only_key) }
+      invariant every k, _ in spreads { only_key is none or only_key == k[..] }
+      invariant every setting: Setting {
+        if is_surveyed(setting, section, only_key) {
+          is_added = found.has(setting.key) and not _rest.has(setting.key)
+          (spreads.get(setting.key)?.lone else 0)
+              == uniqueness.lone_in_fleet(groups[..at], setting)
+                + (if is_added { uniqueness.lone(group, setting) } else { 0 })
+            and (spreads.get(setting.key)?.compared else 0)
+              == uniqueness.compared_in_fleet(groups[..at], setting)
+                + (if is_added { known } else { 0 })
+        }
+      }
+
       edit spread = spreads.get_or_insert(key, Spread {})
       spread.lone += tally.lone
       spread.compared += known
@@ -78,9 +149,44 @@ fn section_names(groups: [Group]) -> Set<Text> {
 // One version of a section's details, and how many of a group's machines have it.
 data Version { details: Frozen<Details>, machines: Size }
 
+spec fn holders_in(versions: [Version], key: Str, value: Str) -> Int {
+  versions.sum(it => if it.details.settings.get(key) is some(own) and own == value {
+    it.machines
+  } else {
+    0
+  })
+}
+
 fn versions_of(group: Group, section: Str) -> List<Version> {
+  proved require group.is_consistent()
+  claim every it in result { it.machines > 0 }
+  claim result.sum(it => it.machines) == uniqueness.with_details(group, section)
+  claim every setting: Setting, value: Text {
+    if setting.section == section {
+      holders_in(result, setting.key, value) == uniqueness.holders(group, setting, value)
+    }
+  }
+
   var versions = Map<Text, Version>()
-  for member in group.members {
+  for done, member in group.members {
+    invariant every digest, version in versions {
+      version.machines > 0 and any it in group.members {
+        it.sections.get(section) is some(same)
+          and same.digest == digest
+          and identical(same.details, some(version.details))
+      }
+    }
+
+    invariant versions.values().sum(it => it.machines)
+      == group.members[..done].count(it => it.sections.get(section)?.details is not none)
+    invariant every setting: Setting, value: Text {
+      if setting.section == section {
+        holders_in(versions.values(), setting.key, value) == group.members[..done].count(
+          it => it.reading(setting) is :known(some(own)) and own == value
+        )
+      }
+    }
+
     reported = member.sections.get(section) else continue
     details = reported.details else continue
     versions.get_or_insert(reported.digest, Version { details, machines: 0 }).machines += 1
@@ -93,21 +199,73 @@ fn versions_of(group: Group, section: Str) -> List<Version> {
 // themselves, and its most popular value.
 data Tally { holders: Int = 0, lone: Int = 0, leader: Str = "", followers: Int = 0 }
 
-// Machines that lack a setting aren't visited, so the work grows with the details that are stored,
-// and not with settings times machines.
-fn tallies(versions: [Version], only_key: Str?) -> Map<Str, Tally> {
+// How many machines have each key with each value. Machines that lack a setting aren't visited, so
+// the work grows with the details that are stored, and not with settings times machines.
+fn popularity_of(versions: [Version], only_key: Str?) -> Map<(Str, Str), Int> {
   from versions
+  proved require every it in versions { it.machines > 0 }
+  claim every _, machines in result { machines > 0 }
+  claim every key: Text, value: Text {
+    (result.get((key[..], value[..])) else 0)
+      == if only_key is none or only_key == key[..] { holders_in(versions, key, value) } else { 0 }
+  }
 
   var popularity = Map<(Str, Str), Int>()
-  for version in versions {
+  for done, version in versions {
+    invariant every _, machines in popularity { machines > 0 }
+    invariant every k: Text, v: Text {
+      (popularity.get((k[..], v[..])) else 0)
+        == if only_key is none or only_key == k[..] {
+          holders_in(versions[..done], k, v)
+        } else {
+          0
+        }
+    }
+
     for key, value in version.details.settings {
+      invariant every _, machines in popularity { machines > 0 }
+      invariant every k: Text, v: Text {
+        (popularity.get((k[..], v[..])) else 0)
+          == if only_key is none or only_key == k[..] {
+            holders_in(versions[..done], k, v)
+              + if not _rest.has(k) and version.details.settings.get(k) is some(own) and own == v {
+                version.machines
+              } else {
+                0
+              }
+          } else {
+            0
+          }
+      }
+
       if only_key is some(wanted) and key != wanted { continue }
       popularity.get_or_insert((key[..], value[..]), 0) += version.machines
     }
   }
 
+  popularity
+}
+
+fn tallies(popularity: Map<(Str, Str), Int>) -> Map<Str, Tally> {
+  from popularity
+  claim every key: Text {
+    result.has(key) == popularity.any((pair, _) => pair.0 == key)
+  }
+
+  claim every key, tally in result {
+    tally.lone == popularity.count((pair, machines) => pair.0 == key and machines == 1)
+  }
+
   var found = Map<Str, Tally>()
+  spec var done = 0
   for (key, value), machines in popularity {
+    invariant done + _rest.size() == popularity.size
+    invariant every k: Text {
+      (found.get(k)?.lone else 0)
+        == popularity.entry_list()[..done].count(it => it.key.0 == k and it.value == 1)
+    }
+
+    spec done += 1
     edit tally = found.get_or_insert(key, Tally {})
     tally.holders += machines
     if machines == 1 { tally.lone += 1 }
