@@ -1,6 +1,7 @@
 // What a change may put inside a fleet's rows. `State.rules` has each of these proved for every
 // route, fleet and row.
 import ./access { Viewer }
+import ./fleet { Finding, Setting }
 import ./state { State }
 
 // So no agent can put words in another's mouth.
@@ -34,4 +35,23 @@ pub spec fn only_own_agent_reports(
     and (user_id == id
       or packages is none
       or packages == viewer.stored_placement(before, id)?.packages)
+}
+
+// A decision is only saved for a finding that stands at that moment, with the same two values.
+pub spec fn decision_answers_finding(
+  before: State,
+  after: State,
+  viewer: Viewer,
+  id: Str,
+  setting: Setting,
+  now: Moment,
+) -> Bool {
+  decision = viewer.stored_decision(after, id, setting) else return true
+  decision == viewer.stored_decision(before, id, setting) or any found: Finding {
+    found.machine == id
+      and found.setting() == setting
+      and found.value == decision.value
+      and found.common == decision.common
+      and viewer.stands(before, found, now, setting.section)
+  }
 }

@@ -3,6 +3,7 @@ import error
 import json { Json }
 import server/http { Created, Reply, Request, Response, SignedIn }
 import server/private_rows { Private }
+import server/saved_state { Tx }
 import server/verbs { Verbs }
 import ./access { Viewer }
 import ./decision { Choice, Decision, Status }
@@ -66,27 +67,52 @@ data NewDecision is Json {
   choice: Choice,
 }
 
+fn NewDecision.setting(self) -> Setting { Setting { section: @section, key: @key } }
+
 fn decide(caller: SignedIn<Text>, request: Request, new: NewDecision) -> Response {
+  claim before save(_, _, asked) { asked == new }
+
+  database.write(request, caller, (state, tx) => Created(save(edit state, edit tx, new)).respond())
+}
+
+fn save(edit state: State, edit tx: Tx, new: NewDecision) -> DecisionView {
+  // It saves just what the owner sent, and leaves their other decisions alone.
+  claim if succeeds {
+    every viewer: Viewer {
+      if viewer.owner() == tx.user_id {
+        viewer.stored_decision(state, new.machine, new.setting()) is some(saved)
+          and saved.choice == new.choice
+          and some(saved.value) == new.value
+          and some(saved.common) == new.common
+      }
+    }
+  }
+
+  claim if succeeds {
+    state.decisions.differs_only_at(
+      old state.decisions,
+      (tx.user_id, new.machine, new.section, new.key),
+    )
+  }
+
   value = error.check_field("value", new.value, "is needed")
   common = error.check_field("common", new.common, "is needed")
-  setting = Setting { section: new.section, key: new.key }
-  database.write(request, caller, (state, tx) => {
-    viewer = access.writer_for(tx)
-    _ = viewer.machine(state, new.machine)
-    if viewer.decision(state, new.machine, setting)?.settles(value, common) == true {
-      fail error.conflict("Withdraw the earlier decision first.", code: "already_decided")
-    }
+  setting = new.setting()
+  viewer = access.writer_for(tx)
+  _ = viewer.machine(state, new.machine)
+  if viewer.decision(state, new.machine, setting)?.settles(value, common) == true {
+    fail error.conflict("Withdraw the earlier decision first.", code: "already_decided")
+  }
 
-    current = findings.find(viewer.fleet(state, tx.now, setting.section), new.machine, setting)
-    if not (current is some(finding) and finding.value == value and finding.common == common) {
-      fail error.conflict("There's no such finding now.", code: "stale_finding")
-    }
+  current = findings.find(viewer.fleet(state, tx.now, setting.section), new.machine, setting)
+  if not (current is some(finding) and finding.value == value and finding.common == common) {
+    fail error.conflict("There's no such finding now.", code: "stale_finding")
+  }
 
-    key: DecisionKey = (tx.user_id, new.machine, new.section, new.key)
-    decision = Decision { id: tx.new_id(), choice: new.choice, value, common, at: tx.now }
-    state.decisions.put(key, Private(tx.user_id, decision))
-    Created(view(state, viewer, key, decision, tx.now)).respond()
-  })
+  key: DecisionKey = (tx.user_id, new.machine, new.section, new.key)
+  decision = Decision { id: tx.new_id(), choice: new.choice, value, common, at: tx.now }
+  state.decisions.put(key, Private(tx.user_id, decision))
+  view(state, viewer, key, decision, tx.now)
 }
 
 data Wanted is http.Query { machine: Text? = none, from: Text = "", limit: PageSize = 50 }

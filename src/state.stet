@@ -7,6 +7,7 @@ import server/store
 import ./access { Viewer }
 import ./changes
 import ./decision { Decision }
+import ./fleet { Setting }
 import ./grouping { Placement }
 import ./sections { Details, Summary }
 
@@ -171,6 +172,10 @@ pub State is saved_state.Stored {
 
       proved require every viewer: Viewer, id: Text {
         changes.only_own_agent_reports(before, after, viewer, id, tx.user_id, tx.now)
+      }
+
+      proved require every viewer: Viewer, id: Text, setting: Setting {
+        changes.decision_answers_finding(before, after, viewer, id, setting, tx.now)
       }
     }
   }
