@@ -22,7 +22,10 @@
    The reports can't always show that. If a group is called localhost, localhost, localhost, web3
    and web4, and no other group's details outweigh it, web3 and web4 are each told that localhost is
    the common value. Rule 1 still holds.
-5. Nobody else sees or changes my fleet, and an agent speaks only for its own machine.
+5. Nobody else sees or changes my fleet, and an agent speaks only for its own machine. It's shown
+   none of its peers' values, apart from one that I adopted for it. From what it's asked for, it can
+   tell whether its group disagrees about a section, and whether the fleet has the details for a
+   digest that it reports. So it can confirm a guess at a peer's whole section.
 6. A decision that the service acknowledged isn't lost.
 
 ## Other rules

@@ -99,20 +99,15 @@ pub fn Viewer.member(self, state: State, id: Str, now: Moment, only: Str? = none
   claim if succeeds { @has_stored_readings(state, result, now, only) }
 
   machine = @machine(state, id)
-  var member = Member { id, name: machine.name, sections: Map() }
-  summary = machine.summary else return member
-  for name, _ in summary.digests {
-    invariant every _, section in member.sections {
-      identical(section.details, @stored_details(state, section.digest))
-    }
+  digests = machine.summary?.known_digests(now, only) else []
 
-    if only is some(wanted) and name != wanted { continue }
-    digest = summary.digest(name, now) else continue
+  // The proof in privacy.stet can follow a list's `map` through the details, but not a loop.
+  known = digests.map(((name, digest)) => {
     details = state.details.get((@owner(), digest)).map(stored => copy @open(stored))
-    member.sections[name] = Section { digest, details }
-  }
+    (copy name, Section { digest, details })
+  })
 
-  member
+  Member { id, name: machine.name, sections: Map.of_pairs(known) }
 }
 
 pub fn Viewer.fleet(self, state: State, now: Moment, only: Str? = none) -> List<Group> {

@@ -55,7 +55,7 @@ fn put_summary(caller: SignedIn<Text>, request: Request, new: NewSummary) -> Res
   })
 }
 
-data Work is Json { send_details: List<Text>, corrections: List<Correction> }
+pub data Work is Json { send_details: List<Text>, corrections: List<Correction> }
 
 fn work(caller: SignedIn<Text>, request: Request) -> Work {
   claim if succeeds {
@@ -69,7 +69,7 @@ fn work(caller: SignedIn<Text>, request: Request) -> Work {
   )
 }
 
-fn work_for(state: State, viewer: Viewer, id: Str, now: Moment) -> Work {
+pub fn work_for(state: State, viewer: Viewer, id: Str, now: Moment) -> Work {
   claim if succeeds {
     every it in result.corrections {
       it.is_due(state, viewer, id, viewer.stored_reading(state, id, it.setting(), now))

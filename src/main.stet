@@ -18,6 +18,7 @@ import ./decisions
 import ./findings
 import ./groups
 import ./machines
+import ./privacy
 import ./state { database }
 
 // A fleet's rows can only be read through the Viewers that access.stet makes.

@@ -3,7 +3,9 @@ import json
 import tasks
 import server/access_test { Customer }
 import server/request_search
-import server/scenarios { TestClient, anonymous, as_user, day, kill, start, stored_rows, wait }
+import server/scenarios {
+  Reply, TestClient, anonymous, as_user, day, kill, start, stored_rows, wait,
+}
 import server/two_worlds
 import ./clients {
   Agent, decide, enroll, findings, findings_in, log_in, named, sign_up, summarized, surveyed,
@@ -537,6 +539,88 @@ test "nobody else can tell that Ann has a machine" with scenarios {
       outsiders: [bo, anonymous()],
       () => ann.post("/machines", named("web1")),
     )
+  })
+}
+
+// Both fleets have the same packages and digests, and are both waiting for the details of "a=3".
+fn twin_fleet(owner: TestClient) -> List<Agent> {
+  web = surveyed(owner, "web", ["a=2", "a=2", "a=1", "a=1", "a=1", "a=1"])
+  web + summarized(owner, "web", ["a=3"])
+}
+
+type Secret = details | summary | packages | adoption | withdrawal | removal
+
+test "no other owner or agent can tell what happens in Ann's fleet, even with the same digests"
+    with scenarios {
+  set_time_limit(5m)
+  secret = each(Secret.all)
+  two_worlds.run(with_server, worlds => {
+    (ann, bo) = (sign_up("ann"), sign_up("bo"))
+    (anns, bos) = (twin_fleet(ann), twin_fleet(bo))
+    earlier = decide(ann, "adopt", anns[1], "2", "1").text_at("id")
+    _ = worlds.secretly(owner: ann, outsiders: [bo, bos[6].client], () => match secret {
+      :details => anns[6].send("sshd", "a=3")
+      :summary => {
+        _ = anns[0].summarize("web", [("sshd", "a=1")])
+        anns[1].summarize("web", [("sshd", "a=1")])  // This deletes Ann's details of "a=2".
+      }
+      :packages => anns[6].summarize("db", [("sshd", "a=3")])
+      :adoption => decide(ann, "adopt", anns[0], "2", "1")
+      :withdrawal => ann.delete("/decisions/{earlier}")
+      :removal => ann.delete("/machines/{anns[6].id}")
+    })
+
+    expect bos.all(agent => agent.corrections() == [])
+
+    // These writes only work if several inputs agree, so the outsiders wouldn't make them up.
+    expect bos[6].asked_for() == ["sshd"]
+    expect decide(bo, "adopt", anns[0], "2", "1").status() == 404
+    expect decide(bo, "adopt", bos[0], "2", "1").status() == 201
+    expect bos[6].send("sshd", "a=3").status() == 204
+
+    // Bo's details are deleted when his last machine drops them, whatever Ann's have.
+    _ = bos[6].summarize("web", [("sshd", "a=1")])
+    _ = bos[6].summarize("web", [("sshd", "a=3")])
+    expect bos[6].asked_for() == ["sshd"]
+  })
+}
+
+test "an agent can't tell what its peers' values are, or what was decided about them"
+    with scenarios {
+  set_time_limit(5m)
+  two_worlds.run(with_server, worlds => {
+    ann = sign_up("ann")
+    web = surveyed(ann, "web", ["a=odd", "a=odd", "a=1", "a=1", "a=1"])
+    _ = worlds.secretly_either(
+      owner: ann,
+      outsiders: [web[0].client],
+      () => outvote(ann, web, "apple", "adopt"),
+      () => outvote(ann, web, "cherry", "accept"),
+    )
+
+    // A guess at the peers' settings is refused in the same way, whether it's right or wrong.
+    expect web[0].send("sshd", "a=apple").status() == 409
+    expect web[0].send("sshd", "a=odd").status() == 204
+    _ = web[0].summarize("web", [("sshd", "a=odder")])
+    expect web[0].asked_for() == ["sshd"]
+    expect web[0].send("sshd", "a=odder").status() == 204
+  })
+}
+
+// Gives web2 to web4 a new value, and decides about web1, which doesn't have it.
+fn outvote(owner: TestClient, web: [Agent], value: Str, choice: Str) -> Reply {
+  for agent in web[2..] { agent.change_to("a={value}") }
+  decide(owner, choice, web[1], "odd", value)
+}
+
+// This is the limit that NOTES.md gives for rule 5.
+test "an agent that reports a guess at a peer's whole section isn't asked for it" with scenarios {
+  with_server(() => {
+    web = surveyed(sign_up("ann"), "web", ["a=2", "a=1", "a=1", "a=3"])
+    for (guess, is_asked) in [("a=3", false), ("a=4", true)] {
+      _ = web[0].summarize("web", [("sshd", guess)])
+      expect web[0].asked_for().has("sshd") == is_asked
+    }
   })
 }
 

@@ -26,6 +26,35 @@ pub fn Summary.digest(self, section: Str, now: Moment) -> read Digest? {
   @digests.get(section)
 }
 
+// Each known section's name and digest, or just those of `only`.
+pub fn Summary.known_digests(self, now: Moment, only: Str?) -> List<(Text, Text)> {
+  claim every (name, digest) in result {
+    (only is none or only == name[..]) and @digest(name, now) is some(known) and known == digest
+  }
+
+  claim every name: Text {
+    if (only is none or only == name[..]) and @digest(name, now) is not none {
+      any it in result { it.0 == name }
+    }
+  }
+
+  var known = List<(Text, Text)>()
+  for name, _ in @digests {
+    invariant every done: Text {
+      if (only is none or only == done[..])
+          and @digest(done, now) is not none
+          and not _rest.has(done) {
+        any it in known { it.0 == done }
+      }
+    }
+
+    if only is some(wanted) and name != wanted { continue }
+    known.push((name, @digest(name, now) else continue))
+  }
+
+  known
+}
+
 pub fn Summary.known_sections(self, now: Moment) -> List<Text> {
   @digests.keys().filter(section => @digest(section, now) is not none).sorted()
 }
