@@ -92,7 +92,6 @@ pub fn findings_in(page: Reply) -> List<Text> {
 
 pub fn findings(owner: TestClient) -> List<Text> { findings_in(owner.get("/findings?limit=200")) }
 
-// Decides about a setting in "sshd".
 pub fn decide(
   owner: TestClient,
   choice: Str,
@@ -100,8 +99,9 @@ pub fn decide(
   value: Text?,
   common: Text?,
   key: Str = "a",
+  section: Str = "sshd",
 ) -> Reply {
-  about = json.object().put("machine", agent.id).put("section", "sshd").put("key", key)
+  about = json.object().put("machine", agent.id).put("section", section).put("key", key)
   owner.post(
     "/decisions",
     about.put("choice", choice).put("value", value).put("common", common).finish(),

@@ -10,7 +10,7 @@ import server/two_worlds
 import ./clients {
   Agent, decide, enroll, findings, findings_in, log_in, named, sign_up, summarized, surveyed,
 }
-import ./model { Model, Number, Setup, Verdict }
+import ./history
 
 fn with_server(scene: fn()) { scenarios.run(main, scene) }
 
@@ -393,83 +393,9 @@ test "whatever fails, an acknowledged adoption or withdrawal is kept" with scena
 
 // ## Against a plain model
 
-type Action =
-  | report(Number, Setup?)
-  | report_and_answer(Number, Setup)
-  | imitate(Number, Number)
-  | decide(Number, Bool)
-  | withdraw(Number)
-  | crash
-
-type Actions = List<Action> where it.size <= 24
-
-fn report(edit expected: Model, agents: [Agent], machine: Int, setup: Setup?, answers: Bool) {
-  var sections: clients.Setup = []
-  if setup is some(it) { sections.push(("sshd", it.text())) }
-  expect agents[machine].summarize(model.role(machine), sections).status() == 204
-  expected.report(machine, setup)
-  if answers and setup is some(it) {
-    expect agents[machine].send("sshd", it.text()).status() == 204
-    expected.uploaded.push(it)
-  }
-}
-
-fn compare(expected: Model, owner: TestClient, agents: [Agent]) {
-  page = owner.get("/findings")
-  expect findings_in(page).sorted() == expected.findings().map(it => copy it.1).sorted()
-  ranks = List.filled_by(page.int_at("items.size"), i => {
-    counts = ["agree", "disagree", "awaited"].map(name => page.int_at("items.{i}.peers.{name}"))
-    (-1_000 * counts[0] / (counts.sum() + 1), -counts[0])
-  })
-
-  expect ranks.is_sorted()
-  for machine, agent in agents {
-    expect agent.corrections() == expected.corrections(machine)
-    expect agent.asked_for().has("sshd") == expected.is_asked(machine)
-  }
-}
-
-test "the server agrees with a plain model" (actions: Actions) with scenarios {
+test "the server agrees with a plain model" (actions: history.Actions) with scenarios {
   set_time_limit(5m)
-  with_server(() => {
-    ann = sign_up("ann")
-    agents = List.filled_by(8, i => enroll(ann, "m{i}"))
-    var expected = Model {}
-
-    // Each group starts with an odd machine, so that there's something to decide.
-    for i in 0..8 {
-      report(edit expected, agents, i, Setup { a: if i % 5 == 0 { 1 } else { 0 }, b: none }, true)
-    }
-
-    for action in actions {
-      match action {
-        :report(machine, setup) => report(edit expected, agents, machine, setup, false)
-        :report_and_answer(machine, setup) => report(edit expected, agents, machine, setup, true)
-        :imitate(machine, other) => {
-          report(edit expected, agents, machine, copy expected.reported.get(other), false)
-        }
-        :decide(pick, is_adopted) => {
-          open = expected.findings()
-          if open.is_empty() { continue }
-          (oddity, _) = open[pick % open.size]
-          choice = if is_adopted { "adopt" } else { "accept" }
-          reply =
-            decide(ann, choice, agents[oddity.machine], oddity.value, oddity.common, oddity.key)
-          expected.decide(Verdict { id: reply.text_at("id"), oddity, is_adopted })
-        }
-        :withdraw(pick) => if not expected.verdicts.is_empty() {
-          verdict = expected.verdicts.remove(pick % expected.verdicts.size)
-          expect ann.delete("/decisions/{verdict.id}").status() == 204
-        }
-        :crash => {
-          kill()
-          start([])
-        }
-      }
-
-      compare(expected, ann, agents)
-    }
-  })
+  with_server(() => history.play(actions))
 }
 
 // ## Access

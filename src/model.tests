@@ -1,91 +1,138 @@
-// A slow, plain version of the service, written from SPEC.md and README.md. It calls none of the
-// server's code. Each machine has one section, whose only settings are "a" and "b".
+// A slow, plain version of the service, written from SPEC.md, README.md and NOTES.md. It calls none
+// of the server's code. A machine has two sections, whose only settings are "a" and "b".
 
-pub type Number = Int where 0 <= it < 8  // Machines 0 to 4 are "web", and the rest are "db".
+pub type Section = cron | sshd
+pub type Key = a | b
 pub type Level = Int where 0 <= it < 4
 pub data Setup { a: Level?, b: Level? }
 
-pub fn role(machine: Int) -> Text {
-  if machine < 5 { "web" } else { "db" }
+pub fn Setup.value(self, key: Key) -> Level? {
+  if key is :a { @a } else { @b }
 }
 
-fn Setup.value(self, key: Str) -> Text? {
-  (if key == "a" { @a } else { @b }).map(it => "{it}")
+pub fn Setup.with_value(self, key: Key, value: Level?) -> Setup {
+  if key is :a { Setup { ..self, a: value } } else { Setup { ..self, b: value } }
 }
 
 pub fn Setup.text(self) -> Text {
-  ["a", "b"].filter_map(key => @value(key).map(value => "{key}={value}")).join(" ")
+  Key.all.filter_map(key => @value(key).map(value => "{key.name}={value}")).join(" ")
 }
 
-pub data Oddity { machine: Int, key: Text, value: Text?, common: Text? }
+// A section is none if the agent failed to read it.
+pub data Summary { cron: Setup?, sshd: Setup? }
+
+pub fn Summary.setup(self, section: Section) -> Setup? {
+  if section is :cron { @cron } else { @sshd }
+}
+
+pub fn Summary.with_setup(self, section: Section, setup: Setup?) -> Summary {
+  if section is :cron { Summary { ..self, cron: setup } } else { Summary { ..self, sshd: setup } }
+}
+
+pub data Machine { summary: Summary = Summary { cron: none, sshd: none }, reported_on: Int = 0 }
+pub data Place { machine: Int, section: Section, key: Key }
+pub data Oddity { place: Place, value: Level?, common: Level? }
 pub data Verdict { id: Text, oddity: Oddity, is_adopted: Bool }
 
+// Machines are numbered in the order that they were enrolled.
 pub data Model {
-  reported: Map<Int, Setup> = Map(),
+  today: Int = 0,
+  machines: Map<Int, Machine> = Map(),
   uploaded: List<Setup> = [],
   verdicts: List<Verdict> = [],
 }
 
-pub fn Model.report(edit self, machine: Int, setup: Setup?) {
-  if setup is some(it) { @reported[machine] = it } else { _ = @reported.swap_remove(machine) }
-  @uploaded = @uploaded.filter(it => @reported.values().has(it))
+// ## Reports
+
+pub fn Model.report(edit self, machine: Int, summary: Summary) {
+  @machines[machine].summary = summary
+  @machines[machine].reported_on = @today
+  @forget_unused_details()
 }
 
-fn peers_of(machine: Int) -> List<Int> {
-  List.filled_by(8, i => i).filter(other => other != machine and role(other) == role(machine))
+fn Model.forget_unused_details(edit self) {
+  @uploaded = @uploaded.filter(setup => {
+    @machines.any((_, it) => it.summary.cron == setup or it.summary.sshd == setup)
+  })
 }
 
-fn Model.known(self, machine: Int) -> Setup? {
-  setup = try @reported.get(machine)
+pub fn Model.reported(self, machine: Int, section: Section) -> Setup? {
+  it = @machines[machine]
+  if @today - it.reported_on < 7 { it.summary.setup(section) } else { none }
+}
+
+fn Model.known(self, machine: Int, section: Section) -> Setup? {
+  setup = try @reported(machine, section)
   if @uploaded.has(setup) { setup } else { none }
 }
 
-pub fn Model.is_asked(self, machine: Int) -> Bool {
-  own = @reported.get(machine) else return false
-  others = peers_of(machine).filter_map(peer => @reported.get(peer))
+pub fn Model.is_asked(self, machine: Int, section: Section) -> Bool {
+  own = @reported(machine, section) else return false
+  others = @peers_of(machine).filter_map(peer => @reported(peer, section))
   is_disputed = others.size >= 2 and others.any(other => other != own)
-  not @uploaded.has(own) and (is_disputed or @verdicts.any(it => it.oddity.machine == machine))
+  is_decided =
+    @verdicts.any(it => it.oddity.place.machine == machine and it.oddity.place.section == section)
+  not @uploaded.has(own) and (is_disputed or is_decided)
 }
 
-fn Model.peer_values(self, machine: Int, key: Str) -> List<Text?> {
-  peers_of(machine).filter_map(peer => @known(peer)).map(setup => setup.value(key))
+// ## Groups
+
+// Machines 0 to 4 are "web", and the rest are "db".
+pub fn role(machine: Int) -> Text {
+  if machine < 5 { "web" } else { "db" }
 }
 
-fn Model.is_unique(self, key: Str) -> Bool {
+fn Model.peers_of(self, machine: Int) -> List<Int> {
+  @machines.keys().filter(other => other != machine and role(other) == role(machine))
+}
+
+// ## Findings
+
+fn Model.peer_values(self, place: Place) -> List<Level?> {
+  known = @peers_of(place.machine).filter_map(peer => @known(peer, place.section))
+  known.map(setup => setup.value(place.key))
+}
+
+// If the setting is naturally unique, returns how many machines were compared, and how many of
+// those share their value with no peer.
+pub fn Model.uniqueness(self, section: Section, key: Key) -> (Int, Int)? {
   var lone = 0, others = 0
-  for machine in 0..8 {
-    own = (@known(machine) else continue).value(key)
-    theirs = @peer_values(machine, key)
+  for machine, _ in @machines {
+    own = (@known(machine, section) else continue).value(key)
+    theirs = @peer_values(Place { machine, section, key })
     if theirs.size < 2 or (own is none and theirs.all(it => it is none)) { continue }
     if own is not none and not theirs.has(own) { lone += 1 } else { others += 1 }
   }
 
-  lone > others
+  if lone > others { (lone + others, lone) } else { none }
 }
 
-// Each open finding, and how `clients.findings` would show it.
-pub fn Model.findings(self) -> List<(Oddity, Text)> {
-  var found = List<(Oddity, Text)>()
-  for machine in 0..8 {
-    own = @known(machine) else continue
-    reporting = peers_of(machine).count(peer => @reported.has(peer))
-    unknown = peers_of(machine).size - reporting
-    for key in ["a", "b"] {
-      (value, theirs) = (own.value(key), @peer_values(machine, key))
-      common = theirs.first_where(it => 2 * theirs.count(other => other == it) > reporting + 1)
-        else continue
-      oddity = Oddity { machine, key, value, common }
-      if value == common or @is_unique(key) or @is_settled(oddity) { continue }
-      agree = theirs.count(it => it == common)
-      counts = "{agree}/{theirs.size - agree}/{reporting - theirs.size}/{unknown}"
-      found.push(
-        (oddity, "m{machine} {key}={value else "null"}, not {common else "null"}: {counts}")
-      )
-    }
+// How many peers agree, disagree, are awaited and are unknown.
+pub type Counts = (Int, Int, Int, Int)
+
+fn Model.finding(self, place: Place) -> (Oddity, Counts)? {
+  value = (try @known(place.machine, place.section)).value(place.key)
+  peers = @peers_of(place.machine)
+  reporting = peers.count(peer => @reported(peer, place.section) is not none)
+  theirs = @peer_values(place)
+  common = try theirs.first_where(it => 2 * theirs.count(other => other == it) > reporting + 1)
+  oddity = Oddity { place, value, common }
+  if value == common or @uniqueness(place.section, place.key) is not none or @is_settled(oddity) {
+    return none
   }
 
-  found
+  agree = theirs.count(it => it == common)
+  (oddity, (agree, theirs.size - agree, reporting - theirs.size, peers.size - reporting))
 }
+
+// The open findings, in no particular order.
+pub fn Model.findings(self) -> List<(Oddity, Counts)> {
+  @machines.keys().flat_map(machine => Section.all.flat_map(section => {
+    Key.all.filter_map(key => @finding(Place { machine, section, key }))
+  }))
+}
+
+// ## Decisions
 
 fn Model.is_settled(self, oddity: Oddity) -> Bool {
   @verdicts.any(it => {
@@ -95,16 +142,22 @@ fn Model.is_settled(self, oddity: Oddity) -> Bool {
 }
 
 pub fn Model.decide(edit self, take verdict: Verdict) {
-  @verdicts.retain(
-    it => it.oddity.machine != verdict.oddity.machine or it.oddity.key != verdict.oddity.key
-  )
+  @verdicts.retain(it => it.oddity.place != verdict.oddity.place)
   @verdicts.push(verdict)
 }
 
-pub fn Model.corrections(self, machine: Int) -> List<Text> {
-  own = @known(machine) else return []
-  adopted =
-    @verdicts.filter(it => it.is_adopted and it.oddity.machine == machine).map(it => copy it.oddity)
-  due = adopted.filter(it => own.value(it.key) == it.value)
-  due.map(it => "{it.key}: {it.value else "null"} to {it.common else "null"}").sorted()
+pub fn Model.status(self, verdict: Verdict) -> Text {
+  Oddity { place, value, common } = verdict.oddity
+  current = (@known(place.machine, place.section) else return "unknown").value(place.key)
+  if current == value {
+    if verdict.is_adopted { "pending" } else { "accepted" }
+  } else {
+    if verdict.is_adopted and current == common { "applied" } else { "lapsed" }
+  }
+}
+
+pub fn Model.corrections(self, machine: Int) -> List<Oddity> {
+  @verdicts
+    .filter(it => it.oddity.place.machine == machine and @status(it) == "pending")
+    .map(it => it.oddity)
 }

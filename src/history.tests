@@ -1,0 +1,202 @@
+// Plays a generated history on the server and on the model, and compares them after each step.
+import server/scenarios { Reply, TestClient, day, kill, start, wait }
+import ./clients { Agent, decide, enroll, log_in, sign_up }
+import ./model { Key, Level, Model, Oddity, Place, Section, Setup, Summary, Verdict }
+
+// Picks one of the machines, findings or decisions that there are at that point.
+pub type Pick = Int where 0 <= it < 12
+pub type Days = Int where 1 <= it <= 7
+
+pub type Action =
+  | report(Pick, Summary)
+  | imitate(Pick, Pick)
+  | change(Pick, Section, Key, Level?)  // This sends the details too.
+  | send(Pick, Section, Setup?)         // With none, it sends those that it last reported.
+  | apply_corrections
+  | decide(Pick, Bool)
+  | decide_blindly(Pick, Section, Key, Level?, Level?)
+  | withdraw(Pick)
+  | pass(Days)
+  | pass_without(Days, Pick)  // The other agents then repeat their summaries.
+  | crash
+
+pub type Actions = List<Action> where it.size <= 24
+
+// `agents` is by the model's number for a machine.
+type World { owner: TestClient, agents: List<Agent> = [], expected: Model = Model {} }
+
+pub fn play(actions: Actions) {
+  var world = World { owner: sign_up("ann") }
+
+  // Each group starts with odd machines, so that there's something to decide, and cron's "a" starts
+  // out only just unique.
+  for i, own in [0, 0, 0, 1, 2, 0, 1, 2] {
+    world.enroll()
+    sshd = Setup { a: if i % 5 == 0 { 1 } else { 0 }, b: none }
+    cron = Setup { a: own, b: if i == 1 { none } else { 3 } }
+    world.report(i, Summary { cron, sshd })
+    for section in Section.all { world.send(i, section) }
+  }
+
+  for action in actions {
+    world.act(action)
+    world.compare()
+  }
+}
+
+fn World.act(edit self, action: Action) {
+  match action {
+    :report(pick, summary) => @report(@machine(pick), summary)
+    :imitate(pick, other) => @report(@machine(pick), @summary_of(@machine(other)))
+    :change(pick, section, key, value) =>
+      @change(Place { machine: @machine(pick), section, key }, value)
+    :send(pick, section, setup) => @send(@machine(pick), section, setup)
+    :apply_corrections => for machine in @expected.machines.keys() {
+      for due in @expected.corrections(machine) { @change(due.place, due.common) }
+    }
+    :decide(pick, is_adopted) => {
+      open = @expected.findings()
+      if not open.is_empty() { @decide(open[pick % open.size].0, is_adopted) }
+    }
+    :decide_blindly(pick, section, key, value, common) => {
+      @decide(
+        Oddity { place: Place { machine: @machine(pick), section, key }, value, common },
+        true,
+      )
+    }
+    :withdraw(pick) => if not @expected.verdicts.is_empty() {
+      verdict = @expected.verdicts.remove(pick % @expected.verdicts.size)
+      expect @owner.delete("/decisions/{verdict.id}").status() == 204
+    }
+    :pass(days) => @pass(days)
+    :pass_without(days, pick) => {
+      @pass(days)
+      for machine in @expected.machines.keys() {
+        if machine != @machine(pick) { @report(machine, @summary_of(machine)) }
+      }
+    }
+    :crash => {
+      kill()
+      start([])
+    }
+  }
+}
+
+fn World.machine(self, pick: Pick) -> Int {
+  @expected.machines.keys()[pick % @expected.machines.size]
+}
+
+fn World.summary_of(self, machine: Int) -> Summary { @expected.machines[machine].summary }
+
+fn World.enroll(edit self) {
+  @expected.machines[@agents.size] = model.Machine {}
+  @agents.push(enroll(@owner, "m{@agents.size}"))
+}
+
+fn World.report(edit self, machine: Int, summary: Summary) {
+  sections: clients.Setup = Section.all.filter_map(
+    section => summary.setup(section).map(it => (copy section.name, it.text()))
+  )
+  expect @agents[machine].summarize(model.role(machine), sections).status() == 204
+  @expected.report(machine, summary)
+}
+
+fn World.send(edit self, machine: Int, section: Section, instead: Setup? = none) {
+  setup = instead else @summary_of(machine).setup(section) else return
+  is_reported = @expected.reported(machine, section) == setup
+  expect @agents[machine].send(section.name, setup.text()).status()
+    == if is_reported { 204 } else { 409 }
+  if is_reported { @expected.uploaded.push(setup) }
+}
+
+fn World.change(edit self, place: Place, value: Level?) {
+  summary = @summary_of(place.machine)
+  setup = summary.setup(place.section) else Setup { a: none, b: none }
+  @report(place.machine, summary.with_setup(place.section, setup.with_value(place.key, value)))
+  @send(place.machine, place.section)
+}
+
+fn World.decide(edit self, oddity: Oddity, is_adopted: Bool) {
+  Place { machine, section, key } = oddity.place
+  (value, common) = (oddity.value.map(it => "{it}"), oddity.common.map(it => "{it}"))
+  choice = if is_adopted { "adopt" } else { "accept" }
+  reply = decide(@owner, choice, @agents[machine], value, common, key.name, section.name)
+  is_open = @expected.findings().any(it => it.0 == oddity)
+  expect reply.status() == if is_open { 201 } else { 409 }
+  if is_open {
+    @expected.decide(Verdict { id: reply.text_at("id"), oddity, is_adopted })
+  }
+}
+
+fn World.pass(edit self, days: Days) {
+  wait(days * day)
+  @expected.today += days
+  @owner = log_in("ann")
+}
+
+// ## Comparing
+
+// Each item of the list at `path`, as some of its fields with spaces between them.
+fn rows(reply: Reply, path: Str, fields: Str) -> List<Text> {
+  List.filled_by(reply.int_at("{path}.size"), i => {
+    fields.words().map(field => reply.json_at("{path}.{i}.{field}").replace(`"`, "")).join(" ")
+  })
+}
+
+fn change_text(oddity: Oddity) -> Text {
+  values = [oddity.value, oddity.common].map(value => value.map(it => "{it}") else "null")
+  "{oddity.place.section.name} {oddity.place.key.name} {values.join(" ")}"
+}
+
+fn World.oddity_text(self, oddity: Oddity) -> Text {
+  "{@agents[oddity.place.machine].id} {change_text(oddity)}"
+}
+
+fn World.compare(self) {
+  @compare_findings()
+  @compare_unique_settings()
+  @compare_decisions()
+  for machine, _ in @expected.machines { @compare_work(machine) }
+}
+
+fn World.compare_findings(self) {
+  page = @owner.get("/findings?limit=200")
+  fields = "machine section key value common peers.agree peers.disagree peers.awaited peers.unknown"
+  expect rows(page, "items", fields).sorted()
+    == @expected.findings().map(((it, n)) => "{@oddity_text(it)} {n.0} {n.1} {n.2} {n.3}").sorted()
+
+  ranks = List.filled_by(page.int_at("items.size"), i => {
+    counts = ["agree", "disagree", "awaited"].map(name => page.int_at("items.{i}.peers.{name}"))
+    (-1_000 * counts[0] / (counts.sum() + 1), -counts[0])
+  })
+
+  expect ranks.is_sorted()
+}
+
+fn World.compare_unique_settings(self) {
+  unique = Section.all.flat_map(section => Key.all.filter_map(key => {
+    (machines, unshared) = try @expected.uniqueness(section, key)
+    "{section.name} {key.name} {machines} {unshared}"
+  }))
+
+  expect rows(@owner.get("/unique-settings"), "items", "section key machines unshared") == unique
+}
+
+fn World.compare_decisions(self) {
+  decisions = @expected.verdicts.map(it => {
+    choice = if it.is_adopted { "adopt" } else { "accept" }
+    "{it.id} {@oddity_text(it.oddity)} {choice} {@expected.status(it)}"
+  })
+
+  fields = "id machine section key value common choice status"
+  expect rows(@owner.get("/decisions"), "items", fields).sorted() == decisions.sorted()
+}
+
+fn World.compare_work(self, machine: Int) {
+  work = @agents[machine].client.get("/agent/work")
+  expect rows(work, "corrections", "section key current desired")
+    == @expected.corrections(machine).map(it => change_text(it)).sorted()
+
+  asked = Section.all.filter(section => @expected.is_asked(machine, section))
+  expect work.json_at("send_details") == "[{asked.map(it => "\"{it.name}\"").join(",")}]"
+}
