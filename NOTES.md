@@ -32,7 +32,8 @@
 - A machine is in no group until its agent first lists its packages. If a later summary has no list,
   it stays where it is.
 - Groups change only when a machine's packages do. That machine prefers a group of three or more,
-  and brings along any similar machines that are in smaller ones.
+  and brings along any similar machines that are in smaller ones. In a tie it stays where it is,
+  or else joins the machine that was enrolled first.
 - An accepted value stays accepted when the peers move on. An adoption keeps the value that was
   approved, and a new common value is shown as a new finding, whose decision replaces the old one.
 - An adoption outlasts the majority, the group and the unique settings that held when it was made.

@@ -34,9 +34,13 @@ fn digest(section: Str) -> Text {
 
 // The machine's only package is its role.
 pub fn Agent.summarize(self, role: Str, setup: Setup) -> Reply {
+  packages: List<Text> = [role]
+  @summarize_with(packages, setup)
+}
+
+pub fn Agent.summarize_with(self, packages: List<Text>?, setup: Setup) -> Reply {
   var sections = json.object()
   for (name, section) in setup { sections = sections.put(name, digest(section)) }
-  packages: List<Text> = [role]
   @client.put(
     "/agent/summary",
     json.object().put("packages", packages).object("sections", sections).finish(),

@@ -1,7 +1,7 @@
 // Plays a generated history on the server and on the model, and compares them after each step.
 import server/scenarios { Reply, TestClient, day, kill, start, wait }
 import ./clients { Agent, decide, enroll, log_in, sign_up }
-import ./model { Key, Level, Model, Oddity, Place, Section, Setup, Summary, Verdict }
+import ./model { Key, Kit, Level, Model, Oddity, Place, Section, Setup, Summary, Verdict }
 
 // Picks one of the machines, findings or decisions that there are at that point.
 pub type Pick = Int where 0 <= it < 12
@@ -12,6 +12,9 @@ pub type Action =
   | imitate(Pick, Pick)
   | change(Pick, Section, Key, Level?)  // This sends the details too.
   | send(Pick, Section, Setup?)         // With none, it sends those that it last reported.
+  | install(Pick, Kit)
+  | enroll(Kit?)  // It copies the first machine's sections.
+  | remove(Pick)
   | apply_corrections
   | decide(Pick, Bool)
   | decide_blindly(Pick, Section, Key, Level?, Level?)
@@ -31,10 +34,9 @@ pub fn play(actions: Actions) {
   // Each group starts with odd machines, so that there's something to decide, and cron's "a" starts
   // out only just unique.
   for i, own in [0, 0, 0, 1, 2, 0, 1, 2] {
-    world.enroll()
     sshd = Setup { a: if i % 5 == 0 { 1 } else { 0 }, b: none }
     cron = Setup { a: own, b: if i == 1 { none } else { 3 } }
-    world.report(i, Summary { cron, sshd })
+    world.enroll(Summary { cron, sshd }, if i < 5 { :web } else { :db })
     for section in Section.all { world.send(i, section) }
   }
 
@@ -51,6 +53,14 @@ fn World.act(edit self, action: Action) {
     :change(pick, section, key, value) =>
       @change(Place { machine: @machine(pick), section, key }, value)
     :send(pick, section, setup) => @send(@machine(pick), section, setup)
+    :install(pick, kit) => @report(@machine(pick), @summary_of(@machine(pick)), kit)
+    :enroll(kit) => @enroll(@summary_of(@machine(0)), kit)
+    :remove(pick) => if @expected.machines.size > 1 {
+      machine = @machine(pick)
+      expect @owner.delete("/machines/{@agents[machine].id}").status() == 204
+      expect @agents[machine].client.get("/agent/work").status() == 401
+      @expected.remove(machine)
+    }
     :apply_corrections => for machine in @expected.machines.keys() {
       for due in @expected.corrections(machine) { @change(due.place, due.common) }
     }
@@ -72,7 +82,9 @@ fn World.act(edit self, action: Action) {
     :pass_without(days, pick) => {
       @pass(days)
       for machine in @expected.machines.keys() {
-        if machine != @machine(pick) { @report(machine, @summary_of(machine)) }
+        if machine != @machine(pick) {
+          @report(machine, @summary_of(machine), @expected.machines[machine].kit)
+        }
       }
     }
     :crash => {
@@ -88,17 +100,20 @@ fn World.machine(self, pick: Pick) -> Int {
 
 fn World.summary_of(self, machine: Int) -> Summary { @expected.machines[machine].summary }
 
-fn World.enroll(edit self) {
-  @expected.machines[@agents.size] = model.Machine {}
-  @agents.push(enroll(@owner, "m{@agents.size}"))
+fn World.enroll(edit self, summary: Summary, kit: Kit?) {
+  machine = @agents.size
+  @expected.machines[machine] = model.Machine {}
+  @agents.push(enroll(@owner, "m{machine}"))
+  @report(machine, summary, kit)
 }
 
-fn World.report(edit self, machine: Int, summary: Summary) {
+// Without a kit, the agent failed to list the packages.
+fn World.report(edit self, machine: Int, summary: Summary, kit: Kit? = none) {
   sections: clients.Setup = Section.all.filter_map(
     section => summary.setup(section).map(it => (copy section.name, it.text()))
   )
-  expect @agents[machine].summarize(model.role(machine), sections).status() == 204
-  @expected.report(machine, summary)
+  expect @agents[machine].summarize_with(kit?.packages(), sections).status() == 204
+  @expected.report(machine, summary, kit)
 }
 
 fn World.send(edit self, machine: Int, section: Section, instead: Setup? = none) {
@@ -153,10 +168,23 @@ fn World.oddity_text(self, oddity: Oddity) -> Text {
 }
 
 fn World.compare(self) {
+  @compare_groups()
   @compare_findings()
   @compare_unique_settings()
   @compare_decisions()
   for machine, _ in @expected.machines { @compare_work(machine) }
+}
+
+fn World.compare_groups(self) {
+  reply = @owner.get("/groups")
+  groups = List.filled_by(reply.int_at("items.size"), i => rows(reply, "items.{i}.machines", "id"))
+  expect groups.map(ids => -ids.size).is_sorted()
+
+  placed = @expected.machines.keys().filter(machine => @expected.machines[machine].kit is not none)
+  firsts = placed.filter(machine => @expected.peers_of(machine).all(peer => peer > machine))
+  expect groups.sorted() == firsts.map(first => {
+    ([first] + @expected.peers_of(first)).map(machine => copy @agents[machine].id)
+  })
 }
 
 fn World.compare_findings(self) {

@@ -29,7 +29,26 @@ pub fn Summary.with_setup(self, section: Section, setup: Setup?) -> Summary {
   if section is :cron { Summary { ..self, cron: setup } } else { Summary { ..self, sshd: setup } }
 }
 
-pub data Machine { summary: Summary = Summary { cron: none, sshd: none }, reported_on: Int = 0 }
+// The lists of packages that a machine may have, as ranges of numbers. `slim` has exactly 70% in
+// common with `web`. `newer` is as like `web` as it is `newest`, but those two only share 67%.
+pub table Kit | first: Int | end: Int {
+  web         | 0          | 10
+  slim        | 0          | 7
+  newer       | 1          | 11
+  newest      | 2          | 12
+  db          | 20         | 30
+}
+
+pub fn Kit.packages(self) -> List<Text> { List.filled_by(@end - @first, i => "p{@first + i}") }
+
+// `kit` and `group` are none until its agent lists its packages.
+pub data Machine {
+  summary: Summary = Summary { cron: none, sshd: none },
+  reported_on: Int = 0,
+  kit: Kit? = none,
+  group: Int? = none,
+}
+
 pub data Place { machine: Int, section: Section, key: Key }
 pub data Oddity { place: Place, value: Level?, common: Level? }
 pub data Verdict { id: Text, oddity: Oddity, is_adopted: Bool }
@@ -37,6 +56,7 @@ pub data Verdict { id: Text, oddity: Oddity, is_adopted: Bool }
 // Machines are numbered in the order that they were enrolled.
 pub data Model {
   today: Int = 0,
+  groups_begun: Int = 0,
   machines: Map<Int, Machine> = Map(),
   uploaded: List<Setup> = [],
   verdicts: List<Verdict> = [],
@@ -44,9 +64,16 @@ pub data Model {
 
 // ## Reports
 
-pub fn Model.report(edit self, machine: Int, summary: Summary) {
+pub fn Model.report(edit self, machine: Int, summary: Summary, kit: Kit?) {
   @machines[machine].summary = summary
   @machines[machine].reported_on = @today
+  @forget_unused_details()
+  if kit is some(listed) and @machines[machine].kit != listed { @regroup(machine, listed) }
+}
+
+pub fn Model.remove(edit self, machine: Int) {
+  @machines.retain((other, _) => other != machine)
+  @verdicts.retain(it => it.oddity.place.machine != machine)
   @forget_unused_details()
 }
 
@@ -77,13 +104,36 @@ pub fn Model.is_asked(self, machine: Int, section: Section) -> Bool {
 
 // ## Groups
 
-// Machines 0 to 4 are "web", and the rest are "db".
-pub fn role(machine: Int) -> Text {
-  if machine < 5 { "web" } else { "db" }
+fn percent_in_common(a: Kit, b: Kit) -> Int {
+  shared = a.packages().count(name => b.packages().has(name))
+  100 * shared / (a.packages().size + b.packages().size - shared)
 }
 
-fn Model.peers_of(self, machine: Int) -> List<Int> {
-  @machines.keys().filter(other => other != machine and role(other) == role(machine))
+fn Model.regroup(edit self, machine: Int, kit: Kit) {
+  likeness = @machines.filter_map((other, it) => {
+    percent = percent_in_common(kit, try it.kit)
+    if other != machine and percent >= 70 { (other, percent) } else { none }
+  })
+
+  in_large_groups = likeness.filter(((other, _)) => @peers_of(other).size >= 2)
+  strays = likeness.filter(it => not in_large_groups.has(it))
+  choices = if in_large_groups.is_empty() { copy strays } else { in_large_groups }
+  nearest = choices.filter(it => choices.all(rival => rival.1 <= it.1)).map(it => it.0)
+
+  @machines[machine].kit = kit
+  if nearest.is_empty() {
+    @groups_begun += 1
+    @machines[machine].group = @groups_begun
+  } else if not nearest.any(other => @peers_of(machine).has(other)) {
+    @machines[machine].group = @machines[nearest[0]].group
+  }
+
+  for (stray, _) in strays { @machines[stray].group = @machines[machine].group }
+}
+
+pub fn Model.peers_of(self, machine: Int) -> List<Int> {
+  group = @machines[machine].group else return []
+  @machines.keys().filter(other => other != machine and @machines[other].group == group)
 }
 
 // ## Findings
