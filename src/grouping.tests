@@ -41,6 +41,18 @@ test "a machine leaves when it's no longer like anyone, and one that's alone kee
   expect fleet["a"].group == "first" and fleet["b"].group == "second"
 }
 
+test "a machine that's equally like two groups stays in its own, or else joins the earlier" {
+  var fleet = Map<Text, Placement>()
+  for id in ["a1", "a2", "a3"] { report(edit fleet, id, packages(0, 10), "a") }
+  for id in ["b1", "b2", "b3"] { report(edit fleet, id, packages(2, 12), "b") }
+  report(edit fleet, "b3", packages(1, 11), "unused")
+  expect fleet["b3"].group == "b"
+
+  report(edit fleet, "b3", packages(2, 12), "unused")
+  report(edit fleet, "new", packages(1, 11), "unused")
+  expect fleet["new"].group == "a"
+}
+
 expect Packages(["b", "a", "b"]) == Packages(["a", "b"])
 
 type Small = Int where 0 <= it < 8

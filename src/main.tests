@@ -103,6 +103,20 @@ test "a section that wasn't reported isn't a difference" with scenarios {
   })
 }
 
+test "an undisputed section is only asked for if the owner has decided about that one"
+    with scenarios {
+  with_server(() => {
+    ann = sign_up("ann")
+    web = surveyed(ann, "web", ["a=2", "a=1", "a=1"])
+    expect decide(ann, "accept", web[0], "2", "1").status() == 201
+    for agent in web {
+      _ = agent.summarize("web", [("cron", "b=1"), ("sshd", "a=3")])
+    }
+
+    expect web[0].asked_for() == ["sshd"] and web[1].asked_for() == []
+  })
+}
+
 test "details have to match the summary" with scenarios {
   with_server(() => {
     web = summarized(sign_up("ann"), "web", ["root=no", "root=no", "root=yes"])
