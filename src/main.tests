@@ -448,12 +448,23 @@ fn set_up_customer(name: Str) -> Customer {
   agents = surveyed(owner, "{name}-web", sections)
   agent = agents[4]
   _ = decide(owner, "adopt", agent, "{name}-4", "{name}-2")
+
+  // The request search can only save these two by replaying them, so each is left undone. Their
+  // values don't have the name, which a replay may swap without changing the digest.
+  withdrawn = decide(owner, "adopt", agent, "1", "0", key: "b").text_at("id")
+  expect owner.delete("/decisions/{withdrawn}").status() == 204
+  waiting = enroll(owner, "{name}-cron")
+  _ = waiting.summarize("{name}-web", [("cron", "job=backup")])
+  expect waiting.send("cron", "job=backup").status() == 204
+  _ = waiting.summarize("{name}-web", [])
+  _ = waiting.summarize("{name}-web", [("cron", "job=backup")])
+
   for path in ["/findings", "/unique-settings"] {
     _ = owner.get("{path}?limit=1&from={owner.get("{path}?limit=1").text_at("next")}")
   }
 
   Customer {
-    people: [owner, agent.client],
+    people: [owner, agent.client, waiting.client],
     leavers: [(spare, spare.new_request("POST", "/logout", ""))],
   }
 }
