@@ -59,7 +59,9 @@ pub data Work is Json { send_details: List<Text>, corrections: List<Correction> 
 
 fn work(caller: SignedIn<Text>, request: Request) -> Work {
   claim if succeeds {
-    any work_for(_, _, id, _) returned worked_out { id == caller.id and worked_out == result }
+    any work_for(_, _, id, at) returned worked_out {
+      id == caller.id and Clock.now returned at and worked_out == result
+    }
   }
 
   now = Clock.now()
@@ -77,7 +79,7 @@ pub fn work_for(state: State, viewer: Viewer, id: Str, now: Moment) -> Work {
   }
 
   // None is left out, unless the reply is full.
-  claim if succeeds and result.corrections.sum(it => it.bytes()) < 4_000_000 {
+  claim if succeeds and corrections.total_bytes(result.corrections) < 4_000_000 {
     every it: Correction {
       if it.is_due(state, viewer, id, viewer.stored_reading(state, id, it.setting(), now)) {
         result.corrections.has(it)

@@ -11,7 +11,7 @@ import ./state { State }
 pub data Correction { section: SectionName, key: Key, current: Text?, desired: Text? }
 pub Correction is Json { writes_null = true }
 
-pub fn Correction.setting(self) -> Setting { Setting { section: @section, key: @key } }
+pub spec fn Correction.setting(self) -> Setting { Setting { section: @section, key: @key } }
 
 // The owner's stored adoption has these very values, and `reading` shows the one to be replaced.
 pub spec fn Correction.is_due(
@@ -28,7 +28,14 @@ pub spec fn Correction.is_due(
     and reading == :known(@current)
 }
 
-pub fn Correction.bytes(self) -> Int {
+// For claims, which mustn't take their limit from `bytes`.
+pub spec fn total_bytes(all: [Correction]) -> Int {
+  all.sum(
+    it => it.section.size + it.key.size + (it.current else "").size + (it.desired else "").size
+  )
+}
+
+fn Correction.bytes(self) -> Int {
   @section.size + @key.size + (@current?.size else 0) + (@desired?.size else 0)
 }
 
@@ -41,14 +48,14 @@ pub fn pending_for(state: State, viewer: Viewer, machine: Member) -> List<Correc
     it.is_due(state, viewer, machine.id, machine.reading(it.setting()))
   }
 
-  claim result.sum(it => it.bytes()) >= 4_000_000 or every it: Correction {
+  claim total_bytes(result) >= 4_000_000 or every it: Correction {
     if it.is_due(state, viewer, machine.id, machine.reading(it.setting())) { result.has(it) }
   }
 
   var pending = List<Correction>(), bytes = 0
   keys = state.decisions.all().under((viewer.owner(), machine.id)).keys()
   for done, (_, _, section, key) in keys {
-    invariant bytes == pending.sum(it => it.bytes())
+    invariant bytes == total_bytes(pending)
     invariant every it: Correction {
       if it.is_due(state, viewer, machine.id, machine.reading(it.setting()))
           and keys[..done].has((viewer.owner(), machine.id, it.section, it.key)) {

@@ -39,7 +39,9 @@ data Wanted is http.Query { machine: Text? = none, from: Text = "", limit: PageS
 
 fn list(caller: SignedIn<Text>, request: Request, wanted: Wanted) -> Page<Finding> {
   claim if succeeds {
-    any page_of(_, viewer, _, _, _) returned page { viewer.owner() == caller.id and page == result }
+    any page_of(_, viewer, at, _, _) returned page {
+      viewer.owner() == caller.id and Clock.now returned at and page == result
+    }
   }
 
   now = Clock.now()

@@ -54,7 +54,7 @@ pub data Finding {
 
 pub Finding is Json { writes_null = true }
 
-pub fn Finding.setting(self) -> Setting { Setting { section: @section, key: @key } }
+pub spec fn Finding.setting(self) -> Setting { Setting { section: @section, key: @key } }
 
 // All that `found` says is true of this group, and most of the machines that reported agree.
 pub spec fn Group.bears_out(self, found: Finding) -> Bool {
