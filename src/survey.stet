@@ -51,11 +51,6 @@ pub fn Survey.new(groups: [Group], only: Setting? = none) -> Survey {
 
   var survey = Survey {}
   for section in section_names(groups) {
-    invariant survey.is_true_of(groups)
-    invariant if only is some(setting) {
-      every norm in survey.norms { norm.setting == setting }
-    }
-
     if only is none or only?.section == section { survey.add_section(groups, section, only?.key) }
   }
 

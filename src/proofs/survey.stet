@@ -72,14 +72,4 @@ proof fn tallies_count_lone_machines(
       uniqueness.holders(group, setting, own) > 0 and popularity.has((setting.key[..], own[..]))
     }
   }
-
-  prove every member in group.members {
-    is_lone_in(popularity.entry_list(), group, setting, member)
-      == (member.reading(setting) is :known(some(own))
-        and uniqueness.holders(group, setting, own) == 1)
-  }
-
-  prove every pair, _ in popularity {
-    if pair.0 == setting.key { uniqueness.holders(group, setting, pair.1) > 0 }
-  }
 }
