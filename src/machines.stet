@@ -15,7 +15,10 @@ pub fn add_routes(edit router: http.Router<Text>) {
   router.read("GET /machines", list)
   router.read("GET /machines/:id", show)
   router.write("POST /machines/:id/key", replace_key)
-  router.write("DELETE /machines/:id", remove)
+
+  // Removing a machine's 50,000 decisions can take a second, which is all that a change usually
+  // gets.
+  router.with(http.Options { cpu: 5s }, group => group.write("DELETE /machines/:id", remove))
 }
 
 // `sections` names those that are known.
