@@ -96,29 +96,59 @@ is the last page's `next`. An error is `{error, message}`.
 A fleet can have 2,000 machines, 50,000 decisions and about 128 MB of details. A summary can have
 5,000 packages and 64 sections, and a section 5,000 settings in a body of 2 MB. Keys take up to 255
 bytes, and values 4,096. With the details full of oddities, a page of findings takes about 5 seconds
-and most of a gigabyte.
+and most of a gigabyte. Decisions are limited by number and not by size, so the longest can take over
+400 MB, and removing a machine that has all 50,000 holds up other writes for about a second.
 
 ## What's proved
 
-- Every correction that's worked out for a machine is a stored adoption for that machine and
-  setting, with the same two values, and the machine's details show the old one. No route lets
-  anyone but the fleet's owner save or remove a decision.
-- A finding's four counts are exactly those of the machine's peers in the group that it's given, and
-  the common value has a strict majority of those that reported.
-- A section that's missing from the latest summary, or is a week old, is unknown. An unknown machine
-  gets no finding or correction, and adding one to a group neither changes who agrees and disagrees
-  nor makes or prevents an oddity.
-- No route lets anyone outside a fleet change its rows, or lets an agent change another machine's
-  summary. Rows are only opened as their owner, or for one of the fleet's machines.
+The numbers are those of the rules in NOTES.md.
 
-The proofs trust the store and sign-in. The rules about who may change what, and the quotas, are
-also checked on every write.
+- **Corrections (1).** An agent's work has a correction only if the owner's stored adoption for that
+  machine and setting has the same two values, and the details that are stored under the machine's
+  own current digest show the old one. Every such correction is there, unless the reply has reached
+  4 MB. Details are only ever saved under their own digest.
+- **Decisions (1).** No route lets anyone but the fleet's owner save or remove a decision, or saves
+  one unless a finding with the same machine, setting and values stood at that moment.
+  `POST /decisions` saves the choice and the values that the owner sent, and changes no other
+  decision.
+- **Counts (2).** Each finding that's listed is counted over a group that has every machine that's
+  stored as being in it, once, and no others. Its four counts are exactly those of the machine's
+  peers, going by each one's stored summary and details.
+- **Unknown sections (3).** A section that's missing from the latest summary, or is a week old, is
+  unknown. An unknown machine gets no finding or correction, and adding one to a group neither
+  changes who agrees and disagrees nor makes or prevents an oddity.
+- **Common values (4).** No finding is listed or decided for a setting that's naturally unique, as
+  defined above. That doesn't cover a hostname that most machines share. The common value of a
+  finding has at least two machines, and a strict majority of those that reported.
+- **Who changes what (5).** No route lets anyone outside a fleet change its rows. A machine's summary
+  and packages only come from its own agent, which can't change its name or key.
+- **Who sees what (5).** Rows are only opened as their owner, or for one of the fleet's machines. An
+  agent's work has nothing but its corrections and the names of its own sections. Details that
+  aren't under one of its own digests in its own fleet make no difference to that reply, or to a
+  refusal. Its peers' summaries do, as NOTES.md explains.
+
+The proofs trust the store and sign-in. They start from a request that has been read, and stop
+before the reply is written as JSON. They say nothing of how long a reply takes, or that a request
+is answered at all. Those about what's saved cover each change, and not rows that are already there.
+
+## What's checked as it runs
+
+The quotas, and who may change each table, are checked on every write. The survey proposes each
+common value, and its majority is checked on every call, so a wrong proposal would fail the request.
 
 ## What's only tested
 
-Saving a summary, forming the groups, asking for details and matching them to their machines,
-learning what's unique, the ranking and its pages, and that no finding or due correction is left
-out. So are that a decision matches a current finding, that an agent's key opens only its own routes,
-the JSON that's sent, and that acknowledged decisions survive crashes and disk faults. The server is
-compared with a plain model on generated histories, and the scripts in test/ run it at its limits of
-machines, details and decisions.
+- Saving the digests and packages that an agent sent, forming the groups, which details are asked
+  for and deleted, and that a digest is the SHA-256 described above.
+- That no finding is left out or shown once it's settled, the ranking and its pages, the lists of
+  unique settings, groups and machines, and the decisions' statuses.
+- That valid requests are accepted, that a withdrawal removes its decision, that no other route
+  saves a decision or loses one, and that an agent's key opens only its own routes.
+- That acknowledged decisions survive crashes and disk faults (6).
+- That no count, order or refusal gives away another fleet's machines, summaries, details or
+  decisions, even where the fleets share digests, and that none of an agent's routes shows a peer's
+  values or decisions. These tests play a scene in two worlds, and compare what outsiders are sent.
+
+The server is compared with a plain model on generated histories, in which machines come, go, change
+their packages and fall silent. The scripts in test/ run it at its limits of machines, details and
+decisions.
