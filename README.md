@@ -96,8 +96,8 @@ is the last page's `next`. An error is `{error, message}`.
 A fleet can have 2,000 machines, 50,000 decisions and about 128 MB of details. A summary can have
 5,000 packages and 64 sections, and a section 5,000 settings in a body of 2 MB. Keys take up to 255
 bytes, and values 4,096. With the details full of oddities, a page of findings takes about 5 seconds
-and most of a gigabyte. Decisions are limited by number and not by size, so the longest can take over
-400 MB, and removing a machine that has all 50,000 holds up other writes for about a second.
+and most of a gigabyte. Decisions are limited by number and not by size, so the longest can take
+over 400 MB. Removing a machine that has all 50,000 holds up other writes for about a second.
 
 ## What's proved
 
@@ -120,8 +120,8 @@ The numbers are those of the rules in NOTES.md.
 - **Common values (4).** No finding is listed or decided for a setting that's naturally unique, as
   defined above. That doesn't cover a hostname that most machines share. The common value of a
   finding has at least two machines, and a strict majority of those that reported.
-- **Who changes what (5).** No route lets anyone outside a fleet change its rows. A machine's summary
-  and packages only come from its own agent, which can't change its name or key.
+- **Who changes what (5).** No route lets anyone outside a fleet change its rows. A machine's
+  summary and packages only come from its own agent, which can't change its name or key.
 - **Who sees what (5).** Rows are only opened as their owner, or for one of the fleet's machines. An
   agent's work has nothing but its corrections and the names of its own sections. Details that
   aren't under one of its own digests in its own fleet make no difference to that reply, or to a
@@ -147,7 +147,8 @@ common value, and its majority is checked on every call, so a wrong proposal wou
 - That acknowledged decisions survive crashes and disk faults (6).
 - That no count, order or refusal gives away another fleet's machines, summaries, details or
   decisions, even where the fleets share digests, and that none of an agent's routes shows a peer's
-  values or decisions. These tests play a scene in two worlds, and compare what outsiders are sent.
+  decisions, or a value that wasn't adopted for its own machine. These tests play a scene in two
+  worlds, and compare what outsiders are sent.
 
 The server is compared with a plain model on generated histories, in which machines come, go, change
 their packages and fall silent. The scripts in test/ run it at its limits of machines, details and
