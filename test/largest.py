@@ -2,8 +2,11 @@
 """Takes the built server to its limits, and prints the slowest request to each route.
 
 One fleet has the most machines, each with the most packages and sections. Another fills the quota
-of details with settings that only one machine has, which makes the most findings.
+of details with settings that only one machine has. A third has the most groups, which share their
+details, and so make far more findings than there are stored settings.
 """
+import time
+
 from client import adopt, call, digest, join, run
 
 
@@ -50,10 +53,44 @@ def most_findings():
     assert page["items"][0]["peers"] == {"agree": i - 1, "disagree": 0, "awaited": 1, "unknown": 0}
     assert len(call(owner, "GET", "/findings?limit=200&from=" + page["next"])["items"]) == 200
     assert call(owner, "GET", "/findings?machine=" + agent["id"])["items"] == []
+
+    # In the largest group, one machine's findings take about as long as everyone's.
+    for n in range(i + 1, 2000):
+        agent = call(owner, "POST", "/machines", {"name": f"db{n}"})
+        call(agent["key"], "PUT", "/agent/summary", {"packages": ["db"], "sections": {}})
+    began = time.monotonic()
+    assert len(call(owner, "GET", "/findings")["items"]) == 50
+    halfway = time.monotonic()
+    assert call(owner, "GET", "/findings?machine=" + agent["id"])["items"] == []
+    everyones, one_machines = halfway - began, time.monotonic() - halfway
+    assert one_machines < 3 * everyones + 1, (everyones, one_machines)
+
     assert call(owner, "GET", "/unique-settings")["items"] == []
     decision = adopt(owner, page["items"][0])
     assert call(owner, "GET", "/decisions")["items"] == [decision]
     call(owner, "DELETE", "/me")
 
 
-run(most_machines, most_findings)
+def most_groups():
+    owner = join("cy")
+    older, newer = [{f"p{i:04}": version for i in range(5000)} for version in ["1.0", "2.0"]]
+    versions = [(settings, digest(settings)) for settings in [newer, newer, older]]
+    for i in range(1998):
+        agent = call(owner, "POST", "/machines", {"name": f"app{i}"})
+        settings, own = versions[i % 3]
+        summary = {"packages": [f"role{i // 3}"], "sections": {"apt": own, "pip": own}}
+        call(agent["key"], "PUT", "/agent/summary", summary)
+        if i < 3:
+            call(agent["key"], "PUT", "/agent/sections/apt", {"settings": settings})
+
+    page = call(owner, "GET", "/findings?limit=200")
+    assert [(it["name"], it["section"], it["key"]) for it in page["items"]] == [
+        (f"app{3 * group + 2}", "apt", "p0000") for group in range(200)
+    ]
+    page = call(owner, "GET", "/findings?limit=200&machine=" + agent["id"])
+    assert [it["key"] for it in page["items"]] == list(older)[:200]
+    assert call(owner, "GET", "/unique-settings")["items"] == []
+    adopt(owner, page["items"][0])
+
+
+run(most_machines, most_findings, most_groups)
