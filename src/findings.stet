@@ -124,23 +124,27 @@ fn list_unique(
 ) -> Page<UniqueView> {
   now = Clock.now()
   after = paging.decode_cursor<Setting>(wanted.from)
-  database.read(request, state => {
-    var unique = Survey(access.viewer_for(caller).fleet(state, now)).unique
-    if after is some(last) { unique.retain(((setting, _)) => setting > last) }
-    unique.sort_with((a, b) => a.0 < b.0)
-    items = unique.first_items(wanted.limit).map(((it, spread)) => {
-      UniqueView {
-        section: it.section,
-        key: it.key,
-        machines: spread.compared,
-        unshared: spread.lone,
-      }
-    })
+  database.read(
+    request,
+    state => unique_page(access.viewer_for(caller).fleet(state, now), wanted.limit, after),
+  )
+}
 
-    has_more = unique.size > wanted.limit
-    Page {
-      items,
-      next: if has_more { paging.encode_cursor(unique[wanted.limit - 1].0) } else { none },
+fn unique_page(groups: [Group], limit: PageSize, after: Setting?) -> Page<UniqueView> {
+  proved require every group in groups { group.is_consistent() }
+
+  var unique = Survey(groups).unique
+  if after is some(last) { unique.retain(((setting, _)) => setting > last) }
+  unique.sort_with((a, b) => a.0 < b.0)
+  items = unique.first_items(limit).map(((it, spread)) => {
+    UniqueView {
+      section: it.section,
+      key: it.key,
+      machines: spread.compared,
+      unshared: spread.lone,
     }
   })
+
+  has_more = unique.size > limit
+  Page { items, next: if has_more { paging.encode_cursor(unique[limit - 1].0) } else { none } }
 }

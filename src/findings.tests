@@ -1,0 +1,160 @@
+// These build a fleet straight in the tables, so that it can be larger than a scene's.
+import tasks
+import server/private_rows { Private }
+import server/saved_state
+import ./decision { Decision }
+import ./grouping { Packages, Placement }
+import ./sections { Details, Digest, Digested, Settings, Summary }
+import ./state { Machine }
+
+fn ann() -> Viewer {
+  access.writer_for(saved_state.fake_tx("ann", Moment.epoch()))
+}
+
+// The machine's sections are called s0, s1 and so on.
+fn add_machine(edit state: State, id: Str, group: Int, reported: [Digested]) {
+  var digests = Map<Text, Digest>()
+  for i, it in reported {
+    digests["s{i}"] = it.digest
+    state.details.put(("ann", it.digest), Private("ann", it.details))
+  }
+
+  summary = Summary { at: Moment.epoch(), digests: Frozen.of(digests) }
+  state.machines.put(("ann", id), Private("ann", Machine { name: "host", key_hash: id, summary }))
+  placement = Placement { group: "g{group}", packages: Frozen.of(Packages([])) }
+  state.placements.put(("ann", id), Private("ann", placement))
+}
+
+fn page(state: State, limit: PageSize, machine: Text?, from: Str = "") -> Page<Finding> {
+  after = paging.decode_cursor<Cursor>(from)
+  page_of(state, ann(), Moment.epoch(), Wanted { machine, limit }, after)
+}
+
+// ## What a page costs
+
+// How the three machines of each group differ, on every setting.
+type Difference = one_differs | one_lacks | one_has | all_differ
+
+// Each setting's value on each of the three.
+table values_of(difference: Difference) -> [Str?; 3] {
+  :one_differs => ["a", "a", "b"]
+  :one_lacks   => ["a", "a", none]
+  :one_has     => [none, none, "a"]
+  :all_differ  => ["a", "b", "c"]
+}
+
+// There are 2^group_bits groups, and as many sections as make 64 in all.
+type GroupBits = Int where 0 <= it <= 6
+type Length = Int where 1 <= it <= 250
+
+test "a page needs memory for the stored details, and not for each group or section that has them" (
+  difference: Difference,
+  group_bits: GroupBits,
+  key_size: Length,
+  value_size: Length,
+) {
+  (groups, section_count) = (1 << group_bits, 64 >> group_bits)
+  versions = values_of(difference).map(value => {
+    var settings: Settings = Map()
+    if value is some(letter) {
+      for i in 0..200 { settings[i.zero_pad(key_size)] = letter.repeat(value_size) }
+    }
+
+    Digested(settings)
+  })
+
+  var state = State {}
+  for group in 0..groups {
+    for i, version in versions {
+      add_machine(edit state, "m{group}-{i}", group, List.filled(section_count, version))
+    }
+  }
+
+  stored = state.details.sum_by(it => it.weight, "ann")
+  (found, unique) = tasks.isolated(limits: tasks.Limits { memory: 400_000 + 4 * stored }, () => {
+    found_sizes = [none, some("m0-2")].map(machine => page(state, 5, machine).items.size)
+    (found_sizes, unique_page(ann().fleet(state, Moment.epoch()), 5, none).items.size)
+  })
+
+  expect (found, unique) == if difference is :all_differ { ([0, 0], 5) } else { ([5, 5], 0) }
+}
+
+// ## What's on it
+
+// A value of 3 stands for one that no other machine has, and 4 for lacking the setting.
+type Level = Int where 0 <= it <= 4
+type Small = Int where 0 <= it < 3
+data Oddity { machine: Small, section: Small, key: Small, level: Level, is_accepted: Bool }
+
+// Up to three groups of five, in which each machine has every value at 0 but for `oddities`.
+fn drawn_fleet(oddities: [[Oddity]]) -> State {
+  var state = State {}
+  for group, listed in oddities {
+    for machine in 0..5 {
+      id = "m{group}-{machine}"
+      reported = List.filled_by(3, section => {
+        var settings: Settings = Map()
+        for key in reverse 0..3 {
+          odd = listed.first_where(
+            it => (it.machine, it.section, it.key) == (machine, section, key)
+          )
+          level = odd?.level else 0
+          value: Text? = if level == 4 { none } else if level == 3 { id } else { "{level}" }
+          if value is some(text) { settings["k{key}"] = text }
+          if odd?.is_accepted == true {
+            accepted = Decision {
+              id: "{id}/{section}/{key}",
+              choice: :accept,
+              value,
+              common: "0",
+              at: Moment.epoch(),
+            }
+
+            state.decisions.put(("ann", id, "s{section}", "k{key}"), Private("ann", accepted))
+          }
+        }
+
+        for key in 0..2 { settings["host{key}"] = id }
+        Digested(settings)
+      })
+
+      add_machine(edit state, id, group, reported)
+    }
+  }
+
+  state
+}
+
+// The model checks a list that fits on one page, and this checks the rest against such a list.
+test "short pages add up to the whole list, for the fleet and for each machine" (
+  a: List<Oddity>,
+  b: List<Oddity>,
+  c: List<Oddity>,
+  extra: Small,
+) {
+  state = drawn_fleet([a, b, c])
+  whole = page(state, 200, none)
+  expect whole.next is none
+  limit = 1 + extra
+  for machine in [none] + ann().placements(state).keys().map(id => some(id)) {
+    expected = whole.items.filter(it => machine is none or machine == it.machine)
+    var from: Text? = ""
+    for items in expected.chunks(limit) {
+      shown = page(state, limit, machine, from else panic("a page is missing"))
+      expect shown.items == items
+      from = shown.next
+    }
+
+    expect if expected.is_empty() { page(state, limit, machine).items == [] } else { from is none }
+  }
+
+  groups = ann().fleet(state, Moment.epoch())
+  var after: Setting? = none
+  for items in unique_page(groups, 200, none).items.chunks(limit) {
+    shown = unique_page(groups, limit, after)
+    expect shown.items == items
+    after = paging.decode_cursor<Setting>(shown.next else "")
+  }
+
+  expect after is none
+}
