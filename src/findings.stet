@@ -6,7 +6,7 @@ import ./access { Viewer }
 import ./fleet { Finding, Group, Setting }
 import ./paging { Page, PageSize }
 import ./state { database, State }
-import ./survey { Rank, Survey }
+import ./survey { Rank, Scope }
 import ./uniqueness
 
 pub fn add_routes(edit router: http.Router<Text>) {
@@ -65,10 +65,15 @@ fn page_of(
   }
 
   groups = viewer.fleet(state, now)
+
+  // Each norm has a finding to show, unless it's the cursor's or decisions have settled it. One
+  // more than fits tells whether there's a next page.
+  most = wanted.limit + 2 + state.decisions.count_under(viewer.owner())
+  scope = Scope { start: after?.rank(), machine: wanted.machine }
   var items = List<Finding>(), last: Cursor? = none
-  for norm in Survey(groups).norms {
-    rank = norm.rank(groups)
-    if after is some(cursor) and rank < cursor.rank() { continue }
+  for norm in survey.strongest_norms(groups, scope, most) {
+    (rank, setting) = (norm.rank(groups), norm.setting())
+    common: Text? = norm.common
     group = groups[norm.group]
     for at, member in group.members {
       if wanted.machine is some(id) and member.id != id { continue }
@@ -76,14 +81,11 @@ fn page_of(
         continue
       }
 
-      :known(value) = member.reading(norm.setting) else continue
-      if value == norm.common { continue }
-      if viewer.decision(state, member.id, norm.setting)?.settles(value, norm.common) == true {
-        continue
-      }
-
-      finding = group.finding(at, norm.setting, norm.common)
-        else panic("the survey's norm doesn't have a majority")
+      :known(value) = member.reading(setting) else continue
+      if value == common { continue }
+      if viewer.decision(state, member.id, setting)?.settles(value, common) == true { continue }
+      finding =
+        group.finding(at, setting, common) else panic("the survey's norm doesn't have a majority")
       if items.size == wanted.limit {
         return Page { items, next: last.map(it => paging.encode_cursor(it)) }
       }
@@ -106,13 +108,12 @@ pub fn find(groups: [Group], machine_id: Str, setting: Setting) -> Finding? {
       and any group in groups { group.bears_out(found) }
   }
 
-  for norm in Survey(groups, setting).norms {
-    group = groups[norm.group]
-    at = group.members.find_where(member => member.id == machine_id) else continue
-    return group.finding(at, setting, norm.common)
-  }
-
-  none
+  norms = survey.strongest_norms(groups, Scope { machine: machine_id, setting }, 1)
+  norm = try norms.first()
+  group = groups[norm.group]
+  at = group.members.find_where(member => member.id == machine_id)
+    else panic("the norm is from the machine's own group")
+  group.finding(at, setting, norm.common)
 }
 
 data UniqueView { section: Text, key: Text, machines: Int, unshared: Int }
@@ -133,9 +134,7 @@ fn list_unique(
 fn unique_page(groups: [Group], limit: PageSize, after: Setting?) -> Page<UniqueView> {
   proved require every group in groups { group.is_consistent() }
 
-  var unique = Survey(groups).unique
-  if after is some(last) { unique.retain(((setting, _)) => setting > last) }
-  unique.sort_with((a, b) => a.0 < b.0)
+  unique = survey.unique_settings(groups, after, limit + 1)
   items = unique.first_items(limit).map(((it, spread)) => {
     UniqueView {
       section: it.section,

@@ -10,7 +10,9 @@ import ./uniqueness
 
 // A value that most of a group has, and that some machine there is known not to. `group` is a
 // position in the fleet, and `reporting` counts the machines there that reported the section.
-pub data Norm { group: Size, setting: Setting, common: Text?, agreeing: Size, reporting: Size }
+pub data Norm { group: Size, section: Str, key: Str, common: Str?, agreeing: Size, reporting: Size }
+
+pub fn Norm.setting(self) -> Setting { Setting { section: @section, key: @key } }
 
 // A place in the ranking, lowest first: the share of machines that agree, and then their number,
 // both negated. The section, the key and the group's id break ties.
@@ -18,7 +20,7 @@ pub type Rank = (F64, Int, Str, Str, Str)
 
 pub fn Norm.rank(self, groups: [Group]) -> Rank {
   share = F64(@agreeing) / F64(@reporting)
-  (-share, -@agreeing, @setting.section[..], @setting.key[..], groups[@group].id[..])
+  (-share, -@agreeing, @section, @key, groups[@group].id[..])
 }
 
 // How a setting varies over the groups in which it's found. `lone` counts the machines whose value
@@ -29,50 +31,130 @@ pub data Spread { lone: Int = 0, compared: Int = 0 }
 // that the norm for a third, if other groups show that hostnames are meant to differ.
 fn Spread.is_unique(self) -> Bool { 2 * @lone > @compared }
 
-// The norms are strongest first, and none of them is about a setting that's in `unique`.
-pub data Survey { norms: List<Norm> = [], unique: List<(Setting, Spread)> = [] }
+// Which norms to look for: those from a place in the ranking on, those that one machine breaks, or
+// those about one setting.
+pub data Scope { start: Rank? = none, machine: Str? = none, setting: Setting? = none }
 
-pub spec fn Survey.is_true_of(self, groups: [Group]) -> Bool {
-  (every norm in @norms { not uniqueness.is_unique(groups, norm.setting) })
-    and every (setting, spread) in @unique {
-      uniqueness.is_unique(groups, setting)
-        and spread.lone == uniqueness.lone_in_fleet(groups, setting)
-        and spread.compared == uniqueness.compared_in_fleet(groups, setting)
+// The first `most` norms in the ranking. Groups share their details, so a fleet can have far more
+// norms than would fit in memory.
+pub fn strongest_norms(groups: [Group], scope: Scope, most: Size) -> List<Norm> {
+  from groups
+  proved require every group in groups { group.is_consistent() }
+  claim result.size <= most
+  claim every norm in result { norm.is_fair(groups, scope) }
+
+  var norms = List<Norm>()
+  for section in section_names(groups) {
+    invariant every norm in norms { norm.is_fair(groups, scope) }
+
+    if scope.setting is some(only) and only.section != section { continue }
+    spreads = spreads_of(groups, section, scope.setting?.key)
+    for at in 0..groups.size {
+      invariant every norm in norms { norm.is_fair(groups, scope) }
+
+      for norm in norms_in(groups, at, section, scope) {
+        invariant every kept in norms { kept.is_fair(groups, scope) }
+
+        if not spreads[norm.key].is_unique() { norms.push(norm) }
+        if norms.size > 2 * most { keep_strongest(edit norms, groups, most) }
+      }
     }
+  }
+
+  keep_strongest(edit norms, groups, most)
+  norms
 }
 
-// Surveys every setting, or just `only`.
-pub fn Survey.new(groups: [Group], only: Setting? = none) -> Survey {
+spec fn Norm.is_about(self, setting: Setting) -> Bool {
+  setting.section == @section and setting.key == @key
+}
+
+// It's about the setting that was asked for, if any, and never one that's naturally unique.
+spec fn Norm.is_fair(self, groups: [Group], scope: Scope) -> Bool {
+  (if scope.setting is some(only) { @is_about(only) } else { true }) and every setting: Setting {
+    if @is_about(setting) { not uniqueness.is_unique(groups, setting) }
+  }
+}
+
+fn keep_strongest(edit norms: List<Norm>, groups: [Group], most: Size) {
+  norms.sort_with((a, b) => a.rank(groups) < b.rank(groups))
+  norms.truncate(most)
+}
+
+// One group's norms about one section, including those about settings that are naturally unique.
+fn norms_in(groups: [Group], at: Size, section: Str, scope: Scope) -> List<Norm> {
+  from groups, section
+  proved require groups[at].is_consistent()
+  claim every norm in result {
+    norm.section == section and (scope.setting is none or scope.setting?.key == norm.key)
+  }
+
+  group = groups[at]
+  var own: read Details? = none
+  if scope.machine is some(id) {
+    own = group.members.first_where(it => it.id == id)?.sections.get(section)?.details
+      else return []
+  }
+
+  versions = versions_of(group, section)
+  known = versions.sum(version => version.machines)
+  if known < quorum or versions.size == 1 { return [] }
+  reporting = group.members.count(member => member.sections.has(section))
+  var norms = List<Norm>()
+  for key, tally in tallies(popularity_of(versions, scope.setting?.key)) {
+    (common, agreeing) = tally.commonest(known)
+    if 2 * agreeing <= reporting or agreeing == known { continue }
+    if own is some(details) and details.settings.get(key) == common { continue }
+    norm = Norm { group: at, section, key, common, agreeing, reporting }
+    if scope.start is some(start) and norm.rank(groups) < start { continue }
+    norms.push(norm)
+  }
+
+  norms
+}
+
+// The first `most` settings that are naturally unique, in order, of those that follow `after`.
+pub fn unique_settings(groups: [Group], after: Setting?, most: Size) -> List<(Setting, Spread)> {
   proved require every group in groups { group.is_consistent() }
-  claim result.is_true_of(groups)
-  claim if only is some(setting) {
-    every norm in result.norms { norm.setting == setting }
+  claim every (setting, spread) in result {
+    uniqueness.is_unique(groups, setting)
+      and spread.lone == uniqueness.lone_in_fleet(groups, setting)
+      and spread.compared == uniqueness.compared_in_fleet(groups, setting)
   }
 
-  var survey = Survey {}
+  var unique = List<(Setting, Spread)>()
   for section in section_names(groups) {
-    if only is none or only?.section == section { survey.add_section(groups, section, only?.key) }
+    if unique.size >= most { break }
+    if after is some(last) and section < last.section { continue }
+    for key, spread in spreads_of(groups, section, none) {
+      setting = Setting { section, key }
+      if after is some(last) and setting <= last { continue }
+      if spread.is_unique() { unique.push((setting, spread)) }
+    }
   }
 
-  survey.norms.sort_by(norm => norm.rank(groups))
-  survey
+  unique.sort_with((a, b) => a.0 < b.0)
+  unique.truncate(most)
+  unique
 }
 
 spec fn is_surveyed(setting: Setting, section: Str, only_key: Str?) -> Bool {
   setting.section == section and (only_key is none or only_key == setting.key[..])
 }
 
-fn Survey.add_section(edit self, groups: [Group], section: Str, only_key: Str?) {
+// By key, for each of a section's settings or just `only_key`.
+fn spreads_of(groups: [Group], section: Str, only_key: Str?) -> Map<Text, Spread> {
   proved require every group in groups { group.is_consistent() }
-  claim if (old self).is_true_of(groups) { @is_true_of(groups) }
-  claim every norm in @norms {
-    (old @norms).has(norm) or is_surveyed(norm.setting, section, only_key)
+  claim every setting: Setting {
+    if is_surveyed(setting, section, only_key) {
+      (result.get(setting.key)?.lone else 0) == uniqueness.lone_in_fleet(groups, setting)
+        and (result.get(setting.key)?.compared else 0)
+          == uniqueness.compared_in_fleet(groups, setting)
+    }
   }
 
-  var norms = List<Norm>(), spreads = Map<Text, Spread>()
+  var spreads = Map<Text, Spread>()
   for at, group in groups {
-    invariant every norm in norms { is_surveyed(norm.setting, section, only_key) }
-    invariant every key, _ in spreads { only_key is none or only_key == key[..] }
     invariant every setting: Setting {
       if is_surveyed(setting, section, only_key) {
         (spreads.get(setting.key)?.lone else 0) == uniqueness.lone_in_fleet(groups[..at], setting)
@@ -84,7 +166,6 @@ fn Survey.add_section(edit self, groups: [Group], section: Str, only_key: Str?) 
     versions = versions_of(group, section)
     known = versions.sum(version => version.machines)
     if known < quorum { continue }
-    reporting = group.members.count(member => member.sections.has(section))
     popularity = popularity_of(versions, only_key)
     found = tallies(popularity)
     prove every setting: Setting {
@@ -96,11 +177,7 @@ fn Survey.add_section(edit self, groups: [Group], section: Str, only_key: Str?) 
       tallies_count_lone_machines(popularity, group, setting)
     }
 
-    prove every key, _ in found { only_key is none or only_key == key }
-
     for key, tally in found {
-      invariant every norm in norms { is_surveyed(norm.setting, section, only_key) }
-      invariant every k, _ in spreads { only_key is none or only_key == k[..] }
       invariant every setting: Setting {
         if is_surveyed(setting, section, only_key) {
           is_added = found.has(setting.key) and not _rest.has(setting.key)
@@ -116,33 +193,26 @@ fn Survey.add_section(edit self, groups: [Group], section: Str, only_key: Str?) 
       edit spread = spreads.get_or_insert(key, Spread {})
       spread.lone += tally.lone
       spread.compared += known
-
-      (common, agreeing) = tally.commonest(known)
-      if 2 * agreeing <= reporting or agreeing == known { continue }
-      norms.push(Norm { group: at, setting: Setting { section, key }, common, agreeing, reporting })
     }
   }
 
-  norms.retain(norm => not spreads[norm.setting.key].is_unique())
-  @norms.append(norms)
-  for key, spread in spreads {
-    if spread.is_unique() { @unique.push((Setting { section, key }, spread)) }
-  }
+  spreads
 }
 
-fn section_names(groups: [Group]) -> Set<Text> {
-  var names = Set<Text>()
+// In order.
+fn section_names(groups: [Group]) -> List<Str> {
+  var names = Set<Str>()
   for group in groups {
     for member in group.members {
       for name, _ in member.sections { names.add(name) }
     }
   }
 
-  names
+  names.keys().sorted()
 }
 
 // One version of a section's details, and how many of a group's machines have it.
-data Version { details: Frozen<Details>, machines: Size }
+data Version { details: read Frozen<Details>, machines: Size }
 
 spec fn holders_in(versions: [Version], key: Str, value: Str) -> Int {
   versions.sum(it => if it.details.settings.get(key) is some(own) and own == value {
@@ -153,6 +223,7 @@ spec fn holders_in(versions: [Version], key: Str, value: Str) -> Int {
 }
 
 fn versions_of(group: Group, section: Str) -> List<Version> {
+  from group
   proved require group.is_consistent()
   claim every it in result { it.machines > 0 }
   claim result.sum(it => it.machines) == uniqueness.with_details(group, section)

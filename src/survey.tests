@@ -16,8 +16,8 @@ fn group(id: Str, machines: [Str]) -> Group {
 }
 
 fn norms_of(groups: [Group], only: Setting? = none) -> List<Text> {
-  Survey(groups, only).norms.map(norm => {
-    "{norm.setting.key}={norm.common else "absent"} {norm.agreeing}/{norm.reporting}"
+  strongest_norms(groups, Scope { setting: only }, 9).map(norm => {
+    "{norm.key}={norm.common else "absent"} {norm.agreeing}/{norm.reporting}"
   })
 }
 
@@ -40,7 +40,7 @@ test "norms are ranked by the share that agrees, and then by the number" {
 }
 
 fn unique_keys(groups: [Group]) -> List<Text> {
-  Survey(groups).unique.map(((setting, _)) => copy setting.key)
+  unique_settings(groups, none, 9).map(((setting, _)) => copy setting.key)
 }
 
 expect unique_keys([group("g", ["host=a port=1", "host=b port=1", "host=c port=2"])]) == ["host"]
