@@ -43,17 +43,14 @@ table values_of(difference: Difference) -> [Str?; 3] {
   :all_differ  => ["a", "b", "c"]
 }
 
-// There are 2^group_bits groups, and as many sections as make 64 in all.
-type GroupBits = Int where 0 <= it <= 6
 type Length = Int where 1 <= it <= 250
 
 test "a page needs memory for the stored details, and not for each group or section that has them" (
-  difference: Difference,
-  group_bits: GroupBits,
   key_size: Length,
   value_size: Length,
 ) {
-  (groups, section_count) = (1 << group_bits, 64 >> group_bits)
+  difference = each(Difference.all)
+  (groups, section_count) = each((1, 64), (8, 8), (64, 1))
   versions = values_of(difference).map(value => {
     var settings: Settings = Map()
     if value is some(letter) {
@@ -87,7 +84,7 @@ type Small = Int where 0 <= it < 3
 data Oddity { machine: Small, section: Small, key: Small, level: Level, is_accepted: Bool }
 
 // Up to three groups of five, in which each machine has every value at 0 but for `oddities`.
-fn drawn_fleet(oddities: [[Oddity]]) -> State {
+fn drawn_fleet(oddities: [[Oddity]], has_decisions: Bool) -> State {
   var state = State {}
   for group, listed in oddities {
     for machine in 0..5 {
@@ -101,7 +98,7 @@ fn drawn_fleet(oddities: [[Oddity]]) -> State {
           level = odd?.level else 0
           value: Text? = if level == 4 { none } else if level == 3 { id } else { "{level}" }
           if value is some(text) { settings["k{key}"] = text }
-          if odd?.is_accepted == true {
+          if has_decisions and odd?.is_accepted == true {
             accepted = Decision {
               id: "{id}/{section}/{key}",
               choice: :accept,
@@ -132,7 +129,7 @@ test "short pages add up to the whole list, for the fleet and for each machine" 
   c: List<Oddity>,
   extra: Small,
 ) {
-  state = drawn_fleet([a, b, c])
+  state = drawn_fleet([a, b, c], each(false, true))
   whole = page(state, 200, none)
   expect whole.next is none
   limit = 1 + extra
