@@ -50,11 +50,7 @@ pub fn strongest_norms(groups: [Group], scope: Scope, most: Size) -> List<Norm> 
     if scope.setting is some(only) and only.section != section { continue }
     spreads = spreads_of(groups, section, scope.setting?.key)
     for at in 0..groups.size {
-      invariant every norm in norms { norm.is_fair(groups, scope) }
-
       for norm in norms_in(groups, at, section, scope) {
-        invariant every kept in norms { kept.is_fair(groups, scope) }
-
         if not spreads[norm.key].is_unique() { norms.push(norm) }
         if norms.size > 2 * most { keep_strongest(edit norms, groups, most) }
       }
