@@ -82,7 +82,8 @@ is the last page's `next`. An error is `{error, message}`.
 - **A finding** is a machine that differs from a value that more than half of its group has,
   counting those that reported the section. Lacking a setting is a value too. Its `peers` says how
   many of the others `agree` on the common value, `disagree` with it, have details that are still
-  `awaited`, or are `unknown`. The higher the share that agrees, the higher it ranks.
+  `awaited`, or are `unknown`. It ranks by the share of the reporting machines that agree, which
+  counts the odd one too, so 7 of 9 peers rank above 2 of 2.
 - **A setting is naturally unique** if most machines have a value that no peer shares, over all the
   groups that have the setting and the details of at least three machines. It gets no findings.
   That's all that the service knows of hostnames, so one that most machines share looks like any
@@ -91,13 +92,21 @@ is the last page's `next`. An error is `{error, message}`.
 - **A decision** covers one value on one machine. An acceptance is `accepted` while the machine has
   that value. An adoption is `pending`, and sent as a correction, whenever it does, and `applied`
   once it has the adopted one. With any other value either has `lapsed`, and without the section's
-  details its status is `unknown`.
+  details its status is `unknown`. A later decision about that machine and setting replaces it,
+  whatever its value.
 
 A fleet can have 2,000 machines, 50,000 decisions and about 128 MB of details. A summary can have
 5,000 packages and 64 sections, and a section 5,000 settings in a body of 2 MB. Keys take up to 255
-bytes, and values 4,096. With the details full of oddities, a page of findings takes about 5 seconds
-and most of a gigabyte. Decisions are limited by number and not by size, so the longest can take
-over 400 MB. Removing a machine that has all 50,000 holds up other writes for about a second.
+bytes, and values 4,096.
+
+- Once the details are full, further ones get 409 and stay `awaited`, so findings and corrections
+  can go missing with no sign to the owner. A section that has a hostname in it is stored once for
+  each machine, at about 100 KB for 1,000 settings, so put such settings in a small section.
+- With the details full of oddities, a page of findings takes about 2 seconds and 600 MB.
+- A page also takes about a second for each 5 million settings that it compares, counting a
+  section's details once for each group that has them. At 30 seconds it gets 504.
+- Decisions are limited by number and not by size, so the longest can take over 400 MB. Removing a
+  machine that has all 50,000 holds up other writes for about a second.
 
 ## What's proved
 
@@ -109,14 +118,14 @@ The numbers are those of the rules in NOTES.md.
   4 MB. Details are only ever saved under their own digest.
 - **Decisions (1).** No route lets anyone but the fleet's owner save or remove a decision, or saves
   one unless a finding with the same machine, setting and values stood at that moment.
-  `POST /decisions` saves the choice and the values that the owner sent, and changes no other
-  decision.
+  `POST /decisions` saves the choice and the values that the owner sent. It replaces any earlier
+  decision about that machine and setting, and leaves the rest alone.
 - **Counts (2).** Each finding that's listed is counted over a group that has every machine that's
   stored as being in it, once, and no others. Its four counts are exactly those of the machine's
   peers, going by each one's stored summary and details.
 - **Unknown sections (3).** A section that's missing from the latest summary, or is a week old, is
-  unknown. An unknown machine gets no finding or correction, and adding one to a group neither
-  changes who agrees and disagrees nor makes or prevents an oddity.
+  unknown. An unknown machine gets no finding or correction, and counts for neither side of a
+  peer's finding. That it never hides a peer's finding is only tested.
 - **Common values (4).** No finding is listed or decided for a setting that's naturally unique, as
   defined above. That doesn't cover a hostname that most machines share. The common value of a
   finding has at least two machines, and a strict majority of those that reported.
@@ -140,8 +149,10 @@ common value, and its majority is checked on every call, so a wrong proposal wou
 
 - Saving the digests and packages that an agent sent, forming the groups, which details are asked
   for and deleted, and that a digest is the SHA-256 described above.
-- That no finding is left out or shown once it's settled, the ranking and its pages, the lists of
-  unique settings, groups and machines, and the decisions' statuses.
+- That no finding is left out, shown twice or shown once it's settled, the machine's name in a
+  finding, the ranking, its pages and `?machine=`, the lists of unique settings, groups and
+  machines, and the decisions' statuses.
+- That a page's memory doesn't grow with the number of findings.
 - That valid requests are accepted, that a withdrawal removes its decision, that no other route
   saves a decision or loses one, and that an agent's key opens only its own routes.
 - That acknowledged decisions survive crashes and disk faults (6).
@@ -151,5 +162,5 @@ common value, and its majority is checked on every call, so a wrong proposal wou
   worlds, and compare what outsiders are sent.
 
 The server is compared with a plain model on generated histories, in which machines come, go, change
-their packages and fall silent. The scripts in test/ run it at its limits of machines, details and
-decisions.
+their packages and fall silent. The scripts in test/ run it at its limits of machines, groups,
+details and decisions.
