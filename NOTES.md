@@ -1,6 +1,39 @@
 # Notes
 
 ## Open questions
+- **Should an owner be told when missing details hide findings?** Awaited machines count against a
+  majority for as long as their agents keep reporting, and an empty list looks like a clean fleet.
+  2,000 machines with two sections of 1,000 settings, each with a hostname, fill the quota after 668
+  and get no findings. One agent can fill it alone, which also stops a peer's corrections once that
+  peer's section changes. The alternatives are to list the awaited sections, to give each machine a
+  share of the quota, or to count details that never come as unknown, which could make a minority
+  look like the norm.
+- **Should sign-up be open?** Each fleet has quotas, but the server has none. A stranger's 40,000
+  long decisions fill a 512 MB server, and other owners' writes that add data then get 507. They can
+  still withdraw, replace keys and remove machines. A stranger's large pages of findings also make
+  other large reads wait. The alternative is invitations, with a quota of decisions by size.
+- **Should an adoption outlast its majority?** Here it does. If a whole group later moves to the
+  value that was once odd, that one machine is corrected back, and no finding shows until it has
+  been. The alternative is to hold the correction until the owner confirms it.
+- **Should a setting keep a decision for each value?** Here the latest replaces the last. Adopt
+  "yes" to "no", and later accept "keys", and a return to "yes" is a new finding and isn't
+  corrected. Keeping both would need a rule against adoptions that undo each other.
+- **Should groups be worked out afresh?** Here one machine that's both a web server and a database
+  draws later databases into the web group, where they stay after it's removed, and are offered the
+  web servers' values. And a machine with nginx, sshd and netcat is too unlike those with just nginx
+  and sshd to be compared at all. The alternatives are to regroup, or to let the owner set groups.
+- **Should groups that agree count against a setting being unique?** They aren't asked for details,
+  so here they usually don't. With 100 machines that agree on root_login, one group of no, yes and
+  keys makes it unique, and hides the finding in a group of no, no and yes. The alternative is to
+  ask each such group for one upload.
+- **May an agent test guesses at its peers' sections (rule 5)?** It can try about 1,500 a second, so
+  it finds a four-digit secret in seconds if it knows the rest. The alternative is for each machine
+  to upload its own details.
+- **Should an agent be able to skip corrections?** One that can't apply its first 4 MB, which is at
+  least 470 of them, never sees the rest until the owner withdraws those. The alternative is pages.
+- **Does any fleet compare over 150 million settings?** The limits allow four times that, as 666
+  groups that dispute 64 full sections, but its findings get 504. The alternative is to keep the
+  tallies up to date as agents report.
 - **Who is an owner?** SPEC.md speaks of teams and of owners. Here one account owns one fleet, and
   a team shares that account. There are no roles.
 - **How far does an approval reach?** Here it covers one setting on one machine, and only the value
@@ -26,7 +59,8 @@
    none of its peers' values, apart from one that I adopted for it. From what it's asked for, it can
    tell whether its group disagrees about a section, and whether the fleet has the details for a
    digest that it reports. So it can confirm a guess at a peer's whole section.
-6. A decision that the service acknowledged isn't lost.
+6. A decision that the service acknowledged isn't lost. It stays until I withdraw it, decide again
+   about that setting on that machine, or remove the machine.
 
 ## Other rules
 - A machine is in no group until its agent first lists its packages. If a later summary has no list,
