@@ -12,37 +12,10 @@
   long decisions fill a 512 MB server, and other owners' writes that add data then get 507. They can
   still withdraw, replace keys and remove machines. A stranger's large pages of findings also make
   other large reads wait. The alternative is invitations, with a quota of decisions by size.
-- **Should an adoption outlast its majority?** Here it does. If a whole group later moves to the
-  value that was once odd, that one machine is corrected back, and no finding shows until it has
-  been. The alternative is to hold the correction until the owner confirms it.
-- **Should a setting keep a decision for each value?** Here the latest replaces the last. Adopt
-  "yes" to "no", and later accept "keys", and a return to "yes" is a new finding and isn't
-  corrected. Keeping both would need a rule against adoptions that undo each other.
-- **Should groups be worked out afresh?** Here one machine that's both a web server and a database
-  draws later databases into the web group, where they stay after it's removed, and are offered the
-  web servers' values. And a machine with nginx, sshd and netcat is too unlike those with just nginx
-  and sshd to be compared at all. The alternatives are to regroup, or to let the owner set groups.
 - **Should groups that agree count against a setting being unique?** They aren't asked for details,
   so here they usually don't. With 100 machines that agree on root_login, one group of no, yes and
   keys makes it unique, and hides the finding in a group of no, no and yes. The alternative is to
   ask each such group for one upload.
-- **May an agent test guesses at its peers' sections (rule 5)?** It can try about 1,500 a second, so
-  it finds a four-digit secret in seconds if it knows the rest. The alternative is for each machine
-  to upload its own details.
-- **Should an agent be able to skip corrections?** One that can't apply its first 4 MB, which is at
-  least 470 of them, never sees the rest until the owner withdraws those. The alternative is pages.
-- **Does any fleet compare over 150 million settings?** The limits allow four times that, as 666
-  groups that dispute 64 full sections, but its findings get 504. The alternative is to keep the
-  tallies up to date as agents report.
-- **Who is an owner?** SPEC.md speaks of teams and of owners. Here one account owns one fleet, and
-  a team shares that account. There are no roles.
-- **How far does an approval reach?** Here it covers one setting on one machine, and only the value
-  that the owner saw. A machine that later takes a third value is not corrected without a new one.
-- **When has a silent agent "failed to report"?** Here after seven days, so that dead machines
-  can't outvote live ones. A fleet that reports less often needs a longer time.
-- **Should an owner be able to mark a setting as unique?** Reports alone can't tell three clones
-  called localhost from three machines that rightly use port 22 (rule 4). For now the owner accepts
-  each such finding, or has the agents leave the setting out.
 
 ## What must always hold
 1. A majority alone never changes my machine. Its agent gets a correction only if I approved that
@@ -70,7 +43,6 @@
   or else joins the machine that was enrolled first.
 - An accepted value stays accepted when the peers move on. An adoption keeps the value that was
   approved, and a new common value is shown as a new finding, whose decision replaces the old one.
-- An adoption outlasts the majority, the group and the unique settings that held when it was made.
 - Details are deleted once no machine's latest summary has their digest.
 - Machines' names needn't be unique, and don't affect the findings.
 - A write that would pass a fleet's quota gets 409, and nothing is dropped to make room.

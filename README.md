@@ -8,7 +8,7 @@ detail, and turns the norms that an owner confirms into desired settings.
 
 It listens on `HOST`:`PORT` (127.0.0.1:8080), and saves to the folder `DATA` (data). Anyone who can
 reach it may sign up for a fleet of their own. Settings are stored unencrypted, so agents should
-leave secrets out.
+leave secrets out. One account owns one fleet, and there are no roles, so a team shares an account.
 
 ## Try it
 
@@ -49,10 +49,15 @@ An agent sends its machine's key as a bearer token, and repeats these steps.
    sent unasked, as above.
 4. Apply each correction, `{section, key, current, desired}`, if the machine still has `current`.
    A null means that the setting is absent. A reply ends once its corrections reach 4 MB, and the
-   rest follow when those have been applied or withdrawn.
+   rest follow when those have been applied or withdrawn. An agent can't skip ahead to them.
+
+An agent has to report at least once a week, or all of its machine's sections become unknown.
 
 `packages` only decides the group. List those that were installed on purpose, as
 `apt-mark showmanual` does, or a shared base system can make all machines look alike.
+
+An agent isn't asked for details that the fleet already has, so it can test guesses at a peer's
+whole section, about 1,500 a second. That finds a four-digit secret in seconds if it knows the rest.
 
 ## For owners
 
@@ -76,7 +81,10 @@ is the last page's `next`. An error is `{error, message}`.
 ## How it decides
 
 - **Groups.** A machine joins the group of the one that's most like it, if they have at least 70% of
-  their combined packages in common.
+  their combined packages in common. So one with nginx, sshd and netcat is never compared with those
+  that have just nginx and sshd. Groups aren't worked out afresh, and an owner can't set them. A
+  machine that's both a web server and a database can draw later databases into the web group, where
+  they stay after it's removed, and are offered the web servers' values.
 - **Details** are asked for when three or more machines of a group report a section and don't all
   agree, or when the owner has decided about it. One answer serves every machine with that digest.
 - **A finding** is a machine that differs from a value that more than half of its group has,
@@ -88,12 +96,17 @@ is the last page's `next`. An error is `{error, message}`.
   groups that have the setting and the details of at least three machines. It gets no findings.
   That's all that the service knows of hostnames, so one that most machines share looks like any
   other norm. With localhost, localhost, localhost, web3 and web4, and no other details that
-  outweigh them, web3 and web4 each get a finding whose common value is localhost. Accept those.
+  outweigh them, web3 and web4 each get a finding whose common value is localhost. An owner can't
+  mark a setting as unique, so accept those, or have the agents leave the setting out.
 - **A decision** covers one value on one machine. An acceptance is `accepted` while the machine has
   that value. An adoption is `pending`, and sent as a correction, whenever it does, and `applied`
   once it has the adopted one. With any other value either has `lapsed`, and without the section's
   details its status is `unknown`. A later decision about that machine and setting replaces it,
-  whatever its value.
+  whatever its value. So after adopting "yes" to "no" and then accepting "keys", a return to "yes"
+  is a new finding, and isn't corrected.
+- **An adoption outlasts** the majority, the group and the unique settings that held when it was
+  made. If the whole group later moves to the value that was once odd, that one machine is corrected
+  back, and no finding shows until it has been. Withdraw the adoption first.
 
 A fleet can have 2,000 machines, 50,000 decisions and about 128 MB of details. A summary can have
 5,000 packages and 64 sections, and a section 5,000 settings in a body of 2 MB. Keys take up to 255
@@ -104,7 +117,8 @@ bytes, and values 4,096.
   each machine, at about 100 KB for 1,000 settings, so put such settings in a small section.
 - With the details full of oddities, a page of findings takes about 2 seconds and 600 MB.
 - A page also takes about a second for each 5 million settings that it compares, counting a
-  section's details once for each group that has them. At 30 seconds it gets 504.
+  section's details once for each group that has them. At 30 seconds it gets 504, so a fleet that
+  compares over about 150 million can't list its findings. The limits allow four times that.
 - Decisions are limited by number and not by size, so the longest can take over 400 MB. Removing a
   machine that has all 50,000 holds up other writes for about a second.
 
