@@ -96,6 +96,9 @@ pub fn findings_in(page: Reply) -> List<Text> {
 
 pub fn findings(owner: TestClient) -> List<Text> { findings_in(owner.get("/findings?limit=200")) }
 
+// The number on the first page of findings.
+pub fn awaited(owner: TestClient) -> Int { owner.get("/findings").int_at("awaited") }
+
 pub fn decide(
   owner: TestClient,
   choice: Str,

@@ -8,7 +8,8 @@ import server/scenarios {
 }
 import server/two_worlds
 import ./clients {
-  Agent, decide, enroll, findings, findings_in, log_in, named, sign_up, summarized, surveyed,
+  Agent, awaited, decide, enroll, findings, findings_in, log_in, named, sign_up, summarized,
+  surveyed,
 }
 import ./history
 
@@ -100,6 +101,36 @@ test "a section that wasn't reported isn't a difference" with scenarios {
     web = summarized(sign_up("ann"), "web", ["a=1", "a=1", "a=1", "a=2"])
     _ = web[3].summarize("web", [])
     expect web.all(agent => agent.asked_for() == [])
+  })
+}
+
+test "the owner is told which details are still awaited" with scenarios {
+  with_server(() => {
+    ann = sign_up("ann")
+    web = summarized(ann, "web", ["root=no", "root=no", "root=yes"])
+    expect findings(ann) == [] and awaited(ann) == 3
+    expect web.all(agent => ann.get("/machines/{agent.id}").json_at("awaited") == `["sshd"]`)
+
+    expect web[0].send("sshd", "root=no").status() == 204
+    expect awaited(ann) == 1 and ann.get("/findings?machine={web[0].id}").int_at("awaited") == 1
+    listed = ann.get("/machines")
+    expect [0, 1, 2].map(i => listed.json_at("items.{i}.awaited")) == ["[]", "[]", `["sshd"]`]
+
+    expect web[2].send("sshd", "root=yes").status() == 204
+    expect findings(ann) == ["web2 root=yes, not no: 2/0/0/0"] and awaited(ann) == 0
+  })
+}
+
+test "nothing is awaited from a fleet that agrees, whatever another fleet disputes" with scenarios {
+  with_server(() => {
+    ann = sign_up("ann")
+    web = summarized(ann, "web", ["a=1", "a=1", "a=1"]) + [enroll(ann, "web3")]
+    _ = web[3].client.put("/agent/summary", `{"packages":["web"],"sections":{"sshd":null}}`)
+    expect web.all(agent => agent.asked_for() == []) and awaited(ann) == 0
+
+    bo = sign_up("bo")
+    _ = summarized(bo, "web", ["a=1", "a=1", "a=2"])
+    expect web.all(agent => agent.asked_for() == []) and (awaited(ann), awaited(bo)) == (0, 3)
   })
 }
 
