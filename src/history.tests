@@ -172,6 +172,7 @@ fn World.compare(self) {
   @compare_findings()
   @compare_unique_settings()
   @compare_decisions()
+  @compare_awaited()
   for machine, _ in @expected.machines { @compare_work(machine) }
 }
 
@@ -220,11 +221,29 @@ fn World.compare_decisions(self) {
   expect rows(@owner.get("/decisions"), "items", fields).sorted() == decisions.sorted()
 }
 
+fn World.asked_as_json(self, machine: Int) -> Text {
+  "[{@expected.asked_for(machine).map(it => "\"{it.name}\"").join(",")}]"
+}
+
+// Whatever the reason that an agent is asked for a section, its owner is told.
+fn World.compare_awaited(self) {
+  machines = @expected.machines.keys()
+  listed = @owner.get("/machines")
+  for i, machine in machines {
+    expect listed.json_at("items.{i}.awaited") == @asked_as_json(machine)
+  }
+
+  last = machines[machines.size - 1]
+  expect @owner.get("/machines/{@agents[last].id}").json_at("awaited") == @asked_as_json(last)
+  for query in ["", "?limit=1&machine={@agents[last].id}"] {
+    expect @owner.get("/findings{query}").int_at("awaited")
+      == machines.sum(machine => @expected.asked_for(machine).size)
+  }
+}
+
 fn World.compare_work(self, machine: Int) {
   work = @agents[machine].client.get("/agent/work")
   expect rows(work, "corrections", "section key current desired")
     == @expected.corrections(machine).map(it => change_text(it)).sorted()
-
-  asked = Section.all.filter(section => @expected.is_asked(machine, section))
-  expect work.json_at("send_details") == "[{asked.map(it => "\"{it.name}\"").join(",")}]"
+  expect work.json_at("send_details") == @asked_as_json(machine)
 }

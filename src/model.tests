@@ -93,7 +93,11 @@ fn Model.known(self, machine: Int, section: Section) -> Setup? {
   if @uploaded.has(setup) { setup } else { none }
 }
 
-pub fn Model.is_asked(self, machine: Int, section: Section) -> Bool {
+pub fn Model.asked_for(self, machine: Int) -> List<Section> {
+  Section.all.filter(section => @is_asked(machine, section))
+}
+
+fn Model.is_asked(self, machine: Int, section: Section) -> Bool {
   own = @reported(machine, section) else return false
   others = @peers_of(machine).filter_map(peer => @reported(peer, section))
   is_disputed = others.size >= 2 and others.any(other => other != own)

@@ -25,6 +25,14 @@ def call(token, method, path, body=None, expect=(200, 201, 204)):
     return json.loads(text) if text else None
 
 
+def pages(token, path):
+    cursor = ""
+    while cursor is not None:
+        page = call(token, "GET", f"{path}?limit=200&from={cursor}")
+        yield from page["items"]
+        cursor = page["next"]
+
+
 def digest(settings):
     text = "".join(f"{key}\0{settings[key]}\0" for key in sorted(settings))
     return hashlib.sha256(text.encode()).hexdigest()

@@ -4,7 +4,7 @@
 They're all adoptions for one machine, with the longest names, and with values as long as the quota
 of details allows. That makes the most work for its agent, and the most rows for its removal.
 """
-from client import adopt, call, digest, join, run
+from client import adopt, call, digest, join, pages, run
 
 
 def report(agent, sections):
@@ -35,12 +35,7 @@ def most_decisions():
     # The quota refuses one more, and drops nothing to make room.
     adopt(owner, findings[50_000], expect=[409])
     assert len(call(owner, "GET", "/findings?limit=200")["items"]) == len(findings) - 50_000
-    listed, cursor = [], ""
-    while cursor is not None:
-        page = call(owner, "GET", "/decisions?limit=200&from=" + cursor)
-        listed += [decision["id"] for decision in page["items"] if decision["status"] == "pending"]
-        cursor = page["next"]
-    assert listed == ids
+    assert [it["id"] for it in pages(owner, "/decisions") if it["status"] == "pending"] == ids
     call(owner, "DELETE", "/decisions/" + ids[-1])
     adopt(owner, findings[50_000])
 
