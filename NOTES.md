@@ -1,13 +1,6 @@
 # Notes
 
 ## Open questions
-- **Should an owner be told when missing details hide findings?** Awaited machines count against a
-  majority for as long as their agents keep reporting, and an empty list looks like a clean fleet.
-  2,000 machines with two sections of 1,000 settings, each with a hostname, fill the quota after 668
-  and get no findings. One agent can fill it alone, which also stops a peer's corrections once that
-  peer's section changes. The alternatives are to list the awaited sections, to give each machine a
-  share of the quota, or to count details that never come as unknown, which could make a minority
-  look like the norm.
 - **Should sign-up be open?** Each fleet has quotas, but the server has none. A stranger's 40,000
   long decisions fill a 512 MB server, and other owners' writes that add data then get 507. They can
   still withdraw, replace keys and remove machines. A stranger's large pages of findings also make
@@ -34,6 +27,8 @@
    digest that it reports. So it can confirm a guess at a peer's whole section.
 6. A decision that the service acknowledged isn't lost. It stays until I withdraw it, decide again
    about that setting on that machine, or remove the machine.
+7. If the service is still asking any of my agents for details, my list of findings says so, with
+   the exact number.
 
 ## Other rules
 - A machine is in no group until its agent first lists its packages. If a later summary has no list,
@@ -44,5 +39,6 @@
 - An accepted value stays accepted when the peers move on. An adoption keeps the value that was
   approved, and a new common value is shown as a new finding, whose decision replaces the old one.
 - Details are deleted once no machine's latest summary has their digest.
+- The replies to enrolling a machine and replacing its key have no `awaited`.
 - Machines' names needn't be unique, and don't affect the findings.
 - A write that would pass a fleet's quota gets 409, and nothing is dropped to make room.

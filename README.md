@@ -66,10 +66,10 @@ whole section, about 1,500 a second. That finds a four-digit secret in seconds i
 | `POST /join`, `POST /login` | Take `{name, password}`, and return the bearer `token` |
 | `POST /logout`, `DELETE /me` | End the session, or delete the account and its fleet |
 | `POST /machines` | Enrolls `{name}`, and shows its agent's `key` once |
-| `GET /machines`, `GET /machines/:id` | When each last reported, and which sections |
+| `GET /machines`, `GET /machines/:id` | When each last reported, which sections, and those that are `awaited` |
 | `POST /machines/:id/key`, `DELETE /machines/:id` | Replace its key, or remove it and its decisions |
 | `GET /groups` | Which machines are peers, largest group first |
-| `GET /findings` | The open oddities, strongest first. `?machine=ID` narrows it |
+| `GET /findings` | The open oddities, strongest first, and how many sections are `awaited`. `?machine=ID` narrows the list |
 | `GET /unique-settings` | The settings that it has learned to ignore |
 | `POST /decisions` | Takes a finding's `{machine, section, key, value, common}`, and a `choice` of `accept` or `adopt`. It gets 409 if that finding has changed or is already decided |
 | `GET /decisions` | The decisions, of which the adoptions are the desired settings. `?machine=ID` narrows it |
@@ -77,6 +77,24 @@ whole section, about 1,500 a second. That finds a four-digit secret in seconds i
 
 A list is `{items, next}`. Apart from the groups, it takes `?limit=` (up to 200) and `?from=`, which
 is the last page's `next`. An error is `{error, message}`.
+
+### While details are awaited
+
+A machine's `awaited` names the sections that its agent would be asked to send now. Each page of
+findings has the number of those over the whole fleet, whatever its `?machine=`, `?from=` and
+`?limit=`. **While that's above 0 the findings may be incomplete,** so an empty list doesn't mean a
+clean fleet. Corrections can be held up too.
+
+It should reach 0 once every agent has checked in. If it stays above that, find the machines in
+`GET /machines` whose `awaited` isn't empty.
+
+- If `reported_at` is old, the agent has stopped. Start it, or remove the machine. After a week its
+  sections become unknown, and are no longer awaited or compared.
+- Otherwise see what the agent gets for its uploads. A 409 `wrong_digest` means that its digest is
+  wrong, or that the section changes between the summary and the upload. A 400 or a 413 means that
+  the section breaks one of the limits below, and a 507 that the server is full.
+- A 409 that names a limit means that the details are full. Have the agents report fewer settings,
+  and move those that differ on every machine, such as hostnames, to a small section.
 
 ## How it decides
 
@@ -112,9 +130,8 @@ A fleet can have 2,000 machines, 50,000 decisions and about 128 MB of details. A
 5,000 packages and 64 sections, and a section 5,000 settings in a body of 2 MB. Keys take up to 255
 bytes, and values 4,096.
 
-- Once the details are full, further ones get 409 and stay `awaited`, so findings and corrections
-  can go missing with no sign to the owner. A section that has a hostname in it is stored once for
-  each machine, at about 100 KB for 1,000 settings, so put such settings in a small section.
+- Once the details are full, further ones get 409 and stay `awaited`. A section that has a hostname
+  in it is stored once for each machine, at about 100 KB for 1,000 settings.
 - With the details full of oddities, a page of findings takes about 2 seconds and 600 MB.
 - A page also takes about a second for each 5 million settings that it compares, counting a
   section's details once for each group that has them. At 30 seconds it gets 504, so a fleet that
@@ -166,6 +183,7 @@ common value, and its majority is checked on every call, so a wrong proposal wou
 - That no finding is left out, shown twice or shown once it's settled, the machine's name in a
   finding, the ranking, its pages and `?machine=`, the lists of unique settings, groups and
   machines, and the decisions' statuses.
+- That each machine's `awaited`, and their number, match what the agents are asked for (7).
 - That a page's memory doesn't grow with the number of findings.
 - That valid requests are accepted, that a withdrawal removes its decision, that no other route
   saves a decision or loses one, and that an agent's key opens only its own routes.

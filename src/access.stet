@@ -9,7 +9,7 @@ import ./decision { Decision }
 import ./fleet { Finding, Group, Member, Section, Setting }
 import ./grouping { Placement }
 import ./peers { Reading }
-import ./sections { Details }
+import ./sections { Details, Summary }
 import ./state { Machine, State }
 import ./uniqueness
 
@@ -80,10 +80,15 @@ pub fn Viewer.placements(self, state: State) -> Map<Text, Placement> {
   found
 }
 
-// The ids of a machine's peers, and its own. There are none if it hasn't been placed.
-pub fn Viewer.group_of(self, state: State, id: Str) -> List<Text> {
-  placement = @placement(state, id) else return []
-  state.placements.all_with_key(it => it.group, (@owner(), placement.group)).map(row => row.key().1)
+// The latest summaries of each group's machines, by the group's id.
+pub fn Viewer.summaries_by_group(self, state: State) -> Map<Text, List<Summary>> {
+  var groups = Map<Text, List<Summary>>()
+  for row in state.placements.all().under(@owner()) {
+    summary = @machine(state, row.key().1).summary else continue
+    groups.get_or_insert(@open(row.value()).group, []).push(summary)
+  }
+
+  groups
 }
 
 // A machine as it's known at `now`, with every section or just `only`.

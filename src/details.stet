@@ -7,21 +7,67 @@ import ./grouping { quorum }
 import ./sections { Digested, Summary }
 import ./state { State }
 
-// `group` has the summaries of a machine's whole group, including its own.
-fn is_disputed(group: [Summary], section: Str, now: Moment) -> Bool {
-  digests = group.filter_map(summary => summary.digest(section, now))
-  digests.size >= quorum and digests.any(digest => digest != digests[0])
+// The sections that each group's machines are compared on, by the group's id. Finding them takes a
+// pass over the fleet's summaries, so a request does that once.
+pub type Inquiry { sections: Map<Text, Set<Text>> }
+
+pub fn Inquiry.new(state: State, viewer: Viewer, now: Moment) -> Inquiry {
+  var sections = Map<Text, Set<Text>>()
+  for group, summaries in viewer.summaries_by_group(state) {
+    for name, reports in reports_in(summaries, now) {
+      if reports.machines >= quorum and reports.differ {
+        sections.get_or_insert(group, Set()).add(name)
+      }
+    }
+  }
+
+  Inquiry { sections }
+}
+
+// How many of a group's machines report a section, and whether any differs from the first.
+data Reports { first: Str, machines: Int = 0, differ: Bool = false }
+
+// By section.
+fn reports_in(group: [Summary], now: Moment) -> Map<Str, Reports> {
+  from group
+
+  var found = Map<Str, Reports>()
+  for summary in group {
+    if summary.has_expired(now) { continue }
+    for name, digest in summary.digests {
+      edit reports = found.get_or_insert(name, Reports { first: digest })
+      reports.machines += 1
+      if digest != reports.first { reports.differ = true }
+    }
+  }
+
+  found
 }
 
 // The sections that a machine's agent should send. The usual side of a dispute is asked as well as
 // the odd one, until one of its machines has answered. A section that the owner has decided about
 // is asked for even if it's undisputed, since only its details show whether a correction is due.
+pub fn Inquiry.wanted_from(self, state: State, viewer: Viewer, machine: Member) -> List<Text> {
+  placement = viewer.placement(state, machine.id)
+  missing = machine.sections.keys().filter(name => machine.sections[name].details is none)
+  missing.sorted().filter(section => {
+    (placement is some(it) and @sections.get(it.group)?.has(section) == true)
+      or state.decisions.count_under((viewer.owner(), machine.id, section)) > 0
+  })
+}
+
+// The same, for an agent's own request.
 pub fn wanted_from(state: State, viewer: Viewer, machine: Member, now: Moment) -> List<Text> {
-  group = viewer.group_of(state, machine.id).filter_map(id => viewer.machine(state, id).summary)
-  awaited = machine.sections.keys().filter(name => machine.sections[name].details is none)
-  awaited.sorted().filter(section => {
-    state.decisions.count_under((viewer.owner(), machine.id, section)) > 0
-      or is_disputed(group, section, now)
+  // Agents keep polling once they've sent everything, and that needn't take a pass over the fleet.
+  if machine.sections.all((_, section) => section.details is not none) { return [] }
+  Inquiry(state, viewer, now).wanted_from(state, viewer, machine)
+}
+
+// How many sections the fleet's agents are being asked for, in all.
+pub fn count_awaited(state: State, viewer: Viewer, now: Moment) -> Int {
+  inquiry = Inquiry(state, viewer, now)
+  state.machines.all().under(viewer.owner()).keys().sum(((_, id)) => {
+    inquiry.wanted_from(state, viewer, viewer.member(state, id, now)).size
   })
 }
 

@@ -1,8 +1,10 @@
 // Shows an owner the oddities in their fleet, strongest first.
+import format { Flat }
 import json { Json }
 import server/http { Request, SignedIn }
 import server/verbs { Verbs }
 import ./access { Viewer }
+import ./details
 import ./fleet { Finding, Group, Setting }
 import ./paging { Page, PageSize }
 import ./state { database, State }
@@ -37,10 +39,14 @@ fn Cursor.rank(self) -> Rank { (@share, @agreeing, @section[..], @key[..], @grou
 
 data Wanted is http.Query { machine: Text? = none, from: Text = "", limit: PageSize = 50 }
 
-fn list(caller: SignedIn<Text>, request: Request, wanted: Wanted) -> Page<Finding> {
+// `awaited` counts the sections that the whole fleet's agents are being asked for. Findings may be
+// missing while there are any.
+data Findings is Json { page: Flat<Page<Finding>>, awaited: Int }
+
+fn list(caller: SignedIn<Text>, request: Request, wanted: Wanted) -> Findings {
   claim if succeeds {
     any page_of(_, viewer, at, _, _) returned page {
-      viewer.owner() == caller.id and Clock.now returned at and page == result
+      viewer.owner() == caller.id and Clock.now returned at and page == result.page.value
     }
   }
 
@@ -49,7 +55,10 @@ fn list(caller: SignedIn<Text>, request: Request, wanted: Wanted) -> Page<Findin
   database.read(request, state => {
     viewer = access.viewer_for(caller)
     if wanted.machine is some(id) { _ = viewer.machine(state, id) }
-    page_of(state, viewer, now, wanted, after)
+    Findings {
+      page: Flat(page_of(state, viewer, now, wanted, after)),
+      awaited: details.count_awaited(state, viewer, now),
+    }
   })
 }
 

@@ -1,14 +1,15 @@
 // The routes by which an owner manages the machines in their fleet.
 import codec
+import format { Flat }
 import json { Json }
 import server/auth
 import server/http { Created, Reply, Request, Response, SignedIn }
 import server/private_rows { Private }
 import server/verbs { Verbs }
-import ./access
-import ./details
+import ./access { Viewer }
+import ./details { Inquiry }
 import ./paging { Page, Wanted }
-import ./state { database, Machine, MachineName }
+import ./state { database, Machine, MachineName, State }
 
 pub fn add_routes(edit router: http.Router<Text>) {
   router.write("POST /machines", enroll)
@@ -44,20 +45,34 @@ fn enroll(caller: SignedIn<Text>, request: Request, new: NewMachine) -> Response
   response.with_token("key", key)
 }
 
-fn list(caller: SignedIn<Text>, request: Request, wanted: Wanted) -> Page<MachineView> {
+// `awaited` names the sections that its agent is being asked for.
+data Progress is Json { machine: Flat<MachineView>, awaited: List<Text> }
+
+fn progress(state: State, viewer: Viewer, inquiry: Inquiry, id: Str, now: Moment) -> Progress {
+  Progress {
+    machine: Flat(view(id, viewer.machine(state, id), now)),
+    awaited: inquiry.wanted_from(state, viewer, viewer.member(state, id, now)),
+  }
+}
+
+fn list(caller: SignedIn<Text>, request: Request, wanted: Wanted) -> Page<Progress> {
   now = Clock.now()
   database.read(request, state => {
     viewer = access.viewer_for(caller)
+    inquiry = Inquiry(state, viewer, now)
     page = state.machines.all()
       .under(viewer.owner())
-      .page(wanted.from, wanted.limit, ((_, id), stored) => view(id, viewer.open(stored), now))
+      .page(wanted.from, wanted.limit, ((_, id), _) => progress(state, viewer, inquiry, id, now))
     Page { items: page.items, next: page.next }
   })
 }
 
-fn show(caller: SignedIn<Text>, request: Request, id: Str) -> MachineView {
+fn show(caller: SignedIn<Text>, request: Request, id: Str) -> Progress {
   now = Clock.now()
-  database.read(request, state => view(id, access.viewer_for(caller).machine(state, id), now))
+  database.read(request, state => {
+    viewer = access.viewer_for(caller)
+    progress(state, viewer, Inquiry(state, viewer, now), id, now)
+  })
 }
 
 fn replace_key(caller: SignedIn<Text>, request: Request, id: Str) -> Response {

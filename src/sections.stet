@@ -17,12 +17,14 @@ const summary_lifetime = 7 * 24h
 // An agent's latest summary. A section that it failed to read isn't in `digests`.
 pub data Summary { at: Moment, digests: Frozen<Map<Text, Digest>> }
 
+pub fn Summary.has_expired(self, now: Moment) -> Bool { now - @at >= summary_lifetime }
+
 // Returns none if the section is unknown.
 pub fn Summary.digest(self, section: Str, now: Moment) -> read Digest? {
   from self
   claim if now - @at < 168h { result == @digests.get(section) } else { result is none }
 
-  if now - @at >= summary_lifetime { return none }
+  if @has_expired(now) { return none }
   @digests.get(section)
 }
 

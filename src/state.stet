@@ -33,14 +33,6 @@ pub MachineIndexes is store.Indexes<(Text, Text), Private<Machine>> {
   }
 }
 
-pub data PlacementIndexes { group: store.Index<(Text, Text)> }  // by owner and group
-
-pub PlacementIndexes is store.Indexes<(Text, Text), Private<Placement>> {
-  fn add_keys(edit self, key: (Text, Text), stored: Private<Placement>) {
-    @group.add((key.0, stored.read_for_index(@group).group))
-  }
-}
-
 pub data DetailsIndexes { weight: store.Index<Text> }  // by owner
 
 pub DetailsIndexes is store.Indexes<(Text, Text), Private<Frozen<Details>>> {
@@ -66,8 +58,7 @@ pub type State {
     store.Table(),
 
   // By owner and machine id. A machine has a row once its agent has listed its packages.
-  pub placements: store.Table<(Text, Text), Private<Placement>, store.InMemory, PlacementIndexes> =
-    store.Table(),
+  pub placements: store.Table<(Text, Text), Private<Placement>> = store.Table(),
 
   // By owner and digest.
   pub details: store.Table<(Text, Text), Private<Frozen<Details>>, store.InMemory, DetailsIndexes> =
