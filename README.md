@@ -166,6 +166,8 @@ The numbers are those of the rules in NOTES.md.
   agent's work has nothing but its corrections and the names of its own sections. Details that
   aren't under one of its own digests in its own fleet make no difference to that reply, or to a
   refusal. Its peers' summaries do, as NOTES.md explains.
+- **What's awaited (7).** The number on a page of findings is the total of the sections that would
+  be in the work of each of the owner's agents at that moment. Which those are is only tested.
 
 The proofs trust the store and sign-in. They start from a request that has been read, and stop
 before the reply is written as JSON. They say nothing of how long a reply takes, or that a request
@@ -183,7 +185,7 @@ common value, and its majority is checked on every call, so a wrong proposal wou
 - That no finding is left out, shown twice or shown once it's settled, the machine's name in a
   finding, the ranking, its pages and `?machine=`, the lists of unique settings, groups and
   machines, and the decisions' statuses.
-- That each machine's `awaited`, and their number, match what the agents are asked for (7).
+- That each machine's own `awaited` is what its agent is asked for.
 - That a page's memory doesn't grow with the number of findings.
 - That valid requests are accepted, that a withdrawal removes its decision, that no other route
   saves a decision or loses one, and that an agent's key opens only its own routes.

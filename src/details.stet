@@ -2,6 +2,7 @@
 // are stored by their digest, so one upload serves every machine in the fleet that has the same.
 import server/private_rows { Private }
 import ./access { Viewer }
+import ./agents
 import ./fleet { Member }
 import ./grouping { quorum }
 import ./sections { Digested, Summary }
@@ -65,10 +66,31 @@ pub fn wanted_from(state: State, viewer: Viewer, machine: Member, now: Moment) -
 
 // How many sections the fleet's agents are being asked for, in all.
 pub fn count_awaited(state: State, viewer: Viewer, now: Moment) -> Int {
+  spec fleet = state.machines.all().under(viewer.owner()).keys()
+  claim if succeeds
+      and every (_, id) in fleet { agents.work_for(state, viewer, id, now) returns _ } {
+    result == fleet.sum(((_, id)) => asked_in_work(state, viewer, id, now))
+  }
+
   inquiry = Inquiry(state, viewer, now)
-  state.machines.all().under(viewer.owner()).keys().sum(((_, id)) => {
-    inquiry.wanted_from(state, viewer, viewer.member(state, id, now)).size
-  })
+  keys = state.machines.all().under(viewer.owner()).keys()
+  var total = 0
+  for done, (_, id) in keys {
+    invariant if every (_, any_id) in keys {
+      agents.work_for(state, viewer, any_id, now) returns _
+    } {
+      total == keys[..done].sum(((_, earlier)) => asked_in_work(state, viewer, earlier, now))
+    }
+
+    total += inquiry.wanted_from(state, viewer, viewer.member(state, id, now)).size
+  }
+
+  total
+}
+
+// How many sections a machine's agent would find in its work.
+spec fn asked_in_work(state: State, viewer: Viewer, id: Str, now: Moment) -> Int {
+  if agents.work_for(state, viewer, id, now) returns work { work.send_details.size } else { 0 }
 }
 
 pub fn save(edit state: State, viewer: Viewer, sent: Digested) {

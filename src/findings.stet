@@ -50,6 +50,12 @@ fn list(caller: SignedIn<Text>, request: Request, wanted: Wanted) -> Findings {
     }
   }
 
+  claim if succeeds {
+    any details.count_awaited(_, viewer, at) returned count {
+      viewer.owner() == caller.id and Clock.now returned at and count == result.awaited
+    }
+  }
+
   now = Clock.now()
   after = paging.decode_cursor<Cursor>(wanted.from)
   database.read(request, state => {
