@@ -8,7 +8,7 @@ import server/scenarios {
 }
 import server/two_worlds
 import ./clients {
-  Agent, awaited, decide, enroll, findings, findings_in, log_in, named, sign_up, summarized,
+  Agent, Setup, awaited, decide, enroll, findings, findings_in, log_in, named, sign_up, summarized,
   surveyed,
 }
 import ./history
@@ -169,6 +169,32 @@ test "details are deleted when no machine has them any more" with scenarios {
     _ = ann.delete("/machines/{web[1].id}")
     _ = ann.delete("/machines/{web[2].id}")
     expect stored_rows("details").is_empty()
+  })
+}
+
+// This takes 2,250,256 bytes of the quota.
+fn large_section(number: Int) -> Text {
+  value = number.zero_pad(380)
+  List.filled_by(5_000, i => "{i.zero_pad(6)}={value}").join(" ")
+}
+
+test "a machine's uploads stop at its share of the quota" with scenarios {
+  set_time_limit(5m)
+  with_server(() => {
+    ann = sign_up("ann")
+    (greedy, other) = (enroll(ann, "web0"), enroll(ann, "web1"))
+    setup: Setup = List.filled_by(8, i => ("s{i}", large_section(i)))
+    expect greedy.summarize("web", setup).status() == 204
+    for (name, section) in setup[..7] { expect greedy.send(name, section).status() == 204 }
+    refusal = greedy.send("s7", setup[7].1)
+    expect refusal.status() == 409 and refusal.text_at("message").contains("A machine")
+    expect greedy.send("s0", setup[0].1).status() == 204
+
+    expect other.summarize("web", [("s0", large_section(8))]).status() == 204
+    expect other.send("s0", large_section(8)).status() == 204
+
+    expect greedy.summarize("web", copy setup[1..]).status() == 204
+    expect greedy.send("s7", setup[7].1).status() == 204
   })
 }
 

@@ -30,4 +30,22 @@ def with_hostnames():
     assert {it["id"]: it["awaited"] for it in pages(owner, "/machines")} == refused
 
 
-run(with_hostnames)
+def with_greedy_agent():
+    """One machine sends all that it can, unasked, and its peers' finding still shows."""
+    owner = join("bo")
+    greedy, *peers = [call(owner, "POST", "/machines", {"name": f"web{i}"}) for i in range(4)]
+    large = {f"s{s}": {f"{k:06}": f"{s:0330}" for k in range(5000)} for s in range(64)}
+    digests = {name: digest(settings) for name, settings in large.items()}
+    call(greedy["key"], "PUT", "/agent/summary", {"sections": digests})
+    for name, settings in large.items():
+        call(greedy["key"], "PUT", "/agent/sections/" + name, {"settings": settings}, [204, 409])
+
+    versions = [{**large["s0"], "000000": root} for root in ["no" * 999, "no" * 999, "yes" * 999]]
+    for peer, settings in zip(peers, versions):
+        summary = {"packages": ["web"], "sections": {"sshd": digest(settings)}}
+        call(peer["key"], "PUT", "/agent/summary", summary)
+        call(peer["key"], "PUT", "/agent/sections/sshd", {"settings": settings})
+    assert [it["name"] for it in call(owner, "GET", "/findings")["items"]] == ["web3"]
+
+
+run(with_hostnames, with_greedy_agent)
