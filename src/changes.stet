@@ -10,6 +10,22 @@ pub spec fn details_match_digest(before: State, after: State, viewer: Viewer, di
   identical(some(details), viewer.stored_details(before, digest)) or details.digest() == digest
 }
 
+// New details count toward the share of the machine that sent them, and leave it within that.
+pub spec fn upload_fits_share(
+  before: State,
+  after: State,
+  viewer: Viewer,
+  digest: Str,
+  user_id: Str,
+) -> Bool {
+  is_new = viewer.stored_details(before, digest) is none
+    and viewer.stored_details(after, digest) is not none
+  if not is_new { return true }
+  summary = viewer.stored_machine(after, user_id)?.summary else return false
+  summary.digests.any((_, own) => own == digest)
+    and viewer.stored_weight(after, summary) <= 16_000_000
+}
+
 // A machine's summary and packages come from its own agent, which can't date a summary, or change
 // its machine's name or key.
 pub spec fn only_own_agent_reports(

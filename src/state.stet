@@ -161,6 +161,10 @@ pub State is saved_state.Stored {
         changes.details_match_digest(before, after, viewer, digest)
       }
 
+      proved require every viewer: Viewer, digest: Text {
+        changes.upload_fits_share(before, after, viewer, digest, tx.user_id)
+      }
+
       proved require every viewer: Viewer, id: Text {
         changes.only_own_agent_reports(before, after, viewer, id, tx.user_id, tx.now)
       }

@@ -20,6 +20,14 @@ pub spec fn Viewer.stored_digest(self, state: State, id: Str, section: Str, now:
   if now - summary.at < 168h { summary.digests.get(section) } else { none }
 }
 
+// What the details under a summary's digests take of the quota, counting each digest once.
+pub spec fn Viewer.stored_weight(self, state: State, summary: Summary) -> Int {
+  Set.of(summary.digests.values()).keys().sum(digest => match @stored_details(state, digest) {
+    some(details) => 256 + details.settings.map((key, value) => 64 + key.size + value.size).sum()
+    none => 0
+  })
+}
+
 // A setting, in the details that are stored under the machine's own digest.
 pub spec fn Viewer.stored_reading(
   self,
