@@ -1,6 +1,11 @@
 # Notes
 
 ## Open questions
+- **Should details that a machine has moved on from still count against its share (rule 8)?** Here
+  they don't, since the share is that of its latest summary. So two agents that work together can
+  fill the quota: one reports 64 digests, and the other uploads them 16 MB at a time. The
+  alternative is to charge details to their sender for as long as they're kept. That would refuse an
+  honest machine that's upgraded ahead of the peers that it had answered for.
 - **Should sign-up be open?** Each fleet has quotas, but the server has none. A stranger's 40,000
   long decisions fill a 512 MB server, and other owners' writes that add data then get 507. They can
   still withdraw, replace keys and remove machines. A stranger's large pages of findings also make
@@ -29,6 +34,8 @@
    about that setting on that machine, or remove the machine.
 7. If the service is still asking any of my agents for details, my list of findings says so, with
    the exact number.
+8. No agent's uploads take more than its machine's share of my quota. That counts the stored details
+   for its latest summary, whoever sent them.
 
 ## Other rules
 - A machine is in no group until its agent first lists its packages. If a later summary has no list,
@@ -38,7 +45,7 @@
   or else joins the machine that was enrolled first.
 - An accepted value stays accepted when the peers move on. An adoption keeps the value that was
   approved, and a new common value is shown as a new finding, whose decision replaces the old one.
-- Details are deleted once no machine's latest summary has their digest.
 - The replies to enrolling a machine and replacing its key have no `awaited`.
 - Machines' names needn't be unique, and don't affect the findings.
-- A write that would pass a fleet's quota gets 409, and nothing is dropped to make room.
+- A write that would pass a fleet's quota gets 409, and nothing is dropped to make room. An upload
+  that would pass both that and its machine's share is told of the share.

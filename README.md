@@ -93,8 +93,9 @@ It should reach 0 once every agent has checked in. If it stays above that, find 
 - Otherwise see what the agent gets for its uploads. A 409 `wrong_digest` means that its digest is
   wrong, or that the section changes between the summary and the upload. A 400 or a 413 means that
   the section breaks one of the limits below, and a 507 that the server is full.
-- A 409 that names a limit means that the details are full. Have the agents report fewer settings,
-  and move those that differ on every machine, such as hostnames, to a small section.
+- A 409 that names a limit means that the machine's share or the fleet's quota is full. Have the
+  agents report fewer settings, and move those that differ on every machine, such as hostnames, to a
+  small section. Details are deleted once no machine's latest summary has their digest.
 
 ## How it decides
 
@@ -128,9 +129,13 @@ It should reach 0 once every agent has checked in. If it stays above that, find 
 
 A fleet can have 2,000 machines, 50,000 decisions and about 128 MB of details. A summary can have
 5,000 packages and 64 sections, and a section 5,000 settings in a body of 2 MB. Keys take up to 255
-bytes, and values 4,096.
+bytes, and values 4,096. Details take 256 bytes, and 64 more than its key and value for each setting.
 
-- Once the details are full, further ones get 409 and stay `awaited`. A section that has a hostname
+- A machine's share of the details is 16,000,000 bytes. An upload that the fleet doesn't have yet
+  gets 409 if it would take the stored details for that machine's latest summary past that. Details
+  that two of its sections have in common count once. A summary is never refused for this, so a
+  machine can be over its share through what others sent, and those details are still used.
+- Once the fleet's details are full, further ones get 409 and stay `awaited`. A section that has a hostname
   in it is stored once for each machine, at about 100 KB for 1,000 settings.
 - With the details full of oddities, a page of findings takes about 2 seconds and 600 MB.
 - A page also takes about a second for each 5 million settings that it compares, counting a
@@ -168,6 +173,9 @@ The numbers are those of the rules in NOTES.md.
   refusal. Its peers' summaries do, as NOTES.md explains.
 - **What's awaited (7).** The number on a page of findings is the total of the sections that would
   be in the work of each of the owner's agents at that moment. Which those are is only tested.
+- **Shares (8).** No route adds details unless they're in the latest summary of the machine that
+  sends them, and that summary's stored details then take at most 16,000,000 bytes. That an upload
+  within the share is accepted is only tested.
 
 The proofs trust the store and sign-in. They start from a request that has been read, and stop
 before the reply is written as JSON. They say nothing of how long a reply takes, or that a request
@@ -175,7 +183,7 @@ is answered at all. Those about what's saved cover each change, and not rows tha
 
 ## What's checked as it runs
 
-The quotas, and who may change each table, are checked on every write. The survey proposes each
+A fleet's quotas, and who may change each table, are checked on every write. The survey proposes each
 common value, and its majority is checked on every call, so a wrong proposal would fail the request.
 
 ## What's only tested

@@ -9,7 +9,7 @@ import ./decision { Decision }
 import ./fleet { Finding, Group, Member, Section, Setting }
 import ./grouping { Placement }
 import ./peers { Reading }
-import ./sections { Details, Summary }
+import ./sections { Details, Digest, Summary }
 import ./state { Machine, State }
 import ./uniqueness
 

@@ -114,11 +114,11 @@ fn put_details(
   database.write(request, caller, (state, tx) => {
     viewer = access.agent_for(state, tx.user_id)
     summary = viewer.machine(state, tx.user_id).summary
-    if not (summary is some(latest) and latest.digest(section, tx.now) == sent.digest) {
-      fail error.conflict("These settings don't match your latest summary.", code: "wrong_digest")
+    if summary is some(latest) and latest.digest(section, tx.now) == sent.digest {
+      details.save(edit state, viewer, latest, sent)
+      return http.empty(204)
     }
 
-    details.save(edit state, viewer, sent)
-    http.empty(204)
+    fail error.conflict("These settings don't match your latest summary.", code: "wrong_digest")
   })
 }

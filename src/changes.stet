@@ -23,7 +23,7 @@ pub spec fn upload_fits_share(
   if not is_new { return true }
   summary = viewer.stored_machine(after, user_id)?.summary else return false
   summary.digests.any((_, own) => own == digest)
-    and viewer.stored_weight(after, summary) <= 16_000_000
+    and viewer.stored_weight(after, summary.digests.values()) <= 16_000_000
 }
 
 // A machine's summary and packages come from its own agent, which can't date a summary, or change

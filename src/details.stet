@@ -1,5 +1,6 @@
 // Which sections the service asks an agent to send in full, and how long it keeps them. Details
 // are stored by their digest, so one upload serves every machine in the fleet that has the same.
+import error
 import server/private_rows { Private }
 import ./access { Viewer }
 import ./agents
@@ -93,11 +94,33 @@ spec fn asked_in_work(state: State, viewer: Viewer, id: Str, now: Moment) -> Int
   if agents.work_for(state, viewer, id, now) returns work { work.send_details.size } else { 0 }
 }
 
-pub fn save(edit state: State, viewer: Viewer, sent: Digested) {
+const share_bytes = 16_000_000
+
+// `summary` is the sender's latest. Other machines' uploads can take it over its share, so details
+// that the fleet already has are never refused.
+pub fn save(edit state: State, viewer: Viewer, summary: Summary, sent: Digested) {
   key = (viewer.owner(), sent.digest[..])
-  if not state.details.has(key) {
-    state.details.insert(key, Private(viewer.owner(), sent.details))
+  if state.details.has(key) { return }
+  state.details.insert(key, Private(viewer.owner(), sent.details))
+  if share_taken(state, viewer, summary) > share_bytes {
+    fail error.conflict("A machine can store at most 16 MB of details.")
   }
+}
+
+fn share_taken(state: State, viewer: Viewer, summary: Summary) -> Int {
+  claim result == viewer.stored_weight(state, summary.digests.values())
+
+  digests = summary.digests.values()
+  var total = 0
+  for done, digest in digests {
+    invariant total == viewer.stored_weight(state, digests[..done])
+
+    if digests[..done].has(digest) { continue }
+    stored = state.details.get((viewer.owner(), digest)) else continue
+    total += viewer.open(stored).weight()
+  }
+
+  total
 }
 
 // Call this after replacing or removing a summary, to delete the details that only it referred to.

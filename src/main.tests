@@ -178,6 +178,17 @@ fn large_section(number: Int) -> Text {
   List.filled_by(5_000, i => "{i.zero_pad(6)}={value}").join(" ")
 }
 
+test "uploads that arrive together can't pass a machine's share" with scenarios {
+  set_time_limit(5m)
+  with_server(() => {
+    web = enroll(sign_up("ann"), "web0")
+    setup: Setup = List.filled_by(9, i => ("s{i}", large_section(i)))
+    expect web.summarize("web", setup).status() == 204
+    statuses = tasks.map_index(9, i => web.send(setup[i].0, setup[i].1).status())
+    expect statuses.sorted() == List.filled(7, 204) + [409, 409]
+  })
+}
+
 test "a machine's uploads stop at its share of the quota" with scenarios {
   set_time_limit(5m)
   with_server(() => {

@@ -20,12 +20,14 @@ pub spec fn Viewer.stored_digest(self, state: State, id: Str, section: Str, now:
   if now - summary.at < 168h { summary.digests.get(section) } else { none }
 }
 
-// What the details under a summary's digests take of the quota, counting each digest once.
-pub spec fn Viewer.stored_weight(self, state: State, summary: Summary) -> Int {
-  Set.of(summary.digests.values()).keys().sum(digest => match @stored_details(state, digest) {
-    some(details) => 256 + details.settings.map((key, value) => 64 + key.size + value.size).sum()
-    none => 0
-  })
+// What the details under `digests` take of the quota, counting each digest once.
+pub spec fn Viewer.stored_weight(self, state: State, digests: [Digest]) -> Int {
+  last = digests.last() else return 0
+  earlier = digests[..digests.size - 1]
+  others = @stored_weight(state, earlier)
+  if earlier.has(last) { return others }
+  details = @stored_details(state, last) else return others
+  others + 256 + details.settings.entry_list().sum(it => 64 + it.key.size + it.value.size)
 }
 
 // A setting, in the details that are stored under the machine's own digest.

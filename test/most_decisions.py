@@ -7,9 +7,13 @@ of details allows. That makes the most work for its agent, and the most rows for
 from client import adopt, call, digest, join, pages, run
 
 
-def report(agent, sections):
+def summarize(agent, sections):
     digests = {name: digest(settings) for name, settings in sections.items()}
     call(agent["key"], "PUT", "/agent/summary", {"packages": ["web"], "sections": digests})
+
+
+def report(agent, sections):
+    summarize(agent, sections)
     for name, settings in sections.items():
         call(agent["key"], "PUT", "/agent/sections/" + name, {"settings": settings})
 
@@ -22,8 +26,17 @@ def most_decisions():
     actual = {name: {} for name in usual}
     odd, *peers = [call(owner, "POST", "/machines", {"name": f"web{i}"}) for i in range(3)]
     report(odd, actual)
+
+    # That's eight times a machine's share, so other machines send the peers' details for them.
     for peer in peers:
-        report(peer, usual)
+        summarize(peer, usual)
+    for first in range(0, 64, 8):
+        helper = call(owner, "POST", "/machines", {"name": "helper"})
+        report(helper, dict(list(usual.items())[first : first + 8]))
+        call(owner, "DELETE", "/machines/" + helper["id"])
+
+    # A machine that's over its share can still report, and repeat what the fleet has.
+    report(peers[0], usual)
 
     findings = [
         {"machine": odd["id"], "section": name, "key": key, "value": None, "common": common}
