@@ -264,6 +264,26 @@ test "oddities are ranked by how strongly the peers agree, and hostnames aren't 
   })
 }
 
+test "a group that agrees has its say in whether a setting is unique" with scenarios {
+  set_time_limit(5m)
+  with_server(() => {
+    ann = sign_up("ann")
+    web = summarized(ann, "web", List.filled(100, "root=no role=web"))
+    expect web.all(agent => agent.asked_for() == [])
+
+    roots: List<Text> = ["root=no", "root=no", "root=yes"]
+    db = summarized(ann, "db", roots)
+    expect web.all(agent => agent.asked_for() == ["sshd"])
+    web[7].answer([("sshd", "root=no role=web")])
+    expect web.all(agent => agent.asked_for() == [])
+
+    for i, agent in db { agent.answer([("sshd", roots[i])]) }
+    _ = surveyed(ann, "lab", ["root=no", "root=yes", "root=prohibit-password"])
+    expect ann.get("/unique-settings").json_at("items") == "[]"
+    expect findings(ann) == ["db2 root=yes, not no: 2/0/0/0"]
+  })
+}
+
 test "a peer that fails to report, or falls silent, is left out of the count" with scenarios {
   with_server(() => {
     ann = sign_up("ann")
