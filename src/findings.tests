@@ -2,6 +2,7 @@
 import tasks
 import server/private_rows { Private }
 import server/saved_state
+import ./agents
 import ./decision { Decision }
 import ./grouping { Packages, Placement }
 import ./sections { Details, Digest, Digested, Settings, Summary }
@@ -154,4 +155,50 @@ test "short pages add up to the whole list, for the fleet and for each machine" 
   }
 
   expect after is none
+}
+
+// ## What's asked for
+
+// One section of one machine, which lacks a setting that's none.
+data Pair { a: Level?, b: Level? }
+
+// The two sections of each of a group's machines.
+type Team = List<(Pair, Pair)> where it.size <= 5
+type Teams = List<Team> where it.size <= 4
+
+fn Pair.digested(self) -> Digested {
+  var settings: Settings = Map()
+  if @a is some(value) { settings["a"] = "{value}" }
+  if @b is some(value) { settings["b"] = "{value}" }
+  Digested(settings)
+}
+
+// This doesn't say whom to ask, only that leaving the others out mustn't change the answer.
+test "the details that are asked for give the same answers as having them all" (
+  drawn: Teams,
+  usual: (Pair, Pair),
+) {
+  // Drawn groups seldom agree, so this adds one that does.
+  teams = drawn + [List.filled(each(2, 3, 5), usual)]
+  var complete = State {}
+  for group, team in teams {
+    for i, (first, second) in team {
+      add_machine(edit complete, "m{group}-{i}", group, [first.digested(), second.digested()])
+    }
+  }
+
+  now = Moment.epoch()
+  var answered = copy complete
+  answered.details.clear()
+  for (_, id) in complete.machines.all().keys() {
+    for name in agents.work_for(answered, ann(), id, now).send_details {
+      key = ("ann", ann().member(complete, id, now).sections[name].digest)
+      answered.details.put(key, try complete.details.get(key))
+    }
+  }
+
+  expect details.count_awaited(answered, ann(), now) == 0
+  expect page(answered, 200, none) == page(complete, 200, none)
+  expect unique_page(ann().fleet(answered, now), 200, none)
+    == unique_page(ann().fleet(complete, now), 200, none)
 }
