@@ -10,10 +10,6 @@
   long decisions fill a 512 MB server, and other owners' writes that add data then get 507. They can
   still withdraw, replace keys and remove machines. A stranger's large pages of findings also make
   other large reads wait. The alternative is invitations, with a quota of decisions by size.
-- **Should groups that agree count against a setting being unique?** They aren't asked for details,
-  so here they usually don't. With 100 machines that agree on root_login, one group of no, yes and
-  keys makes it unique, and hides the finding in a group of no, no and yes. The alternative is to
-  ask each such group for one upload.
 
 ## What must always hold
 1. A majority alone never changes my machine. Its agent gets a correction only if I approved that
@@ -28,8 +24,8 @@
    the common value. Rule 1 still holds.
 5. Nobody else sees or changes my fleet, and an agent speaks only for its own machine. It's shown
    none of its peers' values, apart from one that I adopted for it. From what it's asked for, it can
-   tell whether its group disagrees about a section, and whether the fleet has the details for a
-   digest that it reports. So it can confirm a guess at a peer's whole section.
+   tell whether any group in my fleet disputes a section, and whether the fleet has the details for
+   a digest that it reports. So it can confirm a guess at a peer's whole section.
 6. A decision that the service acknowledged isn't lost. It stays until I withdraw it, decide again
    about that setting on that machine, or remove the machine.
 7. If the service is still asking any of my agents for details, my list of findings says so, with

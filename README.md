@@ -104,8 +104,10 @@ It should reach 0 once every agent has checked in. If it stays above that, find 
   that have just nginx and sshd. Groups aren't worked out afresh, and an owner can't set them. A
   machine that's both a web server and a database can draw later databases into the web group, where
   they stay after it's removed, and are offered the web servers' values.
-- **Details** are asked for when three or more machines of a group report a section and don't all
-  agree, or when the owner has decided about it. One answer serves every machine with that digest.
+- **Details.** A group disputes a section when three or more of its machines report it and don't all
+  agree. Every group of the fleet in which three or more report a section of that name is then asked
+  for it, so that those that agree have their say in what's unique. A machine is also asked for a
+  section that the owner has decided about. One answer serves every machine with that digest.
 - **A finding** is a machine that differs from a value that more than half of its group has,
   counting those that reported the section. Lacking a setting is a value too. Its `peers` says how
   many of the others `agree` on the common value, `disagree` with it, have details that are still
@@ -115,7 +117,8 @@ It should reach 0 once every agent has checked in. If it stays above that, find 
   groups that have the setting and the details of at least three machines. It gets no findings.
   That's all that the service knows of hostnames, so one that most machines share looks like any
   other norm. With localhost, localhost, localhost, web3 and web4, and no other details that
-  outweigh them, web3 and web4 each get a finding whose common value is localhost. An owner can't
+  outweigh them, web3 and web4 each get a finding whose common value is localhost. A large group
+  of clones that are all called localhost has the same effect on the other groups. An owner can't
   mark a setting as unique, so accept those, or have the agents leave the setting out.
 - **A decision** covers one value on one machine. An acceptance is `accepted` while the machine has
   that value. An adoption is `pending`, and sent as a correction, whenever it does, and `applied`
@@ -170,7 +173,7 @@ The numbers are those of the rules in NOTES.md.
 - **Who sees what (5).** Rows are only opened as their owner, or for one of the fleet's machines. An
   agent's work has nothing but its corrections and the names of its own sections. Details that
   aren't under one of its own digests in its own fleet make no difference to that reply, or to a
-  refusal. Its peers' summaries do, as NOTES.md explains.
+  refusal. The fleet's other summaries do, as NOTES.md explains.
 - **What's awaited (7).** The number on a page of findings is the total of the sections that would
   be in the work of each of the owner's agents at that moment. Which those are is only tested.
 - **Shares (8).** No route adds details unless they're in the latest summary of the machine that
@@ -193,6 +196,7 @@ common value, and its majority is checked on every call, so a wrong proposal wou
 - That no finding is left out, shown twice or shown once it's settled, the machine's name in a
   finding, the ranking, its pages and `?machine=`, the lists of unique settings, groups and
   machines, and the decisions' statuses.
+- That the details that are asked for give the same findings and unique settings as all of them.
 - That each machine's own `awaited` is what its agent is asked for.
 - That a page's memory doesn't grow with the number of findings.
 - That valid requests are accepted, that a withdrawal removes its decision, that no other route

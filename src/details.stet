@@ -9,21 +9,29 @@ import ./grouping { quorum }
 import ./sections { Digested, Summary }
 import ./state { State }
 
-// The sections that each group's machines are compared on, by the group's id. Finding them takes a
-// pass over the fleet's summaries, so a request does that once.
-pub type Inquiry { sections: Map<Text, Set<Text>> }
+// What a fleet's machines are compared on. Finding that takes a pass over all their summaries, so a
+// request does it once.
+pub type Inquiry {
+  disputed: Set<Text> = Set(),               // the sections that any group disputes
+  comparable: Map<Text, Set<Text>> = Map(),  // by group id, the sections that a quorum reports
+}
 
 pub fn Inquiry.new(state: State, viewer: Viewer, now: Moment) -> Inquiry {
-  var sections = Map<Text, Set<Text>>()
+  var inquiry = Inquiry {}
   for group, summaries in viewer.summaries_by_group(state) {
     for name, reports in reports_in(summaries, now) {
-      if reports.machines >= quorum and reports.differ {
-        sections.get_or_insert(group, Set()).add(name)
-      }
+      if reports.machines < quorum { continue }
+      inquiry.comparable.get_or_insert(group, Set()).add(name)
+      if reports.differ { inquiry.disputed.add(name) }
     }
   }
 
-  Inquiry { sections }
+  inquiry
+}
+
+// A group that agrees is compared too, or its values couldn't count against a setting being unique.
+fn Inquiry.compares(self, group: Str, section: Str) -> Bool {
+  @disputed.has(section) and @comparable.get(group)?.has(section) == true
 }
 
 // How many of a group's machines report a section, and whether any differs from the first.
@@ -53,7 +61,7 @@ pub fn Inquiry.wanted_from(self, state: State, viewer: Viewer, machine: Member) 
   placement = viewer.placement(state, machine.id)
   missing = machine.sections.keys().filter(name => machine.sections[name].details is none)
   missing.sorted().filter(section => {
-    (placement is some(it) and @sections.get(it.group)?.has(section) == true)
+    (placement is some(it) and @compares(it.group, section))
       or state.decisions.count_under((viewer.owner(), machine.id, section)) > 0
   })
 }

@@ -104,6 +104,29 @@ test "a section that wasn't reported isn't a difference" with scenarios {
   })
 }
 
+test "a dispute draws in the groups where three report that section, while it lasts"
+    with scenarios {
+  with_server(() => {
+    ann = sign_up("ann")
+    (alike, too_few) =
+      (summarized(ann, "db", ["a=1", "a=1", "a=1"]), summarized(ann, "mail", ["a=2", "a=2", "a=2"]))
+    _ = alike[0].summarize("db", [("cron", "b=1"), ("sshd", "a=1")])
+    _ = too_few[2].summarize("mail", [])
+    wait(day)
+    _ = summarized(ann, "web", ["a=3", "a=3", "a=4"])
+    expect alike.all(agent => agent.asked_for() == ["sshd"]) and awaited(ann) == 6
+    expect too_few.all(agent => agent.asked_for() == [])
+
+    // First the databases fall silent, and then, once they're back, the web servers.
+    wait(6 * day)
+    expect awaited(log_in("ann")) == 3
+    for agent in alike { _ = agent.summarize("db", [("sshd", "a=1")]) }
+    expect awaited(log_in("ann")) == 6
+    wait(day)
+    expect alike.all(agent => agent.asked_for() == []) and awaited(log_in("ann")) == 0
+  })
+}
+
 test "the owner is told which details are still awaited" with scenarios {
   with_server(() => {
     ann = sign_up("ann")

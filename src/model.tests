@@ -99,11 +99,21 @@ pub fn Model.asked_for(self, machine: Int) -> List<Section> {
 
 fn Model.is_asked(self, machine: Int, section: Section) -> Bool {
   own = @reported(machine, section) else return false
-  others = @peers_of(machine).filter_map(peer => @reported(peer, section))
-  is_disputed = others.size >= 2 and others.any(other => other != own)
+  is_compared = @peer_reports(machine, section).size >= 2
+    and @machines.keys().any(other => @disputes(other, section))
   is_decided =
     @verdicts.any(it => it.oddity.place.machine == machine and it.oddity.place.section == section)
-  not @uploaded.has(own) and (is_disputed or is_decided)
+  not @uploaded.has(own) and (is_compared or is_decided)
+}
+
+fn Model.peer_reports(self, machine: Int, section: Section) -> List<Setup> {
+  @peers_of(machine).filter_map(peer => @reported(peer, section))
+}
+
+fn Model.disputes(self, machine: Int, section: Section) -> Bool {
+  own = @reported(machine, section) else return false
+  others = @peer_reports(machine, section)
+  others.size >= 2 and others.any(other => other != own)
 }
 
 // ## Groups
