@@ -6,10 +6,6 @@
   fill the quota: one reports 64 digests, and the other uploads them 16 MB at a time. The
   alternative is to charge details to their sender for as long as they're kept. That would refuse an
   honest machine that's upgraded ahead of the peers that it had answered for.
-- **Should sign-up be open?** Each fleet has quotas, but the server has none. A stranger's 40,000
-  long decisions fill a 512 MB server, and other owners' writes that add data then get 507. They can
-  still withdraw, replace keys and remove machines. A stranger's large pages of findings also make
-  other large reads wait. The alternative is invitations, with a quota of decisions by size.
 
 ## What must always hold
 1. A majority alone never changes my machine. Its agent gets a correction only if I approved that
@@ -32,6 +28,7 @@
    the exact number.
 8. No agent's uploads take more than its machine's share of my quota. That counts the stored details
    for its latest summary, whoever sent them.
+9. With a join code set, nobody gets an account without it. The code is never logged or saved.
 
 ## Other rules
 - A machine is in no group until its agent first lists its packages. If a later summary has no list,
