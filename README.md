@@ -6,9 +6,20 @@ detail, and turns the norms that an owner confirms into desired settings.
     stet build
     tmp/main
 
-It listens on `HOST`:`PORT` (127.0.0.1:8080), and saves to the folder `DATA` (data). Anyone who can
-reach it may sign up for a fleet of their own. Settings are stored unencrypted, so agents should
-leave secrets out. One account owns one fleet, and there are no roles, so a team shares an account.
+It listens on `HOST`:`PORT` (127.0.0.1:8080), and saves to the folder `DATA` (data). Settings are
+stored unencrypted, so agents should leave secrets out. One account owns one fleet, and there are no
+roles, so a team shares an account.
+
+Anyone who can reach it may sign up, unless it starts with `JOIN_CODE` set. Then `POST /join` needs
+that code in a `Join-Code` header, and gets 403 without it. Logging in and agents' routes don't need
+it, so accounts that already exist keep working. A code under 16 bytes, even an empty one, stops the
+server from starting. Wrong guesses aren't limited, so use a random one, as from
+`openssl rand -hex 16`.
+
+Each fleet has quotas, but the server has none, so set a code if strangers can reach it. One owner's
+40,000 long decisions fill a 512 MB server, and everyone's writes that add data then get 507. They
+can still withdraw decisions, replace keys and remove machines. One owner's large pages of findings
+also make other large reads wait.
 
 ## Try it
 
@@ -63,7 +74,7 @@ whole section, about 1,500 a second. That finds a four-digit secret in seconds i
 
 | Route | What it does |
 |-|-|
-| `POST /join`, `POST /login` | Take `{name, password}`, and return the bearer `token` |
+| `POST /join`, `POST /login` | Take `{name, password}`, and return the bearer `token`. Joining may need the code |
 | `POST /logout`, `DELETE /me` | End the session, or delete the account and its fleet |
 | `POST /machines` | Enrolls `{name}`, and shows its agent's `key` once |
 | `GET /machines`, `GET /machines/:id` | When each last reported, which sections, and those that are `awaited` |
@@ -179,6 +190,9 @@ The numbers are those of the rules in NOTES.md.
 - **Shares (8).** No route adds details unless they're in the latest summary of the machine that
   sends them, and that summary's stored details then take at most 16,000,000 bytes. That an upload
   within the share is accepted is only tested.
+- **Sign-up (9).** If `POST /join` is given a join code to check, it signs nobody up unless the
+  `Join-Code` header has the same SHA-256. No other code uses the library's sign-up by password.
+  That it's given the one in `JOIN_CODE`, and that this isn't logged or saved, is only tested.
 
 The proofs trust the store and sign-in. They start from a request that has been read, and stop
 before the reply is written as JSON. They say nothing of how long a reply takes, or that a request

@@ -5,6 +5,7 @@ import codec
 import cores
 import settings
 import system
+import server/account
 import server/auth
 import server/config
 import server/http
@@ -12,7 +13,7 @@ import server/members
 import server/private_rows
 import server/saved_state
 import ./access
-import ./accounts
+import ./accounts { SignUp }
 import ./agents
 import ./decisions
 import ./findings
@@ -27,6 +28,9 @@ claim never uses private_rows.read_as except [
   access.writer_for,
   access.agent_for,
 ]
+
+// So no other route gets round the join code.
+claim never uses account.sign_up_with_rules except [SignUp.join]
 
 fn add_routes(edit router: http.Router<Text>) {
   accounts.add_routes(edit router)
@@ -54,11 +58,13 @@ fn sign_in(request: http.SignInRequest) -> auth.SignIn<Text> {
   if agent is :known(_) { auth.restrict_to_routes_of_kind("agent", agent) } else { member }
 }
 
-// HOSTS lists the names that the server answers to, and DATA is the folder for its data.
+// HOSTS lists the names that the server answers to, DATA is the folder for its data, and
+// JOIN_CODE closes sign-up.
 fn main() {
   system.private_file_modes()  // so that this machine's other users can't read what it saves
   host = settings.host("HOST") else "127.0.0.1"
   port = settings.port("PORT") else 8080
+  sign_up = SignUp.from_env()
 
   http_config = http.Config {
     max_body: 65_536,
@@ -67,7 +73,7 @@ fn main() {
 
   // Check the settings first, since opening the data may upgrade it, and that can't be undone.
   http_config.validate(host)
-  with saved_state.Store = database.open() {
+  with saved_state.Store = database.open(), settings.Given = settings.give(sign_up) {
     // Up to four cores serve requests. They share what's provided above, and each has its own
     // copy of anything that's created inside this call.
     cores.each(config.core_count(port), _ => {

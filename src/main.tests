@@ -4,7 +4,8 @@ import tasks
 import server/access_test { Customer }
 import server/request_search
 import server/scenarios {
-  Reply, TestClient, anonymous, as_user, day, kill, start, stored_rows, wait,
+  Reply, TestClient, anonymous, as_user, checkpoint, count_writes_containing, day, kill,
+  run_command, send_sigterm, start, stored_rows, wait,
 }
 import server/two_worlds
 import ./clients {
@@ -521,6 +522,79 @@ test "whatever fails, an acknowledged adoption or withdrawal is kept" with scena
 test "the server agrees with a plain model" (actions: history.Actions) with scenarios {
   set_time_limit(5m)
   with_server(() => history.play(actions))
+}
+
+// ## Signing up
+
+const join_code = "a-long-join-code"
+
+fn with_closed_server(scene: fn()) {
+  scenarios.run(main, settings: ["JOIN_CODE={join_code}"], scene)
+}
+
+fn enter(path: Str, name: Str, code: Str?) -> Reply {
+  client = if code is some(sent) { anonymous().with_header("Join-Code", sent) } else { anonymous() }
+  client.post(path, json.object().put("name", name).put("password", "a long password").finish())
+}
+
+test "with a join code, only those who send it get an account" with scenarios {
+  with_closed_server(() => {
+    expect enter("/join", "ann", join_code).text_at("token") != ""
+    refusal = enter("/join", "bo", none)
+    expect refusal.status() == 403
+    for code in [
+      none,
+      some(""),
+      some("a-long-join-codE"),
+      some("a-long-join-cod"),
+      some("a-long-join-codes"),
+    ] {
+      for name in ["ann", "bo"] {
+        reply = enter("/join", name, code)
+        expect reply.status() == 403 and reply.body == refusal.body
+      }
+    }
+
+    twice = anonymous().with_header("Join-Code", "one").with_header("Join-Code", "another")
+    expect twice.post("/join", "not JSON").body == refusal.body
+    expect enter("/login", "bo", none).status() == 401
+    expect enter("/join", "ann", join_code).status() == 409
+
+    // Nothing else needs the code.
+    ann = as_user("ann").with_login(enter("/login", "ann", none))
+    expect summarized(ann, "web", ["a=1", "a=1", "a=2"]).all(agent => agent.asked_for() == ["sshd"])
+  })
+}
+
+test "the join code is never logged or saved" with scenarios {
+  with_closed_server(() => {
+    since = checkpoint()
+    start([])
+    retrying = anonymous().with_header("idempotency-key", "k")
+    body = `{"name":"annabel","password":"a long password"}`
+    expect retrying.with_header("Join-Code", join_code).post("/join", body).text_at("token") != ""
+    expect retrying.post("/join", body).status() == 403
+    expect enter("/join", "bo", "{join_code}!").status() == 403
+    send_sigterm()
+    expect since.places_reached(join_code) == [] and not since.output().contains(join_code)
+    expect count_writes_containing(join_code) == 0 and count_writes_containing("annabel") > 0
+  })
+}
+
+test "a join code under 16 bytes stops the server from starting" with scenarios {
+  code = each("", "short", "only-15-letters")
+  scenarios.run(main, autostart: false, () => {
+    ended = run_command("JOIN_CODE={code}")
+    expect ended.exit_code == 2 and ended.stdout == ""
+    expect ended.stderr.contains("JOIN_CODE: has to be at least 16 bytes")
+    expect code == "" or not ended.stderr.contains(code)
+  })
+}
+
+test "without a join code, the header makes no difference" with scenarios {
+  with_server(() => {
+    expect enter("/join", "ann", "anything").text_at("token") != ""
+  })
 }
 
 // ## Access

@@ -10,8 +10,8 @@ slowest = {}
 connection = http.client.HTTPConnection("127.0.0.1", int(os.environ["PORT"]), timeout=60)
 
 
-def call(token, method, path, body=None, expect=(200, 201, 204)):
-    headers = {"content-type": "application/json"}
+def call(token, method, path, body=None, expect=(200, 201, 204), headers={}):
+    headers = {"content-type": "application/json", **headers}
     if token:
         headers["authorization"] = "Bearer " + token
     data = None if body is None else json.dumps(body, separators=(",", ":"))
