@@ -68,6 +68,10 @@ pub fn Inquiry.wanted_from(self, state: State, viewer: Viewer, machine: Member) 
 
 // The same, for an agent's own request.
 pub fn wanted_from(state: State, viewer: Viewer, machine: Member, now: Moment) -> List<Text> {
+  claim if succeeds {
+    every section in result { machine.sections.has(section) }
+  }
+
   // Agents keep polling once they've sent everything, and that needn't take a pass over the fleet.
   if machine.sections.all((_, section) => section.details is not none) { return [] }
   Inquiry(state, viewer, now).wanted_from(state, viewer, machine)
