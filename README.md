@@ -155,6 +155,8 @@ bytes, and values 4,096. Details take 256 bytes, and 64 more than its key and va
 - A page also takes about a second for each 5 million settings that it compares, counting a
   section's details once for each group that has them. At 30 seconds it gets 504, so a fleet that
   compares over about 150 million can't list its findings. The limits allow four times that.
+- Working out what's awaited takes a pass over the fleet's summaries, which is up to 20 ms at the
+  limits. An agent's work takes one whenever the fleet lacks the details for any of its sections.
 - Decisions are limited by number and not by size, so the longest can take over 400 MB. Removing a
   machine that has all 50,000 holds up other writes for about a second.
 
