@@ -69,6 +69,7 @@ An agent has to report at least once a week, or all of its machine's sections be
 
 An agent isn't asked for details that the fleet already has, so it can test guesses at a peer's
 whole section, about 1,500 a second. That finds a four-digit secret in seconds if it knows the rest.
+It can also tell from what it's asked for that some group in its fleet disputes a section.
 
 ## For owners
 
@@ -143,14 +144,17 @@ It should reach 0 once every agent has checked in. If it stays above that, find 
 
 A fleet can have 2,000 machines, 50,000 decisions and about 128 MB of details. A summary can have
 5,000 packages and 64 sections, and a section 5,000 settings in a body of 2 MB. Keys take up to 255
-bytes, and values 4,096. Details take 256 bytes, and 64 more than its key and value for each setting.
+bytes, and values 4,096. A section's details count as 256 bytes, plus each setting's key and value
+and 64 bytes more.
 
 - A machine's share of the details is 16,000,000 bytes. An upload that the fleet doesn't have yet
   gets 409 if it would take the stored details for that machine's latest summary past that. Details
   that two of its sections have in common count once. A summary is never refused for this, so a
   machine can be over its share through what others sent, and those details are still used.
-- Once the fleet's details are full, further ones get 409 and stay `awaited`. A section that has a hostname
-  in it is stored once for each machine, at about 100 KB for 1,000 settings.
+  Details that only other machines still report no longer count against their sender, so two agents
+  that work together can fill the fleet's quota.
+- Once the fleet's details are full, further ones get 409 and stay `awaited`. A section that has a
+  hostname in it is stored once for each machine, at about 100 KB for 1,000 settings.
 - With the details full of oddities, a page of findings takes about 2 seconds and 600 MB.
 - A page also takes about a second for each 5 million settings that it compares, counting a
   section's details once for each group that has them. At 30 seconds it gets 504, so a fleet that
@@ -202,8 +206,9 @@ is answered at all. Those about what's saved cover each change, and not rows tha
 
 ## What's checked as it runs
 
-A fleet's quotas, and who may change each table, are checked on every write. The survey proposes each
-common value, and its majority is checked on every call, so a wrong proposal would fail the request.
+A fleet's quotas, and who may change each table, are checked on every write, and a machine's share
+on every upload. The survey proposes each common value, and its majority is checked on every call,
+so a wrong proposal would fail the request.
 
 ## What's only tested
 

@@ -7,8 +7,8 @@ from client import call, run
 
 # An empty variable is easily taken for an unset one, which would leave sign-up open.
 for short in ["", "short"]:
-    environment = {**os.environ, "JOIN_CODE": short}
-    ended = subprocess.run([os.environ["PROGRAM"]], env=environment, capture_output=True, timeout=30)
+    os.environ["JOIN_CODE"] = short
+    ended = subprocess.run([os.environ["PROGRAM"]], capture_output=True, timeout=30)
     assert (ended.returncode, ended.stdout) == (2, b""), ended
     assert b"JOIN_CODE: has to be at least 16 bytes" in ended.stderr, ended
 
