@@ -1,16 +1,13 @@
 # Notes
 
 ## Open questions
-- **Should details that a machine has moved on from still count against its share (rule 8)?** Here
-  they don't, since the share is that of its latest summary. So two agents that work together can
-  fill the quota: one reports 64 digests, and the other uploads them 16 MB at a time. The
-  alternative is to charge details to their sender for as long as they're kept. That would refuse an
-  honest machine that's upgraded ahead of the peers that it had answered for.
+None.
 
 ## What must always hold
 1. A majority alone never changes my machine. Its agent gets a correction only if I approved that
    very change, on that machine, and haven't withdrawn it.
-2. A finding tells me exactly how many peers agree and how many disagree.
+2. A finding tells me exactly how many peers agree and how many disagree. For each section, a machine
+   is in one group at most, and its finding counts exactly that group's other machines.
 3. A section that an agent failed to report is unknown. It counts for neither side, and is never
    taken to mean that its settings are missing.
 4. I'm never told to give a machine a minority's value, a value that one machine has to itself, or
@@ -19,9 +16,10 @@
    and web4, and no other group's details outweigh it, web3 and web4 are each told that localhost is
    the common value. Rule 1 still holds.
 5. Nobody else sees or changes my fleet, and an agent speaks only for its own machine. It's shown
-   none of its peers' values, apart from one that I adopted for it. From what it's asked for, it can
-   tell whether any group in my fleet disputes a section, and whether the fleet has the details for
-   a digest that it reports. So it can confirm a guess at a peer's whole section.
+   no labels or peer rules, and none of its peers' values, apart from one that I adopted for it. From
+   what it's asked for, it can tell whether three of its group report a section that some group in
+   my fleet disputes, and whether the fleet has the details for a digest that it reports. So it can
+   confirm a guess at a peer's whole section.
 6. A decision that the service acknowledged isn't lost. It stays until I withdraw it, decide again
    about that setting on that machine, or remove the machine.
 7. If the service is still asking any of my agents for details, my list of findings says so, with
@@ -29,16 +27,24 @@
 8. No agent's uploads take more than its machine's share of my quota. That counts the stored details
    for its latest summary, whoever sent them.
 9. With a join code set, nobody gets an account without it. The code is never logged or saved.
+10. Where my labels and peer rules decide a group, nothing that an agent sends can move a machine into
+    it or out of it.
+11. Changing labels or peer rules never makes, changes or drops a decision or a correction.
+12. A mistyped label doesn't quietly hide a machine. If it has no group for one of its known sections,
+    or fewer than three of that group report the section, that's listed as `uncompared`.
 
 ## Other rules
-- A machine is in no group until its agent first lists its packages. If a later summary has no list,
-  it stays where it is.
-- Groups change only when a machine's packages do. That machine prefers a group of three or more,
-  and brings along any similar machines that are in smaller ones. In a tie it stays where it is,
-  or else joins the machine that was enrolled first.
+- A machine is in no package group until its agent first lists its packages. If a later summary has
+  no list, it stays where it is.
+- Package groups change only when a machine's packages do. That machine prefers a group of three or
+  more, and brings along any similar machines that are in smaller ones. In a tie it stays where it
+  is, or else joins the machine that was enrolled first.
+- Groups of the same size are listed in the order that their first machines were enrolled.
+- `GET /groups?section=` gets 400 for a name that no section could have. An empty one is the same as
+  leaving it out.
 - An accepted value stays accepted when the peers move on. An adoption keeps the value that was
   approved, and a new common value is shown as a new finding, whose decision replaces the old one.
-- The replies to enrolling a machine and replacing its key have no `awaited`.
+- The replies to enrolling a machine and replacing its key have no `awaited` or `uncompared`.
 - Machines' names needn't be unique, and don't affect the findings.
 - A write that would pass a fleet's quota gets 409, and nothing is dropped to make room. An upload
   that would pass both that and its machine's share is told of the share.
