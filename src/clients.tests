@@ -15,9 +15,16 @@ pub fn named(name: Str) -> Text { json.object().put("name", name).finish() }
 
 pub data Agent { id: Text, client: TestClient }
 
-pub fn enroll(owner: TestClient, name: Str) -> Agent {
-  reply = owner.post("/machines", named(name))
+// Labels are written as "name=value name=value".
+pub fn enroll(owner: TestClient, name: Str, labels: Str = "") -> Agent {
+  body = json.object().put("name", name).put("labels", Map.of_pairs(pairs(labels)))
+  reply = owner.post("/machines", if labels == "" { named(name) } else { body.finish() })
   Agent { id: reply.text_at("id"), client: as_user(name).with_login(reply, token_at: "key") }
+}
+
+pub fn put_labels(owner: TestClient, agent: Agent, labels: Str) -> Reply {
+  body = json.object().put("labels", Map.of_pairs(pairs(labels))).finish()
+  owner.put("/machines/{agent.id}/labels", body)
 }
 
 // A machine's sections by name, each of them written as "key=value key=value".

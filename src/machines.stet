@@ -8,6 +8,7 @@ import server/private_rows { Private }
 import server/verbs { Verbs }
 import ./access { Viewer }
 import ./details { Inquiry }
+import ./labels { Labels }
 import ./paging { Page, Wanted }
 import ./state { database, Machine, MachineName, State }
 
@@ -16,6 +17,7 @@ pub fn add_routes(edit router: http.Router<Text>) {
   router.read("GET /machines", list)
   router.read("GET /machines/:id", show)
   router.write("POST /machines/:id/key", replace_key)
+  router.write("PUT /machines/:id/labels", put_labels)
 
   // Removing a machine's 50,000 decisions can take a second, which is all that a change usually
   // gets.
@@ -23,19 +25,32 @@ pub fn add_routes(edit router: http.Router<Text>) {
 }
 
 // `sections` names those that are known.
-data MachineView { id: Text, name: Text, reported_at: Moment?, sections: List<Text> }
+data MachineView {
+  id: Text,
+  name: Text,
+  labels: Frozen<Labels>,
+  reported_at: Moment?,
+  sections: List<Text>,
+}
+
 MachineView is Json { writes_null = true }
 
 fn view(id: Str, machine: Machine, now: Moment) -> MachineView {
   sections = machine.summary?.known_sections(now) else []
-  MachineView { id, name: machine.name, reported_at: machine.summary?.at, sections }
+  MachineView {
+    id,
+    name: machine.name,
+    labels: machine.labels,
+    reported_at: machine.summary?.at,
+    sections,
+  }
 }
 
-data NewMachine is Json { name: MachineName }
+data NewMachine is Json { name: MachineName, labels: Labels = Map() }
 
 fn enroll(caller: SignedIn<Text>, request: Request, new: NewMachine) -> Response {
   key = auth.new_token()
-  machine = Machine { name: new.name, key_hash: codec.hex(key.hash) }
+  machine = Machine { name: new.name, key_hash: codec.hex(key.hash), labels: Frozen.of(new.labels) }
   response = database.write(request, caller, (state, tx) => {
     id = "machine-{tx.new_id()}"
     state.machines.insert((tx.user_id, id), Private(tx.user_id, machine))
@@ -86,6 +101,17 @@ fn replace_key(caller: SignedIn<Text>, request: Request, id: Str) -> Response {
   })
 
   response.with_token("key", key)
+}
+
+data NewLabels is Json { labels: Labels }
+
+fn put_labels(caller: SignedIn<Text>, request: Request, id: Str, new: NewLabels) -> Response {
+  labels = Frozen.of(new.labels)
+  database.write(request, caller, (state, tx) => {
+    machine = Machine { ..access.writer_for(tx).machine(state, id), labels }
+    state.machines.put((tx.user_id, id), Private(tx.user_id, machine))
+    http.empty(204)
+  })
 }
 
 fn remove(caller: SignedIn<Text>, request: Request, id: Str) -> Response {

@@ -9,8 +9,8 @@ import server/scenarios {
 }
 import server/two_worlds
 import ./clients {
-  Agent, Setup, awaited, decide, enroll, findings, findings_in, log_in, named, sign_up, summarized,
-  surveyed,
+  Agent, Setup, awaited, decide, enroll, findings, findings_in, log_in, named, put_labels, sign_up,
+  summarized, surveyed,
 }
 import ./history
 
@@ -46,6 +46,90 @@ test "a summary replaces the last one, and its sections are known for a week" wi
     expect web.client.put("/agent/summary", `{"sections":{"sshd":"abc"}}`).status() == 400
     wait(7 * day)
     expect log_in("ann").get("/machines/{web.id}").json_at("sections") == "[]"
+  })
+}
+
+// ## Labels
+
+fn labels_of(owner: TestClient, agent: Agent) -> Text {
+  owner.get("/machines/{agent.id}").json_at("labels")
+}
+
+test "labels are replaced whole, are in every reply about the machine, and outlast its reports"
+    with scenarios {
+  with_server(() => {
+    ann = sign_up("ann")
+    web = enroll(ann, "web1")
+    expect labels_of(ann, web) == "\{}"
+    expect put_labels(ann, web, "role=web site=ams").status() == 204
+    expect put_labels(ann, web, "os=Ubuntu-22.04").status() == 204
+    expect web.summarize("web", []).status() == 204
+    os = `{"os":"Ubuntu-22.04"}`
+    expect ann.post("/machines/{web.id}/key", "").json_at("labels") == os
+    expect ann.post("/machines", `{"name":"db1","labels":{"a":"B_"}}`).json_at("labels")
+      == `{"a":"B_"}`
+
+    kill()
+    start([])
+    listed = ann.get("/machines")
+    expect [0, 1].map(i => listed.json_at("items.{i}.labels")) == [os, `{"a":"B_"}`]
+    expect put_labels(ann, web, "").status() == 204 and labels_of(ann, web) == "\{}"
+  })
+}
+
+test "malformed labels change nothing, and enroll nothing" with scenarios {
+  with_server(() => {
+    ann = sign_up("ann")
+    web = enroll(ann, "web1", "site=ams")
+    longest = "a".repeat(64)
+    for labels in [
+      json.encode(Map.of_pairs(List.filled_by(9, i => ("n{i}", "v")))),
+      `{"Site":"ams"}`,
+      `{"":"ams"}`,
+      `{"site":""}`,
+      `{"site":"a,b"}`,
+      `{"site":"a=b"}`,
+      `{"site":"é"}`,
+      `{"site":null}`,
+      `{"site":"ams","site":"nyc"}`,
+      json.object().put("site", "{longest}a").finish(),
+      json.object().put("{longest}a", "ams").finish(),
+      "null",
+    ] {
+      expect ann.put("/machines/{web.id}/labels", "\{\"labels\":{labels}}").status() == 400
+      expect ann.post("/machines", "\{\"name\":\"db1\",\"labels\":{labels}}").status() == 400
+    }
+
+    expect ann.put("/machines/{web.id}/labels", "\{}").status() == 400
+    expect labels_of(ann, web) == `{"site":"ams"}` and stored_rows("machines").size == 1
+
+    most = List.filled_by(8, i => "{i.zero_pad(64)}={longest}").join(" ")
+    expect put_labels(ann, web, most).status() == 204
+  })
+}
+
+test "only its owner labels a machine" with scenarios {
+  with_server(() => {
+    ann = sign_up("ann")
+    web = enroll(ann, "web1", "site=ams")
+    expect put_labels(sign_up("bo"), web, "site=nyc").status() == 404
+    expect put_labels(web.client, web, "site=nyc").status() == 401
+    expect web.client.put("/agent/summary", `{"sections":{},"labels":{"site":"nyc"}}`).status()
+      == 400
+    expect labels_of(ann, web) == `{"site":"ams"}`
+  })
+}
+
+test "labels and a summary that arrive together are both kept" with scenarios {
+  with_server(() => {
+    ann = sign_up("ann")
+    web = enroll(ann, "web1")
+    _ = simulate(only: [], () => tasks.map_index(2, i => {
+      if i == 0 { put_labels(ann, web, "site=ams") } else { web.summarize("web", [("net", "a=1")]) }
+    }))
+
+    expect labels_of(ann, web) == `{"site":"ams"}`
+    expect ann.get("/machines/{web.id}").json_at("sections") == `["net"]`
   })
 }
 
@@ -632,6 +716,7 @@ fn set_up_customer(name: Str) -> Customer {
     List.filled_by(5, i => "a={name}-{max(i, 2)} {name}-host={i} {name}-uuid={i} b={i / 4}")
   agents = surveyed(owner, "{name}-web", sections)
   agent = agents[4]
+  expect put_labels(owner, agent, "site={name}-site").status() == 204
   _ = decide(owner, "adopt", agent, "{name}-4", "{name}-2")
 
   // The request search can only save these two by replaying them, so each is left undone. Their
@@ -684,7 +769,7 @@ fn twin_fleet(owner: TestClient) -> List<Agent> {
   web + summarized(owner, "web", ["a=3"])
 }
 
-type Secret = details | summary | packages | adoption | withdrawal | removal
+type Secret = details | summary | packages | labels | adoption | withdrawal | removal
 
 test "no other owner or agent can tell what happens in Ann's fleet, even with the same digests"
     with scenarios {
@@ -701,6 +786,7 @@ test "no other owner or agent can tell what happens in Ann's fleet, even with th
         anns[1].summarize("web", [("sshd", "a=1")])  // This deletes Ann's details of "a=2".
       }
       :packages => anns[6].summarize("db", [("sshd", "a=3")])
+      :labels => put_labels(ann, anns[6], "site=ams")
       :adoption => decide(ann, "adopt", anns[0], "2", "1")
       :withdrawal => ann.delete("/decisions/{earlier}")
       :removal => ann.delete("/machines/{anns[6].id}")
@@ -713,6 +799,9 @@ test "no other owner or agent can tell what happens in Ann's fleet, even with th
     expect decide(bo, "adopt", anns[0], "2", "1").status() == 404
     expect decide(bo, "adopt", bos[0], "2", "1").status() == 201
     expect bos[6].send("sshd", "a=3").status() == 204
+    expect put_labels(bo, anns[6], "site=ams").status() == 404
+    expect put_labels(bos[6].client, anns[6], "site=ams").status() == 401
+    expect put_labels(bo, bos[6], "site=ams").status() == 204
 
     // Bo's details are deleted when his last machine drops them, whatever Ann's have.
     _ = bos[6].summarize("web", [("sshd", "a=1")])

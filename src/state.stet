@@ -9,12 +9,18 @@ import ./changes
 import ./decision { Decision }
 import ./fleet { Setting }
 import ./grouping { Placement }
+import ./labels { Labels }
 import ./sections { Details, Summary }
 
 pub type MachineName = Text where 1 <= it.size <= 255
 
 // `key_hash` is the hash of its agent's key, in hex.
-pub data Machine { name: MachineName, key_hash: Text, summary: Summary? = none }
+pub data Machine {
+  name: MachineName,
+  key_hash: Text,
+  summary: Summary? = none,
+  labels: Frozen<Labels> = Frozen.of(Map()),
+}
 
 pub data MachineIndexes {
   id: store.Index<Text>,
