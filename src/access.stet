@@ -8,6 +8,7 @@ import server/saved_state { Tx }
 import ./decision { Decision }
 import ./fleet { Finding, Group, Member, Section, Setting }
 import ./grouping { Placement }
+import ./peer_rules { PeerRules }
 import ./peers { Reading }
 import ./sections { Details, Digest, Summary }
 import ./state { Machine, State }
@@ -54,6 +55,10 @@ pub fn Viewer.open<T>(self, stored: Private<T>) -> read T {
 // Someone else's machine gets 404, as if it didn't exist.
 pub fn Viewer.machine(self, state: State, id: Str) -> Machine {
   @open(error.found(state.machines.get((@owner(), id))))
+}
+
+pub fn Viewer.peer_rules(self, state: State) -> Frozen<PeerRules> {
+  @open(state.peer_rules.get(@owner()) else return Frozen.of(PeerRules()))
 }
 
 pub fn Viewer.placement(self, state: State, id: Str) -> Placement? {

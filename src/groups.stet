@@ -1,14 +1,20 @@
-// Keeps each machine in a group, and shows an owner the groups.
+// Keeps each machine in a package group, and lets an owner set the peer rules and see the groups.
+import error
 import json { Json }
-import server/http { Request, SignedIn }
+import server/http { Request, Response, SignedIn }
 import server/private_rows { Private }
 import server/saved_state { Tx }
 import server/verbs { Verbs }
 import ./access { Viewer }
 import ./grouping { Packages, Placement }
+import ./peer_rules { PeerRules, Rule, SectionRules }
 import ./state { database, State }
 
-pub fn add_routes(edit router: http.Router<Text>) { router.read("GET /groups", list) }
+pub fn add_routes(edit router: http.Router<Text>) {
+  router.read("GET /groups", list)
+  router.read("GET /peer-rules", show_rules)
+  router.write("PUT /peer-rules", put_rules)
+}
 
 // Saves the packages that the change's agent has reported, and regroups its machine if they're new.
 pub fn regroup(edit state: State, edit tx: Tx, viewer: Viewer, packages: Frozen<Packages>) {
@@ -45,5 +51,21 @@ fn list(caller: SignedIn<Text>, request: Request) -> GroupsView {
     }
 
     GroupsView { items: groups.values().sorted_by(group => -group.machines.size) }
+  })
+}
+
+fn show_rules(caller: SignedIn<Text>, request: Request) -> PeerRules {
+  database.read(request, state => access.viewer_for(caller).peer_rules(state).into_owned())
+}
+
+// `default` has to be sent, even if it's null.
+data NewRules is Json { default: Rule?, sections: SectionRules }
+
+fn put_rules(caller: SignedIn<Text>, request: Request, new: NewRules) -> Response {
+  default = error.check_field("default", new.default, "is needed")
+  rules = Frozen.of(PeerRules(default, new.sections))
+  database.write(request, caller, (state, tx) => {
+    state.peer_rules.put(tx.user_id, Private(tx.user_id, rules))
+    http.empty(204)
   })
 }

@@ -133,6 +133,60 @@ test "labels and a summary that arrive together are both kept" with scenarios {
   })
 }
 
+// ## Peer rules
+
+const first_rules = `{"default":null,"sections":{}}`
+const net_by_site = `{"default":null,"sections":{"net":["site"]}}`
+
+fn set_rules(owner: TestClient, rules: Str) {
+  expect owner.put("/peer-rules", rules).status() == 204
+}
+
+test "peer rules are replaced whole, and read back with each list sorted" with scenarios {
+  with_server(() => {
+    ann = sign_up("ann")
+    expect ann.get("/peer-rules").body == first_rules
+    set_rules(ann, net_by_site)
+    set_rules(ann, `{"default":["site","role"],"sections":{"app":["b","a"],"cron":null,"sshd":[]}}`)
+    kill()
+    start([])
+    expect ann.get("/peer-rules").body
+      == `{"default":["role","site"],"sections":{"app":["a","b"],"cron":null,"sshd":[]}}`
+    expect sign_up("bo").get("/peer-rules").body == first_rules
+  })
+}
+
+// Each list has `names` of the longest names.
+fn rules_of_size(sections: Int, names: Int) -> Text {
+  list = List.filled_by(names, i => i.zero_pad(64))
+  by_section = Map.of_pairs(List.filled_by(sections, i => (i.zero_pad(64), copy list)))
+  json.object().put("default", list).put("sections", by_section).finish()
+}
+
+test "malformed peer rules change nothing" with scenarios {
+  with_server(() => {
+    ann = sign_up("ann")
+    largest = rules_of_size(64, 8)
+    set_rules(ann, largest)
+    for rules in [
+      rules_of_size(65, 1),
+      rules_of_size(0, 9),
+      `{"default":["site","site"],"sections":{}}`,
+      `{"default":null,"sections":{"net":["site","role","site"]}}`,
+      `{"default":["Site"],"sections":{}}`,
+      `{"default":"site","sections":{}}`,
+      `{"default":null,"sections":{"Net":[]}}`,
+      `{"default":null,"sections":null}`,
+      `{"default":null}`,
+      `{"sections":{}}`,
+    ] {
+      expect ann.put("/peer-rules", rules).status() == 400
+    }
+
+    expect ann.get("/peer-rules").body == largest
+  })
+}
+
 // ## Groups
 
 fn grouped_names(owner: TestClient) -> List<Text> {
@@ -337,9 +391,10 @@ test "a removed member's whole fleet is deleted" with scenarios {
     ann = sign_up("ann")
     web = surveyed(ann, "web", ["a=2", "a=1", "a=1"])
     expect decide(ann, "accept", web[0], "2", "1").status() == 201
+    set_rules(ann, net_by_site)
     expect ann.delete("/me").status() == 204
     wait(10m)
-    for name in ["machines", "placements", "details", "decisions"] {
+    for name in ["machines", "placements", "details", "decisions", "peer_rules"] {
       expect stored_rows(name).is_empty()
     }
   })
@@ -689,6 +744,8 @@ test "an agent can't act as an owner, nor an owner as an agent" with scenarios {
     web = enroll(ann, "web1")
     expect web.client.get("/machines").status() == 401
     expect web.client.post("/machines", named("web2")).status() == 401
+    expect web.client.get("/peer-rules").status() == 401
+    expect web.client.put("/peer-rules", net_by_site).status() == 401
     expect ann.put("/agent/summary", empty_summary).status() == 401
   })
 }
@@ -717,6 +774,7 @@ fn set_up_customer(name: Str) -> Customer {
   agents = surveyed(owner, "{name}-web", sections)
   agent = agents[4]
   expect put_labels(owner, agent, "site={name}-site").status() == 204
+  set_rules(owner, "\{\"default\":null,\"sections\":\{\"cron\":[\"{name}-rack\"]}}")
   _ = decide(owner, "adopt", agent, "{name}-4", "{name}-2")
 
   // The request search can only save these two by replaying them, so each is left undone. Their
@@ -769,7 +827,7 @@ fn twin_fleet(owner: TestClient) -> List<Agent> {
   web + summarized(owner, "web", ["a=3"])
 }
 
-type Secret = details | summary | packages | labels | adoption | withdrawal | removal
+type Secret = details | summary | packages | labels | rules | adoption | withdrawal | removal
 
 test "no other owner or agent can tell what happens in Ann's fleet, even with the same digests"
     with scenarios {
@@ -787,6 +845,7 @@ test "no other owner or agent can tell what happens in Ann's fleet, even with th
       }
       :packages => anns[6].summarize("db", [("sshd", "a=3")])
       :labels => put_labels(ann, anns[6], "site=ams")
+      :rules => ann.put("/peer-rules", `{"default":["site"],"sections":{"sshd":[]}}`)
       :adoption => decide(ann, "adopt", anns[0], "2", "1")
       :withdrawal => ann.delete("/decisions/{earlier}")
       :removal => ann.delete("/machines/{anns[6].id}")
@@ -802,6 +861,7 @@ test "no other owner or agent can tell what happens in Ann's fleet, even with th
     expect put_labels(bo, anns[6], "site=ams").status() == 404
     expect put_labels(bos[6].client, anns[6], "site=ams").status() == 401
     expect put_labels(bo, bos[6], "site=ams").status() == 204
+    set_rules(bo, net_by_site)
 
     // Bo's details are deleted when his last machine drops them, whatever Ann's have.
     _ = bos[6].summarize("web", [("sshd", "a=1")])
@@ -829,6 +889,7 @@ test "an agent can't tell what its peers' values are, or what was decided about 
     _ = web[0].summarize("web", [("sshd", "a=odder")])
     expect web[0].asked_for() == ["sshd"]
     expect web[0].send("sshd", "a=odder").status() == 204
+    expect web[0].client.put("/peer-rules", net_by_site).status() == 401
   })
 }
 

@@ -10,6 +10,7 @@ import ./decision { Decision }
 import ./fleet { Setting }
 import ./grouping { Placement }
 import ./labels { Labels }
+import ./peer_rules { PeerRules }
 import ./sections { Details, Summary }
 
 pub type MachineName = Text where 1 <= it.size <= 255
@@ -72,6 +73,9 @@ pub type State {
 
   pub decisions: store.Table<DecisionKey, Private<Decision>, store.InMemory, DecisionIndexes> =
     store.Table(),
+
+  // By owner. A fleet has a row once its owner has put some.
+  pub peer_rules: store.Table<Text, Private<Frozen<PeerRules>>> = store.Table(),
 }
 
 pub State is store.Tables
@@ -81,7 +85,8 @@ pub const database = saved_state.Database<State>.new()
 // Deletes a batch of a removed member's rows, and returns whether there may be more.
 pub fn State.remove_member(edit self, edit tx: Tx, _member_id: Str) -> Bool {
   // A new table won't compile until it's listed here.
-  State { machines: _, placements: _, details: _, decisions: _ } = self
+  State { machines: _, placements: _, details: _, decisions: _, peer_rules: _ } = self
+  @peer_rules.remove(tx.user_id)
   batch = 1_000
   not @decisions.remove_range(:under(tx.user_id), batch).is_empty()
     or not @details.remove_range(:under(tx.user_id), batch).is_empty()
@@ -101,7 +106,7 @@ pub State is saved_state.Stored {
   // This runs after every change, whichever route made it. If a rule is broken, nothing is saved.
   fn rules(before: State, after: State, edit tx: Tx) {
     // A new table won't compile until it's listed here.
-    State { machines, placements, details, decisions } = after
+    State { machines, placements, details, decisions, peer_rules } = after
 
     own_decisions = decisions.all_changes(before.decisions, ((owner, _, _, _), _, row) => {
       owner == tx.user_id and belongs_to(row, owner)
@@ -110,6 +115,14 @@ pub State is saved_state.Stored {
     kept_own_decisions =
       tx.keeps_rule("only a fleet's owner makes or withdraws a decision", own_decisions)
     proved require kept_own_decisions
+
+    own_peer_rules = peer_rules.all_changes(before.peer_rules, (owner, _, row) => {
+      owner == tx.user_id and belongs_to(row, owner)
+    })
+
+    kept_own_peer_rules =
+      tx.keeps_rule("only a fleet's owner changes its peer rules", own_peer_rules)
+    proved require kept_own_peer_rules
 
     // An agent signs in as its machine.
     own_machines = machines.all_changes(before.machines, ((owner, id), old_row, row) => {

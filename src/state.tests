@@ -40,6 +40,13 @@ test "only a fleet's owner and agents change its groups" {
   expect not is_allowed("bo", state => state.placements.put(("bo", "m0"), placement))
 }
 
+test "only a fleet's owner changes its peer rules" {
+  rules = Private("ann", Frozen.of(PeerRules()))
+  expect is_allowed("ann", state => state.peer_rules.put("ann", rules))
+  expect not is_allowed(each("bo", "m0"), state => state.peer_rules.put("ann", rules))
+  expect not is_allowed("bo", state => state.peer_rules.put("bo", rules))
+}
+
 fn add_details(edit state: State, count: Int, settings: sections.Settings) {
   details = Private("ann", Frozen.of(Details { settings }))
   for i in 0..count { state.details.put(("ann", "{i}"), details) }
