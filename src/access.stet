@@ -8,7 +8,7 @@ import server/saved_state { Tx }
 import ./decision { Decision }
 import ./fleet { Finding, Group, Member, Section, Setting }
 import ./grouping { Placement }
-import ./peer_rules { PeerRules }
+import ./peer_rules { PeerRules, Profile }
 import ./peers { Reading }
 import ./sections { Details, Digest, Summary }
 import ./state { Machine, State }
@@ -63,6 +63,10 @@ pub fn Viewer.peer_rules(self, state: State) -> Frozen<PeerRules> {
 
 pub fn Viewer.placement(self, state: State, id: Str) -> Placement? {
   @open(try state.placements.get((@owner(), id)))
+}
+
+pub fn Viewer.profile(self, state: State, id: Str) -> Profile {
+  Profile { labels: @machine(state, id).labels, package_group: @placement(state, id)?.group }
 }
 
 // By machine id.

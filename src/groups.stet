@@ -8,6 +8,7 @@ import server/verbs { Verbs }
 import ./access { Viewer }
 import ./grouping { Packages, Placement }
 import ./peer_rules { PeerRules, Rule, SectionRules }
+import ./sections { SectionName }
 import ./state { database, State }
 
 pub fn add_routes(edit router: http.Router<Text>) {
@@ -39,14 +40,19 @@ data MemberView { id: Text, name: Text }
 data GroupView { id: Text, machines: List<MemberView> }
 data GroupsView is Json { items: List<GroupView> }
 
+// Without a section, it lists the package groups.
+data Wanted is http.Query { section: SectionName? = none }
+
 // This has no pages, since a fleet's size is limited.
-fn list(caller: SignedIn<Text>, request: Request) -> GroupsView {
+fn list(caller: SignedIn<Text>, request: Request, wanted: Wanted) -> GroupsView {
   database.read(request, state => {
     viewer = access.viewer_for(caller)
+    rules = viewer.peer_rules(state)
+    rule: Rule = if wanted.section is some(section) { rules.rule_for(section) } else { none }
     var groups = Map<Text, GroupView>()
-    for id, placement in viewer.placements(state) {
-      edit group =
-        groups.get_or_insert(placement.group, GroupView { id: placement.group, machines: [] })
+    for (_, id) in state.machines.all().under(viewer.owner()).keys() {
+      group_id = viewer.profile(state, id).group(rule) else continue
+      edit group = groups.get_or_insert(group_id, GroupView { id: group_id, machines: [] })
       group.machines.push(MemberView { id, name: viewer.machine(state, id).name })
     }
 

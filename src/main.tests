@@ -189,8 +189,8 @@ test "malformed peer rules change nothing" with scenarios {
 
 // ## Groups
 
-fn grouped_names(owner: TestClient) -> List<Text> {
-  groups = json.parse(owner.get("/groups").body)
+fn grouped_names(owner: TestClient, query: Str = "") -> List<Text> {
+  groups = json.parse(owner.get("/groups{query}").body)
   groups.at("items").items().map(group => {
     group.at("machines").items().map(machine => machine.at("name").text()).sorted().join(" ")
   })
@@ -216,6 +216,37 @@ test "machines are grouped by their packages" with scenarios {
     expect grouped_names(ann) == ["db web2", "web1"]
     _ = ann.delete("/machines/{web1.id}")
     expect grouped_names(ann) == ["db web2"]
+  })
+}
+
+fn group_ids(owner: TestClient, path: Str, field: Str = "id") -> List<Text> {
+  json.parse(owner.get(path).body).at("items").items().map(item => item.at(field).text())
+}
+
+test "a section's groups go by labels, and those that lack one are left in their package groups"
+    with scenarios {
+  with_server(() => {
+    ann = sign_up("ann")
+    for (name, packages, labels) in [
+      ("db1", "db", "site=ams"),
+      ("web1", "web", "site=ams"),
+      ("web2", "web", "role=web"),
+      ("web3", "web", ""),
+    ] {
+      _ = enroll(ann, name, labels).summarize(packages, [])
+    }
+
+    _ = (enroll(ann, "new1", "site=ams"), enroll(ann, "new2"))
+    set_rules(ann, `{"default":["site"],"sections":{"cron":null,"sshd":[]}}`)
+    for query in ["", "?section=", "?section=cron"] {
+      expect grouped_names(ann, query) == ["web1 web2 web3", "db1"]
+    }
+
+    expect grouped_names(ann, "?section=net") == ["db1 new1 web1", "web2 web3"]
+    expect group_ids(ann, "/groups?section=net") == ["site=ams", group_ids(ann, "/groups")[0]]
+    expect grouped_names(ann, "?section=sshd") == ["db1 new1 new2 web1 web2 web3"]
+    expect group_ids(ann, "/groups?section=sshd") == ["all"]
+    expect ann.get("/groups?section=Net").status() == 400
   })
 }
 

@@ -1,6 +1,6 @@
 // How an owner says which machines are peers, section by section.
 import json { Json }
-import ./labels { LabelName }
+import ./labels { LabelName, Labels }
 import ./sections { SectionName }
 
 pub type LabelNames = List<LabelName>
@@ -24,4 +24,35 @@ pub fn PeerRules.new(take default: Rule = none, take sections: SectionRules = Ma
 
 fn sort(edit rule: Rule) {
   if edit rule is some(names) { names.sort() }
+}
+
+pub fn PeerRules.rule_for(self, section: Str) -> read Rule {
+  from self
+
+  @sections.get(section) else @default
+}
+
+// All that decides which groups a machine is in.
+pub data Profile { labels: Frozen<Labels>, package_group: Text? }
+
+// The id of the machine's group, for the sections that go by `rule`.
+pub fn Profile.group(self, rule: Rule) -> Text? {
+  if rule is some(names) and names.all(name => @labels.has(name)) {
+    return label_group(names, @labels)
+  }
+
+  @package_group
+}
+
+// No label has a "," or an "=", so different values give different ids. A package group's id comes
+// from the store, and is never one of these.
+fn label_group(names: [LabelName], labels: Labels) -> Text {
+  if names.is_empty() { return "all" }
+  var id = ""
+  for at, name in names {
+    if at > 0 { id.add(",") }
+    id.add("{name}={labels[name]}")
+  }
+
+  id
 }
