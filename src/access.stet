@@ -6,9 +6,9 @@ import server/http
 import server/private_rows { Private, Reader }
 import server/saved_state { Tx }
 import ./decision { Decision }
-import ./fleet { Finding, Group, Member, Section, Setting }
+import ./fleet { Candidate, Finding, Fleet, Group, Member, Section, Setting }
 import ./grouping { Placement }
-import ./peer_rules { PeerRules, Profile }
+import ./peer_rules { PeerRules, Profile, Rule }
 import ./peers { Reading }
 import ./sections { Details, Digest, Summary }
 import ./state { Machine, State }
@@ -124,42 +124,32 @@ pub fn Viewer.member(self, state: State, id: Str, now: Moment, only: Str? = none
   Member { id, name: machine.name, sections: Map.of_pairs(known) }
 }
 
-pub fn Viewer.fleet(self, state: State, now: Moment, only: Str? = none) -> List<Group> {
-  claim if succeeds { @is_stored_fleet(state, result, now, only) }
+// The fleet as it's known at `now`, with every section or just `only`.
+pub fn Viewer.fleet(self, state: State, now: Moment, only: Str? = none) -> Fleet {
   claim if succeeds {
-    every group in result { group.is_consistent() }
-  }
-
-  var groups = Map<Text, Group>()
-  placements = @placements(state)
-  for id, placement in placements {
-    invariant every key, group in groups { group.id == key }
-    invariant every other: Text {
-      if not _rest.has(other) and @stored_placement(state, other) is some(placed) {
-        groups.has(placed.group)
+    every section: Text {
+      if only is none or only == section {
+        @are_stored_groups(state, result.groups(section), section, now)
       }
     }
-
-    invariant every key, group in groups {
-      every other: Text {
-        group.members.count(member => member.id == other)
-          == if not _rest.has(other) and @stored_placement(state, other)?.group == key {
-            1
-          } else {
-            0
-          }
-      }
-    }
-
-    invariant every _, group in groups {
-      every member in group.members { @has_stored_readings(state, member, now, only) }
-    }
-
-    edit group = groups.get_or_insert(placement.group, Group { id: placement.group, members: [] })
-    group.members.push(@member(state, id, now, only))
   }
 
-  groups.values()
+  claim if succeeds { result.is_consistent() }
+
+  var machines = Map<Text, Candidate>()
+  for (_, id) in state.machines.all().under(@owner()).keys() {
+    member = Frozen.of(@member(state, id, now, only))
+    machines[id] = Candidate { profile: @profile(state, id), member }
+  }
+
+  rules = @peer_rules(state)
+  if only is some(section) {
+    return Fleet { by_default: fleet.groups_by(rules.rule_for(section), machines) }
+  }
+
+  var by_section = Map<Text, List<Group>>()
+  for section, rule in rules.sections { by_section[section] = fleet.groups_by(rule, machines) }
+  Fleet { by_default: fleet.groups_by(rules.default, machines), by_section }
 }
 
 pub fn Viewer.decision(self, state: State, id: Str, setting: Setting) -> Decision? {

@@ -68,6 +68,6 @@ pub spec fn decision_answers_finding(
       and found.setting() == setting
       and found.value == decision.value
       and found.common == decision.common
-      and viewer.stands(before, found, now, setting.section)
+      and viewer.stands(before, found, now)
   }
 }

@@ -5,7 +5,7 @@ import server/http { Request, SignedIn }
 import server/verbs { Verbs }
 import ./access { Viewer }
 import ./details
-import ./fleet { Finding, Group, Setting }
+import ./fleet { Finding, Fleet, Setting }
 import ./paging { Page, PageSize }
 import ./state { database, State }
 import ./survey { Rank, Scope }
@@ -76,20 +76,20 @@ fn page_of(
   after: Cursor?,
 ) -> Page<Finding> {
   claim if succeeds {
-    every found in result.items { viewer.stands(state, found, now, none) }
+    every found in result.items { viewer.stands(state, found, now) }
   }
 
-  groups = viewer.fleet(state, now)
+  fleet = viewer.fleet(state, now)
 
   // Each norm has a finding to show, unless it's the cursor's or decisions have settled it. One
   // more than fits tells whether there's a next page.
   most = wanted.limit + 2 + state.decisions.count_under(viewer.owner())
   scope = Scope { start: after?.rank(), machine: wanted.machine }
   var items = List<Finding>(), last: Cursor? = none
-  for norm in survey.strongest_norms(groups, scope, most) {
-    (rank, setting) = (norm.rank(groups), norm.setting())
+  for norm in survey.strongest_norms(fleet, scope, most) {
+    (rank, setting) = (norm.rank(), norm.setting())
     common: Text? = norm.common
-    group = groups[norm.group]
+    group = fleet.groups(setting.section)[norm.group]
     for at, member in group.members {
       if wanted.machine is some(id) and member.id != id { continue }
       if after is some(cursor) and rank == cursor.rank() and member.id <= cursor.machine {
@@ -114,18 +114,18 @@ fn page_of(
 }
 
 // The finding about one setting on one machine, whether or not it has been settled.
-pub fn find(groups: [Group], machine_id: Str, setting: Setting) -> Finding? {
-  proved require every group in groups { group.is_consistent() }
+pub fn find(fleet: Fleet, machine_id: Str, setting: Setting) -> Finding? {
+  proved require fleet.is_consistent()
   claim if result is some(found) {
     found.machine == machine_id
       and found.setting() == setting
-      and not uniqueness.is_unique(groups, setting)
-      and any group in groups { group.bears_out(found) }
+      and not uniqueness.is_unique(fleet.groups(setting.section), setting)
+      and any group in fleet.groups(setting.section) { group.bears_out(found) }
   }
 
-  norms = survey.strongest_norms(groups, Scope { machine: machine_id, setting }, 1)
+  norms = survey.strongest_norms(fleet, Scope { machine: machine_id, setting }, 1)
   norm = try norms.first()
-  group = groups[norm.group]
+  group = fleet.groups(setting.section)[norm.group]
   at = group.members.find_where(member => member.id == machine_id)
     else panic("the norm is from the machine's own group")
   group.finding(at, setting, norm.common)
@@ -146,10 +146,10 @@ fn list_unique(
   )
 }
 
-fn unique_page(groups: [Group], limit: PageSize, after: Setting?) -> Page<UniqueView> {
-  proved require every group in groups { group.is_consistent() }
+fn unique_page(fleet: Fleet, limit: PageSize, after: Setting?) -> Page<UniqueView> {
+  proved require fleet.is_consistent()
 
-  unique = survey.unique_settings(groups, after, limit + 1)
+  unique = survey.unique_settings(fleet, after, limit + 1)
   items = unique.first_items(limit).map(((it, spread)) => {
     UniqueView {
       section: it.section,

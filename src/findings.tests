@@ -146,10 +146,10 @@ test "short pages add up to the whole list, for the fleet and for each machine" 
     expect if expected.is_empty() { page(state, limit, machine).items == [] } else { from is none }
   }
 
-  groups = ann().fleet(state, Moment.epoch())
+  fleet = ann().fleet(state, Moment.epoch())
   var after: Setting? = none
-  for items in unique_page(groups, 200, none).items.chunks(limit) {
-    shown = unique_page(groups, limit, after)
+  for items in unique_page(fleet, 200, none).items.chunks(limit) {
+    shown = unique_page(fleet, limit, after)
     expect shown.items == items
     after = paging.decode_cursor<Setting>(shown.next else "")
   }

@@ -1,5 +1,6 @@
 // A fleet as it's known at one moment, in plain values that can be compared without the store.
 import json { Json }
+import ./peer_rules { Profile, Rule }
 import ./peers { Count, Reading }
 import ./sections { Details, Key, SectionName }
 
@@ -13,8 +14,37 @@ pub data Section { digest: Text, details: Frozen<Details>? }
 // A section that isn't in `sections` is unknown.
 pub data Member { id: Text, name: Text, sections: Map<Text, Section> }
 
-// The members are in the order of their ids.
-pub data Group { id: Text, members: List<Member> }
+// The members are in the order of their ids. They're shared with the other sections' groups.
+pub data Group { id: Text, members: List<Frozen<Member>> }
+
+// `by_section` has the groups of the sections that have a peer rule of their own.
+pub data Fleet { by_default: List<Group>, by_section: Map<Text, List<Group>> = Map() }
+
+pub fn Fleet.groups(self, section: Str) -> [Group] {
+  from self
+
+  @by_section.get(section) else @by_default
+}
+
+pub spec fn Fleet.is_consistent(self) -> Bool {
+  every section: Text {
+    every group in @groups(section) { group.is_consistent() }
+  }
+}
+
+// A machine that's ready to be put in its groups.
+pub data Candidate { profile: Profile, member: Frozen<Member> }
+
+// `machines` is by id.
+pub fn groups_by(rule: Rule, machines: Map<Text, Candidate>) -> List<Group> {
+  var groups = Map<Text, Group>()
+  for _, machine in machines {
+    id = machine.profile.group(rule) else continue
+    groups.get_or_insert_by(id, () => Group { id, members: [] }).members.push(machine.member)
+  }
+
+  groups.values()
+}
 
 // Machines that have the same digest have the same details.
 pub spec fn Group.is_consistent(self) -> Bool {

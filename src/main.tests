@@ -687,6 +687,101 @@ test "whatever fails, an acknowledged adoption or withdrawal is kept" with scena
   })
 }
 
+// ## Comparing by labels
+
+// Enrolls a machine whose only section is "net", and sends that unasked.
+fn networked(owner: TestClient, name: Str, labels: Str, net: Str) -> Agent {
+  agent = enroll(owner, name, labels)
+  expect agent.summarize("web", [("net", net)]).status() == 204
+  expect agent.send("net", net).status() == 204
+  agent
+}
+
+// Four machines at ams, and n1 to n3 at nyc, which it returns.
+fn two_sites(owner: TestClient) -> List<Agent> {
+  for i in 1..=4 { _ = networked(owner, "a{i}", "site=ams", "dns=ams") }
+  nets = ["dns=nyc", "dns=nyc", "dns=home"]
+  List.filled_by(3, i => networked(owner, "n{i + 1}", "site=nyc", nets[i]))
+}
+
+test "with net by site, one site isn't told to take another's settings" with scenarios {
+  with_server(() => {
+    ann = sign_up("ann")
+    _ = two_sites(ann)
+    by_packages: List<Text> = [
+      "n1 dns=nyc, not ams: 4/2/0/0",
+      "n2 dns=nyc, not ams: 4/2/0/0",
+      "n3 dns=home, not ams: 4/2/0/0",
+    ]
+
+    expect findings(ann) == by_packages
+    set_rules(ann, net_by_site)
+    expect findings(ann) == ["n3 dns=home, not nyc: 2/0/0/0"]
+    expect group_ids(ann, "/findings", "group") == ["site=nyc"]
+    expect grouped_names(ann) == ["a1 a2 a3 a4 n1 n2 n3"]
+    expect grouped_names(ann, "?section=net") == ["a1 a2 a3 a4", "n1 n2 n3"]
+    expect group_ids(ann, "/groups?section=net") == ["site=ams", "site=nyc"]
+    set_rules(ann, first_rules)
+    expect findings(ann) == by_packages
+  })
+}
+
+test "what's naturally unique goes by the section's groups" with scenarios {
+  with_server(() => {
+    ann = sign_up("ann")
+    for site in ["ams", "nyc"] {
+      for i in 1..=3 { _ = networked(ann, "{site}{i}", "site={site}", "slot={i}") }
+    }
+
+    expect ann.get("/unique-settings").json_at("items") == "[]"
+    set_rules(ann, net_by_site)
+    expect ann.get("/unique-settings").json_at("items")
+      == `[{"section":"net","key":"slot","machines":6,"unshared":6}]`
+  })
+}
+
+test "earlier decisions outlast new rules and labels, and new ones go by the new groups"
+    with scenarios {
+  with_server(() => {
+    ann = sign_up("ann")
+    nyc = two_sites(ann)
+    expect decide(ann, "adopt", nyc[0], "nyc", "ams", "dns", "net").text_at("status") == "pending"
+    expect decide(ann, "accept", nyc[1], "nyc", "ams", "dns", "net").text_at("status") == "accepted"
+    earlier = ann.get("/decisions").body
+
+    set_rules(ann, net_by_site)
+    for labels in ["site=ams", "", "site=nyc"] {
+      expect ann.get("/decisions").body == earlier and nyc[0].corrections() == ["dns: nyc to ams"]
+      expect put_labels(ann, nyc[0], labels).status() == 204
+    }
+
+    expect decide(ann, "adopt", nyc[2], "home", "ams", "dns", "net").status() == 409
+    expect decide(ann, "adopt", nyc[2], "home", "nyc", "dns", "net").status() == 201
+  })
+}
+
+test "no agent, other owner or restart moves a machine out of the group that its labels give it"
+    with scenarios {
+  with_server(() => {
+    (ann, bo) = (sign_up("ann"), sign_up("bo"))
+    n3 = two_sites(ann)[2]
+    set_rules(ann, net_by_site)
+    before = ann.get("/findings")
+    expect findings_in(before) == ["n3 dns=home, not nyc: 2/0/0/0"]
+
+    expect n3.summarize("db", [("net", "dns=home")]).status() == 204
+    expect grouped_names(ann) == ["a1 a2 a3 a4 n1 n2", "n3"]
+    expect bo.get("/peer-rules").body == first_rules
+    _ = networked(bo, "n4", "site=nyc", "dns=home")
+    expect ann.get("/findings").body == before.body
+
+    kill()
+    start([])
+    expect labels_of(ann, n3) == `{"site":"nyc"}` and ann.get("/peer-rules").body == net_by_site
+    expect ann.get("/findings").body == before.body
+  })
+}
+
 // ## Against a plain model
 
 test "the server agrees with a plain model" (actions: history.Actions) with scenarios {

@@ -46,7 +46,7 @@ pub fn Profile.group(self, rule: Rule) -> Text? {
 
 // No label has a "," or an "=", so different values give different ids. A package group's id comes
 // from the store, and is never one of these.
-fn label_group(names: [LabelName], labels: Labels) -> Text {
+pub fn label_group(names: [LabelName], labels: Labels) -> Text {
   if names.is_empty() { return "all" }
   var id = ""
   for at, name in names {

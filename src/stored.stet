@@ -47,11 +47,31 @@ pub spec fn Viewer.stored_decision(self, state: State, id: Str, setting: Setting
   state.decisions.row((@reader.owner, id, setting.section, setting.key))?.read(@reader)
 }
 
-// `group` has each machine that's stored as being in it, once, and no others.
-pub spec fn Viewer.has_stored_members(self, state: State, group: Group) -> Bool {
+pub spec fn Viewer.stored_peer_rules(self, state: State) -> Frozen<PeerRules>? {
+  state.peer_rules.row(@reader.owner)?.read(@reader)
+}
+
+// A section goes by its own entry if it has one, even a null, and otherwise by the default.
+pub spec fn Viewer.stored_rule(self, state: State, section: Str) -> Rule {
+  rules = try @stored_peer_rules(state)
+  if rules.sections.has(section) { rules.sections[section] } else { rules.default }
+}
+
+// The id of a machine's group for one section.
+pub spec fn Viewer.stored_group(self, state: State, id: Str, section: Str) -> Text? {
+  labels = (try @stored_machine(state, id)).labels
+  if @stored_rule(state, section) is some(names) and every name in names { labels.has(name) } {
+    peer_rules.label_group(names, labels)
+  } else {
+    @stored_placement(state, id)?.group
+  }
+}
+
+// `group` has each machine that belongs in it for `section`, once, and no others.
+pub spec fn Viewer.has_stored_members(self, state: State, group: Group, section: Str) -> Bool {
   every id: Text {
     group.members.count(member => member.id == id)
-      == if @stored_placement(state, id)?.group == group.id { 1 } else { 0 }
+      == if @stored_group(state, id, section) == group.id { 1 } else { 0 }
   }
 }
 
@@ -73,18 +93,16 @@ pub spec fn Viewer.has_stored_readings(
   }
 }
 
-// `groups` is the whole fleet as it stands at `now`, with every section or just `only`.
-pub spec fn Viewer.is_stored_fleet(
+// `groups` is all of a section's groups, as they stand at `now`.
+pub spec fn Viewer.are_stored_groups(
   self,
   state: State,
   groups: [Group],
+  section: Str,
   now: Moment,
-  only: Str?,
 ) -> Bool {
   has_every_group = every id: Text {
-    if @stored_placement(state, id) is some(placement) {
-      groups.any(it => it.id == placement.group)
-    }
+    if @stored_group(state, id, section) is some(own) { groups.any(it => it.id == own) }
   }
 
   has_none_twice = every i in 0..groups.size {
@@ -92,15 +110,15 @@ pub spec fn Viewer.is_stored_fleet(
   }
 
   has_every_group and has_none_twice and every group in groups {
-    @has_stored_members(state, group)
-      and every member in group.members { @has_stored_readings(state, member, now, only) }
+    @has_stored_members(state, group, section)
+      and every member in group.members { @has_stored_readings(state, member, now, section) }
   }
 }
 
 // `found` is a true finding about the fleet as it stands at `now`.
-pub spec fn Viewer.stands(self, state: State, found: Finding, now: Moment, only: Str?) -> Bool {
+pub spec fn Viewer.stands(self, state: State, found: Finding, now: Moment) -> Bool {
   any groups: List<Group> {
-    @is_stored_fleet(state, groups, now, only)
+    @are_stored_groups(state, groups, found.section, now)
       and not uniqueness.is_unique(groups, found.setting())
       and any group in groups { group.bears_out(found) }
   }

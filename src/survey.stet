@@ -3,14 +3,22 @@
 // decided and counted by peers.stet.
 part proofs/survey
 
-import ./fleet { Group, Member, Setting }
+import ./fleet { Fleet, Group, Member, Setting }
 import ./grouping { quorum }
 import ./sections { Details }
 import ./uniqueness
 
 // A value that most of a group has, and that some machine there is known not to. `group` is a
-// position in the fleet, and `reporting` counts the machines there that reported the section.
-pub data Norm { group: Size, section: Str, key: Str, common: Str?, agreeing: Size, reporting: Size }
+// position in the section's groups, and `reporting` counts the machines there that reported it.
+pub data Norm {
+  group: Size,
+  group_id: Str,
+  section: Str,
+  key: Str,
+  common: Str?,
+  agreeing: Size,
+  reporting: Size,
+}
 
 pub fn Norm.setting(self) -> Setting { Setting { section: @section, key: @key } }
 
@@ -18,9 +26,9 @@ pub fn Norm.setting(self) -> Setting { Setting { section: @section, key: @key } 
 // both negated. The section, the key and the group's id break ties.
 pub type Rank = (F64, Int, Str, Str, Str)
 
-pub fn Norm.rank(self, groups: [Group]) -> Rank {
+pub fn Norm.rank(self) -> Rank {
   share = F64(@agreeing) / F64(@reporting)
-  (-share, -@agreeing, @section, @key, groups[@group].id[..])
+  (-share, -@agreeing, @section, @key, @group_id)
 }
 
 // How a setting varies over the groups in which it's found. `lone` counts the machines whose value
@@ -37,27 +45,28 @@ pub data Scope { start: Rank? = none, machine: Str? = none, setting: Setting? = 
 
 // The first `most` norms in the ranking. Groups share their details, so a fleet can have far more
 // norms than would fit in memory.
-pub fn strongest_norms(groups: [Group], scope: Scope, most: Size) -> List<Norm> {
-  from groups
-  proved require every group in groups { group.is_consistent() }
+pub fn strongest_norms(fleet: Fleet, scope: Scope, most: Size) -> List<Norm> {
+  from fleet
+  proved require fleet.is_consistent()
   claim result.size <= most
-  claim every norm in result { norm.is_fair(groups, scope) }
+  claim every norm in result { norm.is_fair(fleet, scope) }
 
   var norms = List<Norm>()
-  for section in section_names(groups) {
-    invariant every norm in norms { norm.is_fair(groups, scope) }
+  for section in section_names(fleet) {
+    invariant every norm in norms { norm.is_fair(fleet, scope) }
 
     if scope.setting is some(only) and only.section != section { continue }
+    groups = fleet.groups(section)
     spreads = spreads_of(groups, section, scope.setting?.key)
     for at in 0..groups.size {
       for norm in norms_in(groups, at, section, scope) {
         if not spreads[norm.key].is_unique() { norms.push(norm) }
-        if norms.size > 2 * most { keep_strongest(edit norms, groups, most) }
+        if norms.size > 2 * most { keep_strongest(edit norms, most) }
       }
     }
   }
 
-  keep_strongest(edit norms, groups, most)
+  keep_strongest(edit norms, most)
   norms
 }
 
@@ -66,14 +75,16 @@ spec fn Norm.is_about(self, setting: Setting) -> Bool {
 }
 
 // It's about the setting that was asked for, if any, and never one that's naturally unique.
-spec fn Norm.is_fair(self, groups: [Group], scope: Scope) -> Bool {
+spec fn Norm.is_fair(self, fleet: Fleet, scope: Scope) -> Bool {
   (if scope.setting is some(only) { @is_about(only) } else { true }) and every setting: Setting {
-    if @is_about(setting) { not uniqueness.is_unique(groups, setting) }
+    if @is_about(setting) {
+      not uniqueness.is_unique(fleet.groups(setting.section), setting)
+    }
   }
 }
 
-fn keep_strongest(edit norms: List<Norm>, groups: [Group], most: Size) {
-  norms.sort_with((a, b) => a.rank(groups) < b.rank(groups))
+fn keep_strongest(edit norms: List<Norm>, most: Size) {
+  norms.sort_with((a, b) => a.rank() < b.rank())
   norms.truncate(most)
 }
 
@@ -101,8 +112,8 @@ fn norms_in(groups: [Group], at: Size, section: Str, scope: Scope) -> List<Norm>
     (common, agreeing) = tally.commonest(known)
     if 2 * agreeing <= reporting or agreeing == known { continue }
     if own is some(details) and details.settings.get(key) == common { continue }
-    norm = Norm { group: at, section, key, common, agreeing, reporting }
-    if scope.start is some(start) and norm.rank(groups) < start { continue }
+    norm = Norm { group: at, group_id: group.id, section, key, common, agreeing, reporting }
+    if scope.start is some(start) and norm.rank() < start { continue }
     norms.push(norm)
   }
 
@@ -110,19 +121,20 @@ fn norms_in(groups: [Group], at: Size, section: Str, scope: Scope) -> List<Norm>
 }
 
 // The first `most` settings that are naturally unique, in order, of those that follow `after`.
-pub fn unique_settings(groups: [Group], after: Setting?, most: Size) -> List<(Setting, Spread)> {
-  proved require every group in groups { group.is_consistent() }
+pub fn unique_settings(fleet: Fleet, after: Setting?, most: Size) -> List<(Setting, Spread)> {
+  proved require fleet.is_consistent()
   claim every (setting, spread) in result {
+    groups = fleet.groups(setting.section)
     uniqueness.is_unique(groups, setting)
       and spread.lone == uniqueness.lone_in_fleet(groups, setting)
       and spread.compared == uniqueness.compared_in_fleet(groups, setting)
   }
 
   var unique = List<(Setting, Spread)>()
-  for section in section_names(groups) {
+  for section in section_names(fleet) {
     if unique.size >= most { break }
     if after is some(last) and section < last.section { continue }
-    for key, spread in spreads_of(groups, section, none) {
+    for key, spread in spreads_of(fleet.groups(section), section, none) {
       setting = Setting { section, key }
       if after is some(last) and setting <= last { continue }
       if spread.is_unique() { unique.push((setting, spread)) }
@@ -195,10 +207,11 @@ fn spreads_of(groups: [Group], section: Str, only_key: Str?) -> Map<Text, Spread
   spreads
 }
 
-// In order.
-fn section_names(groups: [Group]) -> List<Str> {
+// Those that any group may have, in order.
+fn section_names(fleet: Fleet) -> List<Str> {
   var names = Set<Str>()
-  for group in groups {
+  for name, _ in fleet.by_section { names.add(name) }
+  for group in fleet.by_default {
     for member in group.members {
       for name, _ in member.sections { names.add(name) }
     }

@@ -9,14 +9,15 @@ fn group(id: Str, machines: [Str]) -> Group {
     for word in machines[i].words() { settings[word.cut('=').0] = word.cut('=').1 else "" }
     details = if machines[i] == "." { none } else { some(Frozen.of(Details { settings })) }
     if machines[i] != "?" { reported["sshd"] = Section { digest: machines[i], details } }
-    Member { id: "{id}{i}", name: "{id}{i}", sections: reported }
+    Frozen.of(Member { id: "{id}{i}", name: "{id}{i}", sections: reported })
   })
 
   Group { id, members }
 }
 
 fn norms_of(groups: [Group], only: Setting? = none) -> List<Text> {
-  strongest_norms(groups, Scope { setting: only }, 9).map(norm => {
+  fleet = Fleet { by_default: groups }
+  strongest_norms(fleet, Scope { setting: only }, 9).map(norm => {
     "{norm.key}={norm.common else "absent"} {norm.agreeing}/{norm.reporting}"
   })
 }
@@ -40,7 +41,7 @@ test "norms are ranked by the share that agrees, and then by the number" {
 }
 
 fn unique_keys(groups: [Group]) -> List<Text> {
-  unique_settings(groups, none, 9).map(((setting, _)) => copy setting.key)
+  unique_settings(Fleet { by_default: groups }, none, 9).map(((setting, _)) => copy setting.key)
 }
 
 expect unique_keys([group("g", ["host=a port=1", "host=b port=1", "host=c port=2"])]) == ["host"]
