@@ -89,15 +89,17 @@ pub fn Viewer.placements(self, state: State) -> Map<Text, Placement> {
   found
 }
 
-// The latest summaries of each group's machines, by the group's id.
-pub fn Viewer.summaries_by_group(self, state: State) -> Map<Text, List<Summary>> {
-  var groups = Map<Text, List<Summary>>()
-  for row in state.placements.all().under(@owner()) {
-    summary = @machine(state, row.key().1).summary else continue
-    groups.get_or_insert(@open(row.value()).group, []).push(summary)
+// Each machine that has reported, with its latest summary.
+pub fn Viewer.summaries(self, state: State) -> List<(Profile, Summary)> {
+  var found = List<(Profile, Summary)>()
+  for row in state.machines.all().under(@owner()) {
+    machine = @open(row.value())
+    summary = machine.summary else continue
+    package_group = @placement(state, row.key().1)?.group
+    found.push((Profile { labels: machine.labels, package_group }, summary))
   }
 
-  groups
+  found
 }
 
 // A machine as it's known at `now`, with every section or just `only`.

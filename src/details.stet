@@ -6,20 +6,24 @@ import ./access { Viewer }
 import ./agents
 import ./fleet { Member }
 import ./grouping { quorum }
+import ./peer_rules { PeerRules, Profile }
 import ./sections { Digested, Summary }
 import ./state { State }
 
 // What a fleet's machines are compared on. Finding that takes a pass over all their summaries, so a
 // request does it once.
 pub type Inquiry {
+  rules: Frozen<PeerRules>,
   disputed: Set<Text> = Set(),               // the sections that any group disputes
   comparable: Map<Text, Set<Text>> = Map(),  // by group id, the sections that a quorum reports
 }
 
 pub fn Inquiry.new(state: State, viewer: Viewer, now: Moment) -> Inquiry {
-  var inquiry = Inquiry {}
-  for group, summaries in viewer.summaries_by_group(state) {
-    for name, reports in reports_in(summaries, now) {
+  rules = viewer.peer_rules(state)
+  summaries = viewer.summaries(state)
+  var inquiry = Inquiry { rules }
+  for group, sections in reports_by_group(summaries, rules, now) {
+    for name, reports in sections {
       if reports.machines < quorum { continue }
       inquiry.comparable.get_or_insert(group, Set()).add(name)
       if reports.differ { inquiry.disputed.add(name) }
@@ -29,23 +33,35 @@ pub fn Inquiry.new(state: State, viewer: Viewer, now: Moment) -> Inquiry {
   inquiry
 }
 
+// Whether the machine has a group for this section, in which a quorum reports it.
+fn Inquiry.can_compare(self, profile: Profile, section: Str) -> Bool {
+  group = profile.group(@rules.rule_for(section)) else return false
+  @comparable.get(group)?.has(section) == true
+}
+
 // A group that agrees is compared too, or its values couldn't count against a setting being unique.
-fn Inquiry.compares(self, group: Str, section: Str) -> Bool {
-  @disputed.has(section) and @comparable.get(group)?.has(section) == true
+fn Inquiry.compares(self, profile: Profile, section: Str) -> Bool {
+  @disputed.has(section) and @can_compare(profile, section)
 }
 
 // How many of a group's machines report a section, and whether any differs from the first.
 data Reports { first: Str, machines: Int = 0, differ: Bool = false }
 
-// By section.
-fn reports_in(group: [Summary], now: Moment) -> Map<Str, Reports> {
-  from group
+// By group id, and then by section.
+fn reports_by_group(
+  summaries: [(Profile, Summary)],
+  rules: PeerRules,
+  now: Moment,
+) -> Map<Text, Map<Str, Reports>> {
+  from summaries
 
-  var found = Map<Str, Reports>()
-  for summary in group {
+  var found = Map<Text, Map<Str, Reports>>()
+  for (profile, summary) in summaries {
     if summary.has_expired(now) { continue }
     for name, digest in summary.digests {
-      edit reports = found.get_or_insert(name, Reports { first: digest })
+      group = profile.group(rules.rule_for(name)) else continue
+      edit reports =
+        found.get_or_insert(group, Map()).get_or_insert(name, Reports { first: digest })
       reports.machines += 1
       if digest != reports.first { reports.differ = true }
     }
@@ -58,10 +74,10 @@ fn reports_in(group: [Summary], now: Moment) -> Map<Str, Reports> {
 // the odd one, until one of its machines has answered. A section that the owner has decided about
 // is asked for even if it's undisputed, since only its details show whether a correction is due.
 pub fn Inquiry.wanted_from(self, state: State, viewer: Viewer, machine: Member) -> List<Text> {
-  placement = viewer.placement(state, machine.id)
+  profile = viewer.profile(state, machine.id)
   missing = machine.sections.keys().filter(name => machine.sections[name].details is none)
   missing.sorted().filter(section => {
-    (placement is some(it) and @compares(it.group, section))
+    @compares(profile, section)
       or state.decisions.count_under((viewer.owner(), machine.id, section)) > 0
   })
 }

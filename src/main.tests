@@ -726,6 +726,42 @@ test "with net by site, one site isn't told to take another's settings" with sce
   })
 }
 
+test "comparing the whole fleet asks for a hand-built machine's details, and finds its oddity"
+    with scenarios {
+  with_server(() => {
+    ann = sign_up("ann")
+    web = summarized(ann, "nginx", ["root=no", "root=no", "root=no"])
+    hand_built = summarized(ann, "telnetd", ["root=yes"])[0]
+    _ = enroll(ann, "new1")
+    expect findings(ann) == [] and awaited(ann) == 0
+
+    set_rules(ann, `{"default":[],"sections":{}}`)
+    expect awaited(ann) == 4
+    for agent in web { agent.answer([("sshd", "root=no")]) }
+    hand_built.answer([("sshd", "root=yes")])
+    expect findings(ann) == ["telnetd0 root=yes, not no: 3/0/0/1"] and awaited(ann) == 0
+    expect group_ids(ann, "/findings", "group") == ["all"]
+
+    set_rules(ann, `{"default":[],"sections":{"sshd":null}}`)
+    expect findings(ann) == [] and awaited(ann) == 0
+  })
+}
+
+test "sites that each agree aren't asked for details, even if they've listed no packages"
+    with scenarios {
+  with_server(() => {
+    ann = sign_up("ann")
+    set_rules(ann, net_by_site)
+    sites = ["ams", "ams", "ams", "nyc", "nyc", "nyc", "sfo"]
+    agents = sites.map(site => enroll(ann, site, "site={site}"))
+    for i, agent in agents { _ = agent.summarize_with(none, [("net", "dns={sites[i]}")]) }
+    expect awaited(ann) == 0
+
+    expect put_labels(ann, agents[6], "site=nyc").status() == 204
+    expect awaited(ann) == 7 and agents.all(agent => agent.asked_for() == ["net"])
+  })
+}
+
 test "what's naturally unique goes by the section's groups" with scenarios {
   with_server(() => {
     ann = sign_up("ann")
