@@ -39,6 +39,11 @@ fn Inquiry.can_compare(self, profile: Profile, section: Str) -> Bool {
   @comparable.get(group)?.has(section) == true
 }
 
+// In order, the machine's known sections for which it has too few peers to be compared.
+pub fn Inquiry.uncompared(self, profile: Profile, machine: Member) -> List<Text> {
+  machine.sections.keys().filter(section => not @can_compare(profile, section)).sorted()
+}
+
 // A group that agrees is compared too, or its values couldn't count against a setting being unique.
 fn Inquiry.compares(self, profile: Profile, section: Str) -> Bool {
   @disputed.has(section) and @can_compare(profile, section)

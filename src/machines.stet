@@ -60,13 +60,16 @@ fn enroll(caller: SignedIn<Text>, request: Request, new: NewMachine) -> Response
   response.with_token("key", key)
 }
 
-// `awaited` names the sections that its agent is being asked for.
-data Progress is Json { machine: Flat<MachineView>, awaited: List<Text> }
+// `awaited` names the sections that its agent is being asked for, and `uncompared` those for which
+// it has too few peers.
+data Progress is Json { machine: Flat<MachineView>, awaited: List<Text>, uncompared: List<Text> }
 
 fn progress(state: State, viewer: Viewer, inquiry: Inquiry, id: Str, now: Moment) -> Progress {
+  member = viewer.member(state, id, now)
   Progress {
     machine: Flat(view(id, viewer.machine(state, id), now)),
-    awaited: inquiry.wanted_from(state, viewer, viewer.member(state, id, now)),
+    awaited: inquiry.wanted_from(state, viewer, member),
+    uncompared: inquiry.uncompared(viewer.profile(state, id), member),
   }
 }
 

@@ -726,6 +726,12 @@ test "with net by site, one site isn't told to take another's settings" with sce
   })
 }
 
+// Each machine's, in the order that they were enrolled.
+fn uncompared(owner: TestClient) -> List<Text> {
+  listed = owner.get("/machines")
+  List.filled_by(listed.int_at("items.size"), i => listed.json_at("items.{i}.uncompared"))
+}
+
 test "comparing the whole fleet asks for a hand-built machine's details, and finds its oddity"
     with scenarios {
   with_server(() => {
@@ -733,7 +739,8 @@ test "comparing the whole fleet asks for a hand-built machine's details, and fin
     web = summarized(ann, "nginx", ["root=no", "root=no", "root=no"])
     hand_built = summarized(ann, "telnetd", ["root=yes"])[0]
     _ = enroll(ann, "new1")
-    expect findings(ann) == [] and awaited(ann) == 0
+    at_first: List<Text> = ["[]", "[]", "[]", `["sshd"]`, "[]"]
+    expect findings(ann) == [] and awaited(ann) == 0 and uncompared(ann) == at_first
 
     set_rules(ann, `{"default":[],"sections":{}}`)
     expect awaited(ann) == 4
@@ -741,9 +748,47 @@ test "comparing the whole fleet asks for a hand-built machine's details, and fin
     hand_built.answer([("sshd", "root=yes")])
     expect findings(ann) == ["telnetd0 root=yes, not no: 3/0/0/1"] and awaited(ann) == 0
     expect group_ids(ann, "/findings", "group") == ["all"]
+    expect uncompared(ann) == List.filled(5, "[]")
 
     set_rules(ann, `{"default":[],"sections":{"sshd":null}}`)
-    expect findings(ann) == [] and awaited(ann) == 0
+    expect findings(ann) == [] and awaited(ann) == 0 and uncompared(ann) == at_first
+  })
+}
+
+test "a mistyped label shows as uncompared, on its machine and on the peers that it leaves"
+    with scenarios {
+  with_server(() => {
+    ann = sign_up("ann")
+    set_rules(ann, `{"default":["site","role"],"sections":{}}`)
+    apps = [8, 8, 4, 2, 2, 8].map(workers => "workers={workers}")
+    agents = List.filled_by(6, i => {
+      agent = enroll(ann, "m{i + 1}", if i < 3 { "role=web site=ams" } else { "role=web" })
+      expect agent.summarize("web", [("app", apps[i])]).status() == 204
+      agent
+    })
+
+    for i, agent in agents { agent.answer([("app", apps[i])]) }
+    expect findings(ann) == ["m6 workers=8, not 2: 2/0/0/0", "m3 workers=4, not 8: 2/0/0/0"]
+    expect group_ids(ann, "/findings", "group") == group_ids(ann, "/groups") + ["role=web,site=ams"]
+
+    expect put_labels(ann, agents[0], "role=web site=asm").status() == 204
+    expect findings(ann) == ["m6 workers=8, not 2: 2/0/0/0"]
+    expect uncompared(ann) == List<Text>.filled(3, `["app"]`) + List<Text>.filled(3, "[]")
+  })
+}
+
+test "a machine with no group has all its sections uncompared, for as long as they're known"
+    with scenarios {
+  with_server(() => {
+    ann = sign_up("ann")
+    agents = List.filled_by(3, i => enroll(ann, "m{i}"))
+    for agent in agents {
+      _ = agent.summarize_with(none, [("sshd", "a=1"), ("cron", "a=1")])
+    }
+
+    expect ann.get("/machines/{agents[0].id}").json_at("uncompared") == `["cron","sshd"]`
+    wait(7 * day)
+    expect uncompared(log_in("ann")) == List.filled(3, "[]")
   })
 }
 
