@@ -5,6 +5,8 @@ import server/saved_state
 import ./agents
 import ./decision { Decision }
 import ./grouping { Packages, Placement }
+import ./labels { Labels }
+import ./peer_rules { PeerRules, Rule, SectionRules }
 import ./sections { Details, Digest, Digested, Settings, Summary }
 import ./state { Machine }
 
@@ -24,6 +26,24 @@ fn add_machine(edit state: State, id: Str, group: Int, reported: [Digested]) {
   state.machines.put(("ann", id), Private("ann", Machine { name: "host", key_hash: id, summary }))
   placement = Placement { group: "g{group}", packages: Frozen.of(Packages([])) }
   state.placements.put(("ann", id), Private("ann", placement))
+}
+
+// Has the section s1 go by `rule`, and spreads the machines over two sites and none.
+fn add_sites(edit state: State, rule: Rule) {
+  var sections: SectionRules = Map()
+  sections["s1"] = rule
+  state.peer_rules.put("ann", Private("ann", Frozen.of(PeerRules(none, sections))))
+  for i, key in state.machines.all().keys() {
+    var labels: Labels = Map()
+    if i % 3 > 0 { labels["site"] = "{i % 3}" }
+    machine = Machine { ..ann().machine(state, key.1), labels: Frozen.of(labels) }
+    state.machines.put(key, Private("ann", machine))
+  }
+}
+
+fn each_rule() -> Rule {
+  rules: List<Rule> = [none, [], ["site"]]
+  each(rules)
 }
 
 fn page(state: State, limit: PageSize, machine: Text?, from: Str = "") -> Page<Finding> {
@@ -130,7 +150,8 @@ test "short pages add up to the whole list, for the fleet and for each machine" 
   c: List<Oddity>,
   extra: Small,
 ) {
-  state = drawn_fleet([a, b, c], each(false, true))
+  var state = drawn_fleet([a, b, c], each(false, true))
+  add_sites(edit state, each_rule())
   whole = page(state, 200, none)
   expect whole.next is none
   limit = 1 + extra
@@ -187,6 +208,7 @@ test "the details that are asked for give the same answers as having them all" (
     }
   }
 
+  add_sites(edit complete, each_rule())
   now = Moment.epoch()
   var answered = copy complete
   answered.details.clear()

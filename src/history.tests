@@ -1,7 +1,11 @@
 // Plays a generated history on the server and on the model, and compares them after each step.
+import json
 import server/scenarios { Reply, TestClient, day, kill, start, wait }
-import ./clients { Agent, decide, enroll, log_in, sign_up }
-import ./model { Key, Kit, Level, Model, Oddity, Place, Section, Setup, Summary, Verdict }
+import ./clients { Agent, decide, enroll, log_in, put_labels, sign_up }
+import ./model {
+  Key, Kit, Label, Labels, Level, Model, Oddity, Place, Rule, Rules, Section, Setup, Summary,
+  Verdict,
+}
 
 // Picks one of the machines, findings or decisions that there are at that point.
 pub type Pick = Int where 0 <= it < 12
@@ -15,6 +19,8 @@ pub type Action =
   | install(Pick, Kit)
   | enroll(Kit?)  // It copies the first machine's sections.
   | remove(Pick)
+  | label(Pick, Labels)
+  | put_rules(Rules)
   | apply_corrections
   | decide(Pick, Bool)
   | decide_blindly(Pick, Section, Key, Level?, Level?)
@@ -28,17 +34,21 @@ pub type Actions = List<Action> where it.size <= 24
 // `agents` is by the model's number for a machine.
 type World { owner: TestClient, agents: List<Agent> = [], expected: Model = Model {} }
 
-pub fn play(actions: Actions) {
+// With no `rules`, the history starts with the package groups.
+pub fn play(rules: Rules?, actions: Actions) {
   var world = World { owner: sign_up("ann") }
 
   // Each group starts with odd machines, so that there's something to decide, and cron's "a" starts
-  // out only just unique.
+  // out only just unique. The labels cut across the package groups.
   for i, own in [0, 0, 0, 1, 2, 0, 1, 2] {
     sshd = Setup { a: if i % 5 == 0 { 1 } else { 0 }, b: none }
     cron = Setup { a: own, b: if i == 1 { none } else { 3 } }
     world.enroll(Summary { cron, sshd }, if i < 5 { :web } else { :db })
     for section in Section.all { world.send(i, section) }
+    world.label(i, Labels { role: if i < 5 { true } else { none }, site: i % 2 == 0 })
   }
+
+  if rules is some(first) { world.put_rules(first) }
 
   for action in actions {
     world.act(action)
@@ -61,6 +71,8 @@ fn World.act(edit self, action: Action) {
       expect @agents[machine].client.get("/agent/work").status() == 401
       @expected.remove(machine)
     }
+    :label(pick, labels) => @label(@machine(pick), labels)
+    :put_rules(rules) => @put_rules(rules)
     :apply_corrections => for machine in @expected.machines.keys() {
       for due in @expected.corrections(machine) { @change(due.place, due.common) }
     }
@@ -105,6 +117,25 @@ fn World.enroll(edit self, summary: Summary, kit: Kit?) {
   @expected.machines[machine] = model.Machine {}
   @agents.push(enroll(@owner, "m{machine}"))
   @report(machine, summary, kit)
+}
+
+fn World.label(edit self, machine: Int, labels: Labels) {
+  pairs = Label.all.filter_map(label => labels.value(label).map(it => "{label.name}={it}"))
+  expect put_labels(@owner, @agents[machine], pairs.join(" ")).status() == 204
+  @expected.machines[machine].labels = labels
+}
+
+fn names_in(rule: Rule) -> List<Text>? { model.listed_in(rule)?.map(label => copy label.name) }
+
+fn World.put_rules(edit self, rules: Rules) {
+  var sections = json.object()
+  for section in Section.all {
+    if rules.entry(section) is some(rule) { sections = sections.put(section.name, names_in(rule)) }
+  }
+
+  body = json.object().put("default", names_in(rules.default)).object("sections", sections)
+  expect @owner.put("/peer-rules", body.finish()).status() == 204
+  @expected.rules = rules
 }
 
 // Without a kit, the agent failed to list the packages.
@@ -172,20 +203,29 @@ fn World.compare(self) {
   @compare_findings()
   @compare_unique_settings()
   @compare_decisions()
-  @compare_awaited()
+  @compare_machines()
   for machine, _ in @expected.machines { @compare_work(machine) }
 }
 
 fn World.compare_groups(self) {
-  reply = @owner.get("/groups")
+  machines = @expected.machines.keys()
+  placed = machines.filter(machine => @expected.machines[machine].kit is not none)
+  @compare_listed("/groups", placed, machine => @expected.package_peers(machine))
+  for section in Section.all {
+    grouped = machines.filter(machine => @expected.has_group(machine, section))
+    path = "/groups?section={section.name}"
+    @compare_listed(path, grouped, machine => @expected.peers_of(machine, section))
+  }
+}
+
+fn World.compare_listed(self, path: Str, grouped: [Int], peers_of: fn(Int) -> List<Int>) {
+  reply = @owner.get(path)
   groups = List.filled_by(reply.int_at("items.size"), i => rows(reply, "items.{i}.machines", "id"))
   expect groups.map(ids => -ids.size).is_sorted()
 
-  placed = @expected.machines.keys().filter(machine => @expected.machines[machine].kit is not none)
-  firsts = placed.filter(machine => @expected.peers_of(machine).all(peer => peer > machine))
-  expect groups.sorted() == firsts.map(first => {
-    ([first] + @expected.peers_of(first)).map(machine => copy @agents[machine].id)
-  })
+  firsts = grouped.filter(machine => peers_of(machine).all(peer => peer > machine))
+  expect groups.sorted()
+    == firsts.map(first => ([first] + peers_of(first)).map(machine => copy @agents[machine].id))
 }
 
 fn World.compare_findings(self) {
@@ -221,16 +261,16 @@ fn World.compare_decisions(self) {
   expect rows(@owner.get("/decisions"), "items", fields).sorted() == decisions.sorted()
 }
 
-fn World.asked_as_json(self, machine: Int) -> Text {
-  "[{@expected.asked_for(machine).map(it => "\"{it.name}\"").join(",")}]"
-}
+fn as_json(sections: [Section]) -> Text { json.encode(sections.map(it => copy it.name)) }
+fn World.asked_as_json(self, machine: Int) -> Text { as_json(@expected.asked_for(machine)) }
 
 // Whatever the reason that an agent is asked for a section, its owner is told.
-fn World.compare_awaited(self) {
+fn World.compare_machines(self) {
   machines = @expected.machines.keys()
   listed = @owner.get("/machines")
   for i, machine in machines {
     expect listed.json_at("items.{i}.awaited") == @asked_as_json(machine)
+    expect listed.json_at("items.{i}.uncompared") == as_json(@expected.uncompared(machine))
   }
 
   last = machines[machines.size - 1]

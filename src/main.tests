@@ -13,6 +13,7 @@ import ./clients {
   summarized, surveyed,
 }
 import ./history
+import ./model
 
 fn with_server(scene: fn()) { scenarios.run(main, scene) }
 
@@ -865,9 +866,10 @@ test "no agent, other owner or restart moves a machine out of the group that its
 
 // ## Against a plain model
 
-test "the server agrees with a plain model" (actions: history.Actions) with scenarios {
+test "the server agrees with a plain model" (rules: model.Rules?, actions: history.Actions)
+    with scenarios {
   set_time_limit(5m)
-  with_server(() => history.play(actions))
+  with_server(() => history.play(rules, actions))
 }
 
 // ## Signing up

@@ -41,12 +41,39 @@ pub table Kit | first: Int | end: Int {
 
 pub fn Kit.packages(self) -> List<Text> { List.filled_by(@end - @first, i => "p{@first + i}") }
 
-// `kit` and `group` are none until its agent lists its packages.
+// A label is none if the machine lacks it.
+pub type Label = role | site
+pub data Labels { role: Bool?, site: Bool? }
+
+pub fn Labels.value(self, label: Label) -> Bool? {
+  if label is :role { @role } else { @site }
+}
+
+// A peer rule's list, which is null for `packages`.
+pub type Rule = packages | everyone | role | site | role_and_site
+
+pub table listed_in(rule: Rule) -> List<Label>? {
+  :packages      => none
+  :everyone      => []
+  :role          => [:role]
+  :site          => [:site]
+  :role_and_site => [:role, :site]
+}
+
+// A section is none if it has no entry of its own.
+pub data Rules { default: Rule, cron: Rule?, sshd: Rule? }
+
+pub fn Rules.entry(self, section: Section) -> Rule? {
+  if section is :cron { @cron } else { @sshd }
+}
+
+// `group` is its package group. That and `kit` are none until its agent lists its packages.
 pub data Machine {
   summary: Summary = Summary { cron: none, sshd: none },
   reported_on: Int = 0,
   kit: Kit? = none,
   group: Int? = none,
+  labels: Labels = Labels { role: none, site: none },
 }
 
 pub data Place { machine: Int, section: Section, key: Key }
@@ -60,6 +87,7 @@ pub data Model {
   machines: Map<Int, Machine> = Map(),
   uploaded: List<Setup> = [],
   verdicts: List<Verdict> = [],
+  rules: Rules = Rules { default: :packages, cron: none, sshd: none },
 }
 
 // ## Reports
@@ -107,13 +135,19 @@ fn Model.is_asked(self, machine: Int, section: Section) -> Bool {
 }
 
 fn Model.peer_reports(self, machine: Int, section: Section) -> List<Setup> {
-  @peers_of(machine).filter_map(peer => @reported(peer, section))
+  @peers_of(machine, section).filter_map(peer => @reported(peer, section))
 }
 
 fn Model.disputes(self, machine: Int, section: Section) -> Bool {
   own = @reported(machine, section) else return false
   others = @peer_reports(machine, section)
   others.size >= 2 and others.any(other => other != own)
+}
+
+pub fn Model.uncompared(self, machine: Int) -> List<Section> {
+  Section.all.filter(section => {
+    @reported(machine, section) is not none and @peer_reports(machine, section).size < 2
+  })
 }
 
 // ## Groups
@@ -129,7 +163,7 @@ fn Model.regroup(edit self, machine: Int, kit: Kit) {
     if other != machine and percent >= 70 { (other, percent) } else { none }
   })
 
-  in_large_groups = likeness.filter(((other, _)) => @peers_of(other).size >= 2)
+  in_large_groups = likeness.filter(((other, _)) => @package_peers(other).size >= 2)
   strays = likeness.filter(it => not in_large_groups.has(it))
   choices = if in_large_groups.is_empty() { copy strays } else { in_large_groups }
   nearest = choices.filter(it => choices.all(rival => rival.1 <= it.1)).map(it => it.0)
@@ -138,22 +172,40 @@ fn Model.regroup(edit self, machine: Int, kit: Kit) {
   if nearest.is_empty() {
     @groups_begun += 1
     @machines[machine].group = @groups_begun
-  } else if not nearest.any(other => @peers_of(machine).has(other)) {
+  } else if not nearest.any(other => @package_peers(machine).has(other)) {
     @machines[machine].group = @machines[nearest[0]].group
   }
 
   for (stray, _) in strays { @machines[stray].group = @machines[machine].group }
 }
 
-pub fn Model.peers_of(self, machine: Int) -> List<Int> {
+pub fn Model.package_peers(self, machine: Int) -> List<Int> {
   group = @machines[machine].group else return []
   @machines.keys().filter(other => other != machine and @machines[other].group == group)
+}
+
+// The values of the labels that the section goes by, if it has a list and the machine has them all.
+fn Model.listed_values(self, machine: Int, section: Section) -> List<Bool>? {
+  listed = try listed_in(@rules.entry(section) else @rules.default)
+  values = listed.filter_map(label => @machines[machine].labels.value(label))
+  if values.size == listed.size { values } else { none }
+}
+
+pub fn Model.has_group(self, machine: Int, section: Section) -> Bool {
+  @listed_values(machine, section) is not none or @machines[machine].kit is not none
+}
+
+pub fn Model.peers_of(self, machine: Int, section: Section) -> List<Int> {
+  own = @listed_values(machine, section)
+    else return @package_peers(machine).filter(other => @listed_values(other, section) is none)
+
+  @machines.keys().filter(other => other != machine and @listed_values(other, section) == own)
 }
 
 // ## Findings
 
 fn Model.peer_values(self, place: Place) -> List<Level?> {
-  known = @peers_of(place.machine).filter_map(peer => @known(peer, place.section))
+  known = @peers_of(place.machine, place.section).filter_map(peer => @known(peer, place.section))
   known.map(setup => setup.value(place.key))
 }
 
@@ -176,7 +228,7 @@ pub type Counts = (Int, Int, Int, Int)
 
 fn Model.finding(self, place: Place) -> (Oddity, Counts)? {
   value = (try @known(place.machine, place.section)).value(place.key)
-  peers = @peers_of(place.machine)
+  peers = @peers_of(place.machine, place.section)
   reporting = peers.count(peer => @reported(peer, place.section) is not none)
   theirs = @peer_values(place)
   common = try theirs.first_where(it => 2 * theirs.count(other => other == it) > reporting + 1)
