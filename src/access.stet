@@ -89,17 +89,23 @@ pub fn Viewer.placements(self, state: State) -> Map<Text, Placement> {
   found
 }
 
-// Each machine that has reported, with its latest summary.
-pub fn Viewer.summaries(self, state: State) -> List<(Profile, Summary)> {
-  var found = List<(Profile, Summary)>()
+// The summaries of the machines that share a profile, and so are peers for every section.
+pub data Cohort { profile: Profile, summaries: List<Summary> }
+
+// This leaves out the machines that have no summary, or one that has expired.
+pub fn Viewer.cohorts(self, state: State, now: Moment) -> List<Cohort> {
+  var cohorts = Map<(Text?, List<Text>), Cohort>()
   for row in state.machines.all().under(@owner()) {
     machine = @open(row.value())
     summary = machine.summary else continue
+    if summary.has_expired(now) { continue }
     package_group = @placement(state, row.key().1)?.group
-    found.push((Profile { labels: machine.labels, package_group }, summary))
+    pairs = machine.labels.map((name, value) => "{name}={value}").sorted()
+    empty = Cohort { profile: Profile { labels: machine.labels, package_group }, summaries: [] }
+    cohorts.get_or_insert((package_group, pairs), empty).summaries.push(summary)
   }
 
-  found
+  cohorts.values()
 }
 
 // A machine as it's known at `now`, with every section or just `only`.

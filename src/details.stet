@@ -2,11 +2,11 @@
 // are stored by their digest, so one upload serves every machine in the fleet that has the same.
 import error
 import server/private_rows { Private }
-import ./access { Viewer }
+import ./access { Cohort, Viewer }
 import ./agents
 import ./fleet { Member }
 import ./grouping { quorum }
-import ./peer_rules { PeerRules, Profile }
+import ./peer_rules { PeerRules, Profile, Rule }
 import ./sections { Digested, Summary }
 import ./state { State }
 
@@ -20,17 +20,25 @@ pub type Inquiry {
 
 pub fn Inquiry.new(state: State, viewer: Viewer, now: Moment) -> Inquiry {
   rules = viewer.peer_rules(state)
-  summaries = viewer.summaries(state)
+  cohorts = viewer.cohorts(state, now)
   var inquiry = Inquiry { rules }
-  for group, sections in reports_by_group(summaries, rules, now) {
-    for name, reports in sections {
-      if reports.machines < quorum { continue }
-      inquiry.comparable.get_or_insert(group, Set()).add(name)
-      if reports.differ { inquiry.disputed.add(name) }
+  for group, summaries in summaries_by_group(cohorts, rules.default) {
+    for name, reports in reports_in(summaries, rules) { inquiry.add(group, name, reports) }
+  }
+
+  for name, rule in rules.sections {
+    for group, summaries in summaries_by_group(cohorts, rule) {
+      inquiry.add(group, name, reports_of(summaries, name) else continue)
     }
   }
 
   inquiry
+}
+
+fn Inquiry.add(edit self, group: Str, section: Str, reports: Reports) {
+  if reports.machines < quorum { return }
+  @comparable.get_or_insert(group, Set()).add(section)
+  if reports.differ { @disputed.add(section) }
 }
 
 // Whether the machine has a group for this section, in which a quorum reports it.
@@ -49,30 +57,44 @@ fn Inquiry.compares(self, profile: Profile, section: Str) -> Bool {
   @disputed.has(section) and @can_compare(profile, section)
 }
 
+// By group id. Agents' polls come here for each rule, so it works out an id for each cohort, and
+// not for each machine.
+fn summaries_by_group(cohorts: [Cohort], rule: Rule) -> Map<Text, List<Summary>> {
+  var groups = Map<Text, List<Summary>>()
+  for cohort in cohorts {
+    groups.get_or_insert(cohort.profile.group(rule) else continue, []).extend(cohort.summaries)
+  }
+
+  groups
+}
+
 // How many of a group's machines report a section, and whether any differs from the first.
 data Reports { first: Str, machines: Int = 0, differ: Bool = false }
 
-// By group id, and then by section.
-fn reports_by_group(
-  summaries: [(Profile, Summary)],
-  rules: PeerRules,
-  now: Moment,
-) -> Map<Text, Map<Str, Reports>> {
-  from summaries
+// By name, for each section that goes by the default rule.
+fn reports_in(group: [Summary], rules: PeerRules) -> Map<Str, Reports> {
+  from group
 
-  var found = Map<Text, Map<Str, Reports>>()
-  for (profile, summary) in summaries {
-    if summary.has_expired(now) { continue }
+  var found = Map<Str, Reports>()
+  for summary in group {
     for name, digest in summary.digests {
-      group = profile.group(rules.rule_for(name)) else continue
-      edit reports =
-        found.get_or_insert(group, Map()).get_or_insert(name, Reports { first: digest })
+      if rules.sections.has(name) { continue }
+      edit reports = found.get_or_insert(name, Reports { first: digest })
       reports.machines += 1
       if digest != reports.first { reports.differ = true }
     }
   }
 
   found
+}
+
+// Returns none if no machine there reports the section.
+fn reports_of(group: [Summary], section: Str) -> Reports? {
+  from group
+
+  digests = group.filter_map(summary => (try summary.digests.get(section))[..])
+  first = try digests.first()
+  Reports { first, machines: digests.size, differ: digests.any(digest => digest != first) }
 }
 
 // The sections that a machine's agent should send. The usual side of a dispute is asked as well as
