@@ -1,5 +1,5 @@
 // Who may see what. Handlers look inside rows only through a Viewer, which opens one owner's fleet.
-part stored
+part stored, proofs/access
 
 import error
 import server/http
@@ -8,6 +8,7 @@ import server/saved_state { Tx }
 import ./decision { Decision }
 import ./fleet { Candidate, Finding, Fleet, Group, Member, Section, Setting }
 import ./grouping { Placement }
+import ./membership
 import ./peer_rules { PeerRules, Profile, Rule }
 import ./peers { Reading }
 import ./sections { Details, Digest, Summary }
@@ -58,6 +59,10 @@ pub fn Viewer.machine(self, state: State, id: Str) -> Machine {
 }
 
 pub fn Viewer.peer_rules(self, state: State) -> Frozen<PeerRules> {
+  claim every section: Text {
+    @stored_rule(state, section) == (result.sections.get(section) else result.default)
+  }
+
   @open(state.peer_rules.get(@owner()) else return Frozen.of(PeerRules()))
 }
 
@@ -132,6 +137,26 @@ pub fn Viewer.member(self, state: State, id: Str, now: Moment, only: Str? = none
   Member { id, name: machine.name, sections: Map.of_pairs(known) }
 }
 
+// By machine id.
+fn Viewer.candidates(self, state: State, now: Moment, only: Str?) -> Map<Text, Candidate> {
+  claim if succeeds { @are_stored_candidates(state, result, now, only) }
+
+  var machines = Map<Text, Candidate>()
+  keys = state.machines.all().under(@owner()).keys()
+  for done, (_, id) in keys {
+    invariant every other: Text { machines.has(other) == keys[..done].has((@owner(), other)) }
+    invariant every other, it in machines {
+      @stored_machine(state, other) is not none
+        and @is_stored_candidate(state, other, it, now, only)
+    }
+
+    member = Frozen.of(@member(state, id, now, only))
+    machines[id] = Candidate { profile: @profile(state, id), member }
+  }
+
+  machines
+}
+
 // The fleet as it's known at `now`, with every section or just `only`.
 pub fn Viewer.fleet(self, state: State, now: Moment, only: Str? = none) -> Fleet {
   claim if succeeds {
@@ -144,20 +169,46 @@ pub fn Viewer.fleet(self, state: State, now: Moment, only: Str? = none) -> Fleet
 
   claim if succeeds { result.is_consistent() }
 
-  var machines = Map<Text, Candidate>()
-  for (_, id) in state.machines.all().under(@owner()).keys() {
-    member = Frozen.of(@member(state, id, now, only))
-    machines[id] = Candidate { profile: @profile(state, id), member }
-  }
-
+  machines = @candidates(state, now, only)
   rules = @peer_rules(state)
   if only is some(section) {
-    return Fleet { by_default: fleet.groups_by(rules.rule_for(section), machines) }
+    return Fleet { by_default: @groups(state, machines, rules.rule_for(section), now, only) }
   }
 
   var by_section = Map<Text, List<Group>>()
-  for section, rule in rules.sections { by_section[section] = fleet.groups_by(rule, machines) }
-  Fleet { by_default: fleet.groups_by(rules.default, machines), by_section }
+  for section, rule in rules.sections {
+    invariant every name: Text {
+      by_section.has(name) == (rules.sections.has(name) and not _rest.has(name))
+    }
+
+    invariant every name, groups in by_section {
+      @are_stored_groups(state, groups, name, now)
+        and every group in groups { group.is_consistent() }
+    }
+
+    by_section[section] = @groups(state, machines, rule, now, only)
+  }
+
+  Fleet { by_default: @groups(state, machines, rules.default, now, only), by_section }
+}
+
+fn Viewer.groups(
+  self,
+  state: State,
+  machines: Map<Text, Candidate>,
+  rule: Rule,
+  now: Moment,
+  only: Str?,
+) -> List<Group> {
+  proved require @are_stored_candidates(state, machines, now, only)
+  claim every group in result { group.is_consistent() }
+  claim every section: Text {
+    if (only is none or only == section) and @stored_rule(state, section) == rule {
+      @are_stored_groups(state, result, section, now)
+    }
+  }
+
+  fleet.groups_by(rule, machines)
 }
 
 pub fn Viewer.decision(self, state: State, id: Str, setting: Setting) -> Decision? {

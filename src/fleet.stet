@@ -1,5 +1,6 @@
 // A fleet as it's known at one moment, in plain values that can be compared without the store.
 import json { Json }
+import ./membership
 import ./peer_rules { Profile, Rule }
 import ./peers { Count, Reading }
 import ./sections { Details, Key, SectionName }
@@ -35,10 +36,66 @@ pub spec fn Fleet.is_consistent(self) -> Bool {
 // A machine that's ready to be put in its groups.
 pub data Candidate { profile: Profile, member: Frozen<Member> }
 
+pub spec fn Candidate.group(self, rule: Rule) -> [u8]? {
+  membership.group(rule, @profile.labels, @profile.package_group)
+}
+
+// `groups` has each machine in the group that `rule` gives it, once, and in no other.
+pub spec fn is_grouping(groups: [Group], rule: Rule, machines: Map<Text, Candidate>) -> Bool {
+  has_every_group = every _, machine in machines {
+    if machine.group(rule) is some(own) { groups.any(it => it.id.bytes == own) }
+  }
+
+  has_none_twice = every i in 0..groups.size {
+    every j in 0..i { groups[i].id != groups[j].id }
+  }
+
+  has_every_group and has_none_twice and every group in groups {
+    has_each_once = every id: Text {
+      group.members.count(member => member.id == id)
+        == if machines.get(id) is some(machine) and machine.group(rule) == group.id.bytes {
+          1
+        } else {
+          0
+        }
+    }
+
+    has_each_once
+      and every member in group.members { identical(some(member), machines.get(member.id)?.member) }
+  }
+}
+
 // `machines` is by id.
 pub fn groups_by(rule: Rule, machines: Map<Text, Candidate>) -> List<Group> {
+  proved require every id, machine in machines { machine.member.id == id }
+  claim is_grouping(result, rule, machines)
+
   var groups = Map<Text, Group>()
   for _, machine in machines {
+    invariant every key, group in groups { group.id == key }
+    invariant every other, it in machines {
+      if not _rest.has(other) and it.group(rule) is some(own) {
+        any key, _ in groups { key.bytes == own }
+      }
+    }
+
+    invariant every key, group in groups {
+      every other: Text {
+        group.members.count(member => member.id == other)
+          == if not _rest.has(other)
+              and machines.get(other) is some(it)
+              and it.group(rule) == key.bytes {
+                1
+              } else {
+                0
+              }
+      }
+    }
+
+    invariant every _, group in groups {
+      every member in group.members { identical(some(member), machines.get(member.id)?.member) }
+    }
+
     id = machine.profile.group(rule) else continue
     groups.get_or_insert_by(id, () => Group { id, members: [] }).members.push(machine.member)
   }

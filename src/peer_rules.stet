@@ -1,6 +1,7 @@
 // How an owner says which machines are peers, section by section.
 import json { Json }
 import ./labels { LabelName, Labels }
+import ./membership
 import ./sections { SectionName }
 
 pub type LabelNames = List<LabelName>
@@ -37,6 +38,8 @@ pub data Profile { labels: Frozen<Labels>, package_group: Text? }
 
 // The id of the machine's group, for the sections that go by `rule`.
 pub fn Profile.group(self, rule: Rule) -> Text? {
+  claim result?.bytes == membership.group(rule, @labels, @package_group)
+
   if rule is some(names) and names.all(name => @labels.has(name)) {
     return label_group(names, @labels)
   }
@@ -44,12 +47,13 @@ pub fn Profile.group(self, rule: Rule) -> Text? {
   @package_group
 }
 
-// No label has a "," or an "=", so different values give different ids. A package group's id comes
-// from the store, and is never one of these.
-pub fn label_group(names: [LabelName], labels: Labels) -> Text {
+// A package group's id comes from the store in hex, so it's never one of these.
+fn label_group(names: [LabelName], labels: Labels) -> Text {
   if names.is_empty() { return "all" }
   var id = ""
   for at, name in names {
+    invariant id.bytes == membership.pairs(names[..at], labels)
+
     if at > 0 { id.add(",") }
     id.add("{name}={labels[name]}")
   }

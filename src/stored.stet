@@ -58,20 +58,16 @@ pub spec fn Viewer.stored_rule(self, state: State, section: Str) -> Rule {
 }
 
 // The id of a machine's group for one section.
-pub spec fn Viewer.stored_group(self, state: State, id: Str, section: Str) -> Text? {
+pub spec fn Viewer.stored_group(self, state: State, id: Str, section: Str) -> [u8]? {
   labels = (try @stored_machine(state, id)).labels
-  if @stored_rule(state, section) is some(names) and every name in names { labels.has(name) } {
-    peer_rules.label_group(names, labels)
-  } else {
-    @stored_placement(state, id)?.group
-  }
+  membership.group(@stored_rule(state, section), labels, @stored_placement(state, id)?.group)
 }
 
 // `group` has each machine that belongs in it for `section`, once, and no others.
 pub spec fn Viewer.has_stored_members(self, state: State, group: Group, section: Str) -> Bool {
   every id: Text {
     group.members.count(member => member.id == id)
-      == if @stored_group(state, id, section) == group.id { 1 } else { 0 }
+      == if @stored_group(state, id, section) == group.id.bytes { 1 } else { 0 }
   }
 }
 
@@ -102,7 +98,7 @@ pub spec fn Viewer.are_stored_groups(
   now: Moment,
 ) -> Bool {
   has_every_group = every id: Text {
-    if @stored_group(state, id, section) is some(own) { groups.any(it => it.id == own) }
+    if @stored_group(state, id, section) is some(own) { groups.any(it => it.id.bytes == own) }
   }
 
   has_none_twice = every i in 0..groups.size {
