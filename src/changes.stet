@@ -2,6 +2,7 @@
 // route, fleet and row.
 import ./access { Viewer }
 import ./fleet { Finding, Setting }
+import ./membership
 import ./state { State }
 
 // So no agent can put words in another's mouth.
@@ -51,6 +52,49 @@ pub spec fn only_own_agent_reports(
     and (user_id == id
       or packages is none
       or packages == viewer.stored_placement(before, id)?.packages)
+}
+
+// Nobody but the owner changes the peer rules or a machine's labels. Where those decide a machine's
+// group, nobody else moves it.
+pub spec fn only_owner_sets_peers(
+  before: State,
+  after: State,
+  viewer: Viewer,
+  id: Str,
+  section: Str,
+  user_id: Str,
+) -> Bool {
+  if user_id == viewer.owner() { return true }
+  labels = viewer.stored_machine(before, id)?.labels
+  keeps_both = identical(viewer.stored_peer_rules(after), viewer.stored_peer_rules(before))
+    and identical(viewer.stored_machine(after, id)?.labels, labels)
+  is_decided = labels is some(own)
+    and membership.label_group(viewer.stored_rule(before, section), own) is not none
+  keeps_both
+    and (not is_decided
+      or viewer.stored_group(after, id, section) == viewer.stored_group(before, id, section))
+}
+
+// A change that saves peer rules, or labels for `labeled`, leaves every decision as it was, and
+// every reading too. Those are all that a status or a correction goes by.
+pub spec fn peers_change_no_decision(
+  before: State,
+  after: State,
+  viewer: Viewer,
+  labeled: Str,
+  id: Str,
+  setting: Setting,
+  now: Moment,
+) -> Bool {
+  rules = viewer.stored_peer_rules(after)
+  labels = viewer.stored_machine(after, labeled)?.labels
+  changes_peers = (rules is not none and not identical(rules, viewer.stored_peer_rules(before)))
+    or (labels is not none
+      and not identical(labels, viewer.stored_machine(before, labeled)?.labels))
+  not changes_peers
+    or (viewer.stored_decision(after, id, setting) == viewer.stored_decision(before, id, setting)
+      and viewer.stored_reading(after, id, setting, now)
+        == viewer.stored_reading(before, id, setting, now))
 }
 
 // A decision is only saved for a finding that stands at that moment, with the same two values.

@@ -50,9 +50,10 @@ data NewMachine is Json { name: MachineName, labels: Labels = Map() }
 
 fn enroll(caller: SignedIn<Text>, request: Request, new: NewMachine) -> Response {
   key = auth.new_token()
-  machine = Machine { name: new.name, key_hash: codec.hex(key.hash), labels: Frozen.of(new.labels) }
+  key_hash = codec.hex(key.hash)
   response = database.write(request, caller, (state, tx) => {
     id = "machine-{tx.new_id()}"
+    machine = Machine { name: new.name, key_hash, labels: Frozen.of(new.labels) }
     state.machines.insert((tx.user_id, id), Private(tx.user_id, machine))
     Created(view(id, machine, tx.now)).respond()
   })

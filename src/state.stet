@@ -188,6 +188,14 @@ pub State is saved_state.Stored {
         changes.only_own_agent_reports(before, after, viewer, id, tx.user_id, tx.now)
       }
 
+      proved require every viewer: Viewer, id: Text, section: Text {
+        changes.only_owner_sets_peers(before, after, viewer, id, section, tx.user_id)
+      }
+
+      proved require every viewer: Viewer, labeled: Text, id: Text, setting: Setting {
+        changes.peers_change_no_decision(before, after, viewer, labeled, id, setting, tx.now)
+      }
+
       proved require every viewer: Viewer, id: Text, setting: Setting {
         changes.decision_answers_finding(before, after, viewer, id, setting, tx.now)
       }
