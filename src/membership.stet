@@ -42,8 +42,4 @@ proof fn last_value_is_clear(a: [u8], a_value: [u8], b: [u8], b_value: [u8]) {
   require not a_value.has('='), not b_value.has('=')
   require a + ['='] + a_value == b + ['='] + b_value
   claim a == b and a_value == b_value
-
-  prove (a + ['='] + a_value)[a.size] == '='
-  prove (b + ['='] + b_value)[b.size] == '='
-  prove a.size == b.size
 }
