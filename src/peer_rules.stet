@@ -24,6 +24,7 @@ pub fn PeerRules.new(take default: Rule = none, take sections: SectionRules = Ma
 }
 
 fn sort(edit rule: Rule) {
+  // allow(slow-guard): a list has at most 8 names.
   if edit rule is some(names) { names.sort() }
 }
 
