@@ -6,8 +6,8 @@ None.
 ## What must always hold
 1. A majority alone never changes my machine. Its agent gets a correction only if I approved that
    very change, on that machine, and haven't withdrawn it.
-2. A finding tells me exactly how many peers agree and how many disagree. For each section, a machine
-   is in one group at most, and its finding counts exactly that group's other machines.
+2. A finding tells me exactly how many peers agree and how many disagree. For each section, a
+   machine is in one group at most, and its finding counts exactly that group's other machines.
 3. A section that an agent failed to report is unknown. It counts for neither side, and is never
    taken to mean that its settings are missing.
 4. I'm never told to give a machine a minority's value, a value that one machine has to itself, or
@@ -16,10 +16,10 @@ None.
    and web4, and no other group's details outweigh it, web3 and web4 are each told that localhost is
    the common value. Rule 1 still holds.
 5. Nobody else sees or changes my fleet, and an agent speaks only for its own machine. It's shown
-   no labels or peer rules, and none of its peers' values, apart from one that I adopted for it. From
-   what it's asked for, it can tell whether three of its group report a section that some group in
-   my fleet disputes, and whether the fleet has the details for a digest that it reports. So it can
-   confirm a guess at a peer's whole section.
+   no labels or peer rules, and none of its peers' values, apart from one that I adopted for it.
+   From what it's asked for, it can tell whether three of its group report a section that some group
+   in my fleet disputes, and whether the fleet has the details for a digest that it reports. So it
+   can confirm a guess at a peer's whole section.
 6. A decision that the service acknowledged isn't lost. It stays until I withdraw it, decide again
    about that setting on that machine, or remove the machine.
 7. If the service is still asking any of my agents for details, my list of findings says so, with
@@ -27,11 +27,11 @@ None.
 8. No agent's uploads take more than its machine's share of my quota. That counts the stored details
    for its latest summary, whoever sent them.
 9. With a join code set, nobody gets an account without it. The code is never logged or saved.
-10. Where my labels and peer rules decide a group, nothing that an agent sends can move a machine into
-    it or out of it.
+10. Where my labels and peer rules decide a group, nothing that an agent sends can move a machine
+    into it or out of it.
 11. Changing labels or peer rules never makes, changes or drops a decision or a correction.
-12. A mistyped label doesn't quietly hide a machine. If it has no group for one of its known sections,
-    or fewer than three of that group report the section, that's listed as `uncompared`.
+12. A mistyped label doesn't quietly hide a machine. If it has no group for one of its known
+    sections, or fewer than three of that group report the section, that's listed as `uncompared`.
 
 ## Other rules
 - A machine is in no package group until its agent first lists its packages. If a later summary has

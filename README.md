@@ -8,7 +8,7 @@ detail, and turns the norms that an owner confirms into desired settings.
 
 It listens on `HOST`:`PORT` (127.0.0.1:8080), and saves to the folder `DATA` (data). Settings are
 stored unencrypted, so agents should leave secrets out. One account owns one fleet, and there are no
-roles, so a team shares an account.
+user roles, so a team shares an account.
 
 Anyone who can reach it may sign up, unless it starts with `JOIN_CODE` set. Then `POST /join` needs
 that code in a `Join-Code` header, and gets 403 without it. Logging in and agents' routes don't need
@@ -46,6 +46,32 @@ api $owner POST /decisions "$adoption"
 api $key GET /agent/work          # root_login, from "yes" to "no"
 ```
 
+### Roles and sites
+
+Machines are peers if they have similar packages, until you say otherwise. This goes on from above,
+and compares `net` within a site, `sshd` over the whole fleet, and every other section within a
+role.
+
+```sh
+api $owner PUT /peer-rules '{"default": ["role"], "sections": {"net": ["site"], "sshd": []}}'
+
+for host in ams:ams ams:ams ams:ams ams:ams nyc:nyc nyc:nyc nyc:home; do
+  site=${host%:*} dns=${host#*:}
+  machine=$(api $owner POST /machines '{"name":"db","labels":{"role":"db","site":"'$site'"}}')
+  key=$(echo "$machine" | jq -r .key)
+  digest=$(printf '%s\0' dns $dns | sha256sum | cut -c1-64)
+  api $key PUT /agent/summary '{"packages":["postgres"],"sections":{"net":"'$digest'"}}'
+  api $key PUT /agent/sections/net '{"settings":{"dns":"'$dns'"}}'
+done
+
+api $owner GET '/groups?section=net'   # the unlabeled web servers, site=ams and site=nyc
+api $owner GET /findings               # in site=nyc, "home" against "nyc", and nothing against "ams"
+
+id=$(echo "$machine" | jq -r .id)
+api $owner PUT /machines/$id/labels '{"labels":{"role":"db","site":"ncy"}}'
+api $owner GET /machines/$id           # the mistyped site leaves "net" uncompared
+```
+
 ## For agents
 
 An agent sends its machine's key as a bearer token, and repeats these steps.
@@ -64,12 +90,13 @@ An agent sends its machine's key as a bearer token, and repeats these steps.
 
 An agent has to report at least once a week, or all of its machine's sections become unknown.
 
-`packages` only decides the group. List those that were installed on purpose, as
+`packages` only decides the package group. List those that were installed on purpose, as
 `apt-mark showmanual` does, or a shared base system can make all machines look alike.
 
 An agent isn't asked for details that the fleet already has, so it can test guesses at a peer's
 whole section, about 1,500 a second. That finds a four-digit secret in seconds if it knows the rest.
-It can also tell from what it's asked for that some group in its fleet disputes a section.
+It can also tell from what it's asked for that some group in its fleet disputes a section, and that
+three of its own group report it. It's never sent labels or peer rules, and can't set them.
 
 ## For owners
 
@@ -77,10 +104,12 @@ It can also tell from what it's asked for that some group in its fleet disputes 
 |-|-|
 | `POST /join`, `POST /login` | Take `{name, password}`, and return the bearer `token`. Joining may need the code |
 | `POST /logout`, `DELETE /me` | End the session, or delete the account and its fleet |
-| `POST /machines` | Enrolls `{name}`, and shows its agent's `key` once |
-| `GET /machines`, `GET /machines/:id` | When each last reported, which sections, and those that are `awaited` |
+| `POST /machines` | Enrolls `{name}`, with any `labels`, and shows its agent's `key` once |
+| `GET /machines`, `GET /machines/:id` | Each one's `labels`, when it last reported, which sections, and those that are `awaited` or `uncompared` |
+| `PUT /machines/:id/labels` | Replaces all of its labels with `{labels}` |
 | `POST /machines/:id/key`, `DELETE /machines/:id` | Replace its key, or remove it and its decisions |
-| `GET /groups` | Which machines are peers, largest group first |
+| `PUT /peer-rules`, `GET /peer-rules` | Replace or show `{default, sections}`, both of which are needed |
+| `GET /groups` | The package groups, largest first. `?section=NAME` lists that section's groups instead |
 | `GET /findings` | The open oddities, strongest first, and how many sections are `awaited`. `?machine=ID` narrows the list |
 | `GET /unique-settings` | The settings that it has learned to ignore |
 | `POST /decisions` | Takes a finding's `{machine, section, key, value, common}`, and a `choice` of `accept` or `adopt`. It gets 409 if that finding has changed or is already decided |
@@ -89,6 +118,30 @@ It can also tell from what it's asked for that some group in its fleet disputes 
 
 A list is `{items, next}`. Apart from the groups, it takes `?limit=` (up to 200) and `?from=`, which
 is the last page's `next`. An error is `{error, message}`.
+
+### Labels and peer rules
+
+A machine has up to 8 labels. A label's name, like a section's, is 1 to 64 lower-case letters,
+digits, `-` or `_`. Its value is 1 to 64 ASCII letters, digits, `-`, `_` or `.`, and case matters.
+
+A peer rule is null, or a list of up to 8 different label names. Up to 64 sections can have one of
+their own, even a null, and the rest go by the `default`, which is null at first.
+
+- Null means the package groups.
+- With a list, the machines that have all of those labels, with the same values, form a group,
+  whatever their packages and even if they've never reported. Its id is those pairs in order of
+  name, as in `role=web,site=ams`. The empty list puts the whole fleet in one group, `all`.
+- A machine that lacks a listed label is in its package group, if it has one, with only those
+  members that also lack one. That group keeps its id.
+
+A change takes effect at once, and may need details that weren't asked for before, so check
+`awaited` again. Earlier decisions stay as they are, so withdraw any adoption that came from a poor
+group.
+
+A machine's `uncompared` names its known sections for which it has no group, or which fewer than
+three of its group report, itself included. **It can have no findings in those,** so look there for
+a mistyped label. Three machines with the same mistake are compared with each other, and a rule for
+a mistyped section does nothing. `GET /groups?section=NAME` shows both.
 
 ### While details are awaited
 
@@ -111,11 +164,13 @@ It should reach 0 once every agent has checked in. If it stays above that, find 
 
 ## How it decides
 
-- **Groups.** A machine joins the group of the one that's most like it, if they have at least 70% of
-  their combined packages in common. So one with nginx, sshd and netcat is never compared with those
-  that have just nginx and sshd. Groups aren't worked out afresh, and an owner can't set them. A
-  machine that's both a web server and a database can draw later databases into the web group, where
-  they stay after it's removed, and are offered the web servers' values.
+- **Groups.** Each section has its own, by its peer rule, and "group" below means one of those.
+- **Package groups.** A machine joins the group of the one that's most like it, if they have at
+  least 70% of their combined packages in common. So one with nginx, sshd and netcat isn't grouped
+  with those that have just nginx and sshd. These groups aren't worked out afresh, and labels don't
+  affect them. A machine that's both a web server and a database can draw later databases into the
+  web group, where they stay after it's removed, and are offered the web servers' values. Going by a
+  label avoids that.
 - **Details.** A group disputes a section when three or more of its machines report it and don't all
   agree. Every group of the fleet in which three or more report a section of that name is then asked
   for it, so that those that agree have their say in what's unique. A machine is also asked for a
@@ -160,7 +215,9 @@ and 64 bytes more.
   section's details once for each group that has them. At 30 seconds it gets 504, so a fleet that
   compares over about 150 million can't list its findings. The limits allow four times that.
 - Working out what's awaited takes a pass over the fleet's summaries, which is up to 20 ms at the
-  limits. An agent's work takes one whenever the fleet lacks the details for any of its sections.
+  limits. That grows to about 150 ms if 64 sections have a list of their own and few machines have
+  the same labels. An agent's work takes one whenever the fleet lacks the details for any of its
+  sections.
 - Decisions are limited by number and not by size, so the longest can take over 400 MB. Removing a
   machine that has all 50,000 holds up other writes for about a second.
 
@@ -176,9 +233,12 @@ The numbers are those of the rules in NOTES.md.
   one unless a finding with the same machine, setting and values stood at that moment.
   `POST /decisions` saves the choice and the values that the owner sent. It replaces any earlier
   decision about that machine and setting, and leaves the rest alone.
-- **Counts (2).** Each finding that's listed is counted over a group that has every machine that's
-  stored as being in it, once, and no others. Its four counts are exactly those of the machine's
-  peers, going by each one's stored summary and details.
+- **Counts (2).** Each finding that's listed is counted over one of its section's groups. That has
+  every machine that the stored labels, peer rules and package groups put in it, once, and no
+  others, and none of them is in a second. Under one list, two machines' labels give the same id
+  only if the values are the same. That no package group has such an id rests on the store's ids
+  being hex. The finding's four counts are exactly those of the machine's peers, going by each one's
+  stored summary and details.
 - **Unknown sections (3).** A section that's missing from the latest summary, or is a week old, is
   unknown. An unknown machine gets no finding or correction, and counts for neither side of a
   peer's finding. That it never hides a peer's finding is only tested.
@@ -199,6 +259,10 @@ The numbers are those of the rules in NOTES.md.
 - **Sign-up (9).** If `POST /join` is given a join code to check, it signs nobody up unless the
   `Join-Code` header has the same SHA-256. No other code uses the library's sign-up by password.
   That it's given the one in `JOIN_CODE`, and that this isn't logged or saved, is only tested.
+- **Labels and peer rules (10).** No route lets anyone but the fleet's owner change them. Where
+  they decide a machine's group, nobody else's change moves it.
+- **Decisions outlast them (11).** A change that saves labels or peer rules leaves every decision as
+  it was, and every machine's known values too, which are all that its corrections go by.
 
 The proofs trust the store and sign-in. They start from a request that has been read, and stop
 before the reply is written as JSON. They say nothing of how long a reply takes, or that a request
@@ -212,22 +276,23 @@ so a wrong proposal would fail the request.
 
 ## What's only tested
 
-- Saving the digests and packages that an agent sent, forming the groups, which details are asked
-  for and deleted, and that a digest is the SHA-256 described above.
+- Saving the digests and packages that an agent sent, forming the package groups, which details are
+  asked for and deleted, and that a digest is the SHA-256 described above.
+- Saving the labels and peer rules that an owner sent, with each list sorted, and refusing bad ones.
 - That no finding is left out, shown twice or shown once it's settled, the machine's name in a
   finding, the ranking, its pages and `?machine=`, the lists of unique settings, groups and
   machines, and the decisions' statuses.
 - That the details that are asked for give the same findings and unique settings as all of them.
-- That each machine's own `awaited` is what its agent is asked for.
+- That each machine's own `awaited` is what its agent is asked for, and its `uncompared` (12).
 - That a page's memory doesn't grow with the number of findings.
 - That valid requests are accepted, that a withdrawal removes its decision, that no other route
   saves a decision or loses one, and that an agent's key opens only its own routes.
 - That acknowledged decisions survive crashes and disk faults (6).
-- That no count, order or refusal gives away another fleet's machines, summaries, details or
-  decisions, even where the fleets share digests, and that none of an agent's routes shows a peer's
-  decisions, or a value that wasn't adopted for its own machine. These tests play a scene in two
-  worlds, and compare what outsiders are sent.
+- That no count, order or refusal gives away another fleet's machines, labels, peer rules,
+  summaries, details or decisions, even where the fleets share digests, and that none of an agent's
+  routes shows a peer's decisions, or a value that wasn't adopted for its own machine. These tests
+  play a scene in two worlds, and compare what outsiders are sent.
 
 The server is compared with a plain model on generated histories, in which machines come, go, change
-their packages and fall silent. The scripts in test/ run it at its limits of machines, groups,
-details and decisions.
+their packages and fall silent, and the owner changes labels and peer rules. The scripts in test/
+run it at its limits of machines, groups, peer rules, details and decisions.
