@@ -1,7 +1,11 @@
 # Notes
 
 ## Open questions
-None.
+- **Should a machine that's enrolled `like` another get its adoptions?** The ticket asks for a copy
+  of its decisions. But a copied adoption would send the new machine a correction that I only
+  approved on the original, perhaps for another site's value, and rule 1 forbids that. So only
+  acceptances are copied. If the new machine has the odd value too, I adopt its own finding. To have
+  adoptions copied, change rule 1 to say that `like` approves them.
 
 ## What must always hold
 1. A majority alone never changes my machine. Its agent gets a correction only if I approved that
@@ -32,6 +36,9 @@ None.
 11. Changing labels or peer rules never makes, changes or drops a decision or a correction.
 12. A mistyped label doesn't quietly hide a machine. If it has no group for one of its known
     sections, or fewer than three of that group report the section, that's listed as `uncompared`.
+13. Enrolling a machine like another leaves the original as it was. From then on their labels and
+    decisions are separate, so changing or removing one machine's never touches the other's.
+14. An enrollment that's refused leaves no machine and no decision behind.
 
 ## Other rules
 - A machine is in no package group until its agent first lists its packages. If a later summary has
@@ -44,6 +51,8 @@ None.
   leaving it out.
 - An accepted value stays accepted when the peers move on. An adoption keeps the value that was
   approved, and a new common value is shown as a new finding, whose decision replaces the old one.
+- `like` copies every acceptance, even one that has lapsed or whose status is unknown. Adoptions
+  aren't copied, so they don't count toward the room that the copies need.
 - The replies to enrolling a machine and replacing its key have no `awaited` or `uncompared`.
 - Machines' names needn't be unique, and don't affect the findings.
 - A write that would pass a fleet's quota gets 409, and nothing is dropped to make room. An upload
