@@ -18,8 +18,18 @@ pub data Agent { id: Text, client: TestClient }
 // Labels are written as "name=value name=value".
 pub fn enroll(owner: TestClient, name: Str, labels: Str = "") -> Agent {
   body = json.object().put("name", name).put("labels", Map.of_pairs(pairs(labels)))
-  reply = owner.post("/machines", if labels == "" { named(name) } else { body.finish() })
-  Agent { id: reply.text_at("id"), client: as_user(name).with_login(reply, token_at: "key") }
+  enrolled(owner.post("/machines", if labels == "" { named(name) } else { body.finish() }))
+}
+
+pub fn enroll_like(owner: TestClient, name: Str, original: Str, labels: Str? = none) -> Reply {
+  var body = json.object().put("name", name).put("like", original)
+  if labels is some(own) { body = body.put("labels", Map.of_pairs(pairs(own))) }
+  owner.post("/machines", body.finish())
+}
+
+pub fn enrolled(reply: Reply) -> Agent {
+  client = as_user(reply.text_at("name")).with_login(reply, token_at: "key")
+  Agent { id: reply.text_at("id"), client }
 }
 
 pub fn put_labels(owner: TestClient, agent: Agent, labels: Str) -> Reply {

@@ -5,6 +5,7 @@ import json { Json }
 import server/auth
 import server/http { Created, Reply, Request, Response, SignedIn }
 import server/private_rows { Private }
+import server/saved_state { Tx }
 import server/verbs { Verbs }
 import ./access { Viewer }
 import ./details { Inquiry }
@@ -46,19 +47,31 @@ fn view(id: Str, machine: Machine, now: Moment) -> MachineView {
   }
 }
 
-data NewMachine is Json { name: MachineName, labels: Labels = Map() }
+// `like` is the id of the machine that it's a clone of.
+data NewMachine { name: MachineName, labels: Labels? = none, like: Text? = none }
+NewMachine is Json { null_is_none = false }
 
 fn enroll(caller: SignedIn<Text>, request: Request, new: NewMachine) -> Response {
   key = auth.new_token()
   key_hash = codec.hex(key.hash)
   response = database.write(request, caller, (state, tx) => {
-    id = "machine-{tx.new_id()}"
-    machine = Machine { name: new.name, key_hash, labels: Frozen.of(new.labels) }
-    state.machines.insert((tx.user_id, id), Private(tx.user_id, machine))
-    Created(view(id, machine, tx.now)).respond()
+    Created(add(edit state, edit tx, new, key_hash)).respond()
   })
 
   response.with_token("key", key)
+}
+
+fn add(edit state: State, edit tx: Tx, new: NewMachine, key_hash: Str) -> MachineView {
+  var machine = Machine { name: new.name, key_hash }
+  if new.like is some(original) {
+    machine.labels = access.writer_for(tx).machine(state, original).labels
+  }
+
+  if new.labels is some(own) { machine.labels = Frozen.of(own) }
+
+  id = "machine-{tx.new_id()}"
+  state.machines.insert((tx.user_id, id), Private(tx.user_id, machine))
+  view(id, machine, tx.now)
 }
 
 // `awaited` names the sections that its agent is being asked for, and `uncompared` those for which

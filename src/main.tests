@@ -9,8 +9,8 @@ import server/scenarios {
 }
 import server/two_worlds
 import ./clients {
-  Agent, Setup, awaited, decide, enroll, findings, findings_in, log_in, named, put_labels, sign_up,
-  summarized, surveyed,
+  Agent, Setup, awaited, decide, enroll, enroll_like, enrolled, findings, findings_in, log_in,
+  named, put_labels, sign_up, summarized, surveyed,
 }
 import ./history
 import ./model
@@ -861,6 +861,80 @@ test "no agent, other owner or restart moves a machine out of the group that its
     start([])
     expect labels_of(ann, n3) == `{"site":"nyc"}` and ann.get("/peer-rules").body == net_by_site
     expect ann.get("/findings").body == before.body
+  })
+}
+
+// ## Enrolling a machine like another
+
+const web_at_ams = `{"role":"web","site":"ams"}`
+
+// Reports "app" and any "ssh", and sends whatever is asked for.
+fn run_app(agent: Agent, workers: Int, port: Int? = none) {
+  var setup: Setup = [("app", "workers={workers}")]
+  if port is some(number) { setup.push(("ssh", "port={number}")) }
+  expect agent.summarize("web", setup).status() == 204
+  agent.answer(setup)
+}
+
+// Returns web1 to web5, which have 8 workers, and big1, whose 32 are accepted.
+fn with_big1(owner: TestClient) -> (List<Agent>, Agent) {
+  web = List.filled_by(5, i => enroll(owner, "web{i + 1}", "role=web site=ams"))
+  big1 = enroll(owner, "big1", "role=web site=ams")
+  for agent in web { run_app(agent, 8) }
+  run_app(big1, 32)
+  run_app(web[0], 8)
+  expect decide(owner, "accept", big1, "32", "8", "workers", "app").status() == 201
+  (web, big1)
+}
+
+test "a clone has the original's labels unless it's given its own, and nothing that was reported"
+    with scenarios {
+  with_server(() => {
+    ann = sign_up("ann")
+    (_, big1) = with_big1(ann)
+    (original, groups) = (ann.get("/machines/{big1.id}").body, ann.get("/groups").body)
+    cases: List<(Text?, Text)> = [(none, web_at_ams), ("site=nyc", `{"site":"nyc"}`), ("", "\{}")]
+    for (sent, labels) in cases {
+      reply = enroll_like(ann, "big2", big1.id, sent)
+      expect reply.status() == 201 and reply.json_at("labels") == labels
+      expect reply.json_at("reported_at") == "null" and reply.json_at("sections") == "[]"
+      big2 = enrolled(reply)
+      expect labels_of(ann, big2) == labels and ann.get("/groups").body == groups
+
+      // Its key speaks for it alone.
+      expect big2.client.put("/agent/summary", empty_summary).status() == 204
+      expect ann.get("/machines/{big2.id}").json_at("reported_at") != "null"
+      expect ann.get("/machines/{big1.id}").body == original
+    }
+
+    run_app(big1, 32)
+  })
+}
+
+test "a bad `like` enrolls nothing" with scenarios {
+  with_server(() => {
+    (ann, bo) = (sign_up("ann"), sign_up("bo"))
+    (web, big1) = with_big1(ann)
+    expect ann.delete("/machines/{web[4].id}").status() == 204
+    before = (stored_rows("machines"), stored_rows("decisions"))
+
+    unknown: List<Text> = ["nope", "", "machine-", "m".repeat(60_000), web[4].id]
+    for id in unknown {
+      expect enroll_like(ann, "big2", id).status() == 404
+      expect enroll_like(ann, "big2", id, "site=nyc").status() == 404
+    }
+
+    refusal = enroll_like(bo, "big2", big1.id)
+    expect refusal.status() == 404 and refusal.body == enroll_like(bo, "big2", "nope").body
+    expect enroll_like(big1.client, "big2", big1.id).status() == 401
+    expect enroll_like(ann, "big2", big1.id, "site=a,b").status() == 400
+    for like in ["null", "7", `["nope"]`] {
+      expect ann.post("/machines", "\{\"name\":\"big2\",\"like\":{like}}").status() == 400
+    }
+
+    null_labels = "\{\"name\":\"big2\",\"like\":\"{big1.id}\",\"labels\":null}"
+    expect ann.post("/machines", null_labels).status() == 400
+    expect (stored_rows("machines"), stored_rows("decisions")) == before
   })
 }
 
