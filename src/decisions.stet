@@ -115,6 +115,18 @@ fn save(edit state: State, edit tx: Tx, new: NewDecision) -> DecisionView {
   view(state, viewer, key, decision, tx.now)
 }
 
+// Adoptions are left out, since the owner approved those corrections for the original alone.
+pub fn copy_acceptances(edit state: State, edit tx: Tx, original: Str, clone: Str) {
+  viewer = access.writer_for(tx)
+  for (_, _, section, key) in state.decisions.all().under((tx.user_id, original)).keys() {
+    decision = viewer.decision(state, original, Setting { section, key })
+      else panic("the key was just listed")
+    if decision.choice is :adopt { continue }
+    copied = Decision { ..decision, id: tx.new_id(), at: tx.now }
+    state.decisions.insert((tx.user_id, clone, section, key), Private(tx.user_id, copied))
+  }
+}
+
 data Wanted is http.Query { machine: Text? = none, from: Text = "", limit: PageSize = 50 }
 
 fn list(caller: SignedIn<Text>, request: Request, wanted: Wanted) -> Page<DecisionView> {

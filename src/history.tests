@@ -183,7 +183,7 @@ fn World.pass(edit self, days: Days) {
 // ## Comparing
 
 // Each item of the list at `path`, as some of its fields with spaces between them.
-fn rows(reply: Reply, path: Str, fields: Str) -> List<Text> {
+pub fn rows(reply: Reply, path: Str, fields: Str) -> List<Text> {
   List.filled_by(reply.int_at("{path}.size"), i => {
     fields.words().map(field => reply.json_at("{path}.{i}.{field}").replace(`"`, "")).join(" ")
   })

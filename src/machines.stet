@@ -8,6 +8,7 @@ import server/private_rows { Private }
 import server/saved_state { Tx }
 import server/verbs { Verbs }
 import ./access { Viewer }
+import ./decisions
 import ./details { Inquiry }
 import ./labels { Labels }
 import ./paging { Page, Wanted }
@@ -71,6 +72,10 @@ fn add(edit state: State, edit tx: Tx, new: NewMachine, key_hash: Str) -> Machin
 
   id = "machine-{tx.new_id()}"
   state.machines.insert((tx.user_id, id), Private(tx.user_id, machine))
+  if new.like is some(original) {
+    decisions.copy_acceptances(edit state, edit tx, original, id)
+  }
+
   view(id, machine, tx.now)
 }
 

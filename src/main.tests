@@ -1,6 +1,7 @@
 // These tests run the real server on a simulated network, disk and clock.
 import json
 import tasks
+import time
 import server/access_test { Customer }
 import server/request_search
 import server/scenarios {
@@ -908,6 +909,126 @@ test "a clone has the original's labels unless it's given its own, and nothing t
     }
 
     run_app(big1, 32)
+  })
+}
+
+// Each of a machine's decisions, as "section key choice value common status".
+fn decisions_of(owner: TestClient, agent: Agent) -> List<Text> {
+  page = owner.get("/decisions?machine={agent.id}")
+  history.rows(page, "items", "section key choice value common status")
+}
+
+fn first_decision(owner: TestClient, agent: Agent, field: Str) -> Text {
+  owner.get("/decisions?machine={agent.id}").text_at("items.0.{field}")
+}
+
+fn withdraw_first(owner: TestClient, agent: Agent) {
+  expect owner.delete("/decisions/{first_decision(owner, agent, "id")}").status() == 204
+}
+
+test "a clone has its own copy of an acceptance, whose status goes by its own reports"
+    with scenarios {
+  with_server(() => {
+    ann = sign_up("ann")
+    (web, big1) = with_big1(ann)
+    original = ann.get("/decisions?machine={big1.id}")
+    wait(1h)
+    began = Clock.now()
+    big2 = enrolled(enroll_like(ann, "big2", big1.id))
+    expect decisions_of(ann, big2) == ["app workers accept 32 8 unknown"]
+    expect first_decision(ann, big2, "id") != original.text_at("items.0.id")
+    decided_at = time.parse(first_decision(ann, big2, "decided_at")) else panic("it's a time")
+    expect began.ms() <= decided_at.ms() <= Clock.now().ms()
+
+    run_app(big2, 32)
+    expect findings(ann) == [] and decisions_of(ann, big2) == ["app workers accept 32 8 accepted"]
+    run_app(big2, 16)
+    expect decisions_of(ann, big2) == ["app workers accept 32 8 lapsed"]
+    expect findings(ann) == ["big2 workers=16, not 8: 5/1/0/0"]
+    expect ann.get("/decisions?machine={big1.id}").body == original.body
+    expect original.text_at("items.0.status") == "accepted"
+
+    // Neither its own labels nor the original's status make a difference.
+    for (like, labels) in [(big1, "site=nyc"), (big1, ""), (big2, "")] {
+      clone = enrolled(enroll_like(ann, "big3", like.id, labels))
+      expect decisions_of(ann, clone) == ["app workers accept 32 8 unknown"]
+    }
+
+    web6 = enrolled(enroll_like(ann, "web6", web[0].id))
+    expect labels_of(ann, web6) == web_at_ams and decisions_of(ann, web6) == []
+  })
+}
+
+test "a clone keeps its labels and decisions, whatever becomes of the original" with scenarios {
+  with_server(() => {
+    ann = sign_up("ann")
+    (_, big1) = with_big1(ann)
+    big2 = enrolled(enroll_like(ann, "big2", big1.id))
+    run_app(big2, 32)
+    withdraw_first(ann, big1)
+    expect findings(ann) == ["big1 workers=32, not 8: 5/1/0/0"]
+    expect decisions_of(ann, big2) == ["app workers accept 32 8 accepted"]
+
+    expect put_labels(ann, big1, "").status() == 204
+    expect ann.delete("/machines/{big1.id}").status() == 204
+    kill()
+    start([])
+    big3 = enrolled(enroll_like(ann, "big3", big2.id))
+    expect labels_of(ann, big2) == web_at_ams and labels_of(ann, big3) == web_at_ams
+    expect decisions_of(ann, big2) == ["app workers accept 32 8 accepted"]
+    expect decisions_of(ann, big3) == ["app workers accept 32 8 unknown"]
+  })
+}
+
+test "the original keeps its labels and decisions, whatever becomes of a clone" with scenarios {
+  with_server(() => {
+    ann = sign_up("ann")
+    (_, big1) = with_big1(ann)
+    paths = ["/machines/{big1.id}", "/decisions?machine={big1.id}"]
+    before = paths.map(path => ann.get(path).body)
+
+    clones = List.filled_by(3, _ => enrolled(enroll_like(ann, "clone", big1.id)))
+    withdraw_first(ann, clones[0])
+    expect put_labels(ann, clones[0], "site=nyc").status() == 204
+    run_app(clones[1], 16)
+    expect decide(ann, "adopt", clones[1], "16", "8", "workers", "app").status() == 201
+    expect ann.delete("/machines/{clones[2].id}").status() == 204
+    expect paths.map(path => ann.get(path).body) == before
+  })
+}
+
+test "a clone doesn't get the decisions that are made after it's enrolled" with scenarios {
+  with_server(() => {
+    ann = sign_up("ann")
+    (web, big1) = with_big1(ann)
+    for agent in web { run_app(agent, 8, 22) }
+    run_app(big1, 32, 2222)
+    run_app(web[0], 8, 22)
+    big2 = enrolled(enroll_like(ann, "big2", big1.id))
+    expect decide(ann, "accept", big1, "2222", "22", "port", "ssh").status() == 201
+    expect decisions_of(ann, big1).size == 2
+    expect decisions_of(ann, big2) == ["app workers accept 32 8 unknown"]
+  })
+}
+
+// Rule 1 in NOTES.md outranks the ticket here.
+test "a clone isn't corrected until the owner adopts its own finding" with scenarios {
+  with_server(() => {
+    ann = sign_up("ann")
+    web = surveyed(ann, "web", ["a=2 b=2 c=2", "a=1 b=1", "a=1 b=1", "a=1 b=1"])
+    expect decide(ann, "accept", web[0], "2", "1").status() == 201
+    expect decide(ann, "adopt", web[0], "2", "1", key: "b").status() == 201
+    expect decide(ann, "accept", web[0], "2", none, key: "c").status() == 201
+
+    clone = enrolled(enroll_like(ann, "clone", web[0].id))
+    clone.change_to("a=2 b=2 c=2")
+    expect decisions_of(ann, clone)
+      == ["sshd a accept 2 1 accepted", "sshd c accept 2 null accepted"]
+    expect clone.corrections() == [] and web[0].corrections() == ["b: 2 to 1"]
+    expect findings(ann) == ["clone b=2, not 1: 3/1/0/0"]
+
+    expect decide(ann, "adopt", clone, "2", "1", key: "b").status() == 201
+    expect clone.corrections() == ["b: 2 to 1"]
   })
 }
 
