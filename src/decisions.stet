@@ -11,7 +11,7 @@ import ./findings
 import ./fleet { Setting }
 import ./paging { Page, PageSize }
 import ./sections { Key, SectionName }
-import ./state { database, DecisionKey, State }
+import ./state { database, DecisionKey, most_decisions, State }
 
 pub fn add_routes(edit router: http.Router<Text>) {
   router.write("POST /decisions", decide)
@@ -118,12 +118,24 @@ fn save(edit state: State, edit tx: Tx, new: NewDecision) -> DecisionView {
 // Adoptions are left out, since the owner approved those corrections for the original alone.
 pub fn copy_acceptances(edit state: State, edit tx: Tx, original: Str, clone: Str) {
   viewer = access.writer_for(tx)
-  for (_, _, section, key) in state.decisions.all().under((tx.user_id, original)).keys() {
-    decision = viewer.decision(state, original, Setting { section, key })
-      else panic("the key was just listed")
-    if decision.choice is :adopt { continue }
+  var accepted = List<Setting>()
+  for row in state.decisions.all().under((tx.user_id, original)) {
+    (_, _, section, key) = row.key()
+    if viewer.open(row.value()).choice is :accept { accepted.push(Setting { section, key }) }
+  }
+
+  // `State.rules` would refuse these too, but only after they'd taken up to 430 MB.
+  if state.decisions.count_under(tx.user_id) + accepted.size > most_decisions {
+    fail error.conflict("A fleet can have at most 50,000 decisions.")
+  }
+
+  for setting in accepted {
+    decision = viewer.decision(state, original, setting) else panic("it was just listed")
     copied = Decision { ..decision, id: tx.new_id(), at: tx.now }
-    state.decisions.insert((tx.user_id, clone, section, key), Private(tx.user_id, copied))
+    state.decisions.insert(
+      (tx.user_id, clone, setting.section, setting.key),
+      Private(tx.user_id, copied),
+    )
   }
 }
 

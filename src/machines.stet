@@ -15,7 +15,12 @@ import ./paging { Page, Wanted }
 import ./state { database, Machine, MachineName, State }
 
 pub fn add_routes(edit router: http.Router<Text>) {
-  router.write("POST /machines", enroll)
+  // A clone's copies of 25,000 long decisions need more than a request usually gets.
+  router.with(
+    http.Options { cpu: 5s, memory: 1 << 30 },
+    group => group.write("POST /machines", enroll),
+  )
+
   router.read("GET /machines", list)
   router.read("GET /machines/:id", show)
   router.write("POST /machines/:id/key", replace_key)

@@ -20,7 +20,7 @@ import ./findings
 import ./groups
 import ./machines
 import ./privacy
-import ./state { database }
+import ./state { database, store_options }
 
 // A fleet's rows can only be read through the Viewers that access.stet makes.
 claim never uses private_rows.read_as except [
@@ -73,7 +73,7 @@ fn main() {
 
   // Check the settings first, since opening the data may upgrade it, and that can't be undone.
   http_config.validate(host)
-  with saved_state.Store = database.open(), settings.Given = settings.give(sign_up) {
+  with saved_state.Store = database.open(store_options), settings.Given = settings.give(sign_up) {
     // Up to four cores serve requests. They share what's provided above, and each has its own
     // copy of anything that's created inside this call.
     cores.each(config.core_count(port), _ => {

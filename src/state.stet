@@ -82,6 +82,12 @@ pub State is store.Tables
 
 pub const database = saved_state.Database<State>.new()
 
+pub const most_decisions = 50_000
+
+// A machine and its copied decisions are saved as one change, so that a refusal or a crash can't
+// leave some of them. The quota has room for 25,000 copies, which take up to 220 MB.
+pub const store_options = saved_state.Options { max_change_bytes: 256 << 20 }
+
 // Deletes a batch of a removed member's rows, and returns whether there may be more.
 pub fn State.remove_member(edit self, edit tx: Tx, _member_id: Str) -> Bool {
   // A new table won't compile until it's listed here.
@@ -169,7 +175,7 @@ pub State is saved_state.Stored {
 
     tx.guard_rule(
       "a fleet has at most 50,000 decisions",
-      decisions.count_under(tx.user_id) <= 50_000,
+      decisions.count_under(tx.user_id) <= most_decisions,
       message: "A fleet can have at most 50,000 decisions.",
     )
 

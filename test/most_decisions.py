@@ -52,6 +52,10 @@ def most_decisions():
     call(owner, "DELETE", "/decisions/" + ids[-1])
     adopt(owner, findings[50_000])
 
+    # Adoptions aren't copied, so a clone needs no room for them.
+    clone = call(owner, "POST", "/machines", {"name": "clone", "like": odd["id"]})
+    assert call(owner, "GET", "/decisions?machine=" + clone["id"])["items"] == []
+
     # The corrections come about 4 MB at a time, and the next follow when those have been applied.
     per_reply = 4_000_000 // (64 + 255 + 2200) + 1
     for first in [0, per_reply]:

@@ -1,0 +1,79 @@
+#!/usr/bin/env python3
+"""Enrolls clones at a fleet's quotas, and prints the slowest request to each route.
+
+The acceptances have the longest names and values, so their copies are the largest change there is.
+"""
+from client import call, digest, join, pages, run
+
+
+def report(agent, section, settings):
+    summary = {"packages": ["web"], "sections": {section: digest(settings)}}
+    call(agent["key"], "PUT", "/agent/summary", summary)
+    call(agent["key"], "PUT", "/agent/sections/" + section, {"settings": settings})
+
+
+def accept_longest(owner, odd, peers, numbers):
+    """Goes a section at a time, since the details for all of them wouldn't fit in the quota."""
+    for first in range(0, len(numbers), 400):
+        section = f"{numbers[first]:064}"
+        keys = [f"{number:0255}" for number in numbers[first : first + 400]]
+        value, common = [section.ljust(4096, fill) for fill in "vc"]
+        report(odd, section, dict.fromkeys(keys, value))
+        for peer in peers:
+            report(peer, section, dict.fromkeys(keys, common))
+        for key in keys:
+            finding = {"section": section, "key": key, "value": value, "common": common}
+            call(owner, "POST", "/decisions", {**finding, "machine": odd["id"], "choice": "accept"})
+
+
+def decisions(owner):
+    """By id, each one's machine and a hash of what a copy shares with it."""
+    shared = ["section", "key", "choice", "value", "common"]
+    return {
+        it["id"]: (it["machine"], hash(tuple(it[name] for name in shared)))
+        for it in pages(owner, "/decisions")
+    }
+
+
+def refuse(owner, original, quota):
+    before = list(pages(owner, "/machines")), decisions(owner)
+    refusal = call(owner, "POST", "/machines", {"name": "big2", "like": original["id"]}, [409])
+    assert refusal["message"] == f"A fleet can have at most {quota}."
+    assert (list(pages(owner, "/machines")), decisions(owner)) == before
+
+
+def most_copies():
+    owner = join("ann")
+    big1, *peers = [call(owner, "POST", "/machines", {"name": name}) for name in ["big1", "a", "b"]]
+    accept_longest(owner, big1, peers, range(25_001))
+    refuse(owner, big1, "50,000 decisions")
+
+    call(owner, "DELETE", "/decisions/" + call(owner, "GET", "/decisions")["items"][0]["id"])
+    originals = decisions(owner)
+    big2 = call(owner, "POST", "/machines", {"name": "big2", "like": big1["id"]}, [201])
+    both = decisions(owner)
+    assert len(both) == 50_000 and originals.items() <= both.items()
+    assert [it for id, it in both.items() if id not in originals] == [
+        (big2["id"], shared) for _, shared in originals.values()
+    ]
+
+    # A machine with nothing to copy still fits.
+    call(owner, "POST", "/machines", {"name": "c", "like": peers[0]["id"]}, [201])
+
+    # Copies that would be too large to save are over the quota, and get its answer.
+    call(owner, "DELETE", "/machines/" + big2["id"])
+    accept_longest(owner, big1, peers, range(25_001, 33_000))
+    refuse(owner, big1, "50,000 decisions")
+
+
+def most_machines():
+    owner = join("bob")
+    big1, *peers = [call(owner, "POST", "/machines", {"name": name}) for name in ["big1", "a", "b"]]
+    accept_longest(owner, big1, peers, range(1))
+    for i in range(3, 2000):
+        call(owner, "POST", "/machines", {"name": f"clone{i}", "like": big1["id"]}, [201])
+    refuse(owner, big1, "2,000 machines")
+    assert len(decisions(owner)) == 1998
+
+
+run(most_copies, most_machines)
