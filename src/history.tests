@@ -1,10 +1,9 @@
 // Plays a generated history on the server and on the model, and compares them after each step.
 import json
 import server/scenarios { Reply, TestClient, day, kill, start, wait }
-import ./clients { Agent, decide, enroll, log_in, put_labels, sign_up }
+import ./clients { Agent, decide, enroll, enroll_like, enrolled, log_in, put_labels, sign_up }
 import ./model {
-  Key, Kit, Label, Labels, Level, Model, Oddity, Place, Rule, Rules, Section, Setup, Summary,
-  Verdict,
+  Key, Kit, Labels, Level, Model, Oddity, Place, Rule, Rules, Section, Setup, Summary, Verdict,
 }
 
 // Picks one of the machines, findings or decisions that there are at that point.
@@ -17,7 +16,8 @@ pub type Action =
   | change(Pick, Section, Key, Level?)  // This sends the details too.
   | send(Pick, Section, Setup?)         // With none, it sends those that it last reported.
   | install(Pick, Kit)
-  | enroll(Kit?)  // It copies the first machine's sections.
+  | enroll(Kit?)                      // It copies the first machine's sections.
+  | enroll_like(Pick, Labels?, Bool)  // If true, it then reports what the original did.
   | remove(Pick)
   | label(Pick, Labels)
   | put_rules(Rules)
@@ -65,6 +65,15 @@ fn World.act(edit self, action: Action) {
     :send(pick, section, setup) => @send(@machine(pick), section, setup)
     :install(pick, kit) => @report(@machine(pick), @summary_of(@machine(pick)), kit)
     :enroll(kit) => @enroll(@summary_of(@machine(0)), kit)
+    :enroll_like(pick, labels, reports) => {
+      // Those with decisions are the likeliest.
+      choices = @expected.verdicts.map(it => it.oddity.place.machine) + @expected.machines.keys()
+      original = choices[pick % choices.size]
+      clone = @enroll_like(original, labels)
+      if reports {
+        @report(clone, @summary_of(original), @expected.machines[original].kit)
+      }
+    }
     :remove(pick) => if @expected.machines.size > 1 {
       machine = @machine(pick)
       expect @owner.delete("/machines/{@agents[machine].id}").status() == 204
@@ -119,9 +128,22 @@ fn World.enroll(edit self, summary: Summary, kit: Kit?) {
   @report(machine, summary, kit)
 }
 
+fn World.enroll_like(edit self, original: Int, labels: Labels?) -> Int {
+  machine = @agents.size
+  agent = enrolled(enroll_like(@owner, "m{machine}", @agents[original].id, labels?.text()))
+  copies = @owner.get("/decisions?machine={agent.id}")
+  ids = rows(copies, "items", "id")
+  settings = rows(copies, "items", "section key")
+  @agents.push(agent)
+  @expected.enroll_like(machine, original, labels, place => {
+    ids[settings.find("{place.section.name} {place.key.name}") else panic("a copy is missing")]
+  })
+
+  machine
+}
+
 fn World.label(edit self, machine: Int, labels: Labels) {
-  pairs = Label.all.filter_map(label => labels.value(label).map(it => "{label.name}={it}"))
-  expect put_labels(@owner, @agents[machine], pairs.join(" ")).status() == 204
+  expect put_labels(@owner, @agents[machine], labels.text()).status() == 204
   @expected.machines[machine].labels = labels
 }
 
@@ -258,7 +280,7 @@ fn World.compare_decisions(self) {
   })
 
   fields = "id machine section key value common choice status"
-  expect rows(@owner.get("/decisions"), "items", fields).sorted() == decisions.sorted()
+  expect rows(@owner.get("/decisions?limit=200"), "items", fields).sorted() == decisions.sorted()
 }
 
 fn as_json(sections: [Section]) -> Text { json.encode(sections.map(it => copy it.name)) }

@@ -6,7 +6,7 @@ import server/access_test { Customer }
 import server/request_search
 import server/scenarios {
   Reply, TestClient, anonymous, as_user, checkpoint, count_writes_containing, day, kill,
-  run_command, send_sigterm, start, stored_rows, wait,
+  run_command, send_sigterm, set_disk_fault, start, stored_rows, wait,
 }
 import server/two_worlds
 import ./clients {
@@ -1059,6 +1059,60 @@ test "a bad `like` enrolls nothing" with scenarios {
   })
 }
 
+// Returns the machine that has two acceptances and a label.
+fn twice_accepted(owner: TestClient) -> Agent {
+  odd = surveyed(owner, "web", ["a=2 b=2", "a=1 b=1", "a=1 b=1"])[0]
+  expect put_labels(owner, odd, "site=ams").status() == 204
+  for key in ["a", "b"] {
+    expect decide(owner, "accept", odd, "2", "1", key).status() == 201
+  }
+
+  odd
+}
+
+test "clones that are enrolled as the original is removed get all of its decisions, or 404"
+    with scenarios {
+  with_server(() => {
+    ann = sign_up("ann")
+    odd = twice_accepted(ann)
+    replies = simulate(only: [], () => tasks.map_index(3, i => {
+      if i == 1 { ann.delete("/machines/{odd.id}") } else { enroll_like(ann, "clone", odd.id) }
+    }))
+
+    expect replies[1].status() == 204
+    clones = [replies[0], replies[2]].filter(reply => reply.status() != 404).map(enrolled)
+    for clone in clones {
+      expect labels_of(ann, clone) == `{"site":"ams"}` and decisions_of(ann, clone).size == 2
+    }
+
+    expect stored_rows("machines").size == 2 + clones.size
+    expect stored_rows("decisions").size == 2 * clones.size
+  })
+}
+
+test "whatever fails, a clone is saved with all of its decisions or not at all" with scenarios {
+  with_server(() => {
+    ann = sign_up("ann")
+    odd = twice_accepted(ann)
+    reply = simulate(() => enroll_like(ann.with_header("idempotency-key", "k"), "clone", odd.id))
+    clones = ann.get("/machines").int_at("items.size") - 3
+    expect clones <= 1 and ann.get("/decisions").int_at("items.size") == 2 + 2 * clones
+    if reply.end is :status(201) { expect clones == 1 }
+  })
+}
+
+test "a clone that's refused by a full disk leaves nothing behind" with scenarios {
+  with_server(() => {
+    ann = sign_up("ann")
+    odd = twice_accepted(ann)
+    before = (ann.get("/machines").body, ann.get("/decisions").body)
+    set_disk_fault(:full)
+    expect enroll_like(ann, "clone", odd.id).status() == 507
+    set_disk_fault(:ok)
+    expect (ann.get("/machines").body, ann.get("/decisions").body) == before
+  })
+}
+
 // ## Against a plain model
 
 test "the server agrees with a plain model" (rules: model.Rules?, actions: history.Actions)
@@ -1180,6 +1234,9 @@ fn set_up_customer(name: Str) -> Customer {
   expect put_labels(owner, agent, "site={name}-site").status() == 204
   set_rules(owner, "\{\"default\":null,\"sections\":\{\"cron\":[\"{name}-rack\"]}}")
   _ = decide(owner, "adopt", agent, "{name}-4", "{name}-2")
+  accepted = decide(owner, "accept", agent, "1", "0", key: "b").text_at("id")
+  expect enroll_like(owner, "{name}-clone", agent.id).status() == 201
+  expect owner.delete("/decisions/{accepted}").status() == 204
 
   // The request search can only save these two by replaying them, so each is left undone. Their
   // values don't have the name, which a replay may swap without changing the digest.
@@ -1231,7 +1288,16 @@ fn twin_fleet(owner: TestClient) -> List<Agent> {
   web + summarized(owner, "web", ["a=3"])
 }
 
-type Secret = details | summary | packages | labels | rules | adoption | withdrawal | removal
+type Secret =
+  | details
+  | summary
+  | packages
+  | labels
+  | rules
+  | adoption
+  | withdrawal
+  | removal
+  | clone
 
 test "no other owner or agent can tell what happens in Ann's fleet, even with the same digests"
     with scenarios {
@@ -1253,6 +1319,10 @@ test "no other owner or agent can tell what happens in Ann's fleet, even with th
       :adoption => decide(ann, "adopt", anns[0], "2", "1")
       :withdrawal => ann.delete("/decisions/{earlier}")
       :removal => ann.delete("/machines/{anns[6].id}")
+      :clone => {
+        _ = decide(ann, "accept", anns[0], "2", "1")
+        enroll_like(ann, "clone", anns[0].id)
+      }
     })
 
     expect bos.all(agent => agent.corrections() == [])
@@ -1262,6 +1332,7 @@ test "no other owner or agent can tell what happens in Ann's fleet, even with th
     expect decide(bo, "adopt", anns[0], "2", "1").status() == 404
     expect decide(bo, "adopt", bos[0], "2", "1").status() == 201
     expect bos[6].send("sshd", "a=3").status() == 204
+    expect enroll_like(bo, "clone", anns[6].id).status() == 404
     expect put_labels(bo, anns[6], "site=ams").status() == 404
     expect put_labels(bos[6].client, anns[6], "site=ams").status() == 401
     expect put_labels(bo, bos[6], "site=ams").status() == 204

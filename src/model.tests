@@ -49,6 +49,10 @@ pub fn Labels.value(self, label: Label) -> Bool? {
   if label is :role { @role } else { @site }
 }
 
+pub fn Labels.text(self) -> Text {
+  Label.all.filter_map(label => @value(label).map(it => "{label.name}={it}")).join(" ")
+}
+
 // A peer rule's list, which is null for `packages`.
 pub type Rule = packages | everyone | role | site | role_and_site
 
@@ -90,13 +94,28 @@ pub data Model {
   rules: Rules = Rules { default: :packages, cron: none, sshd: none },
 }
 
-// ## Reports
+// ## Machines and their reports
 
 pub fn Model.report(edit self, machine: Int, summary: Summary, kit: Kit?) {
   @machines[machine].summary = summary
   @machines[machine].reported_on = @today
   @forget_unused_details()
   if kit is some(listed) and @machines[machine].kit != listed { @regroup(machine, listed) }
+}
+
+// `id_for` gives the id of the new machine's decision at a place.
+pub fn Model.enroll_like(
+  edit self,
+  machine: Int,
+  original: Int,
+  labels: Labels?,
+  id_for: fn(Place) -> Text,
+) {
+  @machines[machine] = Machine { labels: labels else @machines[original].labels }
+  for it in @verdicts.filter(it => it.oddity.place.machine == original and not it.is_adopted) {
+    place = Place { ..it.oddity.place, machine }
+    @verdicts.push(Verdict { ..it, id: id_for(place), oddity: Oddity { ..it.oddity, place } })
+  }
 }
 
 pub fn Model.remove(edit self, machine: Int) {
