@@ -76,7 +76,9 @@ pub spec fn only_owner_sets_peers(
 }
 
 // A change that saves peer rules, or labels for `labeled`, leaves every decision as it was, and
-// every reading too. Those are all that a status or a correction goes by.
+// every reading too. Those are all that a status or a correction goes by. But a machine that's
+// being enrolled with its first labels may be given acceptances, as `decision_answers_finding`
+// says.
 pub spec fn peers_change_no_decision(
   before: State,
   after: State,
@@ -91,13 +93,21 @@ pub spec fn peers_change_no_decision(
   changes_peers = (rules is not none and not identical(rules, viewer.stored_peer_rules(before)))
     or (labels is not none
       and not identical(labels, viewer.stored_machine(before, labeled)?.labels))
+  is_enrolled_with_it = id == labeled
+    and identical(rules, viewer.stored_peer_rules(before))
+    and viewer.stored_decision(before, id, setting) is none
+    and is_copied_acceptance(before, after, viewer, id, setting, now)
+  keeps_decision =
+    viewer.stored_decision(after, id, setting) == viewer.stored_decision(before, id, setting)
   not changes_peers
-    or (viewer.stored_decision(after, id, setting) == viewer.stored_decision(before, id, setting)
+    or ((keeps_decision or is_enrolled_with_it)
       and viewer.stored_reading(after, id, setting, now)
         == viewer.stored_reading(before, id, setting, now))
 }
 
-// A decision is only saved for a finding that stands at that moment, with the same two values.
+// A decision is only saved for a finding that stands at that moment, with the same two values, or
+// as a new machine's copy of an acceptance. So an adoption always answers its own machine's
+// finding.
 pub spec fn decision_answers_finding(
   before: State,
   after: State,
@@ -107,6 +117,7 @@ pub spec fn decision_answers_finding(
   now: Moment,
 ) -> Bool {
   decision = viewer.stored_decision(after, id, setting) else return true
+  if is_copied_acceptance(before, after, viewer, id, setting, now) { return true }
   decision == viewer.stored_decision(before, id, setting) or any found: Finding {
     found.machine == id
       and found.setting() == setting
@@ -114,4 +125,22 @@ pub spec fn decision_answers_finding(
       and found.common == decision.common
       and viewer.stands(before, found, now)
   }
+}
+
+// The change enrolls this machine, with an acceptance that its fleet already had for that setting.
+spec fn is_copied_acceptance(
+  before: State,
+  after: State,
+  viewer: Viewer,
+  id: Str,
+  setting: Setting,
+  now: Moment,
+) -> Bool {
+  copied = viewer.stored_decision(after, id, setting) else return false
+  viewer.stored_machine(before, id) is none
+    and viewer.stored_machine(after, id) is not none
+    and copied.choice is :accept
+    and any original: Text {
+      copied.is_copy_of(viewer.stored_decision(before, original, setting), now)
+    }
 }

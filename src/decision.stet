@@ -6,6 +6,14 @@ pub type Choice = accept | adopt
 // `value` and `common` are what the finding showed when the owner chose.
 pub data Decision { id: Text, choice: Choice, value: Text?, common: Text?, at: Moment }
 
+pub spec fn Decision.is_copy_of(self, original: Decision?, now: Moment) -> Bool {
+  original is some(it)
+    and @choice == it.choice
+    and @value == it.value
+    and @common == it.common
+    and @at == now
+}
+
 // Whether this answers a finding, which is then not shown. An accepted value stays accepted when
 // the peers move on, but an adoption only answers for the value that was adopted.
 pub fn Decision.settles(self, value: Text?, common: Text?) -> Bool {

@@ -117,25 +117,69 @@ fn save(edit state: State, edit tx: Tx, new: NewDecision) -> DecisionView {
 
 // Adoptions are left out, since the owner approved those corrections for the original alone.
 pub fn copy_acceptances(edit state: State, edit tx: Tx, original: Str, clone: Str) {
-  viewer = access.writer_for(tx)
-  var accepted = List<Setting>()
-  for row in state.decisions.all().under((tx.user_id, original)) {
-    (_, _, section, key) = row.key()
-    if viewer.open(row.value()).choice is :accept { accepted.push(Setting { section, key }) }
+  proved require original != clone
+  claim only_adds_for(old state, state, tx.user_id, clone)
+  claim if succeeds {
+    every viewer: Viewer, setting: Setting {
+      if viewer.owner() == tx.user_id {
+        viewer.has_copy(old state, state, original, clone, setting, tx.now)
+      }
+    }
   }
+
+  viewer = access.writer_for(tx)
+  accepted = accepted_settings(state, viewer, original)
 
   // `State.rules` would refuse these too, but only after they'd taken up to 430 MB.
   if state.decisions.count_under(tx.user_id) + accepted.size > most_decisions {
     fail error.conflict("A fleet can have at most 50,000 decisions.")
   }
 
-  for setting in accepted {
+  for done, setting in accepted {
+    invariant only_adds_for(old state, state, tx.user_id, clone)
+    invariant every it: Setting {
+      if accepted[..done].has(it) {
+        viewer.has_copy(old state, state, original, clone, it, tx.now)
+      } else {
+        viewer.stored_decision(state, clone, it) == viewer.stored_decision(old state, clone, it)
+      }
+    }
+
     decision = viewer.decision(state, original, setting) else panic("it was just listed")
     copied = Decision { ..decision, id: tx.new_id(), at: tx.now }
-    state.decisions.insert(
-      (tx.user_id, clone, setting.section, setting.key),
-      Private(tx.user_id, copied),
-    )
+    key: DecisionKey = (tx.user_id, clone, setting.section, setting.key)
+    state.decisions.insert(key, Private(tx.user_id, copied))
+  }
+}
+
+fn accepted_settings(state: State, viewer: Viewer, id: Str) -> List<Setting> {
+  claim every it: Setting {
+    result.has(it) == (viewer.stored_decision(state, id, it)?.choice == :accept)
+  }
+
+  var accepted = List<Setting>()
+  for row in state.decisions.all().under((viewer.owner(), id)) {
+    invariant every it: Setting {
+      accepted.has(it)
+        == (viewer.stored_decision(state, id, it)?.choice == :accept
+          and not _rest.rows_left().has((viewer.owner(), id, it.section, it.key)))
+    }
+
+    (_, _, section, key) = row.key()
+    if viewer.open(row.value()).choice is :accept { accepted.push(Setting { section, key }) }
+  }
+
+  accepted
+}
+
+// No decision is changed or removed, and the only new ones are this owner's, about this machine.
+pub spec fn only_adds_for(before: State, after: State, owner: Str, id: Str) -> Bool {
+  every key: DecisionKey {
+    identical(after.decisions.row(key), before.decisions.row(key))
+      or (key.0 == owner
+        and key.1 == id
+        and before.decisions.row(key) is none
+        and after.decisions.row(key)?.owner == owner)
   }
 }
 

@@ -10,6 +10,7 @@ import server/verbs { Verbs }
 import ./access { Viewer }
 import ./decisions
 import ./details { Inquiry }
+import ./fleet { Setting }
 import ./labels { Labels }
 import ./paging { Page, Wanted }
 import ./state { database, Machine, MachineName, State }
@@ -68,6 +69,43 @@ fn enroll(caller: SignedIn<Text>, request: Request, new: NewMachine) -> Response
 }
 
 fn add(edit state: State, edit tx: Tx, new: NewMachine, key_hash: Str) -> MachineView {
+  // It has the labels that were sent, or else the original's, and nothing that was reported.
+  claim if succeeds {
+    every viewer: Viewer {
+      if viewer.owner() == tx.user_id {
+        viewer.stored_machine(state, result.id) is some(added)
+          and added.summary is none
+          and match (new.labels, new.like) {
+            (some(own), _) => identical(added.labels, Frozen.of(own))
+            (none, some(original)) =>
+              identical(some(added.labels), viewer.stored_machine(old state, original)?.labels)
+            (none, none) => added.labels.is_empty()
+          }
+      }
+    }
+  }
+
+  // It gets each of the original's acceptances, and no other decision.
+  claim if succeeds and new.like is some(original) {
+    every viewer: Viewer, setting: Setting {
+      if viewer.owner() == tx.user_id {
+        viewer.has_copy(old state, state, original, result.id, setting, tx.now)
+      }
+    }
+  }
+
+  // Every other machine stays as it was, and so do its decisions.
+  claim if succeeds {
+    (old state).machines.row((tx.user_id, result.id)) is none
+      and state.machines.differs_only_at(old state.machines, (tx.user_id, result.id))
+      and identical(state, State {
+        ..old state,
+        machines: state.machines,
+        decisions: state.decisions,
+      })
+      and decisions.only_adds_for(old state, state, tx.user_id, result.id)
+  }
+
   var machine = Machine { name: new.name, key_hash }
   if new.like is some(original) {
     machine.labels = access.writer_for(tx).machine(state, original).labels

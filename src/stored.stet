@@ -47,6 +47,26 @@ pub spec fn Viewer.stored_decision(self, state: State, id: Str, setting: Setting
   state.decisions.row((@reader.owner, id, setting.section, setting.key))?.read(@reader)
 }
 
+// If the original had an acceptance for this setting, the clone now has a copy. If not, it was
+// given no decision about it.
+pub spec fn Viewer.has_copy(
+  self,
+  before: State,
+  after: State,
+  original: Str,
+  clone: Str,
+  setting: Setting,
+  now: Moment,
+) -> Bool {
+  (theirs, own) =
+    (@stored_decision(before, original, setting), @stored_decision(after, clone, setting))
+  if theirs is some(it) and it.choice is :accept {
+    own is some(copied) and copied.is_copy_of(theirs, now)
+  } else {
+    own == @stored_decision(before, clone, setting)
+  }
+}
+
 pub spec fn Viewer.stored_peer_rules(self, state: State) -> Frozen<PeerRules>? {
   state.peer_rules.row(@reader.owner)?.read(@reader)
 }
