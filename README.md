@@ -104,7 +104,7 @@ three of its own group report it. It's never sent labels or peer rules, and can'
 |-|-|
 | `POST /join`, `POST /login` | Take `{name, password}`, and return the bearer `token`. Joining may need the code |
 | `POST /logout`, `DELETE /me` | End the session, or delete the account and its fleet |
-| `POST /machines` | Enrolls `{name}`, with any `labels`, and shows its agent's `key` once |
+| `POST /machines` | Enrolls `{name}`, with any `labels` and `like`, and shows its agent's `key` once |
 | `GET /machines`, `GET /machines/:id` | Each one's `labels`, when it last reported, which sections, and those that are `awaited` or `uncompared` |
 | `PUT /machines/:id/labels` | Replaces all of its labels with `{labels}` |
 | `POST /machines/:id/key`, `DELETE /machines/:id` | Replace its key, or remove it and its decisions |
@@ -142,6 +142,28 @@ A machine's `uncompared` names its known sections for which it has no group, or 
 three of its group report, itself included. **It can have no findings in those,** so look there for
 a mistyped label. Three machines with the same mistake are compared with each other, and a rule for
 a mistyped section does nothing. `GET /groups?section=NAME` shows both.
+
+### Enrolling a clone
+
+`POST /machines` with `{"name": "big2", "like": "machine-…"}` enrolls a machine like another of yours.
+These carry over, as they are at that moment:
+
+- **Its labels.** If you also send `labels`, even `{}`, the new machine has just those.
+- **Its acceptances,** whatever their status. Each copy has the same section, key, value and common,
+  its own id, and the time of the enrollment as its `decided_at`. It counts toward the fleet's
+  50,000, and its status is `unknown` until the new machine's own details are known.
+
+These don't:
+
+- **Its adoptions.** A correction needs your approval on the machine that it changes. If the clone
+  has the odd value too, adopt the finding that it gets.
+- **Its key, and what its agent reported.** Until its own agent reports, the new machine has no known
+  sections and no package group.
+
+From then on the two are separate, so relabeling, deciding about or removing one never touches the
+other's labels or decisions. A `like` that isn't one of your machines gets 404, and one that's null
+or isn't a string gets 400. If the machine or its copies would pass a quota, it gets 409. A refused
+enrollment saves nothing.
 
 ### While details are awaited
 
@@ -220,6 +242,8 @@ and 64 bytes more.
   sections.
 - Decisions are limited by number and not by size, so the longest can take over 400 MB. Removing a
   machine that has all 50,000 holds up other writes for about a second.
+- So does enrolling a clone with 25,000 of the longest acceptances. The server then takes about
+  800 MB, and needs a memory limit of over 1 GB. With less, that enrollment is refused.
 
 ## What's proved
 
@@ -230,7 +254,8 @@ The numbers are those of the rules in NOTES.md.
   own current digest show the old one. Every such correction is there, unless the reply has reached
   4 MB. Details are only ever saved under their own digest.
 - **Decisions (1).** No route lets anyone but the fleet's owner save or remove a decision, or saves
-  one unless a finding with the same machine, setting and values stood at that moment.
+  one unless a finding with the same machine, setting and values stood at that moment. The one
+  exception is that a machine being enrolled may get a copy of an acceptance, but never an adoption.
   `POST /decisions` saves the choice and the values that the owner sent. It replaces any earlier
   decision about that machine and setting, and leaves the rest alone.
 - **Counts (2).** Each finding that's listed is counted over one of its section's groups. That has
@@ -262,7 +287,13 @@ The numbers are those of the rules in NOTES.md.
 - **Labels and peer rules (10).** No route lets anyone but the fleet's owner change them. Where
   they decide a machine's group, nobody else's change moves it.
 - **Decisions outlast them (11).** A change that saves labels or peer rules leaves every decision as
-  it was, and every machine's known values too, which are all that its corrections go by.
+  it was, and every machine's known values too, which are all that its corrections go by. The one
+  exception is the acceptances that a machine gets as it's enrolled.
+- **Clones (13).** A machine that's enrolled like another has no summary, and the labels that were
+  sent, or else the original's. It's given a copy of each of the original's acceptances, with the
+  same values and the time of the enrollment, and no other decision. The original and every other
+  machine stay as they were, with their decisions. That the two stay separate afterwards is only
+  tested.
 
 The proofs trust the store and sign-in. They start from a request that has been read, and stop
 before the reply is written as JSON. They say nothing of how long a reply takes, or that a request
@@ -288,11 +319,12 @@ so a wrong proposal would fail the request.
 - That valid requests are accepted, that a withdrawal removes its decision, that no other route
   saves a decision or loses one, and that an agent's key opens only its own routes.
 - That acknowledged decisions survive crashes and disk faults (6).
+- Which enrollments are refused, and that a refusal or a crash leaves no part of one behind (14).
 - That no count, order or refusal gives away another fleet's machines, labels, peer rules,
   summaries, details or decisions, even where the fleets share digests, and that none of an agent's
   routes shows a peer's decisions, or a value that wasn't adopted for its own machine. These tests
   play a scene in two worlds, and compare what outsiders are sent.
 
-The server is compared with a plain model on generated histories, in which machines come, go, change
-their packages and fall silent, and the owner changes labels and peer rules. The scripts in test/
-run it at its limits of machines, groups, peer rules, details and decisions.
+The server is compared with a plain model on generated histories, in which machines come, go, are
+cloned, change their packages and fall silent, and the owner changes labels and peer rules. The
+scripts in test/ run it at its limits of machines, groups, peer rules, details, decisions and copies.

@@ -59,6 +59,8 @@ data NewMachine { name: MachineName, labels: Labels? = none, like: Text? = none 
 NewMachine is Json { null_is_none = false }
 
 fn enroll(caller: SignedIn<Text>, request: Request, new: NewMachine) -> Response {
+  claim before add(_, _, asked, _) { identical(asked, new) }
+
   key = auth.new_token()
   key_hash = codec.hex(key.hash)
   response = database.write(request, caller, (state, tx) => {
