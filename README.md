@@ -249,55 +249,57 @@ and 64 bytes more.
 
 The numbers are those of the rules in NOTES.md.
 
-- **Corrections (1).** An agent's work has a correction only if the owner's stored adoption for that
-  machine and setting has the same two values, and the details that are stored under the machine's
-  own current digest show the old one. Every such correction is there, unless the reply has reached
-  4 MB. Details are only ever saved under their own digest.
-- **Decisions (1).** No route lets anyone but the fleet's owner save or remove a decision, or saves
-  one unless a finding with the same machine, setting and values stood at that moment. The one
-  exception is that a machine being enrolled may get a copy of an acceptance, but never an adoption.
+- **Corrections (1).** An agent is sent a correction only if the owner adopted that very change for
+  its machine, and the machine's current details show the old value. It's sent every such
+  correction, unless the reply has reached 4 MB. Details are only saved under their own digest.
+- **Decisions (1).** Only a fleet's owner can save or remove a decision. One is only saved for a
+  finding that stands at that moment, with the same machine, setting and values. The one exception
+  is that a new machine may get a copy of an acceptance, but never of an adoption.
   `POST /decisions` saves the choice and the values that the owner sent. It replaces any earlier
   decision about that machine and setting, and leaves the rest alone.
-- **Counts (2).** Each finding that's listed is counted over one of its section's groups. That has
-  every machine that the stored labels, peer rules and package groups put in it, once, and no
-  others, and none of them is in a second. Under one list, two machines' labels give the same id
-  only if the values are the same. That no package group has such an id rests on the store's ids
-  being hex. The finding's four counts are exactly those of the machine's peers, going by each one's
-  stored summary and details.
-- **Unknown sections (3).** A section that's missing from the latest summary, or is a week old, is
-  unknown. An unknown machine gets no finding or correction, and counts for neither side of a
-  peer's finding. That it never hides a peer's finding is only tested.
-- **Common values (4).** No finding is listed or decided for a setting that's naturally unique, as
-  defined above. That doesn't cover a hostname that most machines share. The common value of a
-  finding has at least two machines, and a strict majority of those that reported.
-- **Who changes what (5).** No route lets anyone outside a fleet change its rows. A machine's
-  summary and packages only come from its own agent, which can't change its name or key.
-- **Who sees what (5).** Rows are only opened as their owner, or for one of the fleet's machines. An
-  agent's work has nothing but its corrections and the names of its own sections. Details that
-  aren't under one of its own digests in its own fleet make no difference to that reply, or to a
-  refusal. The fleet's other summaries do, as NOTES.md explains.
-- **What's awaited (7).** The number on a page of findings is the total of the sections that would
-  be in the work of each of the owner's agents at that moment. Which those are is only tested.
-- **Shares (8).** No route adds details unless they're in the latest summary of the machine that
-  sends them, and that summary's stored details then take at most 16,000,000 bytes. That an upload
-  within the share is accepted is only tested.
-- **Sign-up (9).** If `POST /join` is given a join code to check, it signs nobody up unless the
-  `Join-Code` header has the same SHA-256. No other code uses the library's sign-up by password.
-  That it's given the one in `JOIN_CODE`, and that this isn't logged or saved, is only tested.
-- **Labels and peer rules (10).** No route lets anyone but the fleet's owner change them. Where
-  they decide a machine's group, nobody else's change moves it.
-- **Decisions outlast them (11).** A change that saves labels or peer rules leaves every decision as
-  it was, and every machine's known values too, which are all that its corrections go by. The one
-  exception is the acceptances that a machine gets as it's enrolled.
-- **Clones (13).** A machine that's enrolled like another has no summary, and the labels that were
-  sent, or else the original's. It's given a copy of each of the original's acceptances, with the
-  same values and the time of the enrollment, and no other decision. The original and every other
-  machine stay as they were, with their decisions. That the two stay separate afterwards is only
-  tested.
+- **Counts (2).** A listed finding's four counts are exact. They count each other machine in its
+  group for that section once, and nobody else. A machine has at most one group for a section, which
+  is the one that its labels, the peer rules and its package group give it. Different label values
+  never make the same group. Which machines belong in a package group is only tested.
+- **Unknown sections (3).** A section is unknown if it's missing from the machine's latest summary,
+  or that summary is a week old. The machine then gets no finding or correction in that section, and
+  counts for neither side of a peer's finding.
+- **Common values (4).** A finding's common value is held by at least two machines, and by more than
+  half of those in its group that reported the section. No finding is listed or decided for a
+  setting that's naturally unique, going by the details that have arrived so far. That doesn't cover
+  a hostname that most machines share, or stop a correction that was adopted earlier.
+- **Who changes what (5).** Nobody outside a fleet can change its data. A machine's summary and
+  packages only come from its own agent, which can't change its name or key. One agent's packages
+  can still move other machines to another package group.
+- **Who sees what (5).** A fleet's data is only read for its owner or one of its agents. An agent's
+  work has nothing but its corrections and the names of its own sections. The reply to
+  `GET /agent/work`, even an error, doesn't depend on any details but those for its own sections.
+  It does depend on the fleet's other summaries, and an upload can be refused because others have
+  filled the quota. "For agents" above says what an agent can learn.
+- **What's awaited (7).** The number on a page of findings is the total of the sections that the
+  owner's agents would be asked for at that moment. Which those are is only tested.
+- **Shares (8).** New details are only saved if they're in their sender's latest summary, and leave
+  that summary's stored details at 16,000,000 bytes or less.
+- **Sign-up (9).** When `POST /join` has a join code to check, it signs nobody up without that code
+  in the `Join-Code` header, and there's no other way to sign up with a password. That the code
+  comes from `JOIN_CODE`, and isn't logged or saved, is only tested.
+- **Labels and peer rules (10).** Only a fleet's owner can change them. Where they decide a
+  machine's group, nobody else can move it.
+- **Decisions outlast them (11).** Changing labels or peer rules leaves every decision as it was,
+  and every machine's known values too, so the corrections stay the same.
+- **Clones (13).** A machine that's enrolled like another starts with no summary, and with the labels
+  that were sent, or else the original's. It gets a copy of each of the original's acceptances, with
+  the same values and the time of the enrollment, and no other decision. The original and every
+  other machine stay as they were, with their decisions. That the two stay separate afterwards is
+  only tested.
 
-The proofs trust the store and sign-in. They start from a request that has been read, and stop
-before the reply is written as JSON. They say nothing of how long a reply takes, or that a request
-is answered at all. Those about what's saved cover each change, and not rows that are already there.
+These limits apply to all of the proofs.
+
+- They show that each listed finding is true, and not that every oddity is listed.
+- They trust the store, and that sign-in has named the right owner or machine.
+- They start from a request that has been read, and stop before the reply is written as JSON. They
+  don't say that a valid request is accepted, or how long it takes.
+- Those about what's saved cover each change, and not data that's already there.
 
 ## What's checked as it runs
 
@@ -310,14 +312,18 @@ so a wrong proposal would fail the request.
 - Saving the digests and packages that an agent sent, forming the package groups, which details are
   asked for and deleted, and that a digest is the SHA-256 described above.
 - Saving the labels and peer rules that an owner sent, with each list sorted, and refusing bad ones.
-- That no finding is left out, shown twice or shown once it's settled, the machine's name in a
-  finding, the ranking, its pages and `?machine=`, the lists of unique settings, groups and
-  machines, and the decisions' statuses.
+- That no finding is left out, as it might be for a peer whose section is unknown, and that none is
+  shown twice or once it's settled.
+- The machine's name in a finding, the ranking, its pages and `?machine=`, the lists of unique
+  settings, groups and machines, and the decisions' statuses.
 - That the details that are asked for give the same findings and unique settings as all of them.
 - That each machine's own `awaited` is what its agent is asked for, and its `uncompared` (12).
 - That a page's memory doesn't grow with the number of findings.
-- That valid requests are accepted, that a withdrawal removes its decision, that no other route
-  saves a decision or loses one, and that an agent's key opens only its own routes.
+- That valid requests are accepted, including an upload that's within its machine's share.
+- That a withdrawal removes its decision, that only `POST /decisions` and enrolling a clone save
+  one, and that no route loses one.
+- That an agent's key signs in as its own machine, opens only the agents' routes, and stops working
+  once it's replaced or its machine or account is removed.
 - That acknowledged decisions survive crashes and disk faults (6).
 - Which enrollments are refused, and that a refusal or a crash leaves no part of one behind (14).
 - That no count, order or refusal gives away another fleet's machines, labels, peer rules,
