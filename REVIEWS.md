@@ -58,3 +58,59 @@ The owner has already settled these as built, or README.md gives them as limits.
 - Two agents that work together filled the fleet's 128 MB of details.
 - An agent with 600 long corrections is sent the same first 488 until it applies them.
 - With 666 groups that dispute 64 full sections, `GET /findings` gets 504.
+
+## 2027-01-07, at a34cf22
+
+**No bug found.** This review looked where the one above didn't, and its gaps are further ones for
+the owner to decide.
+
+### What I tried
+Time was simulated, in tests that I didn't commit. The rest was on the built server.
+
+- Two minutes either side of a week's silence, an agent that comes back, a power loss, and the clock
+  set an hour back and 400 days ahead.
+- Writes and syncs that fail, once or for good, with an I/O error or a full disk, and then a kill.
+  No acknowledged adoption or withdrawal was lost, and no refused adoption was saved.
+- A separate model of the package groups, on 60 random histories of 120 steps, with ties, removals,
+  and empty, missing and repeated packages. It matched the groups and their order.
+- 1,623 findings in pages of one, and deciding or withdrawing between pages. None was skipped or
+  repeated.
+- Data that the build at c6d0171 saved, opened by this one and then cloned.
+- With 512 MB of memory, deleting an account that has 125 MB of details and joining again under its
+  name, five times, and 900 uploads of 2 MB with kills between. The room came back. A full server
+  restarted, and still let me log in, withdraw, replace a key, remove a machine and leave.
+- 50,000 acceptances in one group of 2,000 machines, where the empty page of findings takes 1.5 to
+  3 seconds. And 1,998 agents, 100 at a time, that each send a different 5,000 packages, which takes
+  a minute in all, and held up another owner's write for 3 seconds.
+
+### Gaps that could hurt a user
+Each was seen. The worst come first.
+
+1. **Every machine is told to remove a setting whose key is unique.** Three machines have the section
+   `fstab`, with `{"UUID=0": "/"}`, `{"UUID=1": "/"}` and `{"UUID=2": "/"}`. Nothing is listed as
+   unique, and each gets a finding whose common value is null, with 2 peers that agree and none that
+   disagrees. Adopting one tells its agent to remove the root mount. README.md doesn't warn that only
+   values are learned to be unique, and never keys.
+2. **One more unique value can stop a setting from being unique.** Five databases have their own
+   `hostname`, three web servers have localhost, localhost and web3, and six caches report the
+   section without that key. It's unique, at 6 of 8, and there are no findings. One cache then reports
+   the hostname "c0", so the five that lack one now count against it. web3 is offered "localhost",
+   and that cache is offered the removal of its hostname.
+3. **A fleet that has gone silent looks clean.** Once every summary is a week old, the findings are
+   empty, `awaited` is 0 and nothing is `uncompared`. If just the odd machine falls silent, its
+   finding goes too, with `awaited` still 0. The list of findings gives no sign of either, and the
+   owner has to notice an old `reported_at` and empty `sections` in `GET /machines`.
+4. **A refused summary leaves the last one voting.** Three machines have `root` "no", "no" and "yes".
+   The first then fails to read anything, and sends `{"packages": ["web"], "sections": null}`. That
+   gets 400, as does leaving `sections` out, though README.md says "Whatever the agent failed to read
+   is null or left out". Only `{}` or a null for each section works. The finding still has 2 peers
+   that agree, and I can adopt it. It's the same if `"sshd": null` comes with one empty package name,
+   or a section named `cron.d`. The agent is told why, but the owner isn't.
+5. **Retired machines still draw new ones into their package group.** Three machines with the
+   packages p0 to p19 have been silent for eight days, and three live ones have p5 to p24. An odd one
+   with p2 to p21 is 74% like the live ones, but joins the silent ones, at 82%. It has no finding,
+   though its section is listed as `uncompared`.
+6. **Large pages of findings that are read together get 500 as well as 503.** With the details full
+   of oddities and 1 GB of memory, one of two such reads got 503. Of 16 at once, up to 14 got 500 for
+   the server library's limit of 250 ms of CPU, and sometimes none was answered. One alone took 1.2
+   seconds.
