@@ -1,11 +1,7 @@
 # Notes
 
 ## Open questions
-- **Should a machine that's enrolled `like` another get its adoptions?** The ticket asks for a copy
-  of its decisions. But a copied adoption would send the new machine a correction that I only
-  approved on the original, perhaps for another site's value, and rule 1 forbids that. So only
-  acceptances are copied. If the new machine has the odd value too, I adopt its own finding. To have
-  adoptions copied, change rule 1 to say that `like` approves them.
+None.
 
 ## What must always hold
 1. A majority alone never changes my machine. Its agent gets a correction only if I approved that

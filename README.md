@@ -19,7 +19,8 @@ server from starting. Wrong guesses aren't limited, so use a random one, as from
 Each fleet has quotas, but the server has none, so set a code if strangers can reach it. One owner's
 40,000 long decisions fill a 512 MB server, and everyone's writes that add data then get 507. They
 can still withdraw decisions, replace keys and remove machines. One owner's large pages of findings
-also make other large reads wait.
+also make other large reads wait. Several that are read together can get 500 or 503, so read them
+one at a time.
 
 ## Try it
 
@@ -165,6 +166,11 @@ other's labels or decisions. A `like` that isn't one of your machines gets 404, 
 or isn't a string gets 400. If the machine or its copies would pass a quota, it gets 409. A refused
 enrollment saves nothing.
 
+A clone counts like any other peer, even where its value is accepted, so **clones can tie with the
+norm or outvote it.** Say that three machines have "8", and a fourth has "32". With two clones of the
+fourth it's a tie, so there's no finding to see or adopt. With three, each of the first three gets a
+finding whose common value is "32".
+
 ### While details are awaited
 
 A machine's `awaited` names the sections that its agent would be asked to send now. Each page of
@@ -191,8 +197,10 @@ It should reach 0 once every agent has checked in. If it stays above that, find 
   least 70% of their combined packages in common. So one with nginx, sshd and netcat isn't grouped
   with those that have just nginx and sshd. These groups aren't worked out afresh, and labels don't
   affect them. A machine that's both a web server and a database can draw later databases into the
-  web group, where they stay after it's removed, and are offered the web servers' values. Going by a
-  label avoids that.
+  web group, where they stay after it's removed, and are offered the web servers' values. Machines
+  that drift apart, a few packages at a time, stay in one group however little they end up sharing.
+  Silent machines keep their packages, so they still draw others into their group, where those may
+  be `uncompared`. Going by a label avoids all of that.
 - **Details.** A group disputes a section when three or more of its machines report it and don't all
   agree. Every group of the fleet in which three or more report a section of that name is then asked
   for it, so that those that agree have their say in what's unique. A machine is also asked for a
@@ -208,7 +216,9 @@ It should reach 0 once every agent has checked in. If it stays above that, find 
   other norm. With localhost, localhost, localhost, web3 and web4, and no other details that
   outweigh them, web3 and web4 each get a finding whose common value is localhost. A large group
   of clones that are all called localhost has the same effect on the other groups. An owner can't
-  mark a setting as unique, so accept those, or have the agents leave the setting out.
+  mark a setting as unique, so accept those, or have the agents leave the setting out. A setting can
+  also stop being unique when it first appears in a group that mostly lacks it, since the machines
+  there that lack it then count against it.
 - **A decision** covers one value on one machine. An acceptance is `accepted` while the machine has
   that value. An adoption is `pending`, and sent as a correction, whenever it does, and `applied`
   once it has the adopted one. With any other value either has `lapsed`, and without the section's
