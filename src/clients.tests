@@ -37,11 +37,17 @@ pub fn put_labels(owner: TestClient, agent: Agent, labels: Str) -> Reply {
   owner.put("/machines/{agent.id}/labels", body)
 }
 
-// A machine's sections by name, each of them written as "key=value key=value".
+// A machine's sections by name, each of them written as "key=value key=value". A key may have an
+// "=" of its own.
 pub type Setup = List<(Text, Text)>
 
 fn pairs(section: Str) -> List<(Text, Text)> {
-  section.words().map(word => (copy word.cut('=').0, copy (word.cut('=').1 else ""))).sorted()
+  section.words()
+    .map(word => {
+      (key, value) = word.cut_last('=')
+      (copy key, copy (value else ""))
+    })
+    .sorted()
 }
 
 fn digest(section: Str) -> Text {

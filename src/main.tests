@@ -525,6 +525,78 @@ test "the pages of a list have each item once" with scenarios {
   })
 }
 
+// ## Own keys
+
+// Enrolls web0, web1 and so on with these sections, and sends the details that are asked for.
+fn web_servers(owner: TestClient, setups: [Setup]) -> List<Agent> {
+  agents = List.filled_by(setups.size, i => enroll(owner, "web{i}"))
+  for i, agent in agents { expect agent.summarize("web", setups[i]).status() == 204 }
+  for i, agent in agents { agent.answer(setups[i]) }
+  agents
+}
+
+fn with_section(owner: TestClient, name: Str, sections: [Text]) -> List<Agent> {
+  web_servers(owner, List<Setup>.filled_by(sections.size, i => [(name, sections[i])]))
+}
+
+const root_disks: List<Text> = ["UUID=0=/", "UUID=1=/", "UUID=2=/"]
+
+test "no machine is told to remove its root disk, which is its own key" with scenarios {
+  with_server(() => {
+    ann = sign_up("ann")
+    web = with_section(ann, "fstab", root_disks)
+    expect findings(ann) == [] and awaited(ann) == 0
+    expect ann.get("/unique-settings").json_at("items") == "[]"
+    for choice in ["adopt", "accept"] {
+      expect decide(ann, choice, web[0], "/", none, "UUID=0", "fstab").status() == 409
+    }
+
+    expect web.all(agent => agent.corrections() == [])
+  })
+}
+
+test "a hundred machines' own keys don't bury the real findings" with scenarios {
+  set_time_limit(5m)
+  with_server(() => {
+    ann = sign_up("ann")
+    _ = web_servers(ann, List<Setup>.filled_by(100, i => {
+      usb = if i == 7 { "UUID=x=/mnt/usb" } else { "" }
+      root = if i < 2 { "yes" } else { "no" }
+      [("fstab", "UUID=r{i}=/ UUID=s{i}=swap tmpfs=/tmp {usb}"), ("ssh", "root={root}")]
+    }))
+
+    expect findings(ann) == [
+      "web7 UUID=x=/mnt/usb, not null: 99/0/0/0",
+      "web0 root=yes, not no: 98/1/0/0",
+      "web1 root=yes, not no: 98/1/0/0",
+    ]
+  })
+}
+
+test "own keys are odd unless more than half have one, with the same value" with scenarios {
+  with_server(() => {
+    (ann, bo) = (sign_up("ann"), sign_up("bo"))
+    web = with_section(ann, "fstab", root_disks + ["", "", ""])
+    expect findings(ann) == [0, 1, 2].map(i => "web{i} UUID={i}=/, not null: 5/0/0/0")
+    expect ann.delete("/machines/{web[5].id}").status() == 204
+    expect findings(ann) == []
+
+    _ = with_section(bo, "hosts", [1, 2, 3].map(n => "10.0.0.{n}=web{n}"))
+    expect findings(bo) == [1, 2, 3].map(n => "web{n - 1} 10.0.0.{n}=web{n}, not null: 2/0/0/0")
+  })
+}
+
+test "two own keys are odd, and an adoption outlasts the third" with scenarios {
+  with_server(() => {
+    ann = sign_up("ann")
+    web = surveyed(ann, "web", ["a=yes", "b=yes", ""])
+    expect findings(ann) == ["web0 a=yes, not null: 2/0/0/0", "web1 b=yes, not null: 2/0/0/0"]
+    expect decide(ann, "adopt", web[0], "yes", none).status() == 201
+    web[2].change_to("c=yes")
+    expect findings(ann) == [] and web[0].corrections() == ["a: yes to null"]
+  })
+}
+
 // ## Decisions
 
 test "an accepted oddity is hidden until its value changes or the decision is withdrawn"
