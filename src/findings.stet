@@ -120,7 +120,9 @@ pub fn find(fleet: Fleet, machine_id: Str, setting: Setting) -> Finding? {
     found.machine == machine_id
       and found.setting() == setting
       and not uniqueness.is_unique(fleet.groups(setting.section), setting)
-      and any group in fleet.groups(setting.section) { group.bears_out(found) }
+      and any group in fleet.groups(setting.section) {
+        group.bears_out(found) and not uniqueness.is_usual_own_key(group, setting)
+      }
   }
 
   norms = survey.strongest_norms(fleet, Scope { machine: machine_id, setting }, 1)

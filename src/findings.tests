@@ -178,6 +178,70 @@ test "short pages add up to the whole list, for the fleet and for each machine" 
   expect after is none
 }
 
+// ## Own keys
+
+// `own` has the values of keys that no other machine of its group has, and `shared` the settings
+// whose keys others may have too.
+type Values = List<Bool> where it.size <= 3
+data Host { own: Values, shared: Map<Small, Bool>, presence: Presence }
+type Hosts = List<Host> where it.size <= 7
+
+// A host's section is unknown at 6, and awaited at 7.
+type Presence = Int where 0 <= it <= 7
+
+fn Host.settings(self, number: Int) -> Settings {
+  var settings: Settings = Map()
+  for i, value in @own { settings["own{number}-{i}"] = "{value}" }
+  for key, value in @shared { settings["shared{key}"] = "{value}" }
+  if @presence == 7 { settings["unsent"] = "" }
+  settings
+}
+
+fn add_host(edit state: State, group: Int, number: Int, host: Host) {
+  sent = Digested(host.settings(number))
+  reported: List<Digested> = if host.presence == 6 { [] } else { [sent] }
+  add_machine(edit state, "m{group}-{number}", group, reported)
+  if host.presence == 7 { state.details.remove(("ann", sent.digest)) }
+}
+
+// README.md's rule, for a group whose known sections are `known`.
+fn is_covered(known: [Settings], key: Str) -> Bool {
+  [value] = known.filter_map(it => copy try it.get(key)) else return false
+  alike = known.count(settings => {
+    settings.any((other, its) => its == value and known.count(it => it.has(other)) == 1)
+  })
+
+  alike >= 3 and alike > known.size - alike
+}
+
+test "every oddity is listed and can be decided, but for the own keys that the rule covers" (
+  a: Hosts,
+  b: Hosts,
+) {
+  var state = State {}
+  for group, hosts in [a, b] {
+    for number, host in hosts { add_host(edit state, group, number, host) }
+  }
+
+  fleet = ann().fleet(state, Moment.epoch())
+  unique = unique_page(fleet, 200, none).items.map(it => copy it.key)
+  listed = page(state, 200, none).items
+  for group in fleet.groups("s0") {
+    known = group.members.filter_map(it => copy (try it.sections.get("s0")?.details).settings)
+    for key in Set.of(known.flat_map(it => it.keys())) {
+      setting = Setting { section: "s0", key }
+      is_hidden = unique.has(key) or is_covered(known, key)
+      commons: List<Text?> = [none, "false", "true"]
+      for at, member in group.members {
+        odd = commons.filter_map(common => group.finding(at, setting, common))
+        expected: Finding? = if is_hidden { none } else { odd.first() }
+        expect listed.first_where(it => it.machine == member.id and it.key == key) == expected
+        expect find(fleet, member.id, setting) == expected
+      }
+    }
+  }
+}
+
 // ## What's asked for
 
 // One section of one machine, which lacks a setting that's none.

@@ -34,16 +34,16 @@ pub type Actions = List<Action> where it.size <= 24
 // `agents` is by the model's number for a machine.
 type World { owner: TestClient, agents: List<Agent> = [], expected: Model = Model {} }
 
-// With no `rules`, the history starts with the package groups.
-pub fn play(rules: Rules?, actions: Actions) {
+// With no `rules`, the history starts with the package groups. `first_sshd` gives each of the eight
+// machines that section.
+pub fn play(rules: Rules?, actions: Actions, first_sshd: fn(Int) -> Setup) {
   var world = World { owner: sign_up("ann") }
 
   // Each group starts with odd machines, so that there's something to decide, and cron's "a" starts
   // out only just unique. The labels cut across the package groups.
   for i, own in [0, 0, 0, 1, 2, 0, 1, 2] {
-    sshd = Setup { a: if i % 5 == 0 { 1 } else { 0 }, b: none }
     cron = Setup { a: own, b: if i == 1 { none } else { 3 } }
-    world.enroll(Summary { cron, sshd }, if i < 5 { :web } else { :db })
+    world.enroll(Summary { cron, sshd: first_sshd(i) }, if i < 5 { :web } else { :db })
     for section in Section.all { world.send(i, section) }
     world.label(i, Labels { role: if i < 5 { true } else { none }, site: i % 2 == 0 })
   }
@@ -54,6 +54,19 @@ pub fn play(rules: Rules?, actions: Actions) {
     world.act(action)
     world.compare()
   }
+}
+
+pub fn with_odd_values(machine: Int) -> Setup {
+  Setup { a: if machine % 5 == 0 { 1 } else { 0 } }
+}
+
+// Only just enough of the first group have an own key with one value, and too few of the second.
+pub table with_own_keys(machine: Int) -> Setup {
+  0 or 5 => Setup { a: 0 }
+  2 or 6 => Setup { b: 0 }
+  4      => Setup { c: 0 }
+  7      => Setup { c: 1 }
+  else   => Setup {}
 }
 
 fn World.act(edit self, action: Action) {
@@ -179,7 +192,7 @@ fn World.send(edit self, machine: Int, section: Section, instead: Setup? = none)
 
 fn World.change(edit self, place: Place, value: Level?) {
   summary = @summary_of(place.machine)
-  setup = summary.setup(place.section) else Setup { a: none, b: none }
+  setup = summary.setup(place.section) else Setup {}
   @report(place.machine, summary.with_setup(place.section, setup.with_value(place.key, value)))
   @send(place.machine, place.section)
 }

@@ -1190,7 +1190,15 @@ test "a clone that's refused by a full disk leaves nothing behind" with scenario
 test "the server agrees with a plain model" (rules: model.Rules?, actions: history.Actions)
     with scenarios {
   set_time_limit(5m)
-  with_server(() => history.play(rules, actions))
+  with_server(() => history.play(rules, actions, history.with_odd_values))
+}
+
+test "the server agrees with a plain model where machines start with own keys" (
+  rules: model.Rules?,
+  actions: history.Actions,
+) with scenarios {
+  set_time_limit(5m)
+  with_server(() => history.play(rules, actions, history.with_own_keys))
 }
 
 // ## Signing up

@@ -1,17 +1,25 @@
 // A slow, plain version of the service, written from SPEC.md, README.md and NOTES.md. It calls none
-// of the server's code. A machine has two sections, whose only settings are "a" and "b".
+// of the server's code. A machine has two sections, whose only settings are "a", "b" and "c".
 
 pub type Section = cron | sshd
-pub type Key = a | b
+pub type Key = a | b | c
 pub type Level = Int where 0 <= it < 4
-pub data Setup { a: Level?, b: Level? }
+pub data Setup { a: Level? = none, b: Level? = none, c: Level? = none }
 
 pub fn Setup.value(self, key: Key) -> Level? {
-  if key is :a { @a } else { @b }
+  match key {
+    :a => @a
+    :b => @b
+    :c => @c
+  }
 }
 
 pub fn Setup.with_value(self, key: Key, value: Level?) -> Setup {
-  if key is :a { Setup { ..self, a: value } } else { Setup { ..self, b: value } }
+  match key {
+    :a => Setup { ..self, a: value }
+    :b => Setup { ..self, b: value }
+    :c => Setup { ..self, c: value }
+  }
 }
 
 pub fn Setup.text(self) -> Text {
@@ -242,6 +250,23 @@ pub fn Model.uniqueness(self, section: Section, key: Key) -> (Int, Int)? {
   if lone > others { (lone + others, lone) } else { none }
 }
 
+// Returns none unless the machine has this key, and none of its peers is known to.
+fn Model.own_key_value(self, place: Place) -> Level? {
+  value = (try @known(place.machine, place.section)).value(place.key)
+  if @peer_values(place).all(it => it is none) { value } else { none }
+}
+
+fn Model.is_usual_own_key(self, place: Place) -> Bool {
+  value = @own_key_value(place) else return false
+  group = [place.machine] + @peers_of(place.machine, place.section)
+  counted = group.filter(machine => @known(machine, place.section) is not none)
+  alike = counted.count(machine => {
+    Key.all.any(key => @own_key_value(Place { ..place, machine, key }) == value)
+  })
+
+  alike >= 3 and alike > counted.size - alike
+}
+
 // How many peers agree, disagree, are awaited and are unknown.
 pub type Counts = (Int, Int, Int, Int)
 
@@ -256,6 +281,7 @@ fn Model.finding(self, place: Place) -> (Oddity, Counts)? {
     return none
   }
 
+  if @is_usual_own_key(place) { return none }
   agree = theirs.count(it => it == common)
   (oddity, (agree, theirs.size - agree, reporting - theirs.size, peers.size - reporting))
 }

@@ -136,6 +136,8 @@ pub spec fn Viewer.stands(self, state: State, found: Finding, now: Moment) -> Bo
   any groups: List<Group> {
     @are_stored_groups(state, groups, found.section, now)
       and not uniqueness.is_unique(groups, found.setting())
-      and any group in groups { group.bears_out(found) }
+      and any group in groups {
+        group.bears_out(found) and not uniqueness.is_usual_own_key(group, found.setting())
+      }
   }
 }

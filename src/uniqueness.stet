@@ -1,6 +1,7 @@
-// What "naturally unique" means, in README.md's words. survey.stet is proved against this, so it
-// mustn't share that code.
+// What "naturally unique" and "own key" mean, in README.md's words. survey.stet is proved against
+// this, so it mustn't share that code.
 import ./fleet { Finding, Group, Setting }
+import ./sections { Details }
 
 // How many machines are known to have `value`.
 pub spec fn holders(group: Group, setting: Setting, value: Str) -> Int {
@@ -40,6 +41,38 @@ pub spec fn compared_in_fleet(groups: [Group], setting: Setting) -> Int {
 
 pub spec fn is_unique(groups: [Group], setting: Setting) -> Bool {
   2 * lone_in_fleet(groups, setting) > compared_in_fleet(groups, setting)
+}
+
+// How many machines are known to have `key`, with any value. If that's one, it's that one's own.
+pub spec fn key_holders(group: Group, section: Str, key: Str) -> Int {
+  group.members.count(
+    it => it.sections.get(section)?.details is some(details) and details.settings.has(key)
+  )
+}
+
+pub spec fn has_own_key(group: Group, section: Str, details: Details, value: Str) -> Bool {
+  any key, own in details.settings { own == value and key_holders(group, section, key) == 1 }
+}
+
+// How many machines have an own key with `value`.
+pub spec fn with_own_key(group: Group, section: Str, value: Str) -> Int {
+  group.members.count(it => {
+    it.sections.get(section)?.details is some(details)
+      and has_own_key(group, section, details, value)
+  })
+}
+
+pub spec fn is_usual_for_own_keys(group: Group, section: Str, value: Str) -> Bool {
+  machines = with_own_key(group, section, value)
+  machines >= 3 and 2 * machines > with_details(group, section)
+}
+
+// It's one machine's own key, and most of the group have one with the same value.
+pub spec fn is_usual_own_key(group: Group, setting: Setting) -> Bool {
+  key_holders(group, setting.section, setting.key) == 1 and any it in group.members {
+    it.reading(setting) is :known(some(value))
+      and is_usual_for_own_keys(group, setting.section, value)
+  }
 }
 
 // However uniqueness is judged, nobody is told to take a value that one machine has to itself, or
