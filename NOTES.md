@@ -35,6 +35,8 @@ None.
 13. Enrolling a machine like another leaves the original as it was. From then on their labels and
     decisions are separate, so changing or removing one machine's never touches the other's.
 14. An enrollment that's refused leaves no machine and no decision behind.
+15. I'm never offered the removal of an own key that README.md's rule covers, such as each machine's
+    root disk, and that rule hides no other finding.
 
 ## Other rules
 - A machine is in no package group until its agent first lists its packages. If a later summary has

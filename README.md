@@ -219,6 +219,17 @@ It should reach 0 once every agent has checked in. If it stays above that, find 
   mark a setting as unique, so accept those, or have the agents leave the setting out. A setting can
   also stop being unique when it first appears in a group that mostly lacks it, since the machines
   there that lack it then count against it.
+- **Own keys** may be meant to differ, as the UUIDs in an `fstab` are. Counting only a group's
+  machines whose details for the section are known, a key is a machine's own if none of the others
+  has it. If at least three of them, and more than half, each have an own key with one same value,
+  own keys with that value get no finding in that group and section. Deciding one gets 409, but an
+  earlier decision stays, and so does its correction. They aren't listed as unique settings.
+  - **It misses** own keys whose values differ too, as in `{"10.0.0.1": "web1"}`, those that no more
+    than half of the group or only two machines have, and a key that two clones share. Each of those
+    is still offered for removal, so accept it, or have the agents leave it out.
+  - **It can hide** a real oddity that has the same value. If three peers have `{"a": "yes"}`,
+    `{"b": "yes"}` and `{"c": "yes"}`, none gets a finding. Nor does a stray second swap disk, where
+    every machine has one.
 - **A decision** covers one value on one machine. An acceptance is `accepted` while the machine has
   that value. An adoption is `pending`, and sent as a correction, whenever it does, and `applied`
   once it has the adopted one. With any other value either has `lapsed`, and without the section's
@@ -278,6 +289,8 @@ The numbers are those of the rules in NOTES.md.
   half of those in its group that reported the section. No finding is listed or decided for a
   setting that's naturally unique, going by the details that have arrived so far. That doesn't cover
   a hostname that most machines share, or stop a correction that was adopted earlier.
+- **Own keys (15).** No finding is listed or decided for an own key that the rule above covers, going
+  by the details that have arrived so far. That the rule hides no other finding is only tested.
 - **Who changes what (5).** Nobody outside a fleet can change its data. A machine's summary and
   packages only come from its own agent, which can't change its name or key. One agent's packages
   can still move other machines to another package group.

@@ -14,7 +14,10 @@ import ./sections { Key, SectionName }
 import ./state { database, DecisionKey, most_decisions, State }
 
 pub fn add_routes(edit router: http.Router<Text>) {
-  router.write("POST /decisions", decide)
+  // Telling whether an own key is usual can take a pass over a whole quota of details, and nearly
+  // the second that a change usually gets.
+  router.with(http.Options { cpu: 5s }, group => group.write("POST /decisions", decide))
+
   router.read("GET /decisions", list)
   router.write("DELETE /decisions/:id", withdraw)
 }

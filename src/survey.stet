@@ -1,7 +1,7 @@
 // Finds what's normal in each group, and ranks those norms. It's proved to leave out the settings
-// that are naturally unique. Otherwise it only proposes where to look, and each finding is then
-// decided and counted by peers.stet.
-part proofs/survey
+// that are naturally unique, and the own keys that are usual. Otherwise it only proposes where to
+// look, and each finding is then decided and counted by peers.stet.
+part own_keys, proofs/survey
 
 import ./fleet { Fleet, Group, Member, Setting }
 import ./grouping { quorum }
@@ -74,11 +74,15 @@ spec fn Norm.is_about(self, setting: Setting) -> Bool {
   setting.section == @section and setting.key == @key
 }
 
-// It's about the setting that was asked for, if any, and never one that's naturally unique.
+// It's about the setting that was asked for, if any, and never one that's naturally unique or a
+// usual own key.
 spec fn Norm.is_fair(self, fleet: Fleet, scope: Scope) -> Bool {
   (if scope.setting is some(only) { @is_about(only) } else { true }) and every setting: Setting {
     if @is_about(setting) {
-      not uniqueness.is_unique(fleet.groups(setting.section), setting)
+      groups = fleet.groups(setting.section)
+      not uniqueness.is_unique(groups, setting)
+        and @group < groups.size
+        and not uniqueness.is_usual_own_key(groups[@group], setting)
     }
   }
 }
@@ -96,6 +100,11 @@ fn norms_in(groups: [Group], at: Size, section: Str, scope: Scope) -> List<Norm>
     norm.section == section and (scope.setting is none or scope.setting?.key == norm.key)
   }
 
+  claim every norm in result, setting: Setting {
+    norm.group == at
+      and not (norm.is_about(setting) and uniqueness.is_usual_own_key(groups[at], setting))
+  }
+
   group = groups[at]
   var own: read Details? = none
   if scope.machine is some(id) {
@@ -107,8 +116,21 @@ fn norms_in(groups: [Group], at: Size, section: Str, scope: Scope) -> List<Norm>
   known = versions.sum(version => version.machines)
   if known < quorum or versions.size == 1 { return [] }
   reporting = group.members.count(member => member.sections.has(section))
+  popularity = popularity_of(versions, scope.setting?.key)
+  found = tallies(popularity)
+  usual = usual_values_in(found, group, section)
+  prove every setting: Setting {
+    if is_surveyed(setting, section, scope.setting?.key)
+        and uniqueness.is_usual_own_key(group, setting) {
+      found.get(setting.key) is some(tally) and tally.holders == 1 and usual.has(tally.leader)
+    }
+  } by {
+    own_key_has_one_holder(popularity, group, setting)
+  }
+
   var norms = List<Norm>()
-  for key, tally in tallies(popularity_of(versions, scope.setting?.key)) {
+  for key, tally in found {
+    if tally.holders == 1 and usual.has(tally.leader) { continue }
     (common, agreeing) = tally.commonest(known)
     if 2 * agreeing <= reporting or agreeing == known { continue }
     if own is some(details) and details.settings.get(key) == common { continue }
@@ -231,6 +253,18 @@ spec fn holders_in(versions: [Version], key: Str, value: Str) -> Int {
   })
 }
 
+spec fn key_holders_in(versions: [Version], key: Str) -> Int {
+  versions.sum(it => if it.details.settings.has(key) { it.machines } else { 0 })
+}
+
+spec fn owners_in(versions: [Version], group: Group, section: Str, value: Str) -> Int {
+  versions.sum(it => if uniqueness.has_own_key(group, section, it.details, value) {
+    it.machines
+  } else {
+    0
+  })
+}
+
 fn versions_of(group: Group, section: Str) -> List<Version> {
   from group
   proved require group.is_consistent()
@@ -240,6 +274,14 @@ fn versions_of(group: Group, section: Str) -> List<Version> {
     if setting.section == section {
       holders_in(result, setting.key, value) == uniqueness.holders(group, setting, value)
     }
+  }
+
+  claim every key: Text {
+    key_holders_in(result, key) == uniqueness.key_holders(group, section, key)
+  }
+
+  claim every value: Text {
+    owners_in(result, group, section, value) == uniqueness.with_own_key(group, section, value)
   }
 
   var versions = Map<Text, Version>()
@@ -260,6 +302,19 @@ fn versions_of(group: Group, section: Str) -> List<Version> {
           it => it.reading(setting) is :known(some(own)) and own == value
         )
       }
+    }
+
+    invariant every key: Text {
+      key_holders_in(versions.values(), key) == group.members[..done].count(
+        it => it.sections.get(section)?.details is some(own) and own.settings.has(key)
+      )
+    }
+
+    invariant every value: Text {
+      owners_in(versions.values(), group, section, value) == group.members[..done].count(it => {
+        it.sections.get(section)?.details is some(own)
+          and uniqueness.has_own_key(group, section, own, value)
+      })
     }
 
     reported = member.sections.get(section) else continue
@@ -331,6 +386,12 @@ fn tallies(popularity: Map<(Str, Str), Int>) -> Map<Str, Tally> {
     tally.lone == popularity.count((pair, machines) => pair.0 == key and machines == 1)
   }
 
+  claim every key: Text, value: Text {
+    if is_only_holder(popularity, key, value) {
+      result.get(key) is some(tally) and tally.holders == 1 and tally.leader == value
+    }
+  }
+
   var found = Map<Str, Tally>()
   spec var done = 0
   for (key, value), machines in popularity {
@@ -338,6 +399,16 @@ fn tallies(popularity: Map<(Str, Str), Int>) -> Map<Str, Tally> {
     invariant every k: Text {
       (found.get(k)?.lone else 0)
         == popularity.entry_list()[..done].count(it => it.key.0 == k and it.value == 1)
+    }
+
+    invariant every k: Text, v: Text {
+      if is_only_holder(popularity, k, v) {
+        if _rest.has((k[..], v[..])) {
+          not found.has(k)
+        } else {
+          found.get(k) is some(it) and it.holders == 1 and it.leader == v
+        }
+      }
     }
 
     spec done += 1

@@ -2,8 +2,9 @@
 """Takes the built server to its limits, and prints the slowest request to each route.
 
 One fleet has the most machines, each with the most packages and sections. Another fills the quota
-of details with settings that only one machine has. A third has the most groups, which share their
-details, and so make far more findings than there are stored settings.
+of details with settings that only one machine has, and a third with own keys that are usual. A
+fourth has the most groups, which share their details, and so make far more findings than there are
+stored settings.
 """
 import time
 
@@ -42,7 +43,7 @@ def most_findings():
     owner = join("bob")
     for i in range(2000):
         agent = call(owner, "POST", "/machines", {"name": f"db{i}"})
-        settings = {f"{i}.{k}": "" for k in range(5000)}
+        settings = {f"{i}.{k}": str(i) for k in range(5000)}
         summary = {"packages": ["db"], "sections": {"big": digest(settings)}}
         call(agent["key"], "PUT", "/agent/summary", summary)
         if call(agent["key"], "PUT", "/agent/sections/big", {"settings": settings}, [204, 409]):
@@ -71,6 +72,24 @@ def most_findings():
     call(owner, "DELETE", "/me")
 
 
+def most_own_keys():
+    owner = join("di")
+    for i in range(2000):
+        agent = call(owner, "POST", "/machines", {"name": f"db{i}"})
+        settings = {f"{i}.{k}": "odd" if (i, k) == (7, 7) else "" for k in range(5000)}
+        summary = {"packages": ["db"], "sections": {"big": digest(settings)}}
+        call(agent["key"], "PUT", "/agent/summary", summary)
+        if call(agent["key"], "PUT", "/agent/sections/big", {"settings": settings}, [204, 409]):
+            break
+    assert 300 < i < 400, i
+
+    [finding] = call(owner, "GET", "/findings")["items"]
+    assert (finding["key"], finding["peers"]["agree"]) == ("7.7", i - 1)
+    assert adopt(owner, {**finding, "key": "7.8", "value": ""}, [409])["error"] == "stale_finding"
+    adopt(owner, finding)
+    call(owner, "DELETE", "/me")
+
+
 def most_groups():
     owner = join("cy")
     older, newer = [{f"p{i:04}": version for i in range(5000)} for version in ["1.0", "2.0"]]
@@ -93,4 +112,4 @@ def most_groups():
     adopt(owner, page["items"][0])
 
 
-run(most_machines, most_findings, most_groups)
+run(most_machines, most_findings, most_own_keys, most_groups)

@@ -73,3 +73,70 @@ proof fn tallies_count_lone_machines(
     }
   }
 }
+
+// One machine has `key`, and has it with `value`.
+spec fn is_only_holder(popularity: Map<(Str, Str), Int>, key: Str, value: Str) -> Bool {
+  popularity.get((key, value)) == 1
+    and every pair, _ in popularity { pair.0 != key or pair.1 == value }
+}
+
+proof fn own_key_has_one_holder(popularity: Map<(Str, Str), Int>, group: Group, setting: Setting) {
+  require every _, machines in popularity { machines > 0 }
+  require every value: Text {
+    (popularity.get((setting.key[..], value[..])) else 0)
+      == uniqueness.holders(group, setting, value)
+  }
+
+  require uniqueness.is_usual_own_key(group, setting)
+  claim any value: Text {
+    is_only_holder(popularity, setting.key, value)
+      and uniqueness.is_usual_for_own_keys(group, setting.section, value)
+  }
+
+  prove every a: Text, b: Text {
+    uniqueness.holders(group, setting, a)
+        + (if a == b { 0 } else { uniqueness.holders(group, setting, b) })
+      <= 1
+  } by {
+    holders_have_the_key(group, setting, a, b)
+  }
+
+  prove every member in group.members {
+    if member.reading(setting) is :known(some(own)) {
+      uniqueness.holders(group, setting, own) > 0 and is_only_holder(popularity, setting.key, own)
+    }
+  }
+}
+
+proof fn holders_have_the_key(group: Group, setting: Setting, a: Str, b: Str) {
+  claim uniqueness.holders(group, setting, a)
+      + (if a == b { 0 } else { uniqueness.holders(group, setting, b) })
+    <= uniqueness.key_holders(group, setting.section, setting.key)
+}
+
+// A machine that shares its details with another has no own key.
+proof fn owners_may_have_own_keys(
+  versions: [Version],
+  group: Group,
+  section: Str,
+  value: Str,
+  only: Str?,
+) {
+  require only is none or only == value
+  require every key: Text {
+    key_holders_in(versions, key) == uniqueness.key_holders(group, section, key)
+  }
+
+  claim owners_in(versions, group, section, value)
+    <= versions.count(it => it.may_have_own_key(only))
+
+  prove every it in versions, key: Text {
+    if it.details.settings.has(key) { it.machines <= key_holders_in(versions, key) }
+  }
+
+  prove every it in versions {
+    if uniqueness.has_own_key(group, section, it.details, value) {
+      it.machines <= Int(it.may_have_own_key(only))
+    }
+  }
+}

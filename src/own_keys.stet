@@ -1,0 +1,135 @@
+// Finds the keys that are meant to differ, as a disk's UUID is. A key is a machine's own if no
+// other in its group has it, and it's usual if most of the group have one with the same value.
+part of survey
+
+// The values that are usual for the own keys in `found`. Finding any takes all of the section's
+// keys, so for a decision, which has one tally, it only looks for that one's value.
+fn usual_values_in(found: Map<Str, Tally>, group: Group, section: Str) -> Set<Str> {
+  from group
+  proved require group.is_consistent()
+  claim every _, tally in found {
+    if tally.holders == 1 {
+      result.has(tally.leader) == uniqueness.is_usual_for_own_keys(group, section, tally.leader)
+    }
+  }
+
+  for _, tally in found {
+    if tally.holders != 1 { continue }
+    return usual_values(group, section, if found.size == 1 { tally.leader } else { none })
+  }
+
+  Set()
+}
+
+// Each value that's usual for a group's own keys, or just `only` if that one is.
+fn usual_values(group: Group, section: Str, only: Str?) -> Set<Str> {
+  from group
+  proved require group.is_consistent()
+  claim every value: Text {
+    if only is none or only == value[..] {
+      result.has(value) == uniqueness.is_usual_for_own_keys(group, section, value)
+    }
+  }
+
+  versions = versions_of(group, section)
+  known = versions.sum(it => it.machines)
+  prove every value: Text {
+    if only is none or only == value[..] {
+      owners_in(versions, group, section, value) <= versions.count(it => it.may_have_own_key(only))
+    }
+  } by {
+    owners_may_have_own_keys(versions, group, section, value, only)
+  }
+
+  if not is_most(versions.count(it => it.may_have_own_key(only)), known) { return Set() }
+  holders = key_holders(versions)
+  var owners = Map<Str, Int>(), usual = Set<Str>()
+  for done, version in versions {
+    invariant every v: Text {
+      if only is none or only == v[..] {
+        (owners.get(v) else 0) == owners_in(versions[..done], group, section, v)
+      }
+    }
+
+    invariant every v: Text { usual.has(v) == is_most(owners.get(v) else 0, known) }
+
+    values = own_values(version.details, holders, only)
+    prove every v: Text {
+      if only is none or only == v[..] {
+        values.has(v) == uniqueness.has_own_key(group, section, version.details, v)
+      }
+    }
+
+    for value in values {
+      invariant every v: Text {
+        if only is none or only == v[..] {
+          (owners.get(v) else 0)
+            == owners_in(versions[..done], group, section, v)
+              + if values.has(v) and not _rest.has(v) { version.machines } else { 0 }
+        }
+      }
+
+      invariant every v: Text { usual.has(v) == is_most(owners.get(v) else 0, known) }
+
+      edit alike = owners.get_or_insert(value, 0)
+      alike += version.machines
+      if is_most(alike, known) { usual.add(value) }
+    }
+  }
+
+  usual
+}
+
+fn is_most(machines: Int, known: Int) -> Bool { machines >= quorum and machines > known / 2 }
+
+fn Version.may_have_own_key(self, only: Str?) -> Bool {
+  @machines == 1 and @details.settings.any((_, value) => only is none or only == value[..])
+}
+
+// How many machines have each key.
+fn key_holders(versions: [Version]) -> Map<Str, Int> {
+  from versions
+  claim every key: Text { (result.get(key) else 0) == key_holders_in(versions, key) }
+
+  var holders = Map<Str, Int>()
+  for done, version in versions {
+    invariant every k: Text {
+      (holders.get(k) else 0) == key_holders_in(versions[..done], k)
+    }
+
+    for key, _ in version.details.settings {
+      invariant every k: Text {
+        (holders.get(k) else 0)
+          == key_holders_in(versions[..done], k)
+            + if version.details.settings.has(k) and not _rest.has(k) {
+              version.machines
+            } else {
+              0
+            }
+      }
+
+      holders.get_or_insert(key, 0) += version.machines
+    }
+  }
+
+  holders
+}
+
+// The values of one machine's own keys, or just `only` if that's one of them.
+fn own_values(details: Details, holders: Map<Str, Int>, only: Str?) -> Set<Str> {
+  from details
+  claim every value: Text {
+    if only is none or only == value[..] {
+      result.has(value)
+        == any key, own in details.settings { own == value and holders.get(key) == 1 }
+    }
+  }
+
+  var values = Set<Str>()
+  for key, value in details.settings {
+    if only is some(wanted) and value != wanted { continue }
+    if holders[key] == 1 { values.add(value) }
+  }
+
+  values
+}
