@@ -597,6 +597,38 @@ test "two own keys are odd, and an adoption outlasts the third" with scenarios {
   })
 }
 
+// ## Silence
+
+fn silent(owner: TestClient, query: Str = "") -> Int {
+  owner.get("/findings{query}").int_at("silent")
+}
+
+test "a fleet that has gone silent doesn't look clean" with scenarios {
+  with_server(() => {
+    var ann = sign_up("ann")
+    web = surveyed(ann, "web", ["root=no", "root=no", "root=yes"]) + [enroll(ann, "web3")]
+    odd = findings(ann)
+    expect odd == ["web2 root=yes, not no: 2/0/0/0"]
+    expect silent(ann) == 1 and silent(ann, "?machine={web[0].id}") == 1
+    expect silent(sign_up("bo")) == 0
+
+    wait(6 * day)
+    for agent in web[..2] { agent.change_to("root=no") }
+    wait(day - 1m)
+    expect silent(log_in("ann")) == 1
+    wait(1m)
+    ann = log_in("ann")
+    expect findings(ann) == [] and awaited(ann) == 0 and silent(ann) == 2
+    flags: List<Text> = ["false", "false", "true", "true"]
+    expect history.rows(ann.get("/machines"), "items", "silent") == flags
+    expect web.map(agent => ann.get("/machines/{agent.id}").json_at("silent")) == flags
+    expect silent(log_in("bo")) == 0
+
+    web[2].change_to("root=yes")
+    expect findings(ann) == odd and silent(ann) == 1 and silent(log_in("bo")) == 0
+  })
+}
+
 // ## Decisions
 
 test "an accepted oddity is hidden until its value changes or the decision is withdrawn"
