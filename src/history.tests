@@ -239,6 +239,7 @@ fn World.compare(self) {
   @compare_unique_settings()
   @compare_decisions()
   @compare_machines()
+  @compare_silence()
   for machine, _ in @expected.machines { @compare_work(machine) }
 }
 
@@ -313,6 +314,21 @@ fn World.compare_machines(self) {
   for query in ["", "?limit=1&machine={@agents[last].id}"] {
     expect @owner.get("/findings{query}").int_at("awaited")
       == machines.sum(machine => @expected.asked_for(machine).size)
+  }
+}
+
+// However a machine came to be silent, it says so, and so does every page of findings.
+fn World.compare_silence(self) {
+  machines = @expected.machines.keys()
+  flags = machines.map(machine => "{@expected.is_silent(machine)}")
+  expect rows(@owner.get("/machines"), "items", "silent") == flags
+  last = @agents[machines[machines.size - 1]].id
+  expect @owner.get("/machines/{last}").json_at("silent") == flags.last()
+
+  first = @owner.get("/findings?limit=1")
+  from = if first.json_at("next") == "null" { "" } else { first.text_at("next") }
+  for page in [first, @owner.get("/findings?machine={last}&from={from}")] {
+    expect page.int_at("silent") == flags.count(it => it == "true")
   }
 }
 

@@ -82,7 +82,7 @@ pub fn Rules.entry(self, section: Section) -> Rule? {
 // `group` is its package group. That and `kit` are none until its agent lists its packages.
 pub data Machine {
   summary: Summary = Summary { cron: none, sshd: none },
-  reported_on: Int = 0,
+  reported_on: Int? = none,
   kit: Kit? = none,
   group: Int? = none,
   labels: Labels = Labels { role: none, site: none },
@@ -138,9 +138,13 @@ fn Model.forget_unused_details(edit self) {
   })
 }
 
+pub fn Model.is_silent(self, machine: Int) -> Bool {
+  latest = @machines[machine].reported_on else return true
+  @today - latest >= 7
+}
+
 pub fn Model.reported(self, machine: Int, section: Section) -> Setup? {
-  it = @machines[machine]
-  if @today - it.reported_on < 7 { it.summary.setup(section) } else { none }
+  if @is_silent(machine) { none } else { @machines[machine].summary.setup(section) }
 }
 
 fn Model.known(self, machine: Int, section: Section) -> Setup? {
