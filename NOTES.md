@@ -37,6 +37,7 @@ None.
 14. An enrollment that's refused leaves no machine and no decision behind.
 15. I'm never offered the removal of an own key that README.md's rule covers, such as each machine's
     root disk, and that rule hides no other finding.
+16. If any of my machines is silent, my list of findings says so, with the exact number.
 
 ## Other rules
 - A machine is in no package group until its agent first lists its packages. If a later summary has
@@ -51,7 +52,8 @@ None.
   approved, and a new common value is shown as a new finding, whose decision replaces the old one.
 - `like` copies every acceptance, even one that has lapsed or whose status is unknown. Adoptions
   aren't copied, so they don't count toward the room that the copies need.
-- The replies to enrolling a machine and replacing its key have no `awaited` or `uncompared`.
+- The replies to enrolling a machine and replacing its key have no `silent`, `awaited` or
+  `uncompared`.
 - Machines' names needn't be unique, and don't affect the findings.
 - A write that would pass a fleet's quota gets 409, and nothing is dropped to make room. An upload
   that would pass both that and its machine's share is told of the share.

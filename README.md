@@ -106,12 +106,12 @@ three of its own group report it. It's never sent labels or peer rules, and can'
 | `POST /join`, `POST /login` | Take `{name, password}`, and return the bearer `token`. Joining may need the code |
 | `POST /logout`, `DELETE /me` | End the session, or delete the account and its fleet |
 | `POST /machines` | Enrolls `{name}`, with any `labels` and `like`, and shows its agent's `key` once |
-| `GET /machines`, `GET /machines/:id` | Each one's `labels`, when it last reported, which sections, and those that are `awaited` or `uncompared` |
+| `GET /machines`, `GET /machines/:id` | Each one's `labels`, when it last reported, whether it's `silent`, its known sections, and those that are `awaited` or `uncompared` |
 | `PUT /machines/:id/labels` | Replaces all of its labels with `{labels}` |
 | `POST /machines/:id/key`, `DELETE /machines/:id` | Replace its key, or remove it and its decisions |
 | `PUT /peer-rules`, `GET /peer-rules` | Replace or show `{default, sections}`, both of which are needed |
 | `GET /groups` | The package groups, largest first. `?section=NAME` lists that section's groups instead |
-| `GET /findings` | The open oddities, strongest first, and how many sections are `awaited`. `?machine=ID` narrows the list |
+| `GET /findings` | The open oddities, strongest first, how many sections are `awaited`, and how many machines are `silent`. `?machine=ID` narrows the list |
 | `GET /unique-settings` | The settings that it has learned to ignore |
 | `POST /decisions` | Takes a finding's `{machine, section, key, value, common}`, and a `choice` of `accept` or `adopt`. It gets 409 if that finding has changed or is already decided |
 | `GET /decisions` | The decisions, of which the adoptions are the desired settings. `?machine=ID` narrows it |
@@ -181,14 +181,26 @@ clean fleet. Corrections can be held up too.
 It should reach 0 once every agent has checked in. If it stays above that, find the machines in
 `GET /machines` whose `awaited` isn't empty.
 
-- If `reported_at` is old, the agent has stopped. Start it, or remove the machine. After a week its
-  sections become unknown, and are no longer awaited or compared.
+- If `reported_at` is old, the agent has stopped. Start it, or remove the machine. After a week it's
+  silent, and its sections are no longer awaited.
 - Otherwise see what the agent gets for its uploads. A 409 `wrong_digest` means that its digest is
   wrong, or that the section changes between the summary and the upload. A 400 or a 413 means that
   the section breaks one of the limits below, and a 507 that the server is full.
 - A 409 that names a limit means that the machine's share or the fleet's quota is full. Have the
   agents report fewer settings, and move those that differ on every machine, such as hostnames, to a
   small section. Details are deleted once no machine's latest summary has their digest.
+
+### Silent machines
+
+A machine is `silent` if it has never reported, or its latest summary is a week old. Each page of
+findings has the number of those in the whole fleet, whatever its query. A silent machine's sections
+are all unknown, so it has no findings or corrections, and nothing `awaited` or `uncompared`. Its
+peers may also be left too few to compare. **While `silent` is above 0, an empty list doesn't mean a
+clean fleet.**
+
+Find them in `GET /machines`. If a machine is gone for good, remove it. Otherwise start its agent,
+and see what that gets for its summaries. A 401 means that it doesn't have the machine's current key,
+and a 400 says what's wrong with the summary. One that's accepted ends the silence.
 
 ## How it decides
 
@@ -301,6 +313,8 @@ The numbers are those of the rules in NOTES.md.
   filled the quota. "For agents" above says what an agent can learn.
 - **What's awaited (7).** The number on a page of findings is the total of the sections that the
   owner's agents would be asked for at that moment. Which those are is only tested.
+- **Silence (16).** The number on a page of findings is that of the owner's machines that have no
+  summary, or one that's a week old. Each machine's own `silent` is only tested.
 - **Shares (8).** New details are only saved if they're in their sender's latest summary, and leave
   that summary's stored details at 16,000,000 bytes or less.
 - **Sign-up (9).** When `POST /join` has a join code to check, it signs nobody up without that code

@@ -58,6 +58,16 @@ pub fn Viewer.machine(self, state: State, id: Str) -> Machine {
   @open(error.found(state.machines.get((@owner(), id))))
 }
 
+pub fn Viewer.count_silent(self, state: State, now: Moment) -> Int {
+  claim if succeeds {
+    result
+      == state.machines.all().under(@owner()).keys().count(((_, id)) => @is_silent(state, id, now))
+  }
+
+  keys = state.machines.all().under(@owner()).keys()
+  keys.count(((_, id)) => @machine(state, id).is_silent(now))
+}
+
 pub fn Viewer.peer_rules(self, state: State) -> Frozen<PeerRules> {
   claim every section: Text {
     @stored_rule(state, section) == (result.sections.get(section) else result.default)

@@ -39,9 +39,9 @@ fn Cursor.rank(self) -> Rank { (@share, @agreeing, @section[..], @key[..], @grou
 
 data Wanted is http.Query { machine: Text? = none, from: Text = "", limit: PageSize = 50 }
 
-// `awaited` counts the sections that the whole fleet's agents are being asked for. Findings may be
-// missing while there are any.
-data Findings is Json { page: Flat<Page<Finding>>, awaited: Int }
+// `awaited` counts the sections that the whole fleet's agents are being asked for, and `silent`
+// its machines that are silent. Findings may be missing while there are any of either.
+data Findings is Json { page: Flat<Page<Finding>>, awaited: Int, silent: Int }
 
 fn list(caller: SignedIn<Text>, request: Request, wanted: Wanted) -> Findings {
   claim if succeeds {
@@ -56,6 +56,12 @@ fn list(caller: SignedIn<Text>, request: Request, wanted: Wanted) -> Findings {
     }
   }
 
+  claim if succeeds {
+    any Viewer.count_silent(viewer, _, at) returned count {
+      viewer.owner() == caller.id and Clock.now returned at and count == result.silent
+    }
+  }
+
   now = Clock.now()
   after = paging.decode_cursor<Cursor>(wanted.from)
   database.read(request, state => {
@@ -64,6 +70,7 @@ fn list(caller: SignedIn<Text>, request: Request, wanted: Wanted) -> Findings {
     Findings {
       page: Flat(page_of(state, viewer, now, wanted, after)),
       awaited: details.count_awaited(state, viewer, now),
+      silent: viewer.count_silent(state, now),
     }
   })
 }

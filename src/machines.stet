@@ -126,12 +126,19 @@ fn add(edit state: State, edit tx: Tx, new: NewMachine, key_hash: Str) -> Machin
 
 // `awaited` names the sections that its agent is being asked for, and `uncompared` those for which
 // it has too few peers.
-data Progress is Json { machine: Flat<MachineView>, awaited: List<Text>, uncompared: List<Text> }
+data Progress is Json {
+  machine: Flat<MachineView>,
+  silent: Bool,
+  awaited: List<Text>,
+  uncompared: List<Text>,
+}
 
 fn progress(state: State, viewer: Viewer, inquiry: Inquiry, id: Str, now: Moment) -> Progress {
+  machine = viewer.machine(state, id)
   member = viewer.member(state, id, now)
   Progress {
-    machine: Flat(view(id, viewer.machine(state, id), now)),
+    machine: Flat(view(id, machine, now)),
+    silent: machine.is_silent(now),
     awaited: inquiry.wanted_from(state, viewer, member),
     uncompared: inquiry.uncompared(viewer.profile(state, id), member),
   }

@@ -23,6 +23,11 @@ pub data Machine {
   labels: Frozen<Labels> = Frozen.of(Map()),
 }
 
+pub fn Machine.is_silent(self, now: Moment) -> Bool {
+  latest = @summary else return true
+  latest.has_expired(now)
+}
+
 pub data MachineIndexes {
   id: store.Index<Text>,
   key_hash: store.Index<Text>,

@@ -20,6 +20,11 @@ pub spec fn Viewer.stored_digest(self, state: State, id: Str, section: Str, now:
   if now - summary.at < 168h { summary.digests.get(section) } else { none }
 }
 
+// The machine has never reported, or its latest summary is a week old.
+pub spec fn Viewer.is_silent(self, state: State, id: Str, now: Moment) -> Bool {
+  not (@stored_machine(state, id)?.summary is some(summary) and now - summary.at < 168h)
+}
+
 // What the details under `digests` take of the quota, counting each digest once.
 pub spec fn Viewer.stored_weight(self, state: State, digests: [Digest]) -> Int {
   last = digests.last() else return 0

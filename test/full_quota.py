@@ -26,7 +26,8 @@ def with_hostnames():
 
     total = sum(map(len, refused.values()))
     assert total > 2000, total
-    assert call(owner, "GET", "/findings") == {"items": [], "next": None, "awaited": total}
+    page = call(owner, "GET", "/findings")
+    assert page == {"items": [], "next": None, "awaited": total, "silent": 0}
     assert {it["id"]: it["awaited"] for it in pages(owner, "/machines")} == refused
 
 

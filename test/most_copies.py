@@ -74,6 +74,7 @@ def most_machines():
         call(owner, "POST", "/machines", {"name": f"clone{i}", "like": big1["id"]}, [201])
     refuse(owner, big1, "2,000 machines")
     assert len(decisions(owner)) == 1998
+    assert call(owner, "GET", "/findings")["silent"] == 1997
 
 
 run(most_copies, most_machines)
