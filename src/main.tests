@@ -629,6 +629,24 @@ test "a fleet that has gone silent doesn't look clean" with scenarios {
   })
 }
 
+// ## What an agent failed to read
+
+test "an agent that could read nothing loses its vote" with scenarios {
+  summary = each(`{"packages":["web"],"sections":null}`, `{"packages":["web"]}`, `{}`)
+  with_server(() => {
+    ann = sign_up("ann")
+    web = surveyed(ann, "web", ["root=no", "root=no", "root=no", "root=yes"])
+    expect web[0].client.put("/agent/summary", `{"sections":7}`).status() == 400
+    expect findings(ann) == ["web3 root=yes, not no: 3/0/0/0"]
+
+    expect web[0].client.put("/agent/summary", summary).status() == 204
+    expect findings(ann) == ["web3 root=yes, not no: 2/0/0/1"]
+    machine = ann.get("/machines/{web[0].id}")
+    expect machine.json_at("sections") == "[]" and machine.json_at("silent") == "false"
+    expect grouped_names(ann) == ["web0 web1 web2 web3"]
+  })
+}
+
 // ## Decisions
 
 test "an accepted oddity is hidden until its value changes or the decision is withdrawn"
