@@ -50,7 +50,7 @@ fn pairs(section: Str) -> List<(Text, Text)> {
     .sorted()
 }
 
-fn digest(section: Str) -> Text {
+pub fn digest(section: Str) -> Text {
   codec.hex(sha256.sha256(pairs(section)
     .flat_map(((key, value)) => concat([key, [0], value, [0]]))))
 }

@@ -647,6 +647,51 @@ test "an agent that could read nothing loses its vote" with scenarios {
   })
 }
 
+// How an agent writes one part of its summary.
+type Part = sent | null | left_out | malformed
+
+fn Part.member(self, name: Str, value: Str) -> List<Text> {
+  match self {
+    :sent => ["{json.quote(name)}:{value}"]
+    :null => ["{json.quote(name)}:null"]
+    :left_out => []
+    :malformed => ["{json.quote(name)}:7"]
+  }
+}
+
+test "however a summary is written, a section votes only if the latest accepted one has it"
+    with scenarios {
+  (packages, sections, sshd) = (each(Part.all), each(Part.all), each(Part.all))
+  with_server(() => {
+    ann = sign_up("ann")
+    web = surveyed(ann, "web", ["a=1", "a=1", "a=1", "a=2"])
+    before = ann.get("/machines").body
+    digest = json.quote(clients.digest("a=1"))
+    digests = (sshd.member("sshd", digest) + Part.sent.member("cron", digest)).join(",")
+    members = packages.member("packages", `["web"]`) + sections.member("sections", "\{{digests}}")
+    status = web[0].client.put("/agent/summary", "\{{members.join(",")}}").status()
+
+    is_bad = [packages, sections].has(:malformed) or (sections is :sent and sshd is :malformed)
+    expect status == if is_bad { 400 } else { 204 }
+    if is_bad { expect ann.get("/machines").body == before }
+    counts = if is_bad or (sections is :sent and sshd is :sent) { "3/0/0/0" } else { "2/0/0/1" }
+    expect findings(ann) == ["web3 a=2, not 1: {counts}"]
+  })
+}
+
+test "a body that isn't a summary isn't taken for an empty one" with scenarios {
+  with_server(() => {
+    ann = sign_up("ann")
+    web = summarized(ann, "web", ["a=1"])[0]
+    before = ann.get("/machines").body
+    for body in ["", "null", "[]", `{"sections":[]}`, `{"sections":""}`, `{"section":{}}`] {
+      expect web.client.put("/agent/summary", body).status() == 400
+    }
+
+    expect ann.get("/machines").body == before
+  })
+}
+
 // ## Decisions
 
 test "an accepted oddity is hidden until its value changes or the decision is withdrawn"
