@@ -8,8 +8,8 @@ None.
    very change, on that machine, and haven't withdrawn it.
 2. A finding tells me exactly how many peers agree and how many disagree. For each section, a
    machine is in one group at most, and its finding counts exactly that group's other machines.
-3. A section that an agent failed to report is unknown. It counts for neither side, and is never
-   taken to mean that its settings are missing.
+3. A section that's missing from a machine's latest accepted summary is unknown. It counts for
+   neither side, and is never taken to mean that its settings are missing.
 4. I'm never told to give a machine a minority's value, a value that one machine has to itself, or
    any value for a setting that my fleet's reports show to be naturally unique, such as a hostname.
    The reports can't always show that. If a group is called localhost, localhost, localhost, web3

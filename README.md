@@ -80,7 +80,9 @@ An agent sends its machine's key as a bearer token, and repeats these steps.
 1. `PUT /agent/summary` with `{"packages": [name…], "sections": {name: digest…}}`. A section is any
    set of keys and values, such as the sshd settings or the packages' versions. Its digest is the
    SHA-256, in hex, of each key and then its value, each followed by a NUL, in the keys' byte order.
-   Whatever the agent failed to read is null or left out.
+   Whatever the agent failed to read is null or left out. For `sections` itself, that means the same
+   as `{}`. A summary that's refused changes nothing, so **the last one stands,** and keeps its vote
+   until it's a week old. The owner isn't told, so an agent that can't mend one should send `{}`.
 2. `GET /agent/work` returns `{"send_details": [name…], "corrections": […]}`.
 3. For each section that's asked for, `PUT /agent/sections/:section` with `{"settings": {key: value…}}`,
    and then get the work again. If it doesn't match the summary, it gets 409. A section may also be

@@ -25,8 +25,9 @@ type SectionDigests = Map<SectionName, Digest?> where it.size <= 64, "can have a
 type PackageName = Text where 1 <= it.size <= 255
 type PackageNames = List<PackageName> where it.size <= 5_000, "can have at most 5,000 packages"
 
-// If the agent failed to list the packages, its machine stays in the group that it's in.
-data NewSummary is Json { packages: PackageNames?, sections: SectionDigests }
+// If the agent failed to list the packages, its machine stays in the group that it's in. Without
+// `sections`, it failed to read any.
+data NewSummary is Json { packages: PackageNames?, sections: SectionDigests? }
 
 fn reported_digests(sections: SectionDigests) -> Map<Text, Digest> {
   claim every name: Text {
@@ -42,7 +43,7 @@ fn reported_digests(sections: SectionDigests) -> Map<Text, Digest> {
 }
 
 fn put_summary(caller: SignedIn<Text>, request: Request, new: NewSummary) -> Response {
-  digests = reported_digests(new.sections)
+  digests = reported_digests(new.sections else Map())
   packages = new.packages.map(names => Frozen.of(Packages(names)))
   database.write(request, caller, (state, tx) => {
     viewer = access.agent_for(state, tx.user_id)
