@@ -1178,7 +1178,27 @@ test "a clone doesn't get the decisions that are made after it's enrolled" with 
   })
 }
 
-// Rule 1 in NOTES.md outranks the ticket here.
+test "a clone doesn't revive a lapsed acceptance" with scenarios {
+  with_server(() => {
+    ann = sign_up("ann")
+    odd = surveyed(ann, "web", ["root=no", "root=no", "root=no", "root=yes"])[3]
+    expect decide(ann, "accept", odd, "yes", "no", "root").status() == 201
+    odd.change_to("root=no")
+    clone = enrolled(enroll_like(ann, "web4", odd.id))
+    expect decisions_of(ann, clone) == []
+    clone.change_to("root=yes")
+    expect findings(ann) == ["web4 root=yes, not no: 4/0/0/0"]
+    expect decisions_of(ann, odd) == ["sshd root accept yes no lapsed"]
+
+    // One whose status is unknown is copied, and the copy stays when it lapses again.
+    expect odd.client.put("/agent/summary", `{"sections":{"sshd":null}}`).status() == 204
+    later = enrolled(enroll_like(ann, "web5", odd.id))
+    odd.change_to("root=no")
+    expect decisions_of(ann, later) == ["sshd root accept yes no unknown"]
+  })
+}
+
+// This is rule 1 in NOTES.md.
 test "a clone isn't corrected until the owner adopts its own finding" with scenarios {
   with_server(() => {
     ann = sign_up("ann")
