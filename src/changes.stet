@@ -127,7 +127,8 @@ pub spec fn decision_answers_finding(
   }
 }
 
-// The change enrolls this machine, with an acceptance that its fleet already had for that setting.
+// The change enrolls this machine, with an acceptance that its fleet already had for that setting,
+// and that hadn't lapsed.
 spec fn is_copied_acceptance(
   before: State,
   after: State,
@@ -142,5 +143,6 @@ spec fn is_copied_acceptance(
     and copied.choice is :accept
     and any original: Text {
       copied.is_copy_of(viewer.stored_decision(before, original, setting), now)
+        and viewer.has_live_acceptance(before, original, setting, now)
     }
 }

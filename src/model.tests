@@ -121,6 +121,7 @@ pub fn Model.enroll_like(
 ) {
   @machines[machine] = Machine { labels: labels else @machines[original].labels }
   for it in @verdicts.filter(it => it.oddity.place.machine == original and not it.is_adopted) {
+    if @status(it) == "lapsed" { continue }
     place = Place { ..it.oddity.place, machine }
     @verdicts.push(Verdict { ..it, id: id_for(place), oddity: Oddity { ..it.oddity, place } })
   }

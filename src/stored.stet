@@ -52,7 +52,20 @@ pub spec fn Viewer.stored_decision(self, state: State, id: Str, setting: Setting
   state.decisions.row((@reader.owner, id, setting.section, setting.key))?.read(@reader)
 }
 
-// If the original had an acceptance for this setting, the clone now has a copy. If not, it was
+// The machine has an acceptance for this setting, and isn't known to have another value.
+pub spec fn Viewer.has_live_acceptance(
+  self,
+  state: State,
+  id: Str,
+  setting: Setting,
+  now: Moment,
+) -> Bool {
+  @stored_decision(state, id, setting) is some(it)
+    and it.choice is :accept
+    and not (@stored_reading(state, id, setting, now) is :known(current) and current != it.value)
+}
+
+// If the original had a live acceptance for this setting, the clone now has a copy. If not, it was
 // given no decision about it.
 pub spec fn Viewer.has_copy(
   self,
@@ -65,7 +78,7 @@ pub spec fn Viewer.has_copy(
 ) -> Bool {
   (theirs, own) =
     (@stored_decision(before, original, setting), @stored_decision(after, clone, setting))
-  if theirs is some(it) and it.choice is :accept {
+  if @has_live_acceptance(before, original, setting, now) {
     own is some(copied) and copied.is_copy_of(theirs, now)
   } else {
     own == @stored_decision(before, clone, setting)
