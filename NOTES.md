@@ -50,8 +50,6 @@ None.
   leaving it out.
 - An accepted value stays accepted when the peers move on. An adoption keeps the value that was
   approved, and a new common value is shown as a new finding, whose decision replaces the old one.
-- `like` copies every acceptance, even one that has lapsed or whose status is unknown. Adoptions
-  aren't copied, so they don't count toward the room that the copies need.
 - The replies to enrolling a machine and replacing its key have no `silent`, `awaited` or
   `uncompared`.
 - Machines' names needn't be unique, and don't affect the findings.

@@ -152,12 +152,13 @@ a mistyped section does nothing. `GET /groups?section=NAME` shows both.
 These carry over, as they are at that moment:
 
 - **Its labels.** If you also send `labels`, even `{}`, the new machine has just those.
-- **Its acceptances,** whatever their status. Each copy has the same section, key, value and common,
-  its own id, and the time of the enrollment as its `decided_at`. It counts toward the fleet's
-  50,000, and its status is `unknown` until the new machine's own details are known.
+- **Its acceptances** that are `accepted` or `unknown`. Each copy has the same section, key, value
+  and common, its own id, and the time of the enrollment as its `decided_at`. It counts toward the
+  fleet's 50,000, and its status is `unknown` until the new machine's own details are known.
 
-These don't:
+These don't, and need no room in the quota:
 
+- **Its `lapsed` acceptances.** Copies that were made earlier stay.
 - **Its adoptions.** A correction needs your approval on the machine that it changes. If the clone
   has the odd value too, adopt the finding that it gets.
 - **Its key, and what its agent reported.** Until its own agent reports, the new machine has no known
@@ -289,7 +290,7 @@ The numbers are those of the rules in NOTES.md.
   correction, unless the reply has reached 4 MB. Details are only saved under their own digest.
 - **Decisions (1).** Only a fleet's owner can save or remove a decision. One is only saved for a
   finding that stands at that moment, with the same machine, setting and values. The one exception
-  is that a new machine may get a copy of an acceptance, but never of an adoption.
+  is that a new machine may get a copy of an acceptance that hasn't lapsed, but never of an adoption.
   `POST /decisions` saves the choice and the values that the owner sent. It replaces any earlier
   decision about that machine and setting, and leaves the rest alone.
 - **Counts (2).** A listed finding's four counts are exact. They count each other machine in its
@@ -327,10 +328,10 @@ The numbers are those of the rules in NOTES.md.
 - **Decisions outlast them (11).** Changing labels or peer rules leaves every decision as it was,
   and every machine's known values too, so the corrections stay the same.
 - **Clones (13).** A machine that's enrolled like another starts with no summary, and with the labels
-  that were sent, or else the original's. It gets a copy of each of the original's acceptances, with
-  the same values and the time of the enrollment, and no other decision. The original and every
-  other machine stay as they were, with their decisions. That the two stay separate afterwards is
-  only tested.
+  that were sent, or else the original's. It gets a copy of each of the original's acceptances that
+  hasn't lapsed, with the same values and the time of the enrollment, and no other decision. The
+  original and every other machine stay as they were, with their decisions. That the two stay
+  separate afterwards is only tested.
 
 These limits apply to all of the proofs.
 

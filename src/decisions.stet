@@ -118,7 +118,8 @@ fn save(edit state: State, edit tx: Tx, new: NewDecision) -> DecisionView {
   view(state, viewer, key, decision, tx.now)
 }
 
-// Adoptions are left out, since the owner approved those corrections for the original alone.
+// Adoptions are left out, since the owner approved those corrections for the original alone. So are
+// lapsed acceptances, which would hide a value that the original no longer has.
 pub fn copy_acceptances(edit state: State, edit tx: Tx, original: Str, clone: Str) {
   proved require original != clone
   claim only_adds_for(old state, state, tx.user_id, clone)
@@ -131,7 +132,7 @@ pub fn copy_acceptances(edit state: State, edit tx: Tx, original: Str, clone: St
   }
 
   viewer = access.writer_for(tx)
-  accepted = accepted_settings(state, viewer, original)
+  accepted = live_acceptances(state, viewer, original, tx.now)
 
   // `State.rules` would refuse these too, but only after they'd taken up to 430 MB.
   if state.decisions.count_under(tx.user_id) + accepted.size > most_decisions {
@@ -155,21 +156,28 @@ pub fn copy_acceptances(edit state: State, edit tx: Tx, original: Str, clone: St
   }
 }
 
-fn accepted_settings(state: State, viewer: Viewer, id: Str) -> List<Setting> {
-  claim every it: Setting {
-    result.has(it) == (viewer.stored_decision(state, id, it)?.choice == :accept)
+fn live_acceptances(state: State, viewer: Viewer, id: Str, now: Moment) -> List<Setting> {
+  claim if succeeds {
+    every it: Setting {
+      result.has(it) == viewer.has_live_acceptance(state, id, it, now)
+    }
   }
 
+  machine = viewer.member(state, id, now)
   var accepted = List<Setting>()
   for row in state.decisions.all().under((viewer.owner(), id)) {
     invariant every it: Setting {
       accepted.has(it)
-        == (viewer.stored_decision(state, id, it)?.choice == :accept
+        == (viewer.has_live_acceptance(state, id, it, now)
           and not _rest.rows_left().has((viewer.owner(), id, it.section, it.key)))
     }
 
     (_, _, section, key) = row.key()
-    if viewer.open(row.value()).choice is :accept { accepted.push(Setting { section, key }) }
+    setting = Setting { section, key }
+    decision = viewer.open(row.value())
+    if decision.choice is :accept and decision.status(machine.reading(setting)) is not :lapsed {
+      accepted.push(setting)
+    }
   }
 
   accepted

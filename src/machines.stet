@@ -87,7 +87,7 @@ fn add(edit state: State, edit tx: Tx, new: NewMachine, key_hash: Str) -> Machin
     }
   }
 
-  // It gets each of the original's acceptances, and no other decision.
+  // It gets each of the original's acceptances that hasn't lapsed, and no other decision.
   claim if succeeds and new.like is some(original) {
     every viewer: Viewer, setting: Setting {
       if viewer.owner() == tx.user_id {

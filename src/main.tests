@@ -1115,10 +1115,11 @@ test "a clone has its own copy of an acceptance, whose status goes by its own re
     expect ann.get("/decisions?machine={big1.id}").body == original.body
     expect original.text_at("items.0.status") == "accepted"
 
-    // Neither its own labels nor the original's status make a difference.
-    for (like, labels) in [(big1, "site=nyc"), (big1, ""), (big2, "")] {
-      clone = enrolled(enroll_like(ann, "big3", like.id, labels))
+    // Its own labels make no difference, and big2's copy has lapsed.
+    for labels in ["site=nyc", ""] {
+      clone = enrolled(enroll_like(ann, "big3", big1.id, labels))
       expect decisions_of(ann, clone) == ["app workers accept 32 8 unknown"]
+      expect decisions_of(ann, enrolled(enroll_like(ann, "big4", big2.id, labels))) == []
     }
 
     web6 = enrolled(enroll_like(ann, "web6", web[0].id))

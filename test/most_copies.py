@@ -65,6 +65,13 @@ def most_copies():
     accept_longest(owner, big1, peers, range(25_001, 33_000))
     refuse(owner, big1, "50,000 decisions")
 
+    # Lapsed ones need no room, so once 16,000 have lapsed, the rest fit.
+    emptied = {f"{first:064}": digest({}) for first in range(400, 16_400, 400)}
+    call(big1["key"], "PUT", "/agent/summary", {"sections": emptied})
+    call(big1["key"], "PUT", f"/agent/sections/{400:064}", {"settings": {}})
+    call(owner, "POST", "/machines", {"name": "big2", "like": big1["id"]}, [201])
+    assert len(decisions(owner)) == 32_999 + 16_999
+
 
 def most_machines():
     owner = join("bob")
