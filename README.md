@@ -290,9 +290,10 @@ The numbers are those of the rules in NOTES.md.
   correction, unless the reply has reached 4 MB. Details are only saved under their own digest.
 - **Decisions (1).** Only a fleet's owner can save or remove a decision. One is only saved for a
   finding that stands at that moment, with the same machine, setting and values. The one exception
-  is that a new machine may get a copy of an acceptance that hasn't lapsed, but never of an adoption.
-  `POST /decisions` saves the choice and the values that the owner sent. It replaces any earlier
-  decision about that machine and setting, and leaves the rest alone.
+  is that a new machine may get a copy of an acceptance that hasn't lapsed, but never of an
+  adoption. An enrollment without `like` saves no decision. `POST /decisions` saves the choice and
+  the values that the owner sent. It replaces any earlier decision about that machine and setting,
+  and leaves the rest alone.
 - **Counts (2).** A listed finding's four counts are exact. They count each other machine in its
   group for that section once, and nobody else. A machine has at most one group for a section, which
   is the one that its labels, the peer rules and its package group give it. Different label values
@@ -360,7 +361,7 @@ so a wrong proposal would fail the request.
 - That each machine's own `awaited` is what its agent is asked for, and its `uncompared` (12).
 - That a page's memory doesn't grow with the number of findings.
 - That valid requests are accepted, including an upload that's within its machine's share.
-- That a withdrawal removes its decision, that only `POST /decisions` and enrolling a clone save
+- That a withdrawal removes its decision, that only `POST /decisions` and `POST /machines` save
   one, and that no route loses one.
 - That an agent's key signs in as its own machine, opens only the agents' routes, and stops working
   once it's replaced or its machine or account is removed.

@@ -96,6 +96,9 @@ fn add(edit state: State, edit tx: Tx, new: NewMachine, key_hash: Str) -> Machin
     }
   }
 
+  // Without `like`, no decision is saved, for it or for any other machine.
+  claim if new.like is none { identical(state.decisions, old state.decisions) }
+
   // Every other machine stays as it was, and so do its decisions.
   claim if succeeds {
     (old state).machines.row((tx.user_id, result.id)) is none
