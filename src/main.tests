@@ -1301,6 +1301,28 @@ test "a clone that's refused by a full disk leaves nothing behind" with scenario
   })
 }
 
+// ## Cursors
+
+test "a mangled `from` doesn't start the list again" with scenarios {
+  with_server(() => {
+    ann = sign_up("ann")
+    odd = twice_accepted(ann)
+    for path in ["/machines", "/decisions"] {
+      for from in ["zzz", "!"] { expect ann.get("{path}?from={from}").status() == 400 }
+      expect ann.get("{path}?from=").body == ann.get(path).body
+    }
+
+    // A real one outlasts the item that it's from.
+    later_decisions = "/decisions?from={ann.get("/decisions?limit=1").text_at("next")}"
+    later_machines = "/machines?from={ann.get("/machines?limit=1").text_at("next")}"
+    withdraw_first(ann, odd)
+    expect history.rows(ann.get(later_decisions), "items", "key") == ["b"]
+    expect ann.delete("/machines/{odd.id}").status() == 204
+    expect history.rows(ann.get(later_machines), "items", "name") == ["web1", "web2"]
+    expect ann.get(later_decisions).body == `{"items":[],"next":null}`
+  })
+}
+
 // ## Against a plain model
 
 test "the server agrees with a plain model" (rules: model.Rules?, actions: history.Actions)
