@@ -1323,6 +1323,54 @@ test "a mangled `from` doesn't start the list again" with scenarios {
   })
 }
 
+test "each list goes on from its own `next`, and refuses any other `from`" (junk: Text)
+    with scenarios {
+  with_server(() => {
+    ann = sign_up("ann")
+    web = surveyed(
+      ann,
+      "web",
+      List.filled_by(5, i => "x={i} y={i} a/&é={i / 3} b={i / 3} c={i / 3}"),
+    )
+    for agent in web[3..] {
+      for key in ["a/&é", "b"] {
+        expect decide(ann, "accept", agent, "1", "0", key).status() == 201
+      }
+    }
+
+    lists = ["/machines", "/decisions", "/findings", "/unique-settings"]
+    cursors = lists.map(path => ann.get("{path}?limit=1").text_at("next"))
+    for i, path in lists {
+      expect one_at_a_time(ann, "{path}?") == ann.get(path).json_at("items")
+      own = cursors[i]
+      mangled: List<Text> = [junk, own + junk, junk + own, own[..junk.size % own.size], own[1..]]
+      for from in (cursors + mangled).filter(it => it != "" and it != own) {
+        expect ann.get("{path}?from={from.percent_encode()}").status() == 400
+      }
+    }
+
+    // One machine's decisions are a list of their own.
+    for (own, other) in [(web[3], web[4]), (web[4], web[3])] {
+      path = "/decisions?machine={own.id}"
+      expect one_at_a_time(ann, "{path}&") == ann.get(path).json_at("items")
+      from = ann.get("/decisions?machine={other.id}&limit=1").text_at("next")
+      expect ann.get("{path}&from={from}").status() == 400
+    }
+  })
+}
+
+// A list's items as JSON, read in pages of one.
+fn one_at_a_time(owner: TestClient, prefix: Str) -> Text {
+  var items = List<Text>(), from = ""
+  loop {
+    page = owner.get("{prefix}limit=1&from={from}")
+    expect page.int_at("items.size") == 1 and not items.has(page.json_at("items.0"))
+    items.push(page.json_at("items.0"))
+    if page.json_at("next") == "null" { return "[{items.join(",")}]" }
+    from = page.text_at("next")
+  }
+}
+
 // ## Against a plain model
 
 test "the server agrees with a plain model" (rules: model.Rules?, actions: history.Actions)
