@@ -52,6 +52,7 @@ None.
   approved, and a new common value is shown as a new finding, whose decision replaces the old one.
 - The replies to enrolling a machine and replacing its key have no `silent`, `awaited` or
   `uncompared`.
+- `GET /decisions?machine=` gets 400 for a `from` that came from another machine's decision.
 - Machines' names needn't be unique, and don't affect the findings.
 - A write that would pass a fleet's quota gets 409, and nothing is dropped to make room. An upload
   that would pass both that and its machine's share is told of the share.

@@ -120,7 +120,8 @@ three of its own group report it. It's never sent labels or peer rules, and can'
 | `DELETE /decisions/:id` | Withdraws one, which stops its correction but doesn't undo it |
 
 A list is `{items, next}`. Apart from the groups, it takes `?limit=` (up to 200) and `?from=`, which
-is the last page's `next`. An error is `{error, message}`.
+is the last page's `next`, or empty for the first page. A `next` still works once its item is gone,
+and a `from` that can't be read as that list's gets 400. An error is `{error, message}`.
 
 ### Labels and peer rules
 

@@ -196,8 +196,14 @@ pub spec fn only_adds_for(before: State, after: State, owner: Str, id: Str) -> B
 
 data Wanted is http.Query { machine: Text? = none, from: Text = "", limit: PageSize = 50 }
 
+data Cursor is Json { machine: Text, section: Text, key: Text }
+
 fn list(caller: SignedIn<Text>, request: Request, wanted: Wanted) -> Page<DecisionView> {
   now = Clock.now()
+  after = paging.decode_cursor_if<Cursor>(
+    wanted.from,
+    it => wanted.machine is none or wanted.machine == it.machine,
+  )
   database.read(request, state => {
     viewer = access.viewer_for(caller)
     var rows = state.decisions.all().under(viewer.owner())
@@ -206,12 +212,16 @@ fn list(caller: SignedIn<Text>, request: Request, wanted: Wanted) -> Page<Decisi
       rows = rows.under((viewer.owner(), id))
     }
 
+    if after is some(last) {
+      rows = rows.after((viewer.owner(), last.machine, last.section, last.key))
+    }
+
     page = rows.page(
-      wanted.from,
+      "",
       wanted.limit,
       (key, stored) => view(state, viewer, key, viewer.open(stored), now),
     )
-    Page { items: page.items, next: page.next }
+    paging.of_rows(page, it => Cursor { machine: it.machine, section: it.section, key: it.key })
   })
 }
 

@@ -147,15 +147,18 @@ fn progress(state: State, viewer: Viewer, inquiry: Inquiry, id: Str, now: Moment
   }
 }
 
+data Cursor is Json { machine: Text }
+
 fn list(caller: SignedIn<Text>, request: Request, wanted: Wanted) -> Page<Progress> {
   now = Clock.now()
+  after = paging.decode_cursor<Cursor>(wanted.from)
   database.read(request, state => {
     viewer = access.viewer_for(caller)
     inquiry = Inquiry(state, viewer, now)
-    page = state.machines.all()
-      .under(viewer.owner())
-      .page(wanted.from, wanted.limit, ((_, id), _) => progress(state, viewer, inquiry, id, now))
-    Page { items: page.items, next: page.next }
+    var rows = state.machines.all().under(viewer.owner())
+    if after is some(last) { rows = rows.after((viewer.owner(), last.machine)) }
+    page = rows.page("", wanted.limit, ((_, id), _) => progress(state, viewer, inquiry, id, now))
+    paging.of_rows(page, it => Cursor { machine: it.machine.value.id })
   })
 }
 

@@ -1359,6 +1359,27 @@ test "each list goes on from its own `next`, and refuses any other `from`" (junk
   })
 }
 
+test "a made-up place is only a place, whatever its key is like" with scenarios {
+  with_server(() => {
+    ann = sign_up("ann")
+    _ = twice_accepted(ann)
+    cases: List<(Text, Bool)> = [
+      ("", true),
+      ("\0", true),
+      ("z\0z", false),
+      ("z".repeat(7_000), false),
+    ]
+    for (text, is_first) in cases {
+      machine = json.object().put("machine", text)
+      decision = json.object().put("machine", text).put("section", text).put("key", text)
+      for (path, place) in [("/machines", machine.finish()), ("/decisions", decision.finish())] {
+        expect ann.get("{path}?from={codec.base64_url(place)}").json_at("items")
+          == if is_first { ann.get(path).json_at("items") } else { "[]" }
+      }
+    }
+  })
+}
+
 // A list's items as JSON, read in pages of one.
 fn one_at_a_time(owner: TestClient, prefix: Str) -> Text {
   var items = List<Text>(), from = ""
@@ -1514,7 +1535,7 @@ fn set_up_customer(name: Str) -> Customer {
   _ = waiting.summarize("{name}-web", [])
   _ = waiting.summarize("{name}-web", [("cron", "job=backup")])
 
-  for path in ["/findings", "/unique-settings"] {
+  for path in ["/findings", "/unique-settings", "/machines", "/decisions"] {
     _ = owner.get("{path}?limit=1&from={owner.get("{path}?limit=1").text_at("next")}")
   }
 
