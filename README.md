@@ -269,10 +269,15 @@ and 64 bytes more.
   that work together can fill the fleet's quota.
 - Once the fleet's details are full, further ones get 409 and stay `awaited`. A section that has a
   hostname in it is stored once for each machine, at about 100 KB for 1,000 settings.
-- With the details full of oddities, a page of findings takes about 2 seconds and 600 MB.
+- With the details full of oddities, a page of findings takes 2 to 3 seconds and about 650 MB.
+  Deciding about an own key can then hold up other writes for about half a second.
 - A page also takes about a second for each 5 million settings that it compares, counting a
   section's details once for each group that has them. At 30 seconds it gets 504, so a fleet that
   compares over about 150 million can't list its findings. The limits allow four times that.
+  A section takes up to twice as long where it has own keys, and most machines' details differ.
+- Sections that are named for each machine, such as `container-17-3`, slow the findings. With 2,000
+  machines that each have 63 of those, a page takes 3 to 4 seconds, and that grows with the square of
+  the machines. Give a section the same name everywhere.
 - Working out what's awaited takes a pass over the fleet's summaries, which is up to 20 ms at the
   limits. That grows to about 150 ms if 64 sections have a list of their own and few machines have
   the same labels. An agent's work takes one whenever the fleet lacks the details for any of its
@@ -358,6 +363,7 @@ so a wrong proposal would fail the request.
   shown twice or once it's settled.
 - The machine's name in a finding, the ranking, its pages and `?machine=`, the lists of unique
   settings, groups and machines, and the decisions' statuses.
+- That each list refuses a `from` that isn't its own, and that a refused summary changes nothing.
 - That the details that are asked for give the same findings and unique settings as all of them.
 - That each machine's own `awaited` is what its agent is asked for, and its `uncompared` (12).
 - That a page's memory doesn't grow with the number of findings.
