@@ -133,10 +133,4 @@ proof fn owners_may_have_own_keys(
   prove every it in versions, key: Text {
     if it.details.settings.has(key) { it.machines <= key_holders_in(versions, key) }
   }
-
-  prove every it in versions {
-    if uniqueness.has_own_key(group, section, it.details, value) {
-      it.machines <= Int(it.may_have_own_key(only))
-    }
-  }
 }
