@@ -149,8 +149,8 @@ a mistyped section does nothing. `GET /groups?section=NAME` shows both.
 
 ### Enrolling a clone
 
-`POST /machines` with `{"name": "big2", "like": "machine-…"}` enrolls a machine like another of yours.
-These carry over, as they are at that moment:
+`POST /machines` with `{"name": "big2", "like": "machine-…"}` enrolls a machine like another of
+yours. These carry over, as they are at that moment:
 
 - **Its labels.** If you also send `labels`, even `{}`, the new machine has just those.
 - **Its acceptances** that are `accepted` or `unknown`. Each copy has the same section, key, value
@@ -162,8 +162,8 @@ These don't, and need no room in the quota:
 - **Its `lapsed` acceptances.** Copies that were made earlier stay.
 - **Its adoptions.** A correction needs your approval on the machine that it changes. If the clone
   has the odd value too, adopt the finding that it gets.
-- **Its key, and what its agent reported.** Until its own agent reports, the new machine has no known
-  sections and no package group.
+- **Its key, and what its agent reported.** Until its own agent reports, the new machine has no
+  known sections and no package group.
 
 From then on the two are separate, so relabeling, deciding about or removing one never touches the
 other's labels or decisions. A `like` that isn't one of your machines gets 404, and one that's null
@@ -171,9 +171,9 @@ or isn't a string gets 400. If the machine or its copies would pass a quota, it 
 enrollment saves nothing.
 
 A clone counts like any other peer, even where its value is accepted, so **clones can tie with the
-norm or outvote it.** Say that three machines have "8", and a fourth has "32". With two clones of the
-fourth it's a tie, so there's no finding to see or adopt. With three, each of the first three gets a
-finding whose common value is "32".
+norm or outvote it.** Say that three machines have "8", and a fourth has "32". With two clones of
+the fourth it's a tie, so there's no finding to see or adopt. With three, each of the first three
+gets a finding whose common value is "32".
 
 ### While details are awaited
 
@@ -203,8 +203,8 @@ peers may also be left too few to compare. **While `silent` is above 0, an empty
 clean fleet.**
 
 Find them in `GET /machines`. If a machine is gone for good, remove it. Otherwise start its agent,
-and see what that gets for its summaries. A 401 means that it doesn't have the machine's current key,
-and a 400 says what's wrong with the summary. One that's accepted ends the silence.
+and see what that gets for its summaries. A 401 means that it doesn't have the machine's current
+key, and a 400 says what's wrong with the summary. One that's accepted ends the silence.
 
 ## How it decides
 
@@ -239,10 +239,10 @@ and a 400 says what's wrong with the summary. One that's accepted ends the silen
   machines whose details for the section are known, a key is a machine's own if none of the others
   has it. If at least three of them, and more than half, each have an own key with one same value,
   own keys with that value get no finding in that group and section. Deciding one gets 409, but an
-  earlier decision stays, and so does its correction. They aren't listed as unique settings.
+  earlier decision stays, and so does its correction. The rule doesn't make a setting unique.
   - **It misses** own keys whose values differ too, as in `{"10.0.0.1": "web1"}`, those that no more
     than half of the group or only two machines have, and a key that two clones share. Each of those
-    is still offered for removal, so accept it, or have the agents leave it out.
+    can still be offered for removal, so accept it, or have the agents leave it out.
   - **It can hide** a real oddity that has the same value. If three peers have `{"a": "yes"}`,
     `{"b": "yes"}` and `{"c": "yes"}`, none gets a finding. Nor does a stray second swap disk, where
     every machine has one.
@@ -276,8 +276,8 @@ and 64 bytes more.
   compares over about 150 million can't list its findings. The limits allow four times that.
   A section takes up to twice as long where it has own keys, and most machines' details differ.
 - Sections that are named for each machine, such as `container-17-3`, slow the findings. With 2,000
-  machines that each have 63 of those, a page takes 3 to 4 seconds, and that grows with the square of
-  the machines. Give a section the same name everywhere.
+  machines that each have 63 of those, a page takes 3 to 4 seconds, and that grows with the square
+  of the machines. Give a section the same name everywhere.
 - Working out what's awaited takes a pass over the fleet's summaries, which is up to 20 ms at the
   limits. That grows to about 150 ms if 64 sections have a list of their own and few machines have
   the same labels. An agent's work takes one whenever the fleet lacks the details for any of its
@@ -311,8 +311,9 @@ The numbers are those of the rules in NOTES.md.
   half of those in its group that reported the section. No finding is listed or decided for a
   setting that's naturally unique, going by the details that have arrived so far. That doesn't cover
   a hostname that most machines share, or stop a correction that was adopted earlier.
-- **Own keys (15).** No finding is listed or decided for an own key that the rule above covers, going
-  by the details that have arrived so far. That the rule hides no other finding is only tested.
+- **Own keys (15).** No finding is listed or decided for an own key that the rule above covers,
+  going by the details that have arrived so far. That the rule hides no other finding is only
+  tested.
 - **Who changes what (5).** Nobody outside a fleet can change its data. A machine's summary and
   packages only come from its own agent, which can't change its name or key. One agent's packages
   can still move other machines to another package group.
@@ -334,11 +335,11 @@ The numbers are those of the rules in NOTES.md.
   machine's group, nobody else can move it.
 - **Decisions outlast them (11).** Changing labels or peer rules leaves every decision as it was,
   and every machine's known values too, so the corrections stay the same.
-- **Clones (13).** A machine that's enrolled like another starts with no summary, and with the labels
-  that were sent, or else the original's. It gets a copy of each of the original's acceptances that
-  hasn't lapsed, with the same values and the time of the enrollment, and no other decision. The
-  original and every other machine stay as they were, with their decisions. That the two stay
-  separate afterwards is only tested.
+- **Clones (13).** A machine that's enrolled like another starts with no summary, and with the
+  labels that were sent, or else the original's. It gets a copy of each of the original's
+  acceptances that hasn't lapsed, with the same values and the time of the enrollment, and no other
+  decision. The original and every other machine stay as they were, with their decisions. That the
+  two stay separate afterwards is only tested.
 
 These limits apply to all of the proofs.
 
@@ -381,4 +382,5 @@ so a wrong proposal would fail the request.
 
 The server is compared with a plain model on generated histories, in which machines come, go, are
 cloned, change their packages and fall silent, and the owner changes labels and peer rules. The
-scripts in test/ run it at its limits of machines, groups, peer rules, details, decisions and copies.
+scripts in test/ run it at its limits of machines, groups, peer rules, details, decisions and
+copies.
