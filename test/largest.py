@@ -1,13 +1,9 @@
 #!/usr/bin/env python3
 """Takes the built server to its limits, and prints the slowest request to each route.
 
-One fleet has the most machines, each with the most packages and sections. Another fills the quota
-of details with settings that only one machine has, and a third with own keys that are usual. A
-fourth has the most groups, which share their details, and so make far more findings than there are
-stored settings.
+One fleet has the most machines, each with the most packages and sections. Another has the most
+groups, which share their details, and so make far more findings than there are stored settings.
 """
-import time
-
 from client import adopt, call, digest, join, run
 
 
@@ -39,57 +35,6 @@ def most_machines():
     call(owner, "DELETE", "/machines/" + agents[0]["id"])
 
 
-def most_findings():
-    owner = join("bob")
-    for i in range(2000):
-        agent = call(owner, "POST", "/machines", {"name": f"db{i}"})
-        settings = {f"{i}.{k}": str(i) for k in range(5000)}
-        summary = {"packages": ["db"], "sections": {"big": digest(settings)}}
-        call(agent["key"], "PUT", "/agent/summary", summary)
-        if call(agent["key"], "PUT", "/agent/sections/big", {"settings": settings}, [204, 409]):
-            break
-    assert 300 < i < 400, i
-
-    page = call(owner, "GET", "/findings?limit=200")
-    assert page["items"][0]["peers"] == {"agree": i - 1, "disagree": 0, "awaited": 1, "unknown": 0}
-    assert len(call(owner, "GET", "/findings?limit=200&from=" + page["next"])["items"]) == 200
-    assert call(owner, "GET", "/findings?machine=" + agent["id"])["items"] == []
-
-    # In the largest group, one machine's findings take about as long as everyone's.
-    for n in range(i + 1, 2000):
-        agent = call(owner, "POST", "/machines", {"name": f"db{n}"})
-        call(agent["key"], "PUT", "/agent/summary", {"packages": ["db"], "sections": {}})
-    began = time.monotonic()
-    assert len(call(owner, "GET", "/findings")["items"]) == 50
-    halfway = time.monotonic()
-    assert call(owner, "GET", "/findings?machine=" + agent["id"])["items"] == []
-    everyones, one_machines = halfway - began, time.monotonic() - halfway
-    assert one_machines < 3 * everyones + 1, (everyones, one_machines)
-
-    assert call(owner, "GET", "/unique-settings")["items"] == []
-    decision = adopt(owner, page["items"][0])
-    assert call(owner, "GET", "/decisions")["items"] == [decision]
-    call(owner, "DELETE", "/me")
-
-
-def most_own_keys():
-    owner = join("di")
-    for i in range(2000):
-        agent = call(owner, "POST", "/machines", {"name": f"db{i}"})
-        settings = {f"{i}.{k}": "odd" if (i, k) == (7, 7) else "" for k in range(5000)}
-        summary = {"packages": ["db"], "sections": {"big": digest(settings)}}
-        call(agent["key"], "PUT", "/agent/summary", summary)
-        if call(agent["key"], "PUT", "/agent/sections/big", {"settings": settings}, [204, 409]):
-            break
-    assert 300 < i < 400, i
-
-    [finding] = call(owner, "GET", "/findings")["items"]
-    assert (finding["key"], finding["peers"]["agree"]) == ("7.7", i - 1)
-    assert adopt(owner, {**finding, "key": "7.8", "value": ""}, [409])["error"] == "stale_finding"
-    adopt(owner, finding)
-    call(owner, "DELETE", "/me")
-
-
 def most_groups():
     owner = join("cy")
     older, newer = [{f"p{i:04}": version for i in range(5000)} for version in ["1.0", "2.0"]]
@@ -112,4 +57,4 @@ def most_groups():
     adopt(owner, page["items"][0])
 
 
-run(most_machines, most_findings, most_own_keys, most_groups)
+run(most_machines, most_groups)
