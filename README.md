@@ -382,5 +382,6 @@ so a wrong proposal would fail the request.
 
 The server is compared with a plain model on generated histories, in which machines come, go, are
 cloned, change their packages and fall silent, and the owner changes labels and peer rules. The
-scripts in test/ run it at its limits of machines, groups, peer rules, details, decisions and
-copies.
+scripts in test/ run it at its limits of machines, groups, peer rules, details and decisions.
+slow/most_copies.py does that for a clone's copies, and takes too long for the gate. Run it from an
+empty folder, with the built server's path in `PROGRAM` and a free port in `PORT`.

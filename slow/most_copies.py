@@ -3,6 +3,10 @@
 
 The acceptances have the longest names and values, so their copies are the largest change there is.
 """
+import os
+import sys
+
+sys.path.insert(0, os.path.join(os.path.dirname(__file__), "..", "test"))
 from client import call, digest, join, pages, run
 
 
