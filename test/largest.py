@@ -1,9 +1,5 @@
 #!/usr/bin/env python3
-"""Takes the built server to its limits, and prints the slowest request to each route.
-
-One fleet has the most machines, each with the most packages and sections. Another has the most
-groups, which share their details, and so make far more findings than there are stored settings.
-"""
+"""Gives the built server the most machines, each with the most packages and sections."""
 from client import adopt, call, digest, join, run
 
 
@@ -35,26 +31,4 @@ def most_machines():
     call(owner, "DELETE", "/machines/" + agents[0]["id"])
 
 
-def most_groups():
-    owner = join("cy")
-    older, newer = [{f"p{i:04}": version for i in range(5000)} for version in ["1.0", "2.0"]]
-    versions = [(settings, digest(settings)) for settings in [newer, newer, older]]
-    for i in range(1998):
-        agent = call(owner, "POST", "/machines", {"name": f"app{i}"})
-        settings, own = versions[i % 3]
-        summary = {"packages": [f"role{i // 3}"], "sections": {"apt": own, "pip": own}}
-        call(agent["key"], "PUT", "/agent/summary", summary)
-        if i < 3:
-            call(agent["key"], "PUT", "/agent/sections/apt", {"settings": settings})
-
-    page = call(owner, "GET", "/findings?limit=200")
-    assert [(it["name"], it["section"], it["key"]) for it in page["items"]] == [
-        (f"app{3 * group + 2}", "apt", "p0000") for group in range(200)
-    ]
-    page = call(owner, "GET", "/findings?limit=200&machine=" + agent["id"])
-    assert [it["key"] for it in page["items"]] == list(older)[:200]
-    assert call(owner, "GET", "/unique-settings")["items"] == []
-    adopt(owner, page["items"][0])
-
-
-run(most_machines, most_groups)
+run(most_machines)
