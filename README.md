@@ -119,6 +119,9 @@ three of its own group report it. It's never sent labels or peer rules, and can'
 | `GET /decisions` | The decisions, of which the adoptions are the desired settings. `?machine=ID` narrows it |
 | `DELETE /decisions/:id` | Withdraws one, which stops its correction but doesn't undo it |
 
+The replies to enrolling a machine and replacing its key have just its `id`, `name`, `labels`,
+`reported_at`, `sections` and `key`.
+
 A list is `{items, next}`. Apart from the groups, it takes `?limit=` (up to 200) and `?from=`, which
 is the last page's `next`, or empty for the first page. A `next` still works once its item is gone,
 and a `from` that can't be read as that list's gets 400. An error is `{error, message}`.
@@ -259,7 +262,8 @@ key, and a 400 says what's wrong with the summary. One that's accepted ends the 
 A fleet can have 2,000 machines, 50,000 decisions and about 128 MB of details. A summary can have
 5,000 packages and 64 sections, and a section 5,000 settings in a body of 2 MB. Keys take up to 255
 bytes, and values 4,096. A section's details count as 256 bytes, plus each setting's key and value
-and 64 bytes more.
+and 64 bytes more. A write that would pass a fleet's quota gets 409, and nothing is dropped to make
+room.
 
 - A machine's share of the details is 16,000,000 bytes. An upload that the fleet doesn't have yet
   gets 409 if it would take the stored details for that machine's latest summary past that. Details
@@ -311,7 +315,7 @@ The numbers are those of the rules in NOTES.md.
   half of those in its group that reported the section. No finding is listed or decided for a
   setting that's naturally unique, going by the details that have arrived so far. That doesn't cover
   a hostname that most machines share, or stop a correction that was adopted earlier.
-- **Own keys (15).** No finding is listed or decided for an own key that the rule above covers,
+- **Own keys (4).** No finding is listed or decided for an own key that the rule above covers,
   going by the details that have arrived so far. That the rule hides no other finding is only
   tested.
 - **Who changes what (5).** Nobody outside a fleet can change its data. A machine's summary and
@@ -324,7 +328,7 @@ The numbers are those of the rules in NOTES.md.
   filled the quota. "For agents" above says what an agent can learn.
 - **What's awaited (7).** The number on a page of findings is the total of the sections that the
   owner's agents would be asked for at that moment. Which those are is only tested.
-- **Silence (16).** The number on a page of findings is that of the owner's machines that have no
+- **Silence (7).** The number on a page of findings is that of the owner's machines that have no
   summary, or one that's a week old. Each machine's own `silent` is only tested.
 - **Shares (8).** New details are only saved if they're in their sender's latest summary, and leave
   that summary's stored details at 16,000,000 bytes or less.
@@ -333,9 +337,9 @@ The numbers are those of the rules in NOTES.md.
   comes from `JOIN_CODE`, and isn't logged or saved, is only tested.
 - **Labels and peer rules (10).** Only a fleet's owner can change them. Where they decide a
   machine's group, nobody else can move it.
-- **Decisions outlast them (11).** Changing labels or peer rules leaves every decision as it was,
+- **Decisions outlast them (6).** Changing labels or peer rules leaves every decision as it was,
   and every machine's known values too, so the corrections stay the same.
-- **Clones (13).** A machine that's enrolled like another starts with no summary, and with the
+- **Clones (12).** A machine that's enrolled like another starts with no summary, and with the
   labels that were sent, or else the original's. It gets a copy of each of the original's
   acceptances that hasn't lapsed, with the same values and the time of the enrollment, and no other
   decision. The original and every other machine stay as they were, with their decisions. That the
@@ -366,7 +370,7 @@ so a wrong proposal would fail the request.
   settings, groups and machines, and the decisions' statuses.
 - That each list refuses a `from` that isn't its own, and that a refused summary changes nothing.
 - That the details that are asked for give the same findings and unique settings as all of them.
-- That each machine's own `awaited` is what its agent is asked for, and its `uncompared` (12).
+- That each machine's own `awaited` is what its agent is asked for, and its `uncompared` (11).
 - That a page's memory doesn't grow with the number of findings.
 - That valid requests are accepted, including an upload that's within its machine's share.
 - That a withdrawal removes its decision, that only `POST /decisions` and `POST /machines` save
@@ -374,7 +378,7 @@ so a wrong proposal would fail the request.
 - That an agent's key signs in as its own machine, opens only the agents' routes, and stops working
   once it's replaced or its machine or account is removed.
 - That acknowledged decisions survive crashes and disk faults (6).
-- Which enrollments are refused, and that a refusal or a crash leaves no part of one behind (14).
+- Which enrollments are refused, and that a refusal or a crash leaves no part of one behind (12).
 - That no count, order or refusal gives away another fleet's machines, labels, peer rules,
   summaries, details or decisions, even where the fleets share digests, and that none of an agent's
   routes shows a peer's decisions, or a value that wasn't adopted for its own machine. These tests
