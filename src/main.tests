@@ -9,12 +9,13 @@ import server/scenarios {
   run_command, send_sigterm, set_disk_fault, start, stored_rows, wait,
 }
 import server/two_worlds
-import ./clients {
-  Agent, Setup, awaited, decide, enroll, enroll_like, enrolled, findings, findings_in, log_in,
-  named, put_labels, sign_up, summarized, surveyed,
+import ./testing/clients {
+  Agent, Setup, awaited, decide, enroll, enroll_like, enrolled, findings, log_in, named, put_labels,
+  sign_up, summarized, surveyed,
 }
-import ./history
-import ./model
+import ./testing/history
+import ./testing/model
+import ./testing/replies { rows }
 
 fn with_server(scene: fn()) { scenarios.run(main, scene) }
 
@@ -73,8 +74,7 @@ test "labels are replaced whole, are in every reply about the machine, and outla
 
     kill()
     start([])
-    listed = ann.get("/machines")
-    expect [0, 1].map(i => listed.json_at("items.{i}.labels")) == [os, `{"a":"B_"}`]
+    expect rows(ann.get("/machines"), `{labels}`) == [os, `{"a":"B_"}`]
     expect put_labels(ann, web, "").status() == 204 and labels_of(ann, web) == "\{}"
   })
 }
@@ -192,9 +192,9 @@ test "malformed peer rules change nothing" with scenarios {
 // ## Groups
 
 fn grouped_names(owner: TestClient, query: Str = "") -> List<Text> {
-  groups = json.parse(owner.get("/groups{query}").body)
-  groups.at("items").items().map(group => {
-    group.at("machines").items().map(machine => machine.at("name").text()).sorted().join(" ")
+  groups = owner.get("/groups{query}")
+  List.filled_by(groups.int_at("items.size"), i => {
+    rows(groups, `{name}`, "items.{i}.machines").sorted().join(" ")
   })
 }
 
@@ -221,10 +221,6 @@ test "machines are grouped by their packages" with scenarios {
   })
 }
 
-fn group_ids(owner: TestClient, path: Str, field: Str = "id") -> List<Text> {
-  json.parse(owner.get(path).body).at("items").items().map(item => item.at(field).text())
-}
-
 test "a section's groups go by labels, and those that lack one are left in their package groups"
     with scenarios {
   with_server(() => {
@@ -245,9 +241,10 @@ test "a section's groups go by labels, and those that lack one are left in their
     }
 
     expect grouped_names(ann, "?section=net") == ["db1 new1 web1", "web2 web3"]
-    expect group_ids(ann, "/groups?section=net") == ["site=ams", group_ids(ann, "/groups")[0]]
+    expect rows(ann.get("/groups?section=net"), `{id}`)
+      == ["site=ams", rows(ann.get("/groups"), `{id}`)[0]]
     expect grouped_names(ann, "?section=sshd") == ["db1 new1 new2 web1 web2 web3"]
-    expect group_ids(ann, "/groups?section=sshd") == ["all"]
+    expect rows(ann.get("/groups?section=sshd"), `{id}`) == ["all"]
     expect ann.get("/groups?section=Net").status() == 400
   })
 }
@@ -308,8 +305,7 @@ test "the owner is told which details are still awaited" with scenarios {
 
     expect web[0].send("sshd", "root=no").status() == 204
     expect awaited(ann) == 1 and ann.get("/findings?machine={web[0].id}").int_at("awaited") == 1
-    listed = ann.get("/machines")
-    expect [0, 1, 2].map(i => listed.json_at("items.{i}.awaited")) == ["[]", "[]", `["sshd"]`]
+    expect rows(ann.get("/machines"), `{awaited}`) == ["[]", "[]", `["sshd"]`]
 
     expect web[2].send("sshd", "root=yes").status() == 204
     expect findings(ann) == ["web2 root=yes, not no: 2/0/0/0"] and awaited(ann) == 0
@@ -453,8 +449,7 @@ test "oddities are ranked by how strongly the peers agree, and hostnames aren't 
     expect all[1] == "db2 debug=on, not null: 2/0/0/0"
     expect all[2..].sorted()
       == ["web3 port=2222, not 22: 3/1/0/0", "web4 port=null, not 22: 3/1/0/0"]
-    expect findings_in(ann.get("/findings?machine={web[3].id}"))
-      == ["web3 port=2222, not 22: 3/1/0/0"]
+    expect findings(ann, "?machine={web[3].id}") == ["web3 port=2222, not 22: 3/1/0/0"]
     expect ann.get("/unique-settings").json_at("items")
       == `[{"section":"sshd","key":"host","machines":8,"unshared":6}]`
   })
@@ -620,7 +615,7 @@ test "a fleet that has gone silent doesn't look clean" with scenarios {
     ann = log_in("ann")
     expect findings(ann) == [] and awaited(ann) == 0 and silent(ann) == 2
     flags: List<Text> = ["false", "false", "true", "true"]
-    expect history.rows(ann.get("/machines"), "items", "silent") == flags
+    expect rows(ann.get("/machines"), `{silent}`) == flags
     expect web.map(agent => ann.get("/machines/{agent.id}").json_at("silent")) == flags
     expect silent(log_in("bo")) == 0
 
@@ -886,20 +881,17 @@ test "with net by site, one site isn't told to take another's settings" with sce
     expect findings(ann) == by_packages
     set_rules(ann, net_by_site)
     expect findings(ann) == ["n3 dns=home, not nyc: 2/0/0/0"]
-    expect group_ids(ann, "/findings", "group") == ["site=nyc"]
+    expect rows(ann.get("/findings"), `{group}`) == ["site=nyc"]
     expect grouped_names(ann) == ["a1 a2 a3 a4 n1 n2 n3"]
     expect grouped_names(ann, "?section=net") == ["a1 a2 a3 a4", "n1 n2 n3"]
-    expect group_ids(ann, "/groups?section=net") == ["site=ams", "site=nyc"]
+    expect rows(ann.get("/groups?section=net"), `{id}`) == ["site=ams", "site=nyc"]
     set_rules(ann, first_rules)
     expect findings(ann) == by_packages
   })
 }
 
 // Each machine's, in the order that they were enrolled.
-fn uncompared(owner: TestClient) -> List<Text> {
-  listed = owner.get("/machines")
-  List.filled_by(listed.int_at("items.size"), i => listed.json_at("items.{i}.uncompared"))
-}
+fn uncompared(owner: TestClient) -> List<Text> { rows(owner.get("/machines"), `{uncompared}`) }
 
 test "comparing the whole fleet asks for a hand-built machine's details, and finds its oddity"
     with scenarios {
@@ -916,7 +908,7 @@ test "comparing the whole fleet asks for a hand-built machine's details, and fin
     for agent in web { agent.answer([("sshd", "root=no")]) }
     hand_built.answer([("sshd", "root=yes")])
     expect findings(ann) == ["telnetd0 root=yes, not no: 3/0/0/1"] and awaited(ann) == 0
-    expect group_ids(ann, "/findings", "group") == ["all"]
+    expect rows(ann.get("/findings"), `{group}`) == ["all"]
     expect uncompared(ann) == List.filled(5, "[]")
 
     set_rules(ann, `{"default":[],"sections":{"sshd":null}}`)
@@ -938,7 +930,8 @@ test "a mistyped label shows as uncompared, on its machine and on the peers that
 
     for i, agent in agents { agent.answer([("app", apps[i])]) }
     expect findings(ann) == ["m6 workers=8, not 2: 2/0/0/0", "m3 workers=4, not 8: 2/0/0/0"]
-    expect group_ids(ann, "/findings", "group") == group_ids(ann, "/groups") + ["role=web,site=ams"]
+    expect rows(ann.get("/findings"), `{group}`)
+      == rows(ann.get("/groups"), `{id}`) + ["role=web,site=ams"]
 
     expect put_labels(ann, agents[0], "role=web site=asm").status() == 204
     expect findings(ann) == ["m6 workers=8, not 2: 2/0/0/0"]
@@ -1017,7 +1010,7 @@ test "no agent, other owner or restart moves a machine out of the group that its
     n3 = two_sites(ann)[2]
     set_rules(ann, net_by_site)
     before = ann.get("/findings")
-    expect findings_in(before) == ["n3 dns=home, not nyc: 2/0/0/0"]
+    expect findings(ann) == ["n3 dns=home, not nyc: 2/0/0/0"]
 
     expect n3.summarize("db", [("net", "dns=home")]).status() == 204
     expect grouped_names(ann) == ["a1 a2 a3 a4 n1 n2", "n3"]
@@ -1082,7 +1075,7 @@ test "a clone has the original's labels unless it's given its own, and nothing t
 // Each of a machine's decisions, as "section key choice value common status".
 fn decisions_of(owner: TestClient, agent: Agent) -> List<Text> {
   page = owner.get("/decisions?machine={agent.id}")
-  history.rows(page, "items", "section key choice value common status")
+  rows(page, `{section} {key} {choice} {value} {common} {status}`)
 }
 
 fn first_decision(owner: TestClient, agent: Agent, field: Str) -> Text {
@@ -1316,9 +1309,9 @@ test "a mangled `from` doesn't start the list again" with scenarios {
     later_decisions = "/decisions?from={ann.get("/decisions?limit=1").text_at("next")}"
     later_machines = "/machines?from={ann.get("/machines?limit=1").text_at("next")}"
     withdraw_first(ann, odd)
-    expect history.rows(ann.get(later_decisions), "items", "key") == ["b"]
+    expect rows(ann.get(later_decisions), `{key}`) == ["b"]
     expect ann.delete("/machines/{odd.id}").status() == 204
-    expect history.rows(ann.get(later_machines), "items", "name") == ["web1", "web2"]
+    expect rows(ann.get(later_machines), `{name}`) == ["web1", "web2"]
     expect ann.get(later_decisions).body == `{"items":[],"next":null}`
   })
 }

@@ -3,6 +3,7 @@ import codec
 import json
 import sha256
 import server/scenarios { Reply, TestClient, anonymous, as_user }
+import ./replies { rows }
 
 pub fn sign_up(name: Str) -> TestClient { enter("/join", name) }
 pub fn log_in(name: Str) -> TestClient { enter("/login", name) }
@@ -104,20 +105,11 @@ pub fn surveyed(owner: TestClient, role: Str, sections: [Text]) -> List<Agent> {
   agents
 }
 
-// Each finding in a reply, as "name key=value, not common: agree/disagree/awaited/unknown".
-pub fn findings_in(page: Reply) -> List<Text> {
-  List.filled_by(page.int_at("items.size"), i => {
-    [name, key, value, common] = ["name", "key", "value", "common"].map(field => {
-      page.json_at("items.{i}.{field}").replace(`"`, "")
-    }) else panic("there are four fields")
-
-    counts =
-      ["agree", "disagree", "awaited", "unknown"].map(n => page.json_at("items.{i}.peers.{n}"))
-    "{name} {key}={value}, not {common}: {counts.join("/")}"
-  })
+// Each finding, as "name key=value, not common: agree/disagree/awaited/unknown".
+pub fn findings(owner: TestClient, query: Str = "?limit=200") -> List<Text> {
+  counts = `{peers.agree}/{peers.disagree}/{peers.awaited}/{peers.unknown}`
+  rows(owner.get("/findings{query}"), `{name} {key}={value}, not {common}: ` + counts)
 }
-
-pub fn findings(owner: TestClient) -> List<Text> { findings_in(owner.get("/findings?limit=200")) }
 
 // The number on the first page of findings.
 pub fn awaited(owner: TestClient) -> Int { owner.get("/findings").int_at("awaited") }
@@ -144,11 +136,6 @@ pub fn Agent.change_to(self, section: Str) {
   @answer([("sshd", section)])
 }
 
-// Each correction, as "key: current to desired".
 pub fn Agent.corrections(self) -> List<Text> {
-  work = @client.get("/agent/work")
-  List.filled_by(work.int_at("corrections.size"), i => {
-    shown = ["key", "current", "desired"].map(field => work.json_at("corrections.{i}.{field}"))
-    "{shown[0]}: {shown[1]} to {shown[2]}".replace(`"`, "")
-  })
+  rows(@client.get("/agent/work"), `{key}: {current} to {desired}`, "corrections")
 }

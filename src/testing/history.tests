@@ -1,10 +1,11 @@
 // Plays a generated history on the server and on the model, and compares them after each step.
 import json
-import server/scenarios { Reply, TestClient, day, kill, start, wait }
+import server/scenarios { TestClient, day, kill, start, wait }
 import ./clients { Agent, decide, enroll, enroll_like, enrolled, log_in, put_labels, sign_up }
 import ./model {
   Key, Kit, Labels, Level, Model, Oddity, Place, Rule, Rules, Section, Setup, Summary, Verdict,
 }
+import ./replies { rows }
 
 // Picks one of the machines, findings or decisions that there are at that point.
 pub type Pick = Int where 0 <= it < 12
@@ -145,8 +146,8 @@ fn World.enroll_like(edit self, original: Int, labels: Labels?) -> Int {
   machine = @agents.size
   agent = enrolled(enroll_like(@owner, "m{machine}", @agents[original].id, labels?.text()))
   copies = @owner.get("/decisions?machine={agent.id}")
-  ids = rows(copies, "items", "id")
-  settings = rows(copies, "items", "section key")
+  ids = rows(copies, `{id}`)
+  settings = rows(copies, `{section} {key}`)
   @agents.push(agent)
   @expected.enroll_like(machine, original, labels, place => {
     ids[settings.find("{place.section.name} {place.key.name}") else panic("a copy is missing")]
@@ -217,13 +218,6 @@ fn World.pass(edit self, days: Days) {
 
 // ## Comparing
 
-// Each item of the list at `path`, as some of its fields with spaces between them.
-pub fn rows(reply: Reply, path: Str, fields: Str) -> List<Text> {
-  List.filled_by(reply.int_at("{path}.size"), i => {
-    fields.words().map(field => reply.json_at("{path}.{i}.{field}").replace(`"`, "")).join(" ")
-  })
-}
-
 fn change_text(oddity: Oddity) -> Text {
   values = [oddity.value, oddity.common].map(value => value.map(it => "{it}") else "null")
   "{oddity.place.section.name} {oddity.place.key.name} {values.join(" ")}"
@@ -256,7 +250,8 @@ fn World.compare_groups(self) {
 
 fn World.compare_listed(self, path: Str, grouped: [Int], peers_of: fn(Int) -> List<Int>) {
   reply = @owner.get(path)
-  groups = List.filled_by(reply.int_at("items.size"), i => rows(reply, "items.{i}.machines", "id"))
+  groups =
+    List.filled_by(reply.int_at("items.size"), i => rows(reply, `{id}`, "items.{i}.machines"))
   expect groups.map(ids => -ids.size).is_sorted()
 
   firsts = grouped.filter(machine => peers_of(machine).all(peer => peer > machine))
@@ -266,8 +261,8 @@ fn World.compare_listed(self, path: Str, grouped: [Int], peers_of: fn(Int) -> Li
 
 fn World.compare_findings(self) {
   page = @owner.get("/findings?limit=200")
-  fields = "machine section key value common peers.agree peers.disagree peers.awaited peers.unknown"
-  expect rows(page, "items", fields).sorted()
+  counted = `{peers.agree} {peers.disagree} {peers.awaited} {peers.unknown}`
+  expect rows(page, `{machine} {section} {key} {value} {common} ` + counted).sorted()
     == @expected.findings().map(((it, n)) => "{@oddity_text(it)} {n.0} {n.1} {n.2} {n.3}").sorted()
 
   ranks = List.filled_by(page.int_at("items.size"), i => {
@@ -284,7 +279,7 @@ fn World.compare_unique_settings(self) {
     "{section.name} {key.name} {machines} {unshared}"
   }))
 
-  expect rows(@owner.get("/unique-settings"), "items", "section key machines unshared") == unique
+  expect rows(@owner.get("/unique-settings"), `{section} {key} {machines} {unshared}`) == unique
 }
 
 fn World.compare_decisions(self) {
@@ -293,8 +288,8 @@ fn World.compare_decisions(self) {
     "{it.id} {@oddity_text(it.oddity)} {choice} {@expected.status(it)}"
   })
 
-  fields = "id machine section key value common choice status"
-  expect rows(@owner.get("/decisions?limit=200"), "items", fields).sorted() == decisions.sorted()
+  fields = `{id} {machine} {section} {key} {value} {common} {choice} {status}`
+  expect rows(@owner.get("/decisions?limit=200"), fields).sorted() == decisions.sorted()
 }
 
 fn as_json(sections: [Section]) -> Text { json.encode(sections.map(it => copy it.name)) }
@@ -321,7 +316,7 @@ fn World.compare_machines(self) {
 fn World.compare_silence(self) {
   machines = @expected.machines.keys()
   flags = machines.map(machine => "{@expected.is_silent(machine)}")
-  expect rows(@owner.get("/machines"), "items", "silent") == flags
+  expect rows(@owner.get("/machines"), `{silent}`) == flags
   last = @agents[machines[machines.size - 1]].id
   expect @owner.get("/machines/{last}").json_at("silent") == flags.last()
 
@@ -334,7 +329,7 @@ fn World.compare_silence(self) {
 
 fn World.compare_work(self, machine: Int) {
   work = @agents[machine].client.get("/agent/work")
-  expect rows(work, "corrections", "section key current desired")
+  expect rows(work, `{section} {key} {current} {desired}`, "corrections")
     == @expected.corrections(machine).map(it => change_text(it)).sorted()
   expect work.json_at("send_details") == @asked_as_json(machine)
 }
