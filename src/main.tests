@@ -10,8 +10,8 @@ import server/scenarios {
 }
 import server/two_worlds
 import ./testing/clients {
-  Agent, Setup, awaited, decide, enroll, enroll_like, enrolled, findings, log_in, named, put_labels,
-  sign_up, summarized, surveyed,
+  Agent, Setup, awaited, check_in_together, decide, enroll, enroll_like, enroll_many, enter,
+  enrolled, findings, log_in, named, put_labels, sign_up, summarized, surveyed,
 }
 import ./testing/history
 import ./testing/model
@@ -405,7 +405,7 @@ test "agents that check in at the same time form one group, and are each counted
   with_server(() => {
     ann = sign_up("ann")
     sections = ["a=2", "a=1", "a=1"]
-    web = List.filled_by(3, i => enroll(ann, "web{i}"))
+    web = enroll_many(ann, "web", 3)
     _ = simulate(only: [], () => tasks.map_index(3, i => {
       expect web[i].summarize("web", [("sshd", sections[i])]).status() == 204
       expect web[i].send("sshd", sections[i]).status() == 204
@@ -522,24 +522,12 @@ test "the pages of a list have each item once" with scenarios {
 
 // ## Own keys
 
-// Enrolls web0, web1 and so on with these sections, and sends the details that are asked for.
-fn web_servers(owner: TestClient, setups: [Setup]) -> List<Agent> {
-  agents = List.filled_by(setups.size, i => enroll(owner, "web{i}"))
-  for i, agent in agents { expect agent.summarize("web", setups[i]).status() == 204 }
-  for i, agent in agents { agent.answer(setups[i]) }
-  agents
-}
-
-fn with_section(owner: TestClient, name: Str, sections: [Text]) -> List<Agent> {
-  web_servers(owner, List<Setup>.filled_by(sections.size, i => [(name, sections[i])]))
-}
-
 const root_disks: List<Text> = ["UUID=0=/", "UUID=1=/", "UUID=2=/"]
 
 test "no machine is told to remove its root disk, which is its own key" with scenarios {
   with_server(() => {
     ann = sign_up("ann")
-    web = with_section(ann, "fstab", root_disks)
+    web = surveyed(ann, "web", root_disks, "fstab")
     expect findings(ann) == [] and awaited(ann) == 0
     expect ann.get("/unique-settings").json_at("items") == "[]"
     for choice in ["adopt", "accept"] {
@@ -554,11 +542,11 @@ test "a hundred machines' own keys don't bury the real findings" with scenarios 
   set_time_limit(5m)
   with_server(() => {
     ann = sign_up("ann")
-    _ = web_servers(ann, List<Setup>.filled_by(100, i => {
+    check_in_together(enroll_many(ann, "web", 100), i => {
       usb = if i == 7 { "UUID=x=/mnt/usb" } else { "" }
       root = if i < 2 { "yes" } else { "no" }
       [("fstab", "UUID=r{i}=/ UUID=s{i}=swap tmpfs=/tmp {usb}"), ("ssh", "root={root}")]
-    }))
+    })
 
     expect findings(ann) == [
       "web7 UUID=x=/mnt/usb, not null: 99/0/0/0",
@@ -571,12 +559,12 @@ test "a hundred machines' own keys don't bury the real findings" with scenarios 
 test "own keys are odd unless more than half have one, with the same value" with scenarios {
   with_server(() => {
     (ann, bo) = (sign_up("ann"), sign_up("bo"))
-    web = with_section(ann, "fstab", root_disks + ["", "", ""])
+    web = surveyed(ann, "web", root_disks + ["", "", ""], "fstab")
     expect findings(ann) == [0, 1, 2].map(i => "web{i} UUID={i}=/, not null: 5/0/0/0")
     expect ann.delete("/machines/{web[5].id}").status() == 204
     expect findings(ann) == []
 
-    _ = with_section(bo, "hosts", [1, 2, 3].map(n => "10.0.0.{n}=web{n}"))
+    _ = surveyed(bo, "web", [1, 2, 3].map(n => "10.0.0.{n}=web{n}"), "hosts")
     expect findings(bo) == [1, 2, 3].map(n => "web{n - 1} 10.0.0.{n}=web{n}, not null: 2/0/0/0")
   })
 }
@@ -587,7 +575,7 @@ test "two own keys are odd, and an adoption outlasts the third" with scenarios {
     web = surveyed(ann, "web", ["a=yes", "b=yes", ""])
     expect findings(ann) == ["web0 a=yes, not null: 2/0/0/0", "web1 b=yes, not null: 2/0/0/0"]
     expect decide(ann, "adopt", web[0], "yes", none).status() == 201
-    web[2].change_to("c=yes")
+    web[2].check_in([("sshd", "c=yes")])
     expect findings(ann) == [] and web[0].corrections() == ["a: yes to null"]
   })
 }
@@ -608,7 +596,7 @@ test "a fleet that has gone silent doesn't look clean" with scenarios {
     expect silent(sign_up("bo")) == 0
 
     wait(6 * day)
-    for agent in web[..2] { agent.change_to("root=no") }
+    for agent in web[..2] { agent.check_in([("sshd", "root=no")]) }
     wait(day - 1m)
     expect silent(log_in("ann")) == 1
     wait(1m)
@@ -619,7 +607,7 @@ test "a fleet that has gone silent doesn't look clean" with scenarios {
     expect web.map(agent => ann.get("/machines/{agent.id}").json_at("silent")) == flags
     expect silent(log_in("bo")) == 0
 
-    web[2].change_to("root=yes")
+    web[2].check_in([("sshd", "root=yes")])
     expect findings(ann) == odd and silent(ann) == 1 and silent(log_in("bo")) == 0
   })
 }
@@ -699,9 +687,9 @@ test "an accepted oddity is hidden until its value changes or the decision is wi
     expect ann.get("/decisions?machine={web[0].id}").text_at("items.0.status") == "accepted"
     expect ann.get("/decisions?machine={web[1].id}").int_at("items.size") == 0
 
-    web[0].change_to("a=3")
+    web[0].check_in([("sshd", "a=3")])
     expect findings(ann) == ["web0 a=3, not 1: 2/0/0/0"]
-    web[0].change_to("a=2")
+    web[0].check_in([("sshd", "a=2")])
     expect findings(ann) == []
 
     expect ann.delete("/decisions/{id}").status() == 204
@@ -717,7 +705,7 @@ test "a decision has to be about a finding as it stands now" with scenarios {
     expect decide(ann, "adopt", web[1], "1", "2").status() == 409
     expect decide(ann, "adopt", web[0], "3", "1").status() == 409
     expect decide(ann, "adopt", web[0], "2", none).status() == 409
-    for i in 1..3 { web[i].change_to("a=4") }
+    for i in 1..3 { web[i].check_in([("sshd", "a=4")]) }
     expect decide(ann, "adopt", web[0], "2", "1").text_at("error") == "stale_finding"
 
     // Leaving `common` out mustn't be read as "remove the setting".
@@ -800,7 +788,7 @@ test "a correction is sent whenever the machine is known to have the value that 
     web = surveyed(ann, "web", ["a=2", "a=1", "a=1"])
     expect decide(ann, "adopt", web[0], "2", "1").text_at("status") == "pending"
     for (section, status) in [("a=1", "applied"), ("a=2 b=1", "pending"), ("a=3", "lapsed")] {
-      web[0].change_to(section)
+      web[0].check_in([("sshd", section)])
       expect ann.get("/decisions").text_at("items.0.status") == status
       expect web[0].corrections().size == if status == "pending" { 1 } else { 0 }
     }
@@ -811,7 +799,7 @@ test "a correction is sent whenever the machine is known to have the value that 
 
     // The approval doesn't depend on the peers any more.
     for agent in web[1..] { _ = ann.delete("/machines/{agent.id}") }
-    web[0].change_to("a=2")
+    web[0].check_in([("sshd", "a=2")])
     expect web[0].corrections() == ["a: 2 to 1"]
   })
 }
@@ -821,7 +809,7 @@ test "a new majority doesn't change what was approved" with scenarios {
     ann = sign_up("ann")
     web = surveyed(ann, "web", ["a=2", "a=1", "a=1"])
     _ = decide(ann, "adopt", web[0], "2", "1")
-    for agent in web[1..] { agent.change_to("") }
+    for agent in web[1..] { agent.check_in([("sshd", "")]) }
     expect web[0].corrections() == ["a: 2 to 1"]
     expect findings(ann) == ["web0 a=2, not null: 2/0/0/0"]
     _ = decide(ann, "adopt", web[0], "2", none)
@@ -853,19 +841,13 @@ test "whatever fails, an acknowledged adoption or withdrawal is kept" with scena
 
 // ## Comparing by labels
 
-// Enrolls a machine whose only section is "net", and sends that unasked.
-fn networked(owner: TestClient, name: Str, labels: Str, net: Str) -> Agent {
-  agent = enroll(owner, name, labels)
-  expect agent.summarize("web", [("net", net)]).status() == 204
-  expect agent.send("net", net).status() == 204
-  agent
-}
-
-// Four machines at ams, and n1 to n3 at nyc, which it returns.
+// Four machines at ams, and n1 to n3 at nyc, which it returns. Their only section is "net".
 fn two_sites(owner: TestClient) -> List<Agent> {
-  for i in 1..=4 { _ = networked(owner, "a{i}", "site=ams", "dns=ams") }
-  nets = ["dns=nyc", "dns=nyc", "dns=home"]
-  List.filled_by(3, i => networked(owner, "n{i + 1}", "site=nyc", nets[i]))
+  ams = List.filled_by(4, i => enroll(owner, "a{i + 1}", "site=ams"))
+  nyc = List.filled_by(3, i => enroll(owner, "n{i + 1}", "site=nyc"))
+  servers = ["ams", "ams", "ams", "ams", "nyc", "nyc", "home"]
+  check_in_together(ams + nyc, i => [("net", "dns={servers[i]}")])
+  nyc
 }
 
 test "with net by site, one site isn't told to take another's settings" with scenarios {
@@ -923,12 +905,10 @@ test "a mistyped label shows as uncompared, on its machine and on the peers that
     set_rules(ann, `{"default":["site","role"],"sections":{}}`)
     apps = [8, 8, 4, 2, 2, 8].map(workers => "workers={workers}")
     agents = List.filled_by(6, i => {
-      agent = enroll(ann, "m{i + 1}", if i < 3 { "role=web site=ams" } else { "role=web" })
-      expect agent.summarize("web", [("app", apps[i])]).status() == 204
-      agent
+      enroll(ann, "m{i + 1}", if i < 3 { "role=web site=ams" } else { "role=web" })
     })
 
-    for i, agent in agents { agent.answer([("app", apps[i])]) }
+    check_in_together(agents, i => [("app", apps[i])])
     expect findings(ann) == ["m6 workers=8, not 2: 2/0/0/0", "m3 workers=4, not 8: 2/0/0/0"]
     expect rows(ann.get("/findings"), `{group}`)
       == rows(ann.get("/groups"), `{id}`) + ["role=web,site=ams"]
@@ -943,7 +923,7 @@ test "a machine with no group has all its sections uncompared, for as long as th
     with scenarios {
   with_server(() => {
     ann = sign_up("ann")
-    agents = List.filled_by(3, i => enroll(ann, "m{i}"))
+    agents = enroll_many(ann, "m", 3)
     for agent in agents {
       _ = agent.summarize_with(none, [("sshd", "a=1"), ("cron", "a=1")])
     }
@@ -972,10 +952,10 @@ test "sites that each agree aren't asked for details, even if they've listed no 
 test "what's naturally unique goes by the section's groups" with scenarios {
   with_server(() => {
     ann = sign_up("ann")
-    for site in ["ams", "nyc"] {
-      for i in 1..=3 { _ = networked(ann, "{site}{i}", "site={site}", "slot={i}") }
-    }
-
+    sites = ["ams", "ams", "ams", "nyc", "nyc", "nyc"]
+    agents = sites.map(site => enroll(ann, site, "site={site}"))
+    check_in_together(agents, i => [("net", "slot={i % 3}")])
+    expect awaited(ann) == 0
     expect ann.get("/unique-settings").json_at("items") == "[]"
     set_rules(ann, net_by_site)
     expect ann.get("/unique-settings").json_at("items")
@@ -1015,7 +995,9 @@ test "no agent, other owner or restart moves a machine out of the group that its
     expect n3.summarize("db", [("net", "dns=home")]).status() == 204
     expect grouped_names(ann) == ["a1 a2 a3 a4 n1 n2", "n3"]
     expect bo.get("/peer-rules").body == first_rules
-    _ = networked(bo, "n4", "site=nyc", "dns=home")
+    n4 = enroll(bo, "n4", "site=nyc")
+    expect n4.summarize("web", [("net", "dns=home")]).status() == 204
+    expect n4.send("net", "dns=home").status() == 204
     expect ann.get("/findings").body == before.body
 
     kill()
@@ -1029,21 +1011,11 @@ test "no agent, other owner or restart moves a machine out of the group that its
 
 const web_at_ams = `{"role":"web","site":"ams"}`
 
-// Reports "app" and any "ssh", and sends whatever is asked for.
-fn run_app(agent: Agent, workers: Int, port: Int? = none) {
-  var setup: Setup = [("app", "workers={workers}")]
-  if port is some(number) { setup.push(("ssh", "port={number}")) }
-  expect agent.summarize("web", setup).status() == 204
-  agent.answer(setup)
-}
-
 // Returns web1 to web5, which have 8 workers, and big1, whose 32 are accepted.
 fn with_big1(owner: TestClient) -> (List<Agent>, Agent) {
   web = List.filled_by(5, i => enroll(owner, "web{i + 1}", "role=web site=ams"))
   big1 = enroll(owner, "big1", "role=web site=ams")
-  for agent in web { run_app(agent, 8) }
-  run_app(big1, 32)
-  run_app(web[0], 8)
+  check_in_together(web + [big1], i => [("app", if i < 5 { "workers=8" } else { "workers=32" })])
   expect decide(owner, "accept", big1, "32", "8", "workers", "app").status() == 201
   (web, big1)
 }
@@ -1068,7 +1040,7 @@ test "a clone has the original's labels unless it's given its own, and nothing t
       expect ann.get("/machines/{big1.id}").body == original
     }
 
-    run_app(big1, 32)
+    big1.check_in([("app", "workers=32")])
   })
 }
 
@@ -1100,9 +1072,9 @@ test "a clone has its own copy of an acceptance, whose status goes by its own re
     decided_at = time.parse(first_decision(ann, big2, "decided_at")) else panic("it's a time")
     expect began.ms() <= decided_at.ms() <= Clock.now().ms()
 
-    run_app(big2, 32)
+    big2.check_in([("app", "workers=32")])
     expect findings(ann) == [] and decisions_of(ann, big2) == ["app workers accept 32 8 accepted"]
-    run_app(big2, 16)
+    big2.check_in([("app", "workers=16")])
     expect decisions_of(ann, big2) == ["app workers accept 32 8 lapsed"]
     expect findings(ann) == ["big2 workers=16, not 8: 5/1/0/0"]
     expect ann.get("/decisions?machine={big1.id}").body == original.body
@@ -1125,7 +1097,7 @@ test "a clone keeps its labels and decisions, whatever becomes of the original" 
     ann = sign_up("ann")
     (_, big1) = with_big1(ann)
     big2 = enrolled(enroll_like(ann, "big2", big1.id))
-    run_app(big2, 32)
+    big2.check_in([("app", "workers=32")])
     withdraw_first(ann, big1)
     expect findings(ann) == ["big1 workers=32, not 8: 5/1/0/0"]
     expect decisions_of(ann, big2) == ["app workers accept 32 8 accepted"]
@@ -1151,7 +1123,7 @@ test "the original keeps its labels and decisions, whatever becomes of a clone" 
     clones = List.filled_by(3, _ => enrolled(enroll_like(ann, "clone", big1.id)))
     withdraw_first(ann, clones[0])
     expect put_labels(ann, clones[0], "site=nyc").status() == 204
-    run_app(clones[1], 16)
+    clones[1].check_in([("app", "workers=16")])
     expect decide(ann, "adopt", clones[1], "16", "8", "workers", "app").status() == 201
     expect ann.delete("/machines/{clones[2].id}").status() == 204
     expect paths.map(path => ann.get(path).body) == before
@@ -1162,9 +1134,11 @@ test "a clone doesn't get the decisions that are made after it's enrolled" with 
   with_server(() => {
     ann = sign_up("ann")
     (web, big1) = with_big1(ann)
-    for agent in web { run_app(agent, 8, 22) }
-    run_app(big1, 32, 2222)
-    run_app(web[0], 8, 22)
+    check_in_together(web + [big1], i => {
+      (workers, port) = if i < 5 { (8, 22) } else { (32, 2222) }
+      [("app", "workers={workers}"), ("ssh", "port={port}")]
+    })
+
     big2 = enrolled(enroll_like(ann, "big2", big1.id))
     expect decide(ann, "accept", big1, "2222", "22", "port", "ssh").status() == 201
     expect decisions_of(ann, big1).size == 2
@@ -1177,17 +1151,17 @@ test "a clone doesn't revive a lapsed acceptance" with scenarios {
     ann = sign_up("ann")
     odd = surveyed(ann, "web", ["root=no", "root=no", "root=no", "root=yes"])[3]
     expect decide(ann, "accept", odd, "yes", "no", "root").status() == 201
-    odd.change_to("root=no")
+    odd.check_in([("sshd", "root=no")])
     clone = enrolled(enroll_like(ann, "web4", odd.id))
     expect decisions_of(ann, clone) == []
-    clone.change_to("root=yes")
+    clone.check_in([("sshd", "root=yes")])
     expect findings(ann) == ["web4 root=yes, not no: 4/0/0/0"]
     expect decisions_of(ann, odd) == ["sshd root accept yes no lapsed"]
 
     // One whose status is unknown is copied, and the copy stays when it lapses again.
     expect odd.client.put("/agent/summary", `{"sections":{"sshd":null}}`).status() == 204
     later = enrolled(enroll_like(ann, "web5", odd.id))
-    odd.change_to("root=no")
+    odd.check_in([("sshd", "root=no")])
     expect decisions_of(ann, later) == ["sshd root accept yes no unknown"]
   })
 }
@@ -1202,7 +1176,7 @@ test "a clone isn't corrected until the owner adopts its own finding" with scena
     expect decide(ann, "accept", web[0], "2", none, key: "c").status() == 201
 
     clone = enrolled(enroll_like(ann, "clone", web[0].id))
-    clone.change_to("a=2 b=2 c=2")
+    clone.check_in([("sshd", "a=2 b=2 c=2")])
     expect decisions_of(ann, clone)
       == ["sshd a accept 2 1 accepted", "sshd c accept 2 null accepted"]
     expect clone.corrections() == [] and web[0].corrections() == ["b: 2 to 1"]
@@ -1409,15 +1383,19 @@ fn with_closed_server(scene: fn()) {
   scenarios.run(main, settings: ["JOIN_CODE={join_code}"], scene)
 }
 
-fn enter(path: Str, name: Str, code: Str?) -> Reply {
-  client = if code is some(sent) { anonymous().with_header("Join-Code", sent) } else { anonymous() }
-  client.post(path, json.object().put("name", name).put("password", "a long password").finish())
+test "joining and logging in take JSON, as well as the form that the other scenes send"
+    with scenarios {
+  with_server(() => {
+    body = `{"name":"ann","password":"a long password"}`
+    expect anonymous().post("/login", body).status() == 401
+    for path in ["/join", "/login"] { expect anonymous().post(path, body).text_at("token") != "" }
+  })
 }
 
 test "with a join code, only those who send it get an account" with scenarios {
   with_closed_server(() => {
     expect enter("/join", "ann", join_code).text_at("token") != ""
-    refusal = enter("/join", "bo", none)
+    refusal = enter("/join", "bo")
     expect refusal.status() == 403
     for code in [
       none,
@@ -1434,11 +1412,11 @@ test "with a join code, only those who send it get an account" with scenarios {
 
     twice = anonymous().with_header("Join-Code", "one").with_header("Join-Code", "another")
     expect twice.post("/join", "not JSON").body == refusal.body
-    expect enter("/login", "bo", none).status() == 401
+    expect enter("/login", "bo").status() == 401
     expect enter("/join", "ann", join_code).status() == 409
 
     // Nothing else needs the code.
-    ann = as_user("ann").with_login(enter("/login", "ann", none))
+    ann = log_in("ann")
     expect summarized(ann, "web", ["a=1", "a=1", "a=2"]).all(agent => agent.asked_for() == ["sshd"])
   })
 }
@@ -1509,7 +1487,11 @@ fn set_up_customer(name: Str) -> Customer {
   (owner, spare) = (sign_up(name), log_in(name))
   sections =
     List.filled_by(5, i => "a={name}-{max(i, 2)} {name}-host={i} {name}-uuid={i} b={i / 4}")
-  agents = surveyed(owner, "{name}-web", sections)
+
+  // The request search replays runs of these requests. If all five are enrolled first, as by
+  // `surveyed`, it doesn't get as far as saving a decision.
+  agents = summarized(owner, "{name}-web", sections)
+  for i, it in agents { it.answer([("sshd", sections[i])]) }
   agent = agents[4]
   expect put_labels(owner, agent, "site={name}-site").status() == 204
   set_rules(owner, "\{\"default\":null,\"sections\":\{\"cron\":[\"{name}-rack\"]}}")
@@ -1650,7 +1632,7 @@ test "an agent can't tell what its peers' values are, or what was decided about 
 
 // Gives web2 to web4 a new value, and decides about web1, which doesn't have it.
 fn outvote(owner: TestClient, web: [Agent], value: Str, choice: Str) -> Reply {
-  for agent in web[2..] { agent.change_to("a={value}") }
+  for agent in web[2..] { agent.check_in([("sshd", "a={value}")]) }
   decide(owner, choice, web[1], "odd", value)
 }
 

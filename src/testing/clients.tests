@@ -5,11 +5,14 @@ import sha256
 import server/scenarios { Reply, TestClient, anonymous, as_user }
 import ./replies { rows }
 
-pub fn sign_up(name: Str) -> TestClient { enter("/join", name) }
-pub fn log_in(name: Str) -> TestClient { enter("/login", name) }
+pub fn sign_up(name: Str) -> TestClient { as_user(name).with_login(enter("/join", name)) }
+pub fn log_in(name: Str) -> TestClient { as_user(name).with_login(enter("/login", name)) }
 
-fn enter(path: Str, name: Str) -> TestClient {
-  as_user(name).with_login(anonymous().post(path, "name={name}&password={name}+password", :form))
+// Joins or logs in, by `path`.
+pub fn enter(path: Str, name: Str, join_code: Str? = none) -> Reply {
+  var client = anonymous()
+  if join_code is some(code) { client = client.with_header("Join-Code", code) }
+  client.post(path, "name={name}&password={name}+password", :form)
 }
 
 pub fn named(name: Str) -> Text { json.object().put("name", name).finish() }
@@ -89,20 +92,34 @@ pub fn Agent.answer(self, setup: Setup) {
   }
 }
 
-// Enrolls role0, role1 and so on, each with one of `sections` as its "sshd".
+// Each agent sends its summary. Then each sends the details that it's asked for, which depend on
+// the others' summaries.
+pub fn check_in_together(agents: [Agent], setup_of: fn(Int) -> Setup, role: Str = "web") {
+  for i, agent in agents { expect agent.summarize(role, setup_of(i)).status() == 204 }
+  for i, agent in agents { agent.answer(setup_of(i)) }
+}
+
+pub fn Agent.check_in(self, setup: Setup) { check_in_together([self], _ => setup) }
+
+// Enrolls role0, role1 and so on.
+pub fn enroll_many(owner: TestClient, role: Str, count: Int) -> List<Agent> {
+  List.filled_by(count, i => enroll(owner, "{role}{i}"))
+}
+
+// Enrolls a machine for each of `sections`, which it checks in with as the section `name`.
+pub fn surveyed(owner: TestClient, role: Str, sections: [Text], name: Str = "sshd") -> List<Agent> {
+  agents = enroll_many(owner, role, sections.size)
+  check_in_together(agents, i => [(name, sections[i])], role)
+  agents
+}
+
+// Like `surveyed`, but each machine sends just its summary, as soon as it's enrolled.
 pub fn summarized(owner: TestClient, role: Str, sections: [Text]) -> List<Agent> {
   List.filled_by(sections.size, i => {
     agent = enroll(owner, "{role}{i}")
     expect agent.summarize(role, [("sshd", sections[i])]).status() == 204
     agent
   })
-}
-
-// The same, and the service then gets the details that it asks for.
-pub fn surveyed(owner: TestClient, role: Str, sections: [Text]) -> List<Agent> {
-  agents = summarized(owner, role, sections)
-  for i, agent in agents { agent.answer([("sshd", sections[i])]) }
-  agents
 }
 
 // Each finding, as "name key=value, not common: agree/disagree/awaited/unknown".
@@ -128,12 +145,6 @@ pub fn decide(
     "/decisions",
     about.put("choice", choice).put("value", value).put("common", common).finish(),
   )
-}
-
-// Reports a new "sshd" for one of the "web" machines.
-pub fn Agent.change_to(self, section: Str) {
-  expect @summarize("web", [("sshd", section)]).status() == 204
-  @answer([("sshd", section)])
 }
 
 pub fn Agent.corrections(self) -> List<Text> {
