@@ -9,10 +9,13 @@ import server/scenarios {
   run_command, send_sigterm, set_disk_fault, start, stored_rows, wait,
 }
 import server/two_worlds
-import ./testing/clients {
-  Agent, Setup, awaited, check_in_together, decide, enroll, enroll_like, enroll_many, enter,
-  enrolled, findings, log_in, named, put_labels, sign_up, summarized, surveyed,
+import ./testing/as_agent { Agent, Setup, check_in_together, empty_summary }
+import ./testing/as_owner {
+  awaited, decide, decisions_of, enroll, enroll_like, enroll_many, enrolled, enter, findings,
+  first_decision, first_rules, grouped_names, labels_of, log_in, named, net_by_site, put_labels,
+  set_rules, sign_up, withdraw_first,
 }
+import ./testing/fleets { summarized, surveyed, twice_accepted }
 import ./testing/history
 import ./testing/model
 import ./testing/replies { rows }
@@ -33,8 +36,6 @@ test "a machine is enrolled, and survives a crash" with scenarios {
   })
 }
 
-const empty_summary = `{"sections":{}}`
-
 test "a summary replaces the last one, and its sections are known for a week" with scenarios {
   with_server(() => {
     ann = sign_up("ann")
@@ -53,10 +54,6 @@ test "a summary replaces the last one, and its sections are known for a week" wi
 }
 
 // ## Labels
-
-fn labels_of(owner: TestClient, agent: Agent) -> Text {
-  owner.get("/machines/{agent.id}").json_at("labels")
-}
 
 test "labels are replaced whole, are in every reply about the machine, and outlast its reports"
     with scenarios {
@@ -137,13 +134,6 @@ test "labels and a summary that arrive together are both kept" with scenarios {
 
 // ## Peer rules
 
-const first_rules = `{"default":null,"sections":{}}`
-const net_by_site = `{"default":null,"sections":{"net":["site"]}}`
-
-fn set_rules(owner: TestClient, rules: Str) {
-  expect owner.put("/peer-rules", rules).status() == 204
-}
-
 test "peer rules are replaced whole, and read back with each list sorted" with scenarios {
   with_server(() => {
     ann = sign_up("ann")
@@ -190,13 +180,6 @@ test "malformed peer rules change nothing" with scenarios {
 }
 
 // ## Groups
-
-fn grouped_names(owner: TestClient, query: Str = "") -> List<Text> {
-  groups = owner.get("/groups{query}")
-  List.filled_by(groups.int_at("items.size"), i => {
-    rows(groups, `{name}`, "items.{i}.machines").sorted().join(" ")
-  })
-}
 
 test "machines are grouped by their packages" with scenarios {
   with_server(() => {
@@ -649,7 +632,7 @@ test "however a summary is written, a section votes only if the latest accepted 
     ann = sign_up("ann")
     web = surveyed(ann, "web", ["a=1", "a=1", "a=1", "a=2"])
     before = ann.get("/machines").body
-    digest = json.quote(clients.digest("a=1"))
+    digest = json.quote(as_agent.digest("a=1"))
     digests = (sshd.member("sshd", digest) + Part.sent.member("cron", digest)).join(",")
     members = packages.member("packages", `["web"]`) + sections.member("sections", "\{{digests}}")
     status = web[0].client.put("/agent/summary", "\{{members.join(",")}}").status()
@@ -1044,20 +1027,6 @@ test "a clone has the original's labels unless it's given its own, and nothing t
   })
 }
 
-// Each of a machine's decisions, as "section key choice value common status".
-fn decisions_of(owner: TestClient, agent: Agent) -> List<Text> {
-  page = owner.get("/decisions?machine={agent.id}")
-  rows(page, `{section} {key} {choice} {value} {common} {status}`)
-}
-
-fn first_decision(owner: TestClient, agent: Agent, field: Str) -> Text {
-  owner.get("/decisions?machine={agent.id}").text_at("items.0.{field}")
-}
-
-fn withdraw_first(owner: TestClient, agent: Agent) {
-  expect owner.delete("/decisions/{first_decision(owner, agent, "id")}").status() == 204
-}
-
 test "a clone has its own copy of an acceptance, whose status goes by its own reports"
     with scenarios {
   with_server(() => {
@@ -1212,17 +1181,6 @@ test "a bad `like` enrolls nothing" with scenarios {
     expect ann.post("/machines", null_labels).status() == 400
     expect (stored_rows("machines"), stored_rows("decisions")) == before
   })
-}
-
-// Returns the machine that has two acceptances and a label.
-fn twice_accepted(owner: TestClient) -> Agent {
-  odd = surveyed(owner, "web", ["a=2 b=2", "a=1 b=1", "a=1 b=1"])[0]
-  expect put_labels(owner, odd, "site=ams").status() == 204
-  for key in ["a", "b"] {
-    expect decide(owner, "accept", odd, "2", "1", key).status() == 201
-  }
-
-  odd
 }
 
 test "clones that are enrolled as the original is removed get all of its decisions, or 404"

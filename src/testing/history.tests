@@ -1,7 +1,8 @@
 // Plays a generated history on the server and on the model, and compares them after each step.
 import json
 import server/scenarios { TestClient, day, kill, start, wait }
-import ./clients { Agent, decide, enroll, enroll_like, enrolled, log_in, put_labels, sign_up }
+import ./as_agent { Agent }
+import ./as_owner { decide, enroll, enroll_like, enrolled, log_in, put_labels, sign_up }
 import ./model {
   Key, Kit, Labels, Level, Model, Oddity, Place, Rule, Rules, Section, Setup, Summary, Verdict,
 }
@@ -176,7 +177,7 @@ fn World.put_rules(edit self, rules: Rules) {
 
 // Without a kit, the agent failed to list the packages.
 fn World.report(edit self, machine: Int, summary: Summary, kit: Kit? = none) {
-  sections: clients.Setup = Section.all.filter_map(
+  sections: as_agent.Setup = Section.all.filter_map(
     section => summary.setup(section).map(it => (copy section.name, it.text()))
   )
   expect @agents[machine].summarize_with(kit?.packages(), sections).status() == 204
