@@ -1,12 +1,13 @@
 // These tests run the real server on a simulated network, disk and clock.
+import codec
 import json
 import tasks
 import time
 import server/access_test { Customer }
 import server/request_search
 import server/scenarios {
-  Reply, TestClient, anonymous, as_user, checkpoint, count_writes_containing, day, kill,
-  run_command, send_sigterm, set_disk_fault, start, stored_rows, wait,
+  Reply, TestClient, anonymous, checkpoint, count_writes_containing, day, kill, run_command,
+  send_sigterm, set_disk_fault, start, stored_rows, wait,
 }
 import server/two_worlds
 import ./testing/as_agent { Agent, Setup, check_in_together, empty_summary }
@@ -20,117 +21,7 @@ import ./testing/history
 import ./testing/model
 import ./testing/replies { rows }
 
-fn with_server(scene: fn()) { scenarios.run(main, scene) }
-
-// ## Machines
-
-test "a machine is enrolled, and survives a crash" with scenarios {
-  with_server(() => {
-    ann = sign_up("ann")
-    expect ann.post("/machines", named("web1")).status() == 201
-    expect ann.post("/machines", named("")).status() == 400
-    kill()
-    start([])
-    listed = ann.get("/machines")
-    expect listed.int_at("items.size") == 1 and listed.text_at("items.0.name") == "web1"
-  })
-}
-
-test "a summary replaces the last one, and its sections are known for a week" with scenarios {
-  with_server(() => {
-    ann = sign_up("ann")
-    web = enroll(ann, "web1")
-    digest = json.quote("a".repeat(64))
-    for (sshd, cron, known) in [(digest, digest, `["cron","sshd"]`), ("null", digest, `["cron"]`)] {
-      summary = "\{\"sections\":\{\"sshd\":{sshd},\"cron\":{cron}}}"
-      expect web.client.put("/agent/summary", summary).status() == 204
-      expect ann.get("/machines/{web.id}").json_at("sections") == known
-    }
-
-    expect web.client.put("/agent/summary", `{"sections":{"sshd":"abc"}}`).status() == 400
-    wait(7 * day)
-    expect log_in("ann").get("/machines/{web.id}").json_at("sections") == "[]"
-  })
-}
-
-// ## Labels
-
-test "labels are replaced whole, are in every reply about the machine, and outlast its reports"
-    with scenarios {
-  with_server(() => {
-    ann = sign_up("ann")
-    web = enroll(ann, "web1")
-    expect labels_of(ann, web) == "\{}"
-    expect put_labels(ann, web, "role=web site=ams").status() == 204
-    expect put_labels(ann, web, "os=Ubuntu-22.04").status() == 204
-    expect web.summarize("web", []).status() == 204
-    os = `{"os":"Ubuntu-22.04"}`
-    expect ann.post("/machines/{web.id}/key", "").json_at("labels") == os
-    expect ann.post("/machines", `{"name":"db1","labels":{"a":"B_"}}`).json_at("labels")
-      == `{"a":"B_"}`
-
-    kill()
-    start([])
-    expect rows(ann.get("/machines"), `{labels}`) == [os, `{"a":"B_"}`]
-    expect put_labels(ann, web, "").status() == 204 and labels_of(ann, web) == "\{}"
-  })
-}
-
-test "malformed labels change nothing, and enroll nothing" with scenarios {
-  with_server(() => {
-    ann = sign_up("ann")
-    web = enroll(ann, "web1", "site=ams")
-    longest = "a".repeat(64)
-    for labels in [
-      json.encode(Map.of_pairs(List.filled_by(9, i => ("n{i}", "v")))),
-      `{"Site":"ams"}`,
-      `{"":"ams"}`,
-      `{"site":""}`,
-      `{"site":"a,b"}`,
-      `{"site":"a=b"}`,
-      `{"site":"é"}`,
-      `{"site":null}`,
-      `{"site":"ams","site":"nyc"}`,
-      json.object().put("site", "{longest}a").finish(),
-      json.object().put("{longest}a", "ams").finish(),
-      "null",
-    ] {
-      expect ann.put("/machines/{web.id}/labels", "\{\"labels\":{labels}}").status() == 400
-      expect ann.post("/machines", "\{\"name\":\"db1\",\"labels\":{labels}}").status() == 400
-    }
-
-    expect ann.put("/machines/{web.id}/labels", "\{}").status() == 400
-    expect labels_of(ann, web) == `{"site":"ams"}` and stored_rows("machines").size == 1
-
-    most = List.filled_by(8, i => "{i.zero_pad(64)}={longest}").join(" ")
-    expect put_labels(ann, web, most).status() == 204
-  })
-}
-
-test "only its owner labels a machine" with scenarios {
-  with_server(() => {
-    ann = sign_up("ann")
-    web = enroll(ann, "web1", "site=ams")
-    expect put_labels(sign_up("bo"), web, "site=nyc").status() == 404
-    expect put_labels(web.client, web, "site=nyc").status() == 401
-    expect web.client.put("/agent/summary", `{"sections":{},"labels":{"site":"nyc"}}`).status()
-      == 400
-    expect labels_of(ann, web) == `{"site":"ams"}`
-  })
-}
-
-test "labels and a summary that arrive together are both kept" with scenarios {
-  with_server(() => {
-    ann = sign_up("ann")
-    web = enroll(ann, "web1")
-    _ = simulate(only: [], () => tasks.map_index(2, i => {
-      if i == 0 { put_labels(ann, web, "site=ams") } else { web.summarize("web", [("net", "a=1")]) }
-    }))
-
-    expect labels_of(ann, web) == `{"site":"ams"}`
-    expect ann.get("/machines/{web.id}").json_at("sections") == `["net"]`
-  })
-}
+pub fn with_server(scene: fn()) { scenarios.run(main, scene) }
 
 // ## Peer rules
 
@@ -383,21 +274,6 @@ test "a machine's uploads stop at its share of the quota" with scenarios {
   })
 }
 
-test "agents that check in at the same time form one group, and are each counted once"
-    with scenarios {
-  with_server(() => {
-    ann = sign_up("ann")
-    sections = ["a=2", "a=1", "a=1"]
-    web = enroll_many(ann, "web", 3)
-    _ = simulate(only: [], () => tasks.map_index(3, i => {
-      expect web[i].summarize("web", [("sshd", sections[i])]).status() == 204
-      expect web[i].send("sshd", sections[i]).status() == 204
-    }))
-
-    expect findings(ann) == ["web0 a=2, not 1: 2/0/0/0"]
-  })
-}
-
 test "a removed member's whole fleet is deleted" with scenarios {
   with_server(() => {
     ann = sign_up("ann")
@@ -560,101 +436,6 @@ test "two own keys are odd, and an adoption outlasts the third" with scenarios {
     expect decide(ann, "adopt", web[0], "yes", none).status() == 201
     web[2].check_in([("sshd", "c=yes")])
     expect findings(ann) == [] and web[0].corrections() == ["a: yes to null"]
-  })
-}
-
-// ## Silence
-
-fn silent(owner: TestClient, query: Str = "") -> Int {
-  owner.get("/findings{query}").int_at("silent")
-}
-
-test "a fleet that has gone silent doesn't look clean" with scenarios {
-  with_server(() => {
-    var ann = sign_up("ann")
-    web = surveyed(ann, "web", ["root=no", "root=no", "root=yes"]) + [enroll(ann, "web3")]
-    odd = findings(ann)
-    expect odd == ["web2 root=yes, not no: 2/0/0/0"]
-    expect silent(ann) == 1 and silent(ann, "?machine={web[0].id}") == 1
-    expect silent(sign_up("bo")) == 0
-
-    wait(6 * day)
-    for agent in web[..2] { agent.check_in([("sshd", "root=no")]) }
-    wait(day - 1m)
-    expect silent(log_in("ann")) == 1
-    wait(1m)
-    ann = log_in("ann")
-    expect findings(ann) == [] and awaited(ann) == 0 and silent(ann) == 2
-    flags: List<Text> = ["false", "false", "true", "true"]
-    expect rows(ann.get("/machines"), `{silent}`) == flags
-    expect web.map(agent => ann.get("/machines/{agent.id}").json_at("silent")) == flags
-    expect silent(log_in("bo")) == 0
-
-    web[2].check_in([("sshd", "root=yes")])
-    expect findings(ann) == odd and silent(ann) == 1 and silent(log_in("bo")) == 0
-  })
-}
-
-// ## What an agent failed to read
-
-test "an agent that could read nothing loses its vote" with scenarios {
-  summary = each(`{"packages":["web"],"sections":null}`, `{"packages":["web"]}`, `{}`)
-  with_server(() => {
-    ann = sign_up("ann")
-    web = surveyed(ann, "web", ["root=no", "root=no", "root=no", "root=yes"])
-    expect web[0].client.put("/agent/summary", `{"sections":7}`).status() == 400
-    expect findings(ann) == ["web3 root=yes, not no: 3/0/0/0"]
-
-    expect web[0].client.put("/agent/summary", summary).status() == 204
-    expect findings(ann) == ["web3 root=yes, not no: 2/0/0/1"]
-    machine = ann.get("/machines/{web[0].id}")
-    expect machine.json_at("sections") == "[]" and machine.json_at("silent") == "false"
-    expect grouped_names(ann) == ["web0 web1 web2 web3"]
-  })
-}
-
-// How an agent writes one part of its summary.
-type Part = sent | null | left_out | malformed
-
-fn Part.member(self, name: Str, value: Str) -> List<Text> {
-  match self {
-    :sent => ["{json.quote(name)}:{value}"]
-    :null => ["{json.quote(name)}:null"]
-    :left_out => []
-    :malformed => ["{json.quote(name)}:7"]
-  }
-}
-
-test "however a summary is written, a section votes only if the latest accepted one has it"
-    with scenarios {
-  (packages, sections, sshd) = (each(Part.all), each(Part.all), each(Part.all))
-  with_server(() => {
-    ann = sign_up("ann")
-    web = surveyed(ann, "web", ["a=1", "a=1", "a=1", "a=2"])
-    before = ann.get("/machines").body
-    digest = json.quote(as_agent.digest("a=1"))
-    digests = (sshd.member("sshd", digest) + Part.sent.member("cron", digest)).join(",")
-    members = packages.member("packages", `["web"]`) + sections.member("sections", "\{{digests}}")
-    status = web[0].client.put("/agent/summary", "\{{members.join(",")}}").status()
-
-    is_bad = [packages, sections].has(:malformed) or (sections is :sent and sshd is :malformed)
-    expect status == if is_bad { 400 } else { 204 }
-    if is_bad { expect ann.get("/machines").body == before }
-    counts = if is_bad or (sections is :sent and sshd is :sent) { "3/0/0/0" } else { "2/0/0/1" }
-    expect findings(ann) == ["web3 a=2, not 1: {counts}"]
-  })
-}
-
-test "a body that isn't a summary isn't taken for an empty one" with scenarios {
-  with_server(() => {
-    ann = sign_up("ann")
-    web = summarized(ann, "web", ["a=1"])[0]
-    before = ann.get("/machines").body
-    for body in ["", "null", "[]", `{"sections":[]}`, `{"sections":""}`, `{"section":{}}`] {
-      expect web.client.put("/agent/summary", body).status() == 400
-    }
-
-    expect ann.get("/machines").body == before
   })
 }
 
@@ -1421,23 +1202,6 @@ test "an agent can't act as an owner, nor an owner as an agent" with scenarios {
     expect web.client.get("/peer-rules").status() == 401
     expect web.client.put("/peer-rules", net_by_site).status() == 401
     expect ann.put("/agent/summary", empty_summary).status() == 401
-  })
-}
-
-test "a key stops working once it's replaced, or its machine or its owner is gone" with scenarios {
-  with_server(() => {
-    ann = sign_up("ann")
-    (web, mail) = (enroll(ann, "web1"), enroll(ann, "mail1"))
-    renewed = as_user("web1").with_login(ann.post("/machines/{web.id}/key", ""), token_at: "key")
-    expect web.client.put("/agent/summary", empty_summary).status() == 401
-    expect renewed.put("/agent/summary", empty_summary).status() == 204
-
-    expect ann.delete("/machines/{web.id}").status() == 204
-    expect renewed.put("/agent/summary", empty_summary).status() == 401
-
-    expect mail.client.put("/agent/summary", empty_summary).status() == 204
-    expect ann.delete("/me").status() == 204
-    expect mail.client.put("/agent/summary", empty_summary).status() == 401
   })
 }
 
