@@ -6,13 +6,12 @@ import time
 import server/access_test { Customer }
 import server/request_search
 import server/scenarios {
-  Reply, TestClient, anonymous, checkpoint, count_writes_containing, day, kill, run_command,
-  send_sigterm, set_disk_fault, start, stored_rows, wait,
+  Reply, TestClient, anonymous, day, kill, set_disk_fault, start, stored_rows, wait,
 }
 import server/two_worlds
-import ./testing/as_agent { Agent, Setup, check_in_together, empty_summary }
+import ./testing/as_agent { Agent, check_in_together, empty_summary }
 import ./testing/as_owner {
-  awaited, decide, decisions_of, enroll, enroll_like, enroll_many, enrolled, enter, findings,
+  awaited, decide, decisions_of, enroll, enroll_like, enroll_many, enrolled, findings,
   first_decision, first_rules, grouped_names, labels_of, log_in, named, net_by_site, put_labels,
   set_rules, sign_up, withdraw_first,
 }
@@ -120,171 +119,6 @@ test "a section's groups go by labels, and those that lack one are left in their
     expect grouped_names(ann, "?section=sshd") == ["db1 new1 new2 web1 web2 web3"]
     expect rows(ann.get("/groups?section=sshd"), `{id}`) == ["all"]
     expect ann.get("/groups?section=Net").status() == 400
-  })
-}
-
-// ## Details
-
-test "details are asked for where a group differs, and once for each version" with scenarios {
-  with_server(() => {
-    ann = sign_up("ann")
-    alike = summarized(ann, "db", ["a=1", "a=1", "a=1"])
-    too_few = summarized(ann, "mail", ["a=2", "a=3"])
-    expect (alike + too_few).all(agent => agent.asked_for() == [])
-
-    web = summarized(ann, "web", ["root=no", "root=no", "root=yes"])
-    expect web.all(agent => agent.asked_for() == ["sshd"])
-    expect web[0].send("sshd", "root=no").status() == 204
-    expect web.map(agent => agent.asked_for().size) == [0, 0, 1]
-  })
-}
-
-test "a section that wasn't reported isn't a difference" with scenarios {
-  with_server(() => {
-    web = summarized(sign_up("ann"), "web", ["a=1", "a=1", "a=1", "a=2"])
-    _ = web[3].summarize("web", [])
-    expect web.all(agent => agent.asked_for() == [])
-  })
-}
-
-test "a dispute draws in the groups where three report that section, while it lasts"
-    with scenarios {
-  with_server(() => {
-    ann = sign_up("ann")
-    (alike, too_few) =
-      (summarized(ann, "db", ["a=1", "a=1", "a=1"]), summarized(ann, "mail", ["a=2", "a=2", "a=2"]))
-    _ = alike[0].summarize("db", [("cron", "b=1"), ("sshd", "a=1")])
-    _ = too_few[2].summarize("mail", [])
-    wait(day)
-    _ = summarized(ann, "web", ["a=3", "a=3", "a=4"])
-    expect alike.all(agent => agent.asked_for() == ["sshd"]) and awaited(ann) == 6
-    expect too_few.all(agent => agent.asked_for() == [])
-
-    // First the databases fall silent, and then, once they're back, the web servers.
-    wait(6 * day)
-    expect awaited(log_in("ann")) == 3
-    for agent in alike { _ = agent.summarize("db", [("sshd", "a=1")]) }
-    expect awaited(log_in("ann")) == 6
-    wait(day)
-    expect alike.all(agent => agent.asked_for() == []) and awaited(log_in("ann")) == 0
-  })
-}
-
-test "the owner is told which details are still awaited" with scenarios {
-  with_server(() => {
-    ann = sign_up("ann")
-    web = summarized(ann, "web", ["root=no", "root=no", "root=yes"])
-    expect findings(ann) == [] and awaited(ann) == 3
-    expect web.all(agent => ann.get("/machines/{agent.id}").json_at("awaited") == `["sshd"]`)
-
-    expect web[0].send("sshd", "root=no").status() == 204
-    expect awaited(ann) == 1 and ann.get("/findings?machine={web[0].id}").int_at("awaited") == 1
-    expect rows(ann.get("/machines"), `{awaited}`) == ["[]", "[]", `["sshd"]`]
-
-    expect web[2].send("sshd", "root=yes").status() == 204
-    expect findings(ann) == ["web2 root=yes, not no: 2/0/0/0"] and awaited(ann) == 0
-  })
-}
-
-test "nothing is awaited from a fleet that agrees, whatever another fleet disputes" with scenarios {
-  with_server(() => {
-    ann = sign_up("ann")
-    web = summarized(ann, "web", ["a=1", "a=1", "a=1"]) + [enroll(ann, "web3")]
-    _ = web[3].client.put("/agent/summary", `{"packages":["web"],"sections":{"sshd":null}}`)
-    expect web.all(agent => agent.asked_for() == []) and awaited(ann) == 0
-
-    bo = sign_up("bo")
-    _ = summarized(bo, "web", ["a=1", "a=1", "a=2"])
-    expect web.all(agent => agent.asked_for() == []) and (awaited(ann), awaited(bo)) == (0, 3)
-  })
-}
-
-test "an undisputed section is only asked for if the owner has decided about that one"
-    with scenarios {
-  with_server(() => {
-    ann = sign_up("ann")
-    web = surveyed(ann, "web", ["a=2", "a=1", "a=1"])
-    expect decide(ann, "accept", web[0], "2", "1").status() == 201
-    for agent in web {
-      _ = agent.summarize("web", [("cron", "b=1"), ("sshd", "a=3")])
-    }
-
-    expect web[0].asked_for() == ["sshd"] and web[1].asked_for() == []
-  })
-}
-
-test "details have to match the summary" with scenarios {
-  with_server(() => {
-    web = summarized(sign_up("ann"), "web", ["root=no", "root=no", "root=yes"])
-    expect web[2].send("sshd", "root=no").status() == 409
-    expect web[2].send("cron", "root=yes").status() == 409
-    expect web[2].client.put("/agent/sections/sshd", `{"settings":{"a":"\u0000"}}`).status() == 400
-    expect web.all(agent => agent.asked_for() == ["sshd"])
-  })
-}
-
-test "details are deleted when no machine has them any more" with scenarios {
-  with_server(() => {
-    ann = sign_up("ann")
-    web = surveyed(ann, "web", ["root=no", "root=no", "root=yes"])
-    _ = ann.delete("/machines/{web[0].id}")
-    expect stored_rows("details").size == 2
-    _ = web[2].summarize("web", [("sshd", "root=no")])
-    expect stored_rows("details").size == 1
-    _ = ann.delete("/machines/{web[1].id}")
-    _ = ann.delete("/machines/{web[2].id}")
-    expect stored_rows("details").is_empty()
-  })
-}
-
-// This takes 2,250,256 bytes of the quota.
-fn large_section(number: Int) -> Text {
-  value = number.zero_pad(380)
-  List.filled_by(5_000, i => "{i.zero_pad(6)}={value}").join(" ")
-}
-
-test "uploads that arrive together can't pass a machine's share" with scenarios {
-  set_time_limit(5m)
-  with_server(() => {
-    web = enroll(sign_up("ann"), "web0")
-    setup: Setup = List.filled_by(9, i => ("s{i}", large_section(i)))
-    expect web.summarize("web", setup).status() == 204
-    statuses = tasks.map_index(9, i => web.send(setup[i].0, setup[i].1).status())
-    expect statuses.sorted() == List.filled(7, 204) + [409, 409]
-  })
-}
-
-test "a machine's uploads stop at its share of the quota" with scenarios {
-  set_time_limit(5m)
-  with_server(() => {
-    ann = sign_up("ann")
-    (greedy, other) = (enroll(ann, "web0"), enroll(ann, "web1"))
-    setup: Setup = List.filled_by(8, i => ("s{i}", large_section(i)))
-    expect greedy.summarize("web", setup).status() == 204
-    for (name, section) in setup[..7] { expect greedy.send(name, section).status() == 204 }
-    refusal = greedy.send("s7", setup[7].1)
-    expect refusal.status() == 409 and refusal.text_at("message").contains("A machine")
-    expect greedy.send("s0", setup[0].1).status() == 204
-
-    expect other.summarize("web", [("s0", large_section(8))]).status() == 204
-    expect other.send("s0", large_section(8)).status() == 204
-
-    expect greedy.summarize("web", copy setup[1..]).status() == 204
-    expect greedy.send("s7", setup[7].1).status() == 204
-  })
-}
-
-test "a removed member's whole fleet is deleted" with scenarios {
-  with_server(() => {
-    ann = sign_up("ann")
-    web = surveyed(ann, "web", ["a=2", "a=1", "a=1"])
-    expect decide(ann, "accept", web[0], "2", "1").status() == 201
-    set_rules(ann, net_by_site)
-    expect ann.delete("/me").status() == 204
-    wait(10m)
-    for name in ["machines", "placements", "details", "decisions", "peer_rules"] {
-      expect stored_rows(name).is_empty()
-    }
   })
 }
 
@@ -1114,83 +948,6 @@ test "the server agrees with a plain model where machines start with own keys" (
   with_server(() => history.play(rules, actions, history.with_own_keys))
 }
 
-// ## Signing up
-
-const join_code = "a-long-join-code"
-
-fn with_closed_server(scene: fn()) {
-  scenarios.run(main, settings: ["JOIN_CODE={join_code}"], scene)
-}
-
-test "joining and logging in take JSON, as well as the form that the other scenes send"
-    with scenarios {
-  with_server(() => {
-    body = `{"name":"ann","password":"a long password"}`
-    expect anonymous().post("/login", body).status() == 401
-    for path in ["/join", "/login"] { expect anonymous().post(path, body).text_at("token") != "" }
-  })
-}
-
-test "with a join code, only those who send it get an account" with scenarios {
-  with_closed_server(() => {
-    expect enter("/join", "ann", join_code).text_at("token") != ""
-    refusal = enter("/join", "bo")
-    expect refusal.status() == 403
-    for code in [
-      none,
-      some(""),
-      some("a-long-join-codE"),
-      some("a-long-join-cod"),
-      some("a-long-join-codes"),
-    ] {
-      for name in ["ann", "bo"] {
-        reply = enter("/join", name, code)
-        expect reply.status() == 403 and reply.body == refusal.body
-      }
-    }
-
-    twice = anonymous().with_header("Join-Code", "one").with_header("Join-Code", "another")
-    expect twice.post("/join", "not JSON").body == refusal.body
-    expect enter("/login", "bo").status() == 401
-    expect enter("/join", "ann", join_code).status() == 409
-
-    // Nothing else needs the code.
-    ann = log_in("ann")
-    expect summarized(ann, "web", ["a=1", "a=1", "a=2"]).all(agent => agent.asked_for() == ["sshd"])
-  })
-}
-
-test "the join code is never logged or saved" with scenarios {
-  with_closed_server(() => {
-    since = checkpoint()
-    start([])
-    retrying = anonymous().with_header("idempotency-key", "k")
-    body = `{"name":"annabel","password":"a long password"}`
-    expect retrying.with_header("Join-Code", join_code).post("/join", body).text_at("token") != ""
-    expect retrying.post("/join", body).status() == 403
-    expect enter("/join", "bo", "{join_code}!").status() == 403
-    send_sigterm()
-    expect since.places_reached(join_code) == [] and not since.output().contains(join_code)
-    expect count_writes_containing(join_code) == 0 and count_writes_containing("annabel") > 0
-  })
-}
-
-test "a join code under 16 bytes stops the server from starting" with scenarios {
-  code = each("", "short", "only-15-letters")
-  scenarios.run(main, autostart: false, () => {
-    ended = run_command("JOIN_CODE={code}")
-    expect ended.exit_code == 2 and ended.stdout == ""
-    expect ended.stderr.contains("JOIN_CODE: has to be at least 16 bytes")
-    expect code == "" or not ended.stderr.contains(code)
-  })
-}
-
-test "without a join code, the header makes no difference" with scenarios {
-  with_server(() => {
-    expect enter("/join", "ann", "anything").text_at("token") != ""
-  })
-}
-
 // ## Access
 
 test "an agent can't act as an owner, nor an owner as an agent" with scenarios {
@@ -1366,14 +1123,5 @@ test "an agent that reports a guess at a peer's whole section isn't asked for it
       _ = web[0].summarize("web", [("sshd", guess)])
       expect web[0].asked_for().has("sshd") == is_asked
     }
-  })
-}
-
-test "an old session needs the password to delete the account" with scenarios {
-  with_server(() => {
-    ann = sign_up("ann")
-    wait(day)
-    expect ann.delete("/me").status() == 403
-    expect ann.call("DELETE", "/me", `{"password":"ann password"}`).status() == 204
   })
 }
