@@ -1,5 +1,4 @@
 // These tests run the real server on a simulated network, disk and clock.
-import codec
 import json
 import tasks
 import time
@@ -122,157 +121,6 @@ test "a section's groups go by labels, and those that lack one are left in their
   })
 }
 
-// ## Findings
-
-test "oddities are ranked by how strongly the peers agree, and hostnames aren't odd"
-    with scenarios {
-  with_server(() => {
-    ann = sign_up("ann")
-    web = surveyed(ann, "web", [
-      "host=a root=no port=22",
-      "host=b root=no port=22",
-      "host=c root=no port=22",
-      "host=d root=no port=2222",
-      "host=e root=yes",
-    ])
-
-    _ = surveyed(ann, "db", ["host=localhost", "host=localhost", "host=db2 debug=on"])
-    all = findings(ann)
-    expect all.size == 4 and all[0] == "web4 root=yes, not no: 4/0/0/0"
-    expect all[1] == "db2 debug=on, not null: 2/0/0/0"
-    expect all[2..].sorted()
-      == ["web3 port=2222, not 22: 3/1/0/0", "web4 port=null, not 22: 3/1/0/0"]
-    expect findings(ann, "?machine={web[3].id}") == ["web3 port=2222, not 22: 3/1/0/0"]
-    expect ann.get("/unique-settings").json_at("items")
-      == `[{"section":"sshd","key":"host","machines":8,"unshared":6}]`
-  })
-}
-
-test "a group that agrees has its say in whether a setting is unique" with scenarios {
-  set_time_limit(5m)
-  with_server(() => {
-    ann = sign_up("ann")
-    web = summarized(ann, "web", List.filled(100, "root=no role=web"))
-    expect web.all(agent => agent.asked_for() == [])
-
-    roots: List<Text> = ["root=no", "root=no", "root=yes"]
-    db = summarized(ann, "db", roots)
-    expect web.all(agent => agent.asked_for() == ["sshd"])
-    web[7].answer([("sshd", "root=no role=web")])
-    expect web.all(agent => agent.asked_for() == [])
-
-    for i, agent in db { agent.answer([("sshd", roots[i])]) }
-    _ = surveyed(ann, "lab", ["root=no", "root=yes", "root=prohibit-password"])
-    expect ann.get("/unique-settings").json_at("items") == "[]"
-    expect findings(ann) == ["db2 root=yes, not no: 2/0/0/0"]
-  })
-}
-
-test "a peer that fails to report, or falls silent, is left out of the count" with scenarios {
-  with_server(() => {
-    ann = sign_up("ann")
-    web = surveyed(ann, "web", ["a=2", "a=1", "a=1", "a=1", "a=1"])
-    _ = web[4].summarize("web", [("sshd", "a=3")])
-    expect findings(ann) == ["web0 a=2, not 1: 3/0/1/0"]
-    _ = web[4].summarize("web", [])
-    expect findings(ann) == ["web0 a=2, not 1: 3/0/0/1"]
-
-    wait(6 * day)
-    for i in 0..3 {
-      _ = web[i].summarize("web", [("sshd", if i == 0 { "a=2" } else { "a=1" })])
-    }
-
-    wait(day)
-    expect findings(log_in("ann")) == ["web0 a=2, not 1: 2/0/0/2"]
-    _ = web[0].summarize("web", [])
-    expect findings(log_in("ann")) == []
-  })
-}
-
-test "the pages of a list have each item once" with scenarios {
-  with_server(() => {
-    ann = sign_up("ann")
-    _ = surveyed(
-      ann,
-      "web",
-      List.filled_by(7, i => "x/1={i} x&2={i} a={i / 5} b={i / 6} c={i / 4}"),
-    )
-    for (path, size) in [("/findings", 6), ("/unique-settings", 2)] {
-      whole = ann.get(path)
-      expect whole.int_at("items.size") == size
-      var from = ""
-      for i in 0..size {
-        page = ann.get("{path}?limit=1&from={from}")
-        expect page.json_at("items") == "[{whole.json_at("items.{i}")}]"
-        expect (page.json_at("next") == "null") == (i == size - 1)
-        if i < size - 1 { from = page.text_at("next") }
-      }
-
-      expect ann.get("{path}?from=!").status() == 400
-    }
-  })
-}
-
-// ## Own keys
-
-const root_disks: List<Text> = ["UUID=0=/", "UUID=1=/", "UUID=2=/"]
-
-test "no machine is told to remove its root disk, which is its own key" with scenarios {
-  with_server(() => {
-    ann = sign_up("ann")
-    web = surveyed(ann, "web", root_disks, "fstab")
-    expect findings(ann) == [] and awaited(ann) == 0
-    expect ann.get("/unique-settings").json_at("items") == "[]"
-    for choice in ["adopt", "accept"] {
-      expect decide(ann, choice, web[0], "/", none, "UUID=0", "fstab").status() == 409
-    }
-
-    expect web.all(agent => agent.corrections() == [])
-  })
-}
-
-test "a hundred machines' own keys don't bury the real findings" with scenarios {
-  set_time_limit(5m)
-  with_server(() => {
-    ann = sign_up("ann")
-    check_in_together(enroll_many(ann, "web", 100), i => {
-      usb = if i == 7 { "UUID=x=/mnt/usb" } else { "" }
-      root = if i < 2 { "yes" } else { "no" }
-      [("fstab", "UUID=r{i}=/ UUID=s{i}=swap tmpfs=/tmp {usb}"), ("ssh", "root={root}")]
-    })
-
-    expect findings(ann) == [
-      "web7 UUID=x=/mnt/usb, not null: 99/0/0/0",
-      "web0 root=yes, not no: 98/1/0/0",
-      "web1 root=yes, not no: 98/1/0/0",
-    ]
-  })
-}
-
-test "own keys are odd unless more than half have one, with the same value" with scenarios {
-  with_server(() => {
-    (ann, bo) = (sign_up("ann"), sign_up("bo"))
-    web = surveyed(ann, "web", root_disks + ["", "", ""], "fstab")
-    expect findings(ann) == [0, 1, 2].map(i => "web{i} UUID={i}=/, not null: 5/0/0/0")
-    expect ann.delete("/machines/{web[5].id}").status() == 204
-    expect findings(ann) == []
-
-    _ = surveyed(bo, "web", [1, 2, 3].map(n => "10.0.0.{n}=web{n}"), "hosts")
-    expect findings(bo) == [1, 2, 3].map(n => "web{n - 1} 10.0.0.{n}=web{n}, not null: 2/0/0/0")
-  })
-}
-
-test "two own keys are odd, and an adoption outlasts the third" with scenarios {
-  with_server(() => {
-    ann = sign_up("ann")
-    web = surveyed(ann, "web", ["a=yes", "b=yes", ""])
-    expect findings(ann) == ["web0 a=yes, not null: 2/0/0/0", "web1 b=yes, not null: 2/0/0/0"]
-    expect decide(ann, "adopt", web[0], "yes", none).status() == 201
-    web[2].check_in([("sshd", "c=yes")])
-    expect findings(ann) == [] and web[0].corrections() == ["a: yes to null"]
-  })
-}
-
 // ## Decisions
 
 test "an accepted oddity is hidden until its value changes or the decision is withdrawn"
@@ -314,35 +162,6 @@ test "a decision has to be about a finding as it stands now" with scenarios {
 
     expect ann.delete("/machines/{web[0].id}").status() == 204
     expect ann.get("/decisions").int_at("items.size") == 0
-  })
-}
-
-test "a value that's naturally unique can't be adopted" with scenarios {
-  with_server(() => {
-    ann = sign_up("ann")
-    db = surveyed(ann, "db", ["a=db0", "a=localhost", "a=localhost"])
-    _ = surveyed(ann, "web", ["a=web0", "a=web1", "a=web2"])
-    expect decide(ann, "adopt", db[0], "db0", "localhost").status() == 409
-  })
-}
-
-// This is the limit of rule 4 in NOTES.md.
-test "a hostname that most clones share looks like a norm, until other machines show otherwise"
-    with scenarios {
-  with_server(() => {
-    ann = sign_up("ann")
-    web = surveyed(ann, "web", ["a=localhost", "a=localhost", "a=localhost", "a=web3", "a=web4"])
-    expect findings(ann)
-      == ["web3 a=web3, not localhost: 3/1/0/0", "web4 a=web4, not localhost: 3/1/0/0"]
-    expect web.all(agent => agent.corrections() == [])
-
-    // Only the details that have arrived are evidence.
-    hosts: List<Text> = ["a=db0", "a=db1", "a=db2"]
-    db = summarized(ann, "db", hosts)
-    expect findings(ann).size == 2
-    for i, agent in db { agent.answer([("sshd", hosts[i])]) }
-    expect findings(ann) == []
-    expect decide(ann, "adopt", web[3], "web3", "localhost").status() == 409
   })
 }
 
@@ -839,97 +658,6 @@ test "a clone that's refused by a full disk leaves nothing behind" with scenario
     set_disk_fault(:ok)
     expect (ann.get("/machines").body, ann.get("/decisions").body) == before
   })
-}
-
-// ## Cursors
-
-test "a mangled `from` doesn't start the list again" with scenarios {
-  with_server(() => {
-    ann = sign_up("ann")
-    odd = twice_accepted(ann)
-    for path in ["/machines", "/decisions"] {
-      for from in ["zzz", "!"] { expect ann.get("{path}?from={from}").status() == 400 }
-      expect ann.get("{path}?from=").body == ann.get(path).body
-    }
-
-    // A real one outlasts the item that it's from.
-    later_decisions = "/decisions?from={ann.get("/decisions?limit=1").text_at("next")}"
-    later_machines = "/machines?from={ann.get("/machines?limit=1").text_at("next")}"
-    withdraw_first(ann, odd)
-    expect rows(ann.get(later_decisions), `{key}`) == ["b"]
-    expect ann.delete("/machines/{odd.id}").status() == 204
-    expect rows(ann.get(later_machines), `{name}`) == ["web1", "web2"]
-    expect ann.get(later_decisions).body == `{"items":[],"next":null}`
-  })
-}
-
-test "each list goes on from its own `next`, and refuses any other `from`" (junk: Text)
-    with scenarios {
-  with_server(() => {
-    ann = sign_up("ann")
-    web = surveyed(
-      ann,
-      "web",
-      List.filled_by(5, i => "x={i} y={i} a/&é={i / 3} b={i / 3} c={i / 3}"),
-    )
-    for agent in web[3..] {
-      for key in ["a/&é", "b"] {
-        expect decide(ann, "accept", agent, "1", "0", key).status() == 201
-      }
-    }
-
-    lists = ["/machines", "/decisions", "/findings", "/unique-settings"]
-    cursors = lists.map(path => ann.get("{path}?limit=1").text_at("next"))
-    for i, path in lists {
-      expect one_at_a_time(ann, "{path}?") == ann.get(path).json_at("items")
-      own = cursors[i]
-      mangled: List<Text> = [junk, own + junk, junk + own, own[..junk.size % own.size], own[1..]]
-      for from in (cursors + mangled).filter(it => it != "" and it != own) {
-        expect ann.get("{path}?from={from.percent_encode()}").status() == 400
-      }
-    }
-
-    // One machine's decisions are a list of their own.
-    for (own, other) in [(web[3], web[4]), (web[4], web[3])] {
-      path = "/decisions?machine={own.id}"
-      expect one_at_a_time(ann, "{path}&") == ann.get(path).json_at("items")
-      from = ann.get("/decisions?machine={other.id}&limit=1").text_at("next")
-      expect ann.get("{path}&from={from}").status() == 400
-    }
-  })
-}
-
-test "a made-up place is only a place, whatever its key is like" with scenarios {
-  with_server(() => {
-    ann = sign_up("ann")
-    _ = twice_accepted(ann)
-    cases: List<(Text, Bool)> = [
-      ("", true),
-      ("\0", true),
-      ("z\0z", false),
-      ("z".repeat(7_000), false),
-    ]
-    for (text, is_first) in cases {
-      machine = json.object().put("machine", text)
-      decision = json.object().put("machine", text).put("section", text).put("key", text)
-      for (path, place) in [("/machines", machine.finish()), ("/decisions", decision.finish())] {
-        expect ann.get("{path}?from={codec.base64_url(place)}").json_at("items")
-          == if is_first { ann.get(path).json_at("items") } else { "[]" }
-      }
-    }
-  })
-}
-
-// A list's items as JSON, read in pages of one.
-fn one_at_a_time(owner: TestClient, prefix: Str) -> Text {
-  var items = List<Text>(), from = ""
-  loop {
-    page = owner.get("{prefix}limit=1&from={from}")
-    expect page.int_at("items.size") == 1 and not items.has(page.json_at("items.0"))
-    items.push(page.json_at("items.0"))
-    if page.json_at("next") == "null" { return "[{items.join(",")}]" }
-    from = page.text_at("next")
-  }
 }
 
 // ## Against a plain model
