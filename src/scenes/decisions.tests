@@ -5,6 +5,7 @@ import server/scenarios
 import ../main { with_server }
 import ../testing/as_owner { decide, findings, sign_up }
 import ../testing/fleets { surveyed }
+import ../testing/replies { rows }
 
 test "an accepted oddity is hidden until its value changes or the decision is withdrawn"
     with scenarios {
@@ -45,6 +46,41 @@ test "a decision has to be about a finding as it stands now" with scenarios {
 
     expect ann.delete("/machines/{web[0].id}").status() == 204
     expect ann.get("/decisions").int_at("items.size") == 0
+  })
+}
+
+test "an empty value isn't an absent one" with scenarios {
+  with_server(() => {
+    ann = sign_up("ann")
+    odd = surveyed(ann, "web", ["banner=", "banner=", ""], "ssh")[2]
+    page = ann.get("/findings")
+    expect findings(ann) == ["web2 banner=null, not : 2/0/0/0"]
+    expect page.json_at("items.0.value") == "null" and page.json_at("items.0.common") == `""`
+
+    stale = decide(ann, "adopt", odd, none, none, "banner", "ssh")
+    expect stale.status() == 409 and stale.text_at("error") == "stale_finding"
+    expect decide(ann, "adopt", odd, none, "", "banner", "ssh").status() == 201
+    expect odd.client.get("/agent/work").json_at("corrections")
+      == `[{"section":"ssh","key":"banner","current":null,"desired":""}]`
+
+    for choice in ["adopt", "accept"] {
+      again = decide(ann, choice, odd, none, "", "banner", "ssh")
+      expect again.status() == 409 and again.text_at("error") == "already_decided"
+    }
+  })
+}
+
+test "a later decision replaces an adoption, even one about another value" with scenarios {
+  with_server(() => {
+    ann = sign_up("ann")
+    odd = surveyed(ann, "web", ["root=no", "root=no", "root=no", "root=yes"], "ssh")[3]
+    expect decide(ann, "adopt", odd, "yes", "no", "root", "ssh").status() == 201
+    odd.check_in([("ssh", "root=keys")])
+    expect decide(ann, "accept", odd, "keys", "no", "root", "ssh").status() == 201
+
+    odd.check_in([("ssh", "root=yes")])
+    expect odd.corrections() == [] and findings(ann) == ["web3 root=yes, not no: 3/0/0/0"]
+    expect rows(ann.get("/decisions"), `{choice} {value} {status}`) == ["accept keys lapsed"]
   })
 }
 

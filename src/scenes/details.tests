@@ -16,6 +16,23 @@ test "details have to match the summary" with scenarios {
   })
 }
 
+test "a section has at most 5,000 settings, with keys of 255 bytes and values of 4,096"
+    with scenarios {
+  with_server(() => {
+    web = enroll(sign_up("ann"), "web1")
+    for (extra, status) in [(0, 204), (1, 400)] {
+      for section in [
+        List.filled_by(5_000 + extra, i => "k{i}=v").join(" "),
+        "{"k".repeat(255 + extra)}=v",
+        "k={"v".repeat(4_096 + extra)}",
+      ] {
+        expect web.summarize("web", [("ssh", section)]).status() == 204
+        expect web.send("ssh", section).status() == status
+      }
+    }
+  })
+}
+
 test "details are deleted when no machine has them any more" with scenarios {
   with_server(() => {
     ann = sign_up("ann")

@@ -82,6 +82,21 @@ test "machines are grouped by their packages" with scenarios {
   })
 }
 
+test "groups are listed largest first, and then by when their first machines were enrolled"
+    with scenarios {
+  with_server(() => {
+    ann = sign_up("ann")
+    agents = ["web1", "db1", "db2", "web2"].map(name => enroll(ann, name))
+    for (i, role) in [(1, "db"), (2, "db"), (3, "web"), (0, "web")] {
+      expect agents[i].summarize(role, []).status() == 204
+    }
+
+    expect grouped_names(ann) == ["web1 web2", "db1 db2"]
+    expect enroll(ann, "db3").summarize("db", []).status() == 204
+    expect grouped_names(ann) == ["db1 db2 db3", "web1 web2"]
+  })
+}
+
 test "a section's groups go by labels, and those that lack one are left in their package groups"
     with scenarios {
   with_server(() => {

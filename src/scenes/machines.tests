@@ -1,10 +1,10 @@
 // Enrolling and labeling a machine, and replacing its key.
 import json
 import tasks
-import server/scenarios { as_user, kill, start, stored_rows }
+import server/scenarios { Reply, as_user, kill, start, stored_rows }
 import ../main { with_server }
-import ../testing/as_agent { empty_summary }
-import ../testing/as_owner { enroll, labels_of, named, put_labels, sign_up }
+import ../testing/as_agent { check_in_together, empty_summary }
+import ../testing/as_owner { decide, enroll, enrolled, labels_of, named, put_labels, sign_up }
 import ../testing/replies { rows }
 
 test "a machine is enrolled, and survives a crash" with scenarios {
@@ -33,6 +33,35 @@ test "a key stops working once it's replaced, or its machine or its owner is gon
     expect mail.client.put("/agent/summary", empty_summary).status() == 204
     expect ann.delete("/me").status() == 204
     expect mail.client.put("/agent/summary", empty_summary).status() == 401
+  })
+}
+
+fn field_names(reply: Reply) -> List<Text> {
+  json.parse(reply.body).root().entries().map(member => copy member.name).sorted()
+}
+
+test "a machine's correction follows its new key, and a removed machine narrows no list"
+    with scenarios {
+  with_server(() => {
+    ann = sign_up("ann")
+    enrollments = ["web1", "web2", "web3"].map(name => ann.post("/machines", named(name)))
+    web = enrollments.map(enrolled)
+    check_in_together(web, i => [("ssh", if i < 2 { "root=no" } else { "root=yes" })])
+    expect decide(ann, "adopt", web[2], "yes", "no", "root", "ssh").status() == 201
+
+    replacement = ann.post("/machines/{web[2].id}/key", "")
+    for reply in [enrollments[2], replacement] {
+      expect field_names(reply) == ["id", "key", "labels", "name", "reported_at", "sections"]
+    }
+
+    expect replacement.json_at("sections") == `["ssh"]`
+    expect web[2].client.get("/agent/work").status() == 401
+    expect enrolled(replacement).corrections() == ["root: yes to no"]
+
+    expect ann.delete("/machines/{web[2].id}").status() == 204
+    for path in ["/findings", "/decisions"] {
+      expect ann.get("{path}?machine={web[2].id}").status() == 404
+    }
   })
 }
 

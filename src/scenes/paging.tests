@@ -3,9 +3,11 @@ import codec
 import json
 import server/scenarios { TestClient }
 import ../main { with_server }
-import ../testing/as_owner { decide, sign_up, withdraw_first }
-import ../testing/fleets { surveyed, twice_accepted }
+import ../testing/as_owner { decide, enroll, set_rules, sign_up, withdraw_first }
+import ../testing/fleets { summarized, surveyed, twice_accepted }
 import ../testing/replies { rows }
+
+const paged_lists = ["/machines", "/decisions", "/findings", "/unique-settings"]
 
 // A list's items as JSON, read in pages of one.
 fn one_at_a_time(owner: TestClient, prefix: Str) -> Text {
@@ -32,6 +34,57 @@ test "the pages of a list have each item once" with scenarios {
       expect whole.int_at("items.size") == size
       expect one_at_a_time(ann, "{path}?") == whole.json_at("items")
       expect ann.get("{path}?from=!").status() == 400
+    }
+  })
+}
+
+test "deciding about a page's findings doesn't make the next page skip any" with scenarios {
+  with_server(() => {
+    ann = sign_up("ann")
+    odd = surveyed(ann, "web", [1, 1, 2].map(n => "a={n} b={n} c={n} d={n}"), "ssh")[2]
+    first = ann.get("/findings?limit=2")
+    expect rows(first, `{key}`) == ["a", "b"]
+    for key in ["a", "b"] {
+      expect decide(ann, "accept", odd, "2", "1", key, "ssh").status() == 201
+    }
+
+    second = ann.get("/findings?limit=2&from={first.text_at("next")}")
+    expect rows(second, `{key}`) == ["c", "d"] and second.json_at("next") == "null"
+  })
+}
+
+test "every list takes a `limit` of 1 to 200" with scenarios {
+  with_server(() => {
+    ann = sign_up("ann")
+    for path in paged_lists {
+      expect [0, 1, 200, 201].map(limit => ann.get("{path}?limit={limit}").status())
+        == [400, 200, 200, 400]
+    }
+  })
+}
+
+// A client may be holding one while the server is upgraded.
+test "each list's `next` is written as earlier builds wrote it" with scenarios {
+  with_server(() => {
+    ann = sign_up("ann")
+    set_rules(ann, `{"default":[],"sections":{}}`)
+    sections = List.filled_by(6, i => "x={i} y={i} a={i / 5} b={i / 5} c={i / 5} d={i / 5}")
+    web = surveyed(ann, "web", sections) + summarized(ann, "web", ["a=1", "a=2"])
+    _ = enroll(ann, "silent")
+    for key in ["a", "b"] {
+      expect decide(ann, "accept", web[5], "1", "0", key).status() == 201
+    }
+
+    places = [
+      `{"machine":"FIRST"}`,
+      `{"machine":"ODD","section":"sshd","key":"a"}`,
+      `{"share":-0.625,"agreeing":-5,"section":"sshd","key":"c","group":"all","machine":"ODD"}`,
+      `{"section":"sshd","key":"x"}`,
+    ]
+
+    for i, path in paged_lists {
+      place = places[i].replace("FIRST", web[0].id).replace("ODD", web[5].id)
+      expect ann.get("{path}?limit=1").text_at("next") == codec.base64_url(place)
     }
   })
 }
@@ -71,9 +124,8 @@ test "each list goes on from its own `next`, and refuses any other `from`" (junk
       }
     }
 
-    lists = ["/machines", "/decisions", "/findings", "/unique-settings"]
-    cursors = lists.map(path => ann.get("{path}?limit=1").text_at("next"))
-    for i, path in lists {
+    cursors = paged_lists.map(path => ann.get("{path}?limit=1").text_at("next"))
+    for i, path in paged_lists {
       expect one_at_a_time(ann, "{path}?") == ann.get(path).json_at("items")
       own = cursors[i]
       mangled: List<Text> = [junk, own + junk, junk + own, own[..junk.size % own.size], own[1..]]

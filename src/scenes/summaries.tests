@@ -3,7 +3,7 @@ import json
 import tasks
 import server/scenarios { TestClient, day, wait }
 import ../main { with_server }
-import ../testing/as_agent { digest }
+import ../testing/as_agent { Setup, digest }
 import ../testing/as_owner {
   awaited, enroll, enroll_many, findings, grouped_names, log_in, sign_up,
 }
@@ -24,6 +24,22 @@ test "a summary replaces the last one, and its sections are known for a week" wi
     expect web.client.put("/agent/summary", `{"sections":{"sshd":"abc"}}`).status() == 400
     wait(7 * day)
     expect log_in("ann").get("/machines/{web.id}").json_at("sections") == "[]"
+  })
+}
+
+test "a summary has at most 5,000 packages and 64 sections" with scenarios {
+  with_server(() => {
+    ann = sign_up("ann")
+    web = enroll(ann, "web1")
+    for (count, status) in [(5_000, 204), (5_001, 400)] {
+      expect web.summarize_with(List.filled_by(count, i => "p{i}"), []).status() == status
+    }
+
+    for (count, status) in [(64, 204), (65, 400)] {
+      setup: Setup = List.filled_by(count, i => ("s{i}", "a=1"))
+      expect web.summarize("web", setup).status() == status
+      expect ann.get("/machines/{web.id}").int_at("sections.size") == 64
+    }
   })
 }
 
