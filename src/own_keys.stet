@@ -4,44 +4,42 @@ part of survey
 
 // The values that are usual for the own keys in `found`. Finding any takes all of the section's
 // keys, so for a decision, which has one tally, it only looks for that one's value.
-fn usual_values_in(found: Map<Str, Tally>, group: Group, section: Str) -> Set<Str> {
-  from group
-  proved require group.is_consistent()
+fn usual_values_in(found: Map<Str, Tally>, census: Census) -> Set<Str> {
+  from census
   claim every _, tally in found {
     if tally.holders == 1 {
-      result.has(tally.leader) == uniqueness.is_usual_for_own_keys(group, section, tally.leader)
+      result.has(tally.leader)
+        == uniqueness.is_usual_for_own_keys(census.group, census.section, tally.leader)
     }
   }
 
   for _, tally in found {
     if tally.holders != 1 { continue }
-    return usual_values(group, section, if found.size == 1 { tally.leader } else { none })
+    return usual_values(census, if found.size == 1 { tally.leader } else { none })
   }
 
   Set()
 }
 
 // Each value that's usual for a group's own keys, or just `only` if that one is.
-fn usual_values(group: Group, section: Str, only: Str?) -> Set<Str> {
-  from group
-  proved require group.is_consistent()
+fn usual_values(census: Census, only: Str?) -> Set<Str> {
+  from census
   claim every value: Text {
     if only is none or only == value[..] {
-      result.has(value) == uniqueness.is_usual_for_own_keys(group, section, value)
+      result.has(value) == uniqueness.is_usual_for_own_keys(census.group, census.section, value)
     }
   }
 
-  versions = versions_of(group, section)
-  known = versions.sum(it => it.machines)
+  Census { group, section, versions, known } = census
   prove every value: Text {
     if only is none or only == value[..] {
-      owners_in(versions, group, section, value) <= versions.count(it => it.may_have_own_key(only))
+      owners_in(versions, group, section, value) <= versions.count(it => may_have_own_key(it, only))
     }
   } by {
     owners_may_have_own_keys(versions, group, section, value, only)
   }
 
-  if not is_most(versions.count(it => it.may_have_own_key(only)), known) { return Set() }
+  if not is_most(versions.count(it => may_have_own_key(it, only)), known) { return Set() }
   holders = key_holders(versions)
   var owners = Map<Str, Int>(), usual = Set<Str>()
   for done, version in versions {
@@ -82,8 +80,9 @@ fn usual_values(group: Group, section: Str, only: Str?) -> Set<Str> {
 
 fn is_most(machines: Int, known: Int) -> Bool { machines >= quorum and machines > known / 2 }
 
-fn Version.may_have_own_key(self, only: Str?) -> Bool {
-  @machines == 1 and @details.settings.any((_, value) => only is none or only == value[..])
+fn may_have_own_key(version: Version, only: Str?) -> Bool {
+  version.machines == 1
+    and version.details.settings.any((_, value) => only is none or only == value[..])
 }
 
 // How many machines have each key.
@@ -132,4 +131,25 @@ fn own_values(details: Details, holders: Map<Str, Int>, only: Str?) -> Set<Str> 
   }
 
   values
+}
+
+// A machine that shares its details with another has no own key.
+proof fn owners_may_have_own_keys(
+  versions: [Version],
+  group: Group,
+  section: Str,
+  value: Str,
+  only: Str?,
+) {
+  require only is none or only == value
+  require every key: Text {
+    key_holders_in(versions, key) == uniqueness.key_holders(group, section, key)
+  }
+
+  claim owners_in(versions, group, section, value)
+    <= versions.count(it => may_have_own_key(it, only))
+
+  prove every it in versions, key: Text {
+    if it.details.settings.has(key) { it.machines <= key_holders_in(versions, key) }
+  }
 }

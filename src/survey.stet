@@ -1,9 +1,10 @@
 // Finds what's normal in each group, and ranks those norms. It's proved to leave out the settings
 // that are naturally unique, and the own keys that are usual. Otherwise it only proposes where to
 // look, and each finding is then decided and counted by peers.stet.
-part own_keys, proofs/survey
+part own_keys
 
-import ./fleet { Fleet, Group, Member, Setting }
+import ./census { Census, Tally, Version, is_surveyed, key_holders_in, owners_in }
+import ./fleet { Fleet, Group, Setting }
 import ./grouping { quorum }
 import ./sections { Details }
 import ./uniqueness
@@ -112,27 +113,16 @@ fn norms_in(groups: [Group], at: Size, section: Str, scope: Scope) -> List<Norm>
       else return []
   }
 
-  versions = versions_of(group, section)
-  known = versions.sum(version => version.machines)
-  if known < quorum or versions.size == 1 { return [] }
+  census = Census.of(group, section) else return []
+  if census.is_unanimous() { return [] }
   reporting = group.members.count(member => member.sections.has(section))
-  popularity = popularity_of(versions, scope.setting?.key)
-  found = tallies(popularity)
-  usual = usual_values_in(found, group, section)
-  prove every setting: Setting {
-    if is_surveyed(setting, section, scope.setting?.key)
-        and uniqueness.is_usual_own_key(group, setting) {
-      found.get(setting.key) is some(tally) and tally.holders == 1 and usual.has(tally.leader)
-    }
-  } by {
-    own_key_has_one_holder(popularity, group, setting)
-  }
-
+  found = census.tallies(scope.setting?.key)
+  usual = usual_values_in(found, census)
   var norms = List<Norm>()
   for key, tally in found {
     if tally.holders == 1 and usual.has(tally.leader) { continue }
-    (common, agreeing) = tally.commonest(known)
-    if 2 * agreeing <= reporting or agreeing == known { continue }
+    (common, agreeing) = tally.commonest(census.known)
+    if 2 * agreeing <= reporting or agreeing == census.known { continue }
     if own is some(details) and details.settings.get(key) == common { continue }
     norm = Norm { group: at, group_id: group.id, section, key, common, agreeing, reporting }
     if scope.start is some(start) and norm.rank() < start { continue }
@@ -168,10 +158,6 @@ pub fn unique_settings(fleet: Fleet, after: Setting?, most: Size) -> List<(Setti
   unique
 }
 
-spec fn is_surveyed(setting: Setting, section: Str, only_key: Str?) -> Bool {
-  setting.section == section and (only_key is none or only_key == setting.key[..])
-}
-
 // By key, for each of a section's settings or just `only_key`.
 fn spreads_of(groups: [Group], section: Str, only_key: Str?) -> Map<Text, Spread> {
   proved require every group in groups { group.is_consistent() }
@@ -193,20 +179,8 @@ fn spreads_of(groups: [Group], section: Str, only_key: Str?) -> Map<Text, Spread
       }
     }
 
-    versions = versions_of(group, section)
-    known = versions.sum(version => version.machines)
-    if known < quorum { continue }
-    popularity = popularity_of(versions, only_key)
-    found = tallies(popularity)
-    prove every setting: Setting {
-      if is_surveyed(setting, section, only_key) {
-        found.has(setting.key) == uniqueness.is_evidence(group, setting)
-          and (found.get(setting.key)?.lone else 0) == uniqueness.lone(group, setting)
-      }
-    } by {
-      tallies_count_lone_machines(popularity, group, setting)
-    }
-
+    census = Census.of(group, section) else continue
+    found = census.tallies(only_key)
     for key, tally in found {
       invariant every setting: Setting {
         if is_surveyed(setting, section, only_key) {
@@ -216,13 +190,13 @@ fn spreads_of(groups: [Group], section: Str, only_key: Str?) -> Map<Text, Spread
                 + (if is_added { uniqueness.lone(group, setting) } else { 0 })
             and (spreads.get(setting.key)?.compared else 0)
               == uniqueness.compared_in_fleet(groups[..at], setting)
-                + (if is_added { known } else { 0 })
+                + (if is_added { census.known } else { 0 })
         }
       }
 
       edit spread = spreads.get_or_insert(key, Spread {})
       spread.lone += tally.lone
-      spread.compared += known
+      spread.compared += census.known
     }
   }
 
@@ -240,192 +214,4 @@ fn section_names(fleet: Fleet) -> List<Str> {
   }
 
   names.keys().sorted()
-}
-
-// One version of a section's details, and how many of a group's machines have it.
-data Version { details: read Frozen<Details>, machines: Size }
-
-spec fn holders_in(versions: [Version], key: Str, value: Str) -> Int {
-  versions.sum(it => if it.details.settings.get(key) is some(own) and own == value {
-    it.machines
-  } else {
-    0
-  })
-}
-
-spec fn key_holders_in(versions: [Version], key: Str) -> Int {
-  versions.sum(it => if it.details.settings.has(key) { it.machines } else { 0 })
-}
-
-spec fn owners_in(versions: [Version], group: Group, section: Str, value: Str) -> Int {
-  versions.sum(it => if uniqueness.has_own_key(group, section, it.details, value) {
-    it.machines
-  } else {
-    0
-  })
-}
-
-fn versions_of(group: Group, section: Str) -> List<Version> {
-  from group
-  proved require group.is_consistent()
-  claim every it in result { it.machines > 0 }
-  claim result.sum(it => it.machines) == uniqueness.with_details(group, section)
-  claim every setting: Setting, value: Text {
-    if setting.section == section {
-      holders_in(result, setting.key, value) == uniqueness.holders(group, setting, value)
-    }
-  }
-
-  claim every key: Text {
-    key_holders_in(result, key) == uniqueness.key_holders(group, section, key)
-  }
-
-  claim every value: Text {
-    owners_in(result, group, section, value) == uniqueness.with_own_key(group, section, value)
-  }
-
-  var versions = Map<Text, Version>()
-  for done, member in group.members {
-    invariant every digest, version in versions {
-      version.machines > 0 and any it in group.members {
-        it.sections.get(section) is some(same)
-          and same.digest == digest
-          and identical(same.details, some(version.details))
-      }
-    }
-
-    invariant versions.values().sum(it => it.machines)
-      == group.members[..done].count(it => it.sections.get(section)?.details is not none)
-    invariant every setting: Setting, value: Text {
-      if setting.section == section {
-        holders_in(versions.values(), setting.key, value) == group.members[..done].count(
-          it => it.reading(setting) is :known(some(own)) and own == value
-        )
-      }
-    }
-
-    invariant every key: Text {
-      key_holders_in(versions.values(), key) == group.members[..done].count(
-        it => it.sections.get(section)?.details is some(own) and own.settings.has(key)
-      )
-    }
-
-    invariant every value: Text {
-      owners_in(versions.values(), group, section, value) == group.members[..done].count(it => {
-        it.sections.get(section)?.details is some(own)
-          and uniqueness.has_own_key(group, section, own, value)
-      })
-    }
-
-    reported = member.sections.get(section) else continue
-    details = reported.details else continue
-    versions.get_or_insert(reported.digest, Version { details, machines: 0 }).machines += 1
-  }
-
-  versions.values()
-}
-
-// One setting in one group: how many machines have it, how many of those have a value to
-// themselves, and its most popular value.
-data Tally { holders: Int = 0, lone: Int = 0, leader: Str = "", followers: Int = 0 }
-
-// How many machines have each key with each value. Machines that lack a setting aren't visited, so
-// the work grows with the details that are stored, and not with settings times machines.
-fn popularity_of(versions: [Version], only_key: Str?) -> Map<(Str, Str), Int> {
-  from versions
-  proved require every it in versions { it.machines > 0 }
-  claim every _, machines in result { machines > 0 }
-  claim every key: Text, value: Text {
-    (result.get((key[..], value[..])) else 0)
-      == if only_key is none or only_key == key[..] { holders_in(versions, key, value) } else { 0 }
-  }
-
-  var popularity = Map<(Str, Str), Int>()
-  for done, version in versions {
-    invariant every _, machines in popularity { machines > 0 }
-    invariant every k: Text, v: Text {
-      (popularity.get((k[..], v[..])) else 0)
-        == if only_key is none or only_key == k[..] {
-          holders_in(versions[..done], k, v)
-        } else {
-          0
-        }
-    }
-
-    for key, value in version.details.settings {
-      invariant every _, machines in popularity { machines > 0 }
-      invariant every k: Text, v: Text {
-        (popularity.get((k[..], v[..])) else 0)
-          == if only_key is none or only_key == k[..] {
-            holders_in(versions[..done], k, v)
-              + if not _rest.has(k) and version.details.settings.get(k) is some(own) and own == v {
-                version.machines
-              } else {
-                0
-              }
-          } else {
-            0
-          }
-      }
-
-      if only_key is some(wanted) and key != wanted { continue }
-      popularity.get_or_insert((key[..], value[..]), 0) += version.machines
-    }
-  }
-
-  popularity
-}
-
-fn tallies(popularity: Map<(Str, Str), Int>) -> Map<Str, Tally> {
-  from popularity
-  claim every key: Text {
-    result.has(key) == popularity.any((pair, _) => pair.0 == key)
-  }
-
-  claim every key, tally in result {
-    tally.lone == popularity.count((pair, machines) => pair.0 == key and machines == 1)
-  }
-
-  claim every key: Text, value: Text {
-    if is_only_holder(popularity, key, value) {
-      result.get(key) is some(tally) and tally.holders == 1 and tally.leader == value
-    }
-  }
-
-  var found = Map<Str, Tally>()
-  spec var done = 0
-  for (key, value), machines in popularity {
-    invariant done + _rest.size() == popularity.size
-    invariant every k: Text {
-      (found.get(k)?.lone else 0)
-        == popularity.entry_list()[..done].count(it => it.key.0 == k and it.value == 1)
-    }
-
-    invariant every k: Text, v: Text {
-      if is_only_holder(popularity, k, v) {
-        if _rest.has((k[..], v[..])) {
-          not found.has(k)
-        } else {
-          found.get(k) is some(it) and it.holders == 1 and it.leader == v
-        }
-      }
-    }
-
-    spec done += 1
-    edit tally = found.get_or_insert(key, Tally {})
-    tally.holders += machines
-    if machines == 1 { tally.lone += 1 }
-    if machines > tally.followers {
-      tally.leader = value
-      tally.followers = machines
-    }
-  }
-
-  found
-}
-
-// The value that the most of `known` machines have, which is none for lacking the setting.
-fn Tally.commonest(self, known: Int) -> (Str?, Int) {
-  lacking = known - @holders
-  if @followers > lacking { (@leader, @followers) } else { (none, lacking) }
 }

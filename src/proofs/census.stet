@@ -1,5 +1,5 @@
-// Why the survey's tallies give the counts that uniqueness.stet defines.
-part of survey
+// Why a census's tallies give the counts that uniqueness.stet defines.
+part of census
 
 // Counting the values that one machine has is the same as counting those machines.
 proof fn lone_values_are_lone_machines(
@@ -112,25 +112,4 @@ proof fn holders_have_the_key(group: Group, setting: Setting, a: Str, b: Str) {
   claim uniqueness.holders(group, setting, a)
       + (if a == b { 0 } else { uniqueness.holders(group, setting, b) })
     <= uniqueness.key_holders(group, setting.section, setting.key)
-}
-
-// A machine that shares its details with another has no own key.
-proof fn owners_may_have_own_keys(
-  versions: [Version],
-  group: Group,
-  section: Str,
-  value: Str,
-  only: Str?,
-) {
-  require only is none or only == value
-  require every key: Text {
-    key_holders_in(versions, key) == uniqueness.key_holders(group, section, key)
-  }
-
-  claim owners_in(versions, group, section, value)
-    <= versions.count(it => it.may_have_own_key(only))
-
-  prove every it in versions, key: Text {
-    if it.details.settings.has(key) { it.machines <= key_holders_in(versions, key) }
-  }
 }
