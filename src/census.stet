@@ -120,10 +120,11 @@ fn versions_of(group: Group, section: Str) -> List<Version> {
     }
 
     invariant every value: Text {
-      owners_in(versions.values(), group, section, value) == group.members[..done].count(it => {
-        it.sections.get(section)?.details is some(own)
-          and uniqueness.has_own_key(group, section, own, value)
-      })
+      with_own_key_in(versions.values(), group, section, value)
+        == group.members[..done].count(it => {
+          it.sections.get(section)?.details is some(own)
+            and uniqueness.has_own_key(group, section, own, value)
+        })
     }
 
     reported = member.sections.get(section) else continue
@@ -247,7 +248,8 @@ spec fn are_versions_of(versions: [Version], group: Group, section: Str) -> Bool
   }
 
   has_each_own_key = every value: Text {
-    owners_in(versions, group, section, value) == uniqueness.with_own_key(group, section, value)
+    with_own_key_in(versions, group, section, value)
+      == uniqueness.with_own_key(group, section, value)
   }
 
   has_each_machine and has_each_value and has_each_key and has_each_own_key
@@ -269,7 +271,7 @@ pub spec fn key_holders_in(versions: [Version], key: Str) -> Int {
   versions.sum(it => if it.details.settings.has(key) { it.machines } else { 0 })
 }
 
-pub spec fn owners_in(versions: [Version], group: Group, section: Str, value: Str) -> Int {
+pub spec fn with_own_key_in(versions: [Version], group: Group, section: Str, value: Str) -> Int {
   versions.sum(it => if uniqueness.has_own_key(group, section, it.details, value) {
     it.machines
   } else {

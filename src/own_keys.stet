@@ -1,24 +1,39 @@
 // Finds the keys that are meant to differ, as a disk's UUID is. A key is a machine's own if no
 // other in its group has it, and it's usual if most of the group have one with the same value.
-part of survey
+import ./census { Census, Tally, Version, key_holders_in, with_own_key_in }
+import ./fleet { Group }
+import ./grouping { quorum }
+import ./sections { Details }
+import ./uniqueness
 
-// The values that are usual for the own keys in `found`. Finding any takes all of the section's
-// keys, so for a decision, which has one tally, it only looks for that one's value.
-fn usual_values_in(found: Map<Str, Tally>, census: Census) -> Set<Str> {
+// The own keys in one group and section that get no finding, known by their values.
+pub type UsualOwnKeys { values: Set<Str> = Set() }
+
+pub fn UsualOwnKeys.has(self, tally: Tally) -> Bool {
+  tally.holders == 1 and @values.has(tally.leader)
+}
+
+// Those among `tallies`, or just `only_key`, as for a decision. The search takes a pass over all of
+// the section's keys, so it's left out if none of those is a machine's own.
+pub fn usual_among(census: Census, tallies: Map<Str, Tally>, only_key: Str?) -> UsualOwnKeys {
   from census
-  claim every _, tally in found {
-    if tally.holders == 1 {
-      result.has(tally.leader)
-        == uniqueness.is_usual_for_own_keys(census.group, census.section, tally.leader)
+  claim every key, tally in tallies {
+    if only_key is none or only_key == key {
+      result.has(tally)
+        == (tally.holders == 1
+          and uniqueness.is_usual_for_own_keys(census.group, census.section, tally.leader))
     }
   }
 
-  for _, tally in found {
-    if tally.holders != 1 { continue }
-    return usual_values(census, if found.size == 1 { tally.leader } else { none })
+  if only_key is some(key) {
+    if tallies.get(key) is some(tally) and tally.holders == 1 {
+      return UsualOwnKeys { values: usual_values(census, tally.leader) }
+    }
+  } else if tallies.any((_, tally) => tally.holders == 1) {
+    return UsualOwnKeys { values: usual_values(census, none) }
   }
 
-  Set()
+  UsualOwnKeys {}
 }
 
 // Each value that's usual for a group's own keys, or just `only` if that one is.
@@ -33,23 +48,26 @@ fn usual_values(census: Census, only: Str?) -> Set<Str> {
   Census { group, section, versions, known } = census
   prove every value: Text {
     if only is none or only == value[..] {
-      owners_in(versions, group, section, value) <= versions.count(it => may_have_own_key(it, only))
+      with_own_key_in(versions, group, section, value)
+        <= versions.count(it => may_have_own_key(it, only))
     }
   } by {
-    owners_may_have_own_keys(versions, group, section, value, only)
+    own_keys_need_own_details(versions, group, section, value, only)
   }
 
   if not is_most(versions.count(it => may_have_own_key(it, only)), known) { return Set() }
   holders = key_holders(versions)
-  var owners = Map<Str, Int>(), usual = Set<Str>()
+
+  // By value, how many machines have an own key with it.
+  var machines_with = Map<Str, Int>(), usual = Set<Str>()
   for done, version in versions {
     invariant every v: Text {
       if only is none or only == v[..] {
-        (owners.get(v) else 0) == owners_in(versions[..done], group, section, v)
+        (machines_with.get(v) else 0) == with_own_key_in(versions[..done], group, section, v)
       }
     }
 
-    invariant every v: Text { usual.has(v) == is_most(owners.get(v) else 0, known) }
+    invariant every v: Text { usual.has(v) == is_most(machines_with.get(v) else 0, known) }
 
     values = own_values(version.details, holders, only)
     prove every v: Text {
@@ -61,15 +79,15 @@ fn usual_values(census: Census, only: Str?) -> Set<Str> {
     for value in values {
       invariant every v: Text {
         if only is none or only == v[..] {
-          (owners.get(v) else 0)
-            == owners_in(versions[..done], group, section, v)
+          (machines_with.get(v) else 0)
+            == with_own_key_in(versions[..done], group, section, v)
               + if values.has(v) and not _rest.has(v) { version.machines } else { 0 }
         }
       }
 
-      invariant every v: Text { usual.has(v) == is_most(owners.get(v) else 0, known) }
+      invariant every v: Text { usual.has(v) == is_most(machines_with.get(v) else 0, known) }
 
-      edit alike = owners.get_or_insert(value, 0)
+      edit alike = machines_with.get_or_insert(value, 0)
       alike += version.machines
       if is_most(alike, known) { usual.add(value) }
     }
@@ -134,7 +152,7 @@ fn own_values(details: Details, holders: Map<Str, Int>, only: Str?) -> Set<Str> 
 }
 
 // A machine that shares its details with another has no own key.
-proof fn owners_may_have_own_keys(
+proof fn own_keys_need_own_details(
   versions: [Version],
   group: Group,
   section: Str,
@@ -146,7 +164,7 @@ proof fn owners_may_have_own_keys(
     key_holders_in(versions, key) == uniqueness.key_holders(group, section, key)
   }
 
-  claim owners_in(versions, group, section, value)
+  claim with_own_key_in(versions, group, section, value)
     <= versions.count(it => may_have_own_key(it, only))
 
   prove every it in versions, key: Text {

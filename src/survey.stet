@@ -1,11 +1,9 @@
 // Finds what's normal in each group, and ranks those norms. It's proved to leave out the settings
 // that are naturally unique, and the own keys that are usual. Otherwise it only proposes where to
 // look, and each finding is then decided and counted by peers.stet.
-part own_keys
-
-import ./census { Census, Tally, Version, is_surveyed, key_holders_in, owners_in }
+import ./census { Census, is_surveyed }
 import ./fleet { Fleet, Group, Setting }
-import ./grouping { quorum }
+import ./own_keys
 import ./sections { Details }
 import ./uniqueness
 
@@ -107,23 +105,25 @@ fn norms_in(groups: [Group], at: Size, section: Str, scope: Scope) -> List<Norm>
   }
 
   group = groups[at]
-  var own: read Details? = none
+  var machine_details: read Details? = none
   if scope.machine is some(id) {
-    own = group.members.first_where(it => it.id == id)?.sections.get(section)?.details
-      else return []
+    machine_details =
+      group.members.first_where(it => it.id == id)?.sections.get(section)?.details else return []
   }
 
   census = Census.of(group, section) else return []
   if census.is_unanimous() { return [] }
   reporting = group.members.count(member => member.sections.has(section))
-  found = census.tallies(scope.setting?.key)
-  usual = usual_values_in(found, census)
+  only_key = scope.setting?.key
+  tallies = census.tallies(only_key)
+  usual_own_keys = own_keys.usual_among(census, tallies, only_key)
+
   var norms = List<Norm>()
-  for key, tally in found {
-    if tally.holders == 1 and usual.has(tally.leader) { continue }
+  for key, tally in tallies {
+    if usual_own_keys.has(tally) { continue }
     (common, agreeing) = tally.commonest(census.known)
     if 2 * agreeing <= reporting or agreeing == census.known { continue }
-    if own is some(details) and details.settings.get(key) == common { continue }
+    if machine_details is some(details) and details.settings.get(key) == common { continue }
     norm = Norm { group: at, group_id: group.id, section, key, common, agreeing, reporting }
     if scope.start is some(start) and norm.rank() < start { continue }
     norms.push(norm)
