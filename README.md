@@ -356,7 +356,7 @@ These limits apply to all of the proofs.
 ## What's checked as it runs
 
 A fleet's quotas, and who may change each table, are checked on every write, and a machine's share
-on every upload. The survey proposes each common value, and its majority is checked on every call,
+on every upload. The majority for each common value that's proposed is checked on every call,
 so a wrong proposal would fail the request.
 
 ## What's only tested

@@ -6,9 +6,10 @@ import server/verbs { Verbs }
 import ./access { Viewer }
 import ./details
 import ./fleet { Finding, Fleet, Setting }
+import ./norms { Rank, Scope }
 import ./paging { Page, PageSize }
+import ./spreads
 import ./state { database, State }
-import ./survey { Rank, Scope }
 import ./uniqueness
 
 pub fn add_routes(edit router: http.Router<Text>) {
@@ -93,7 +94,7 @@ fn page_of(
   most = wanted.limit + 2 + state.decisions.count_under(viewer.owner())
   scope = Scope { start: after?.rank(), machine: wanted.machine }
   var items = List<Finding>(), last: Cursor? = none
-  for norm in survey.strongest_norms(fleet, scope, most) {
+  for norm in norms.strongest(fleet, scope, most) {
     (rank, setting) = (norm.rank(), norm.setting())
     common: Text? = norm.common
     group = fleet.groups(setting.section)[norm.group]
@@ -106,8 +107,7 @@ fn page_of(
       :known(value) = member.reading(setting) else continue
       if value == common { continue }
       if viewer.decision(state, member.id, setting)?.settles(value, common) == true { continue }
-      finding =
-        group.finding(at, setting, common) else panic("the survey's norm doesn't have a majority")
+      finding = group.finding(at, setting, common) else panic("the norm doesn't have a majority")
       if items.size == wanted.limit {
         return Page { items, next: last.map(it => paging.encode_cursor(it)) }
       }
@@ -132,8 +132,8 @@ pub fn find(fleet: Fleet, machine_id: Str, setting: Setting) -> Finding? {
       }
   }
 
-  norms = survey.strongest_norms(fleet, Scope { machine: machine_id, setting }, 1)
-  norm = try norms.first()
+  broken = norms.strongest(fleet, Scope { machine: machine_id, setting }, 1)
+  norm = try broken.first()
   group = fleet.groups(setting.section)[norm.group]
   at = group.members.find_where(member => member.id == machine_id)
     else panic("the norm is from the machine's own group")
@@ -158,7 +158,7 @@ fn list_unique(
 fn unique_page(fleet: Fleet, limit: PageSize, after: Setting?) -> Page<UniqueView> {
   proved require fleet.is_consistent()
 
-  unique = survey.unique_settings(fleet, after, limit + 1)
+  unique = spreads.unique_settings(fleet, after, limit + 1)
   items = unique.first_items(limit).map(((it, spread)) => {
     UniqueView {
       section: it.section,

@@ -27,6 +27,19 @@ pub fn Fleet.groups(self, section: Str) -> [Group] {
   @by_section.get(section) else @by_default
 }
 
+// Those that any group may have, in order.
+pub fn Fleet.section_names(self) -> List<Str> {
+  var names = Set<Str>()
+  for name, _ in @by_section { names.add(name) }
+  for group in @by_default {
+    for member in group.members {
+      for name, _ in member.sections { names.add(name) }
+    }
+  }
+
+  names.keys().sorted()
+}
+
 pub spec fn Fleet.is_consistent(self) -> Bool {
   every section: Text {
     every group in @groups(section) { group.is_consistent() }

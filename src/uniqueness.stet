@@ -1,5 +1,5 @@
-// What "naturally unique" and "own key" mean, in README.md's words. survey.stet is proved against
-// this, so it mustn't share that code.
+// What "naturally unique" and "own key" mean, in README.md's words. census.stet, spreads.stet,
+// own_keys.stet and norms.stet are proved against this, so it mustn't share their code.
 import ./fleet { Finding, Group, Setting }
 import ./sections { Details }
 

@@ -1,23 +1,8 @@
-import ./fleet { Member, Section }
-import ./sections { Key, Value }
-
-// Each machine's section is written as "key=value key=value". "?" wasn't reported, and "." is
-// awaited.
-fn group(id: Str, machines: [Str]) -> Group {
-  members = List.filled_by(machines.size, i => {
-    var reported = Map<Text, Section>(), settings = Map<Key, Value>()
-    for word in machines[i].words() { settings[word.cut('=').0] = word.cut('=').1 else "" }
-    details = if machines[i] == "." { none } else { some(Frozen.of(Details { settings })) }
-    if machines[i] != "?" { reported["sshd"] = Section { digest: machines[i], details } }
-    Frozen.of(Member { id: "{id}{i}", name: "{id}{i}", sections: reported })
-  })
-
-  Group { id, members }
-}
+import ./testing/builders { group }
 
 fn norms_of(groups: [Group], only: Setting? = none) -> List<Text> {
   fleet = Fleet { by_default: groups }
-  strongest_norms(fleet, Scope { setting: only }, 9).map(norm => {
+  strongest(fleet, Scope { setting: only }, 9).map(norm => {
     "{norm.key}={norm.common else "absent"} {norm.agreeing}/{norm.reporting}"
   })
 }
@@ -39,14 +24,6 @@ test "norms are ranked by the share that agrees, and then by the number" {
   expect norms_of(groups, Setting { section: "sshd", key: "b" }) == ["b=1 4/6"]
   expect norms_of(groups, Setting { section: "cron", key: "b" }) == []
 }
-
-fn unique_keys(groups: [Group]) -> List<Text> {
-  unique_settings(Fleet { by_default: groups }, none, 9).map(((setting, _)) => copy setting.key)
-}
-
-expect unique_keys([group("g", ["host=a port=1", "host=b port=1", "host=c port=2"])]) == ["host"]
-expect unique_keys([group("g", ["host=a", "host=b", "?", "."])]) == []
-expect unique_keys([group("g", ["host=a", "host=b", "host=c", "host=c"])]) == []
 
 test "what one group shows to be unique isn't a norm in another" {
   clones = group("db", ["host=localhost", "host=localhost", "host=db3"])
