@@ -11,7 +11,7 @@ import ./grouping { Placement }
 import ./membership
 import ./peer_rules { PeerRules, Profile, Rule }
 import ./peers { Reading }
-import ./sections { Details, Digest, Summary }
+import ./sections { Details, Digest }
 import ./state { Machine, State }
 import ./uniqueness
 
@@ -102,25 +102,6 @@ pub fn Viewer.placements(self, state: State) -> Map<Text, Placement> {
   }
 
   found
-}
-
-// The summaries of the machines that share a profile, and so are peers for every section.
-pub data Cohort { profile: Profile, summaries: List<Summary> }
-
-// This leaves out the machines that have no summary, or one that has expired.
-pub fn Viewer.cohorts(self, state: State, now: Moment) -> List<Cohort> {
-  var cohorts = Map<(Text?, List<Text>), Cohort>()
-  for row in state.machines.all().under(@owner()) {
-    machine = @open(row.value())
-    summary = machine.summary else continue
-    if summary.has_expired(now) { continue }
-    package_group = @placement(state, row.key().1)?.group
-    pairs = machine.labels.map((name, value) => "{name}={value}").sorted()
-    empty = Cohort { profile: Profile { labels: machine.labels, package_group }, summaries: [] }
-    cohorts.get_or_insert((package_group, pairs), empty).summaries.push(summary)
-  }
-
-  cohorts.values()
 }
 
 // A machine as it's known at `now`, with every section or just `only`.

@@ -5,6 +5,7 @@ import server/http { Request, Response, SignedIn }
 import server/private_rows { Private }
 import server/verbs { Verbs }
 import ./access { Viewer }
+import ./asking
 import ./corrections { Correction }
 import ./details
 import ./grouping { Packages }
@@ -97,7 +98,7 @@ pub fn work_for(state: State, viewer: Viewer, id: Str, now: Moment) -> Work {
 
   machine = viewer.member(state, id, now)
   Work {
-    send_details: details.wanted_from(state, viewer, machine, now),
+    send_details: asking.sections_to_send(state, viewer, machine, now),
     corrections: corrections.pending_for(state, viewer, machine),
   }
 }

@@ -4,7 +4,7 @@ import json { Json }
 import server/http { Request, SignedIn }
 import server/verbs { Verbs }
 import ./access { Viewer }
-import ./details
+import ./asking
 import ./fleet { Finding, Fleet, Setting }
 import ./norms { Rank, Scope }
 import ./paging { Page, PageSize }
@@ -52,7 +52,7 @@ fn list(caller: SignedIn<Text>, request: Request, wanted: Wanted) -> Findings {
   }
 
   claim if succeeds {
-    any details.count_awaited(_, viewer, at) returned count {
+    any asking.count_awaited(_, viewer, at) returned count {
       viewer.owner() == caller.id and Clock.now returned at and count == result.awaited
     }
   }
@@ -70,7 +70,7 @@ fn list(caller: SignedIn<Text>, request: Request, wanted: Wanted) -> Findings {
     if wanted.machine is some(id) { _ = viewer.machine(state, id) }
     Findings {
       page: Flat(page_of(state, viewer, now, wanted, after)),
-      awaited: details.count_awaited(state, viewer, now),
+      awaited: asking.count_awaited(state, viewer, now),
       silent: viewer.count_silent(state, now),
     }
   })

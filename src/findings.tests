@@ -283,7 +283,7 @@ test "the details that are asked for give the same answers as having them all" (
     }
   }
 
-  expect details.count_awaited(answered, ann(), now) == 0
+  expect asking.count_awaited(answered, ann(), now) == 0
   expect page(answered, 200, none) == page(complete, 200, none)
   expect unique_page(ann().fleet(answered, now), 200, none)
     == unique_page(ann().fleet(complete, now), 200, none)

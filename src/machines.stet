@@ -8,8 +8,9 @@ import server/private_rows { Private }
 import server/saved_state { Tx }
 import server/verbs { Verbs }
 import ./access { Viewer }
+import ./asking { Inquiry }
 import ./decisions
-import ./details { Inquiry }
+import ./details
 import ./fleet { Setting }
 import ./labels { Labels }
 import ./paging { Page, Wanted }
@@ -142,7 +143,7 @@ fn progress(state: State, viewer: Viewer, inquiry: Inquiry, id: Str, now: Moment
   Progress {
     machine: Flat(view(id, machine, now)),
     silent: machine.is_silent(now),
-    awaited: inquiry.wanted_from(state, viewer, member),
+    awaited: inquiry.awaited(state, viewer, member),
     uncompared: inquiry.uncompared(viewer.profile(state, id), member),
   }
 }
