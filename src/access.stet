@@ -58,6 +58,11 @@ pub fn Viewer.machine(self, state: State, id: Str) -> Machine {
   @open(error.found(state.machines.get((@owner(), id))))
 }
 
+// Fails with 404 unless the fleet has this machine.
+pub fn Viewer.check_has_machine(self, state: State, id: Str) {
+  if not state.machines.has((@owner(), id)) { fail error.not_found() }
+}
+
 pub fn Viewer.count_silent(self, state: State, now: Moment) -> Int {
   claim if succeeds {
     result

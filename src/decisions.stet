@@ -9,7 +9,7 @@ import ./access { Viewer }
 import ./decision { Choice, Decision, Status }
 import ./findings
 import ./fleet { Setting }
-import ./paging { Page, PageSize }
+import ./paging { Page, Wanted, WantedForMachine }
 import ./sections { Key, SectionName }
 import ./state { database, DecisionKey, most_decisions, State }
 
@@ -102,7 +102,7 @@ fn save(edit state: State, edit tx: Tx, new: NewDecision) -> DecisionView {
   common = error.check_field("common", new.common, "is needed")
   setting = new.setting()
   viewer = access.writer_for(tx)
-  _ = viewer.machine(state, new.machine)
+  viewer.check_has_machine(state, new.machine)
   if viewer.decision(state, new.machine, setting)?.settles(value, common) == true {
     fail error.conflict("Withdraw the earlier decision first.", code: "already_decided")
   }
@@ -194,21 +194,27 @@ pub spec fn only_adds_for(before: State, after: State, owner: Str, id: Str) -> B
   }
 }
 
-data Wanted is http.Query { machine: Text? = none, from: Text = "", limit: PageSize = 50 }
-
 data Cursor is Json { machine: Text, section: Text, key: Text }
 
-fn list(caller: SignedIn<Text>, request: Request, wanted: Wanted) -> Page<DecisionView> {
+fn Cursor.new(last: DecisionView) -> Cursor {
+  Cursor { machine: last.machine, section: last.section, key: last.key }
+}
+
+fn list(caller: SignedIn<Text>, request: Request, wanted: WantedForMachine) -> Page<DecisionView> {
   now = Clock.now()
-  after = paging.decode_cursor_if<Cursor>(
-    wanted.from,
-    it => wanted.machine is none or wanted.machine == it.machine,
-  )
+  Wanted { from, limit } = wanted.page.value
+  after = paging.decode_cursor<Cursor>(from)
+
+  // One machine's decisions are a list of their own, which no other's place is in.
+  if wanted.machine is some(id) and after is some(last) and last.machine != id {
+    fail paging.bad_cursor()
+  }
+
   database.read(request, state => {
     viewer = access.viewer_for(caller)
     var rows = state.decisions.all().under(viewer.owner())
     if wanted.machine is some(id) {
-      _ = viewer.machine(state, id)
+      viewer.check_has_machine(state, id)
       rows = rows.under((viewer.owner(), id))
     }
 
@@ -216,12 +222,8 @@ fn list(caller: SignedIn<Text>, request: Request, wanted: Wanted) -> Page<Decisi
       rows = rows.after((viewer.owner(), last.machine, last.section, last.key))
     }
 
-    page = rows.page(
-      "",
-      wanted.limit,
-      (key, stored) => view(state, viewer, key, viewer.open(stored), now),
-    )
-    paging.of_rows(page, it => Cursor { machine: it.machine, section: it.section, key: it.key })
+    page = rows.page("", limit, (key, stored) => view(state, viewer, key, viewer.open(stored), now))
+    paging.page(take page.items, has_more: page.next is not none, Cursor.new)
   })
 }
 

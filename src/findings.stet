@@ -7,7 +7,8 @@ import ./access { Viewer }
 import ./asking
 import ./fleet { Finding, Fleet, Setting }
 import ./norms { Rank, Scope }
-import ./paging { Page, PageSize }
+import ./paging { Page, PageSize, Wanted, WantedForMachine }
+import ./sections { Key, SectionName }
 import ./spreads
 import ./state { database, State }
 import ./uniqueness
@@ -31,22 +32,22 @@ data Cursor is Json {
   machine: Text,
 }
 
-fn Cursor.new(rank: Rank, machine: Str) -> Cursor {
-  (share, agreeing, section, key, group) = rank
-  Cursor { share, agreeing, section, key, group, machine }
+fn Cursor.new(found: Finding) -> Cursor {
+  reporting = 1 + found.peers.agree + found.peers.disagree + found.peers.awaited
+  (share, agreeing, section, key, group) =
+    norms.rank_of(found.peers.agree, reporting, found.section, found.key, found.group)
+  Cursor { share, agreeing, section, key, group, machine: found.machine }
 }
 
 fn Cursor.rank(self) -> Rank { (@share, @agreeing, @section[..], @key[..], @group[..]) }
-
-data Wanted is http.Query { machine: Text? = none, from: Text = "", limit: PageSize = 50 }
 
 // `awaited` counts the sections that the whole fleet's agents are being asked for, and `silent`
 // its machines that are silent. Findings may be missing while there are any of either.
 data Findings is Json { page: Flat<Page<Finding>>, awaited: Int, silent: Int }
 
-fn list(caller: SignedIn<Text>, request: Request, wanted: Wanted) -> Findings {
+fn list(caller: SignedIn<Text>, request: Request, wanted: WantedForMachine) -> Findings {
   claim if succeeds {
-    any page_of(_, viewer, at, _, _) returned page {
+    any page_of(_, viewer, at, _, _, _) returned page {
       viewer.owner() == caller.id and Clock.now returned at and page == result.page.value
     }
   }
@@ -64,12 +65,13 @@ fn list(caller: SignedIn<Text>, request: Request, wanted: Wanted) -> Findings {
   }
 
   now = Clock.now()
-  after = paging.decode_cursor<Cursor>(wanted.from)
+  Wanted { from, limit } = wanted.page.value
+  after = paging.decode_cursor<Cursor>(from)
   database.read(request, state => {
     viewer = access.viewer_for(caller)
-    if wanted.machine is some(id) { _ = viewer.machine(state, id) }
+    if wanted.machine is some(id) { viewer.check_has_machine(state, id) }
     Findings {
-      page: Flat(page_of(state, viewer, now, wanted, after)),
+      page: Flat(page_of(state, viewer, now, wanted.machine, limit, after)),
       awaited: asking.count_awaited(state, viewer, now),
       silent: viewer.count_silent(state, now),
     }
@@ -80,7 +82,8 @@ fn page_of(
   state: State,
   viewer: Viewer,
   now: Moment,
-  wanted: Wanted,
+  machine: Text?,
+  limit: PageSize,
   after: Cursor?,
 ) -> Page<Finding> {
   claim if succeeds {
@@ -91,15 +94,15 @@ fn page_of(
 
   // Each norm has a finding to show, unless it's the cursor's or decisions have settled it. One
   // more than fits tells whether there's a next page.
-  most = wanted.limit + 2 + state.decisions.count_under(viewer.owner())
-  scope = Scope { start: after?.rank(), machine: wanted.machine }
-  var items = List<Finding>(), last: Cursor? = none
+  most = limit + 2 + state.decisions.count_under(viewer.owner())
+  scope = Scope { start: after?.rank(), machine }
+  var items = List<Finding>()
   for norm in norms.strongest(fleet, scope, most) {
     (rank, setting) = (norm.rank(), norm.setting())
     common: Text? = norm.common
     group = fleet.groups(setting.section)[norm.group]
     for at, member in group.members {
-      if wanted.machine is some(id) and member.id != id { continue }
+      if machine is some(id) and member.id != id { continue }
       if after is some(cursor) and rank == cursor.rank() and member.id <= cursor.machine {
         continue
       }
@@ -108,16 +111,12 @@ fn page_of(
       if value == common { continue }
       if viewer.decision(state, member.id, setting)?.settles(value, common) == true { continue }
       finding = group.finding(at, setting, common) else panic("the norm doesn't have a majority")
-      if items.size == wanted.limit {
-        return Page { items, next: last.map(it => paging.encode_cursor(it)) }
-      }
-
+      if items.size == limit { return paging.page(items, has_more: true, Cursor.new) }
       items.push(finding)
-      last = Cursor(rank, member.id)
     }
   }
 
-  Page { items, next: none }
+  paging.page(items, has_more: false, Cursor.new)
 }
 
 // The finding about one setting on one machine, whether or not it has been settled.
@@ -140,13 +139,9 @@ pub fn find(fleet: Fleet, machine_id: Str, setting: Setting) -> Finding? {
   group.finding(at, setting, norm.common)
 }
 
-data UniqueView { section: Text, key: Text, machines: Int, unshared: Int }
+data UniqueView { section: SectionName, key: Key, machines: Int, unshared: Int }
 
-fn list_unique(
-  caller: SignedIn<Text>,
-  request: Request,
-  wanted: paging.Wanted,
-) -> Page<UniqueView> {
+fn list_unique(caller: SignedIn<Text>, request: Request, wanted: Wanted) -> Page<UniqueView> {
   now = Clock.now()
   after = paging.decode_cursor<Setting>(wanted.from)
   database.read(
@@ -168,6 +163,5 @@ fn unique_page(fleet: Fleet, limit: PageSize, after: Setting?) -> Page<UniqueVie
     }
   })
 
-  has_more = unique.size > limit
-  Page { items, next: if has_more { paging.encode_cursor(unique[limit - 1].0) } else { none } }
+  paging.page(items, unique.size > limit, it => Setting { section: it.section, key: it.key })
 }

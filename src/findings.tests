@@ -48,7 +48,7 @@ fn each_rule() -> Rule {
 
 fn page(state: State, limit: PageSize, machine: Text?, from: Str = "") -> Page<Finding> {
   after = paging.decode_cursor<Cursor>(from)
-  page_of(state, ann(), Moment.epoch(), Wanted { machine, limit }, after)
+  page_of(state, ann(), Moment.epoch(), machine, limit, after)
 }
 
 // ## What a page costs

@@ -150,6 +150,8 @@ fn progress(state: State, viewer: Viewer, inquiry: Inquiry, id: Str, now: Moment
 
 data Cursor is Json { machine: Text }
 
+fn Cursor.new(last: Progress) -> Cursor { Cursor { machine: last.machine.value.id } }
+
 fn list(caller: SignedIn<Text>, request: Request, wanted: Wanted) -> Page<Progress> {
   now = Clock.now()
   after = paging.decode_cursor<Cursor>(wanted.from)
@@ -159,7 +161,7 @@ fn list(caller: SignedIn<Text>, request: Request, wanted: Wanted) -> Page<Progre
     var rows = state.machines.all().under(viewer.owner())
     if after is some(last) { rows = rows.after((viewer.owner(), last.machine)) }
     page = rows.page("", wanted.limit, ((_, id), _) => progress(state, viewer, inquiry, id, now))
-    paging.of_rows(page, it => Cursor { machine: it.machine.value.id })
+    paging.page(take page.items, has_more: page.next is not none, Cursor.new)
   })
 }
 

@@ -26,10 +26,11 @@ pub fn Norm.setting(self) -> Setting { Setting { section: @section, key: @key } 
 // both negated. The section, the key and the group's id break ties.
 pub type Rank = (F64, Int, Str, Str, Str)
 
-pub fn Norm.rank(self) -> Rank {
-  share = F64(@agreeing) / F64(@reporting)
-  (-share, -@agreeing, @section, @key, @group_id)
+pub fn rank_of(agreeing: Size, reporting: Size, section: Str, key: Str, group_id: Str) -> Rank {
+  (-(F64(agreeing) / F64(reporting)), -agreeing, section, key, group_id)
 }
+
+pub fn Norm.rank(self) -> Rank { rank_of(@agreeing, @reporting, @section, @key, @group_id) }
 
 // Which norms to look for: those from a place in the ranking on, those that one machine breaks, or
 // those about one setting.

@@ -1,46 +1,46 @@
 // What every list is asked for with, and sent as.
 import codec
 import error
+import format { Flat }
 import json { Json }
 import server/http
-import server/store
 
 pub type PageSize = Int where 1 <= it <= 200
 
 // `from` is the previous page's `next`.
 pub data Wanted is http.Query { from: Text = "", limit: PageSize = 50 }
 
+// The same, for a list that can be narrowed to one machine.
+pub data WantedForMachine is http.Query { machine: Text? = none, page: Flat<Wanted> }
+
 pub data Page<T> { items: List<T>, next: Text? }
 pub Page<T: Json> is Json { writes_null = true }
 
-// Every list has its own type of place. The store's cursors aren't used, because it takes one that
-// it can't read for the first page.
-pub fn encode_cursor<T: Json>(place: T) -> Text { codec.base64_url(json.encode(place)) }
-
-// A page of a table's rows, whose `next` is the place of its last item.
-pub fn of_rows<T: Owned, Place: Json>(
-  take page: store.Page<T>,
+// Its `next` is a cursor for the place of its last item. Every list has its own type of place, and
+// clients may hold a cursor across an upgrade, so keep those types' fields as they are. The store's
+// cursors aren't used, because it takes one that it can't read for the first page.
+pub fn page<T: Owned, Place: Json>(
+  take items: List<T>,
+  has_more: Bool,
   place_of: fn(T) -> Place,
 ) -> Page<T> {
-  next = page.next.map(_ => encode_cursor(place_of(page.items[page.items.size - 1])))
-  Page { items: take page.items, next }
+  next: Text? = if has_more { encode_cursor(place_of(items[items.size - 1])) } else { none }
+  Page { items, next }
 }
+
+fn encode_cursor<Place: Json>(place: Place) -> Text { codec.base64_url(json.encode(place)) }
 
 // Returns none for the first page.
-pub fn decode_cursor<T: Json + Owned>(cursor: Str) -> T? { decode_cursor_if<T>(cursor, _ => true) }
-
-// The same, for a list that's narrowed to the places that `is_listed` passes.
-pub fn decode_cursor_if<T: Json + Owned>(cursor: Str, is_listed: fn(T) -> Bool) -> T? {
+pub fn decode_cursor<Place: Json + Owned>(cursor: Str) -> Place? {
   if cursor == "" { return none }
-  place = try_decode<T>(cursor)
-  is_valid = place is some(it) and is_listed(it)
-  error.check_field("from", if is_valid { place } else { none }, "must be a page's next")
-}
-
-fn try_decode<T: Json + Owned>(cursor: Str) -> T? {
-  bytes = try codec.from_base64_exact(cursor, codec.base64_url_safe)
-  place = try json.try_decode<T>(try bytes.utf8())
+  bytes = codec.from_base64_exact(cursor, codec.base64_url_safe) else fail bad_cursor()
+  place = json.try_decode<Place>(bytes.utf8() else fail bad_cursor()) else fail bad_cursor()
 
   // That would also read another list's place, if it has all of this one's fields and more.
-  if encode_cursor(place) == cursor { place } else { none }
+  if encode_cursor(place) != cursor { fail bad_cursor() }
+  place
+}
+
+pub fn bad_cursor() -> error.Error {
+  error.with_field(error.new_with_cause(400, "must be a page's next", :invalid), "from", "from")
 }
