@@ -1,21 +1,17 @@
 import server/saved_state
-import ./sections { Digest, Digested, Settings, Summary }
-import ./state { Machine }
+import ./sections { Digested, Settings }
+import ./testing/builders { put_machine }
 
 // Ann's only machine has accepted the lack of 27,500 settings, and now has `lapsed` of them.
 fn with_acceptances(lapsed: Int) -> State {
-  var state = State {}, settings: Settings = Map(), digests = Map<Text, Digest>()
+  var state = State {}, settings: Settings = Map()
   for i in 0..27_500 {
     accepted = Decision { id: "{i}", choice: :accept, value: none, common: "1", at: Moment.epoch() }
-    state.decisions.put(("ann", "m0", "sshd", "{i}"), Private("ann", accepted))
+    state.decisions.put(("ann", "m0", "s0", "{i}"), Private("ann", accepted))
     if i < lapsed { settings["{i}"] = "1" }
   }
 
-  sent = Digested(settings)
-  digests["sshd"] = sent.digest
-  state.details.put(("ann", sent.digest), Private("ann", sent.details))
-  summary = Summary { at: Moment.epoch(), digests: Frozen.of(digests) }
-  state.machines.put(("ann", "m0"), Private("ann", Machine { name: "m0", key_hash: "", summary }))
+  put_machine(edit state, "m0", [Digested(settings)])
   state
 }
 

@@ -1,15 +1,5 @@
-import server/saved_state
-import ./sections { Digest, Settings }
-
-fn ann() -> Viewer {
-  access.writer_for(saved_state.fake_tx("ann", Moment.epoch()))
-}
-
-fn summary_of(sections: [Digested]) -> Summary {
-  var digests = Map<Text, Digest>()
-  for i, it in sections { digests["s{i}"] = it.digest }
-  Summary { at: Moment.epoch(), digests: Frozen.of(digests) }
-}
+import ./sections { Settings }
+import ./testing/builders { ann, summary_of }
 
 // These take `bytes` of the quota, and differ from those with another `letter`.
 fn weighing(bytes: Int, letter: Str) -> Digested {

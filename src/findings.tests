@@ -1,29 +1,18 @@
 // These build a fleet straight in the tables, so that it can be larger than a scene's.
 import tasks
 import server/private_rows { Private }
-import server/saved_state
 import ./agents
 import ./decision { Decision }
 import ./grouping { Packages, Placement }
 import ./labels { Labels }
 import ./peer_rules { PeerRules, Rule, SectionRules }
-import ./sections { Details, Digest, Digested, Settings, Summary }
+import ./sections { Digested, Settings }
 import ./state { Machine }
+import ./testing/builders { ann, put_machine }
 
-fn ann() -> Viewer {
-  access.writer_for(saved_state.fake_tx("ann", Moment.epoch()))
-}
-
-// The machine's sections are called s0, s1 and so on.
-fn add_machine(edit state: State, id: Str, group: Int, reported: [Digested]) {
-  var digests = Map<Text, Digest>()
-  for i, it in reported {
-    digests["s{i}"] = it.digest
-    state.details.put(("ann", it.digest), Private("ann", it.details))
-  }
-
-  summary = Summary { at: Moment.epoch(), digests: Frozen.of(digests) }
-  state.machines.put(("ann", id), Private("ann", Machine { name: "host", key_hash: id, summary }))
+// It's in the package group that has this number.
+fn add_to_group(edit state: State, id: Str, group: Int, reported: [Digested]) {
+  put_machine(edit state, id, reported)
   placement = Placement { group: "g{group}", packages: Frozen.of(Packages([])) }
   state.placements.put(("ann", id), Private("ann", placement))
 }
@@ -84,7 +73,7 @@ test "a page needs memory for the stored details, and not for each group or sect
   var state = State {}
   for group in 0..groups {
     for i, version in versions {
-      add_machine(edit state, "m{group}-{i}", group, List.filled(section_count, version))
+      add_to_group(edit state, "m{group}-{i}", group, List.filled(section_count, version))
     }
   }
 
@@ -136,7 +125,7 @@ fn drawn_fleet(oddities: [[Oddity]], has_decisions: Bool) -> State {
         Digested(settings)
       })
 
-      add_machine(edit state, id, group, reported)
+      add_to_group(edit state, id, group, reported)
     }
   }
 
@@ -200,7 +189,7 @@ fn Host.settings(self, number: Int) -> Settings {
 fn add_host(edit state: State, group: Int, number: Int, host: Host) {
   sent = Digested(host.settings(number))
   reported: List<Digested> = if host.presence == 6 { [] } else { [sent] }
-  add_machine(edit state, "m{group}-{number}", group, reported)
+  add_to_group(edit state, "m{group}-{number}", group, reported)
   if host.presence == 7 { state.details.remove(("ann", sent.digest)) }
 }
 
@@ -268,7 +257,7 @@ test "the details that are asked for give the same answers as having them all" (
   var complete = State {}
   for group, team in teams {
     for i, (first, second) in team {
-      add_machine(edit complete, "m{group}-{i}", group, [first.digested(), second.digested()])
+      add_to_group(edit complete, "m{group}-{i}", group, [first.digested(), second.digested()])
     }
   }
 
