@@ -7,13 +7,7 @@ import os
 import sys
 
 sys.path.insert(0, os.path.join(os.path.dirname(__file__), "..", "test"))
-from client import call, digest, join, pages, run
-
-
-def report(agent, section, settings):
-    summary = {"packages": ["web"], "sections": {section: digest(settings)}}
-    call(agent["key"], "PUT", "/agent/summary", summary)
-    call(agent["key"], "PUT", "/agent/sections/" + section, {"settings": settings})
+from client import call, decide, digest, enroll, join, pages, report, run, summarize, upload
 
 
 def accept_longest(owner, odd, peers, numbers):
@@ -22,12 +16,12 @@ def accept_longest(owner, odd, peers, numbers):
         section = f"{numbers[first]:064}"
         keys = [f"{number:0255}" for number in numbers[first : first + 400]]
         value, common = [section.ljust(4096, fill) for fill in "vc"]
-        report(odd, section, dict.fromkeys(keys, value))
+        report(odd, {section: dict.fromkeys(keys, value)})
         for peer in peers:
-            report(peer, section, dict.fromkeys(keys, common))
+            report(peer, {section: dict.fromkeys(keys, common)})
         for key in keys:
             finding = {"section": section, "key": key, "value": value, "common": common}
-            call(owner, "POST", "/decisions", {**finding, "machine": odd["id"], "choice": "accept"})
+            decide(owner, "accept", {**finding, "machine": odd["id"]})
 
 
 def decisions(owner):
@@ -41,20 +35,20 @@ def decisions(owner):
 
 def refuse(owner, original, quota):
     before = list(pages(owner, "/machines")), decisions(owner)
-    refusal = call(owner, "POST", "/machines", {"name": "big2", "like": original["id"]}, [409])
+    refusal = enroll(owner, "big2", like=original["id"], expect=[409])
     assert refusal["message"] == f"A fleet can have at most {quota}."
     assert (list(pages(owner, "/machines")), decisions(owner)) == before
 
 
 def most_copies():
     owner = join("ann")
-    big1, *peers = [call(owner, "POST", "/machines", {"name": name}) for name in ["big1", "a", "b"]]
+    big1, *peers = [enroll(owner, name) for name in ["big1", "a", "b"]]
     accept_longest(owner, big1, peers, range(25_001))
     refuse(owner, big1, "50,000 decisions")
 
     call(owner, "DELETE", "/decisions/" + call(owner, "GET", "/decisions")["items"][0]["id"])
     originals = decisions(owner)
-    big2 = call(owner, "POST", "/machines", {"name": "big2", "like": big1["id"]}, [201])
+    big2 = enroll(owner, "big2", like=big1["id"])
     both = decisions(owner)
     assert len(both) == 50_000 and originals.items() <= both.items()
     assert [it for id, it in both.items() if id not in originals] == [
@@ -62,7 +56,7 @@ def most_copies():
     ]
 
     # A machine with nothing to copy still fits.
-    call(owner, "POST", "/machines", {"name": "c", "like": peers[0]["id"]}, [201])
+    enroll(owner, "c", like=peers[0]["id"])
 
     # Copies that would be too large to save are over the quota, and get its answer.
     call(owner, "DELETE", "/machines/" + big2["id"])
@@ -71,21 +65,21 @@ def most_copies():
 
     # Lapsed ones need no room, so once 16,000 have lapsed, the rest fit.
     emptied = {f"{first:064}": digest({}) for first in range(400, 16_400, 400)}
-    call(big1["key"], "PUT", "/agent/summary", {"sections": emptied})
-    call(big1["key"], "PUT", f"/agent/sections/{400:064}", {"settings": {}})
-    call(owner, "POST", "/machines", {"name": "big2", "like": big1["id"]}, [201])
+    summarize(big1, emptied, packages=None)
+    upload(big1, f"{400:064}", {})
+    enroll(owner, "big2", like=big1["id"])
     assert len(decisions(owner)) == 32_999 + 16_999
 
 
-def most_machines():
+def most_clones():
     owner = join("bob")
-    big1, *peers = [call(owner, "POST", "/machines", {"name": name}) for name in ["big1", "a", "b"]]
+    big1, *peers = [enroll(owner, name) for name in ["big1", "a", "b"]]
     accept_longest(owner, big1, peers, range(1))
     for i in range(3, 2000):
-        call(owner, "POST", "/machines", {"name": f"clone{i}", "like": big1["id"]}, [201])
+        enroll(owner, f"clone{i}", like=big1["id"])
     refuse(owner, big1, "2,000 machines")
     assert len(decisions(owner)) == 1998
     assert call(owner, "GET", "/findings")["silent"] == 1997
 
 
-run(most_copies, most_machines)
+run(most_copies, most_clones)

@@ -42,9 +42,40 @@ def join(name):
     return call(None, "POST", "/join", {"name": name, "password": "a long password"})["token"]
 
 
-def adopt(owner, finding, expect=(201,)):
+def enroll(owner, name, expect=(201,), **more):
+    """`more` may have `labels` and `like`."""
+    return call(owner, "POST", "/machines", {"name": name, **more}, expect)
+
+
+def decide(owner, choice, finding, expect=(201,)):
     fields = {name: finding[name] for name in ["machine", "section", "key", "value", "common"]}
-    return call(owner, "POST", "/decisions", {**fields, "choice": "adopt"}, expect)
+    return call(owner, "POST", "/decisions", {**fields, "choice": choice}, expect)
+
+
+def digests(sections):
+    """`sections` has each one's settings, by name."""
+    return {name: digest(settings) for name, settings in sections.items()}
+
+
+def summarize(agent, reported, packages=("web",)):
+    """`reported` has each section's digest, by name."""
+    call(agent["key"], "PUT", "/agent/summary", {"packages": packages, "sections": reported})
+
+
+def upload(agent, name, settings, expect=(204,)):
+    """Returns the refusal, if there is one."""
+    return call(agent["key"], "PUT", "/agent/sections/" + name, {"settings": settings}, expect)
+
+
+def report(agent, sections, packages=("web",), expect=(204,)):
+    """Sends a summary and then all of its details, unasked. Returns the refusals."""
+    summarize(agent, digests(sections), packages)
+    replies = [upload(agent, name, settings, expect) for name, settings in sections.items()]
+    return [reply for reply in replies if reply]
+
+
+def work(agent):
+    return call(agent["key"], "GET", "/agent/work")
 
 
 def run(*scenes):

@@ -1,6 +1,6 @@
 #!/usr/bin/env python3
 """Fills the built server's quota of details, and prints the slowest request to each route."""
-from client import call, digest, join, pages, run
+from client import call, digests, enroll, join, pages, report, run, summarize, upload, work
 
 
 def with_hostnames():
@@ -12,16 +12,14 @@ def with_hostnames():
         odd = {"setting0007": "odd"} if i == 5 else {}
         return {**usual, **odd, "hostname": f"web{i}.{name}"}
 
-    agents = [call(owner, "POST", "/machines", {"name": f"web{i}"}) for i in range(2000)]
+    agents = [enroll(owner, f"web{i}") for i in range(2000)]
     for i, agent in enumerate(agents):
-        digests = {name: digest(section(i, name)) for name in ["sshd", "sysctl"]}
-        call(agent["key"], "PUT", "/agent/summary", {"packages": ["web"], "sections": digests})
+        summarize(agent, digests({name: section(i, name) for name in ["sshd", "sysctl"]}))
 
     refused = {agent["id"]: [] for agent in agents}
     for i, agent in enumerate(agents):
-        for name in call(agent["key"], "GET", "/agent/work")["send_details"]:
-            body = {"settings": section(i, name)}
-            if call(agent["key"], "PUT", "/agent/sections/" + name, body, [204, 409]):
+        for name in work(agent)["send_details"]:
+            if upload(agent, name, section(i, name), [204, 409]):
                 refused[agent["id"]].append(name)
 
     total = sum(map(len, refused.values()))
@@ -34,18 +32,13 @@ def with_hostnames():
 def with_greedy_agent():
     """One machine sends all that it can, unasked, and its peers' finding still shows."""
     owner = join("bo")
-    greedy, *peers = [call(owner, "POST", "/machines", {"name": f"web{i}"}) for i in range(4)]
+    greedy, *peers = [enroll(owner, f"web{i}") for i in range(4)]
     large = {f"s{s}": {f"{k:06}": f"{s:0330}" for k in range(5000)} for s in range(64)}
-    digests = {name: digest(settings) for name, settings in large.items()}
-    call(greedy["key"], "PUT", "/agent/summary", {"sections": digests})
-    for name, settings in large.items():
-        call(greedy["key"], "PUT", "/agent/sections/" + name, {"settings": settings}, [204, 409])
+    report(greedy, large, packages=None, expect=[204, 409])
 
     versions = [{**large["s0"], "000000": root} for root in ["no" * 999, "no" * 999, "yes" * 999]]
     for peer, settings in zip(peers, versions):
-        summary = {"packages": ["web"], "sections": {"sshd": digest(settings)}}
-        call(peer["key"], "PUT", "/agent/summary", summary)
-        call(peer["key"], "PUT", "/agent/sections/sshd", {"settings": settings})
+        report(peer, {"sshd": settings})
     assert [it["name"] for it in call(owner, "GET", "/findings")["items"]] == ["web3"]
 
 

@@ -4,18 +4,7 @@
 They're all adoptions for one machine, with the longest names, and with values as long as the quota
 of details allows. That makes the most work for its agent, and the most rows for its removal.
 """
-from client import adopt, call, digest, join, pages, run
-
-
-def summarize(agent, sections):
-    digests = {name: digest(settings) for name, settings in sections.items()}
-    call(agent["key"], "PUT", "/agent/summary", {"packages": ["web"], "sections": digests})
-
-
-def report(agent, sections):
-    summarize(agent, sections)
-    for name, settings in sections.items():
-        call(agent["key"], "PUT", "/agent/sections/" + name, {"settings": settings})
+from client import call, decide, digests, enroll, join, pages, report, run, summarize, work
 
 
 def most_decisions():
@@ -24,14 +13,14 @@ def most_decisions():
         f"{s:064}": {f"{k:0255}": f"{s:02200}" for k in range(782)} for s in range(64)
     }
     actual = {name: {} for name in usual}
-    odd, *peers = [call(owner, "POST", "/machines", {"name": f"web{i}"}) for i in range(3)]
+    odd, *peers = [enroll(owner, f"web{i}") for i in range(3)]
     report(odd, actual)
 
     # That's eight times a machine's share, so other machines send the peers' details for them.
     for peer in peers:
-        summarize(peer, usual)
+        summarize(peer, digests(usual))
     for first in range(0, 64, 8):
-        helper = call(owner, "POST", "/machines", {"name": "helper"})
+        helper = enroll(owner, "helper")
         report(helper, dict(list(usual.items())[first : first + 8]))
         call(owner, "DELETE", "/machines/" + helper["id"])
 
@@ -43,23 +32,23 @@ def most_decisions():
         for name, settings in usual.items()
         for key, common in settings.items()
     ]
-    ids = [adopt(owner, finding)["id"] for finding in findings[:50_000]]
+    ids = [decide(owner, "adopt", finding)["id"] for finding in findings[:50_000]]
 
     # The quota refuses one more, and drops nothing to make room.
-    adopt(owner, findings[50_000], expect=[409])
+    decide(owner, "adopt", findings[50_000], expect=[409])
     assert len(call(owner, "GET", "/findings?limit=200")["items"]) == len(findings) - 50_000
     assert [it["id"] for it in pages(owner, "/decisions") if it["status"] == "pending"] == ids
     call(owner, "DELETE", "/decisions/" + ids[-1])
-    adopt(owner, findings[50_000])
+    decide(owner, "adopt", findings[50_000])
 
     # Adoptions aren't copied, so a clone needs no room for them.
-    clone = call(owner, "POST", "/machines", {"name": "clone", "like": odd["id"]})
+    clone = enroll(owner, "clone", like=odd["id"])
     assert call(owner, "GET", "/decisions?machine=" + clone["id"])["items"] == []
 
     # The corrections come about 4 MB at a time, and the next follow when those have been applied.
     per_reply = 4_000_000 // (64 + 255 + 2200) + 1
     for first in [0, per_reply]:
-        corrections = call(odd["key"], "GET", "/agent/work")["corrections"]
+        corrections = work(odd)["corrections"]
         assert corrections == [
             {"section": it["section"], "key": it["key"], "current": None, "desired": it["common"]}
             for it in findings[first : first + per_reply]

@@ -2,17 +2,15 @@
 """Fills the quota of details with settings that only one machine has, each of them a finding."""
 import time
 
-from client import adopt, call, digest, join, run
+from client import call, decide, enroll, join, report, run, summarize
 
 
 def most_findings():
     owner = join("bob")
     for i in range(2000):
-        agent = call(owner, "POST", "/machines", {"name": f"db{i}"})
+        agent = enroll(owner, f"db{i}")
         settings = {f"{i}.{k}": str(i) for k in range(5000)}
-        summary = {"packages": ["db"], "sections": {"big": digest(settings)}}
-        call(agent["key"], "PUT", "/agent/summary", summary)
-        if call(agent["key"], "PUT", "/agent/sections/big", {"settings": settings}, [204, 409]):
+        if report(agent, {"big": settings}, ["db"], expect=[204, 409]):
             break
     assert 300 < i < 400, i
 
@@ -23,8 +21,8 @@ def most_findings():
 
     # In the largest group, one machine's findings take about as long as everyone's.
     for n in range(i + 1, 2000):
-        agent = call(owner, "POST", "/machines", {"name": f"db{n}"})
-        call(agent["key"], "PUT", "/agent/summary", {"packages": ["db"], "sections": {}})
+        agent = enroll(owner, f"db{n}")
+        summarize(agent, {}, ["db"])
     began = time.monotonic()
     assert len(call(owner, "GET", "/findings")["items"]) == 50
     halfway = time.monotonic()
@@ -33,7 +31,7 @@ def most_findings():
     assert one_machines < 3 * everyones + 1, (everyones, one_machines)
 
     assert call(owner, "GET", "/unique-settings")["items"] == []
-    decision = adopt(owner, page["items"][0])
+    decision = decide(owner, "adopt", page["items"][0])
     assert call(owner, "GET", "/decisions")["items"] == [decision]
     call(owner, "DELETE", "/me")
 

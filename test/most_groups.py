@@ -3,7 +3,7 @@
 
 They share their details, and so make far more findings than there are stored settings.
 """
-from client import adopt, call, digest, join, run
+from client import call, decide, digest, enroll, join, run, summarize, upload
 
 
 def most_groups():
@@ -11,12 +11,11 @@ def most_groups():
     older, newer = [{f"p{i:04}": version for i in range(5000)} for version in ["1.0", "2.0"]]
     versions = [(settings, digest(settings)) for settings in [newer, newer, older]]
     for i in range(1998):
-        agent = call(owner, "POST", "/machines", {"name": f"app{i}"})
+        agent = enroll(owner, f"app{i}")
         settings, own = versions[i % 3]
-        summary = {"packages": [f"role{i // 3}"], "sections": {"apt": own, "pip": own}}
-        call(agent["key"], "PUT", "/agent/summary", summary)
+        summarize(agent, {"apt": own, "pip": own}, [f"role{i // 3}"])
         if i < 3:
-            call(agent["key"], "PUT", "/agent/sections/apt", {"settings": settings})
+            upload(agent, "apt", settings)
 
     page = call(owner, "GET", "/findings?limit=200")
     assert [(it["name"], it["section"], it["key"]) for it in page["items"]] == [
@@ -25,7 +24,7 @@ def most_groups():
     page = call(owner, "GET", "/findings?limit=200&machine=" + agent["id"])
     assert [it["key"] for it in page["items"]] == list(older)[:200]
     assert call(owner, "GET", "/unique-settings")["items"] == []
-    adopt(owner, page["items"][0])
+    decide(owner, "adopt", page["items"][0])
 
 
 run(most_groups)

@@ -8,7 +8,7 @@ most that can be compared.
 import itertools
 import time
 
-from client import adopt, call, digest, join, pages, run
+from client import call, decide, digests, enroll, join, pages, run, summarize, upload, work
 
 names = [f"{i:064}" for i in range(8)]
 lists = [list(it) for size in [8, 7, 6, 5] for it in itertools.combinations(names, size)]
@@ -18,31 +18,29 @@ odd_section = f"{0:064}"
 odd = {**usual, odd_section: {"key": "odd"}}
 
 
-def report(owner, label_value, sections):
-    labels = dict.fromkeys(names, label_value)
-    agent = call(owner, "POST", "/machines", {"name": "web", "labels": labels})
-    digests = {name: digest(settings) for name, settings in sections.items()}
-    call(agent["key"], "PUT", "/agent/summary", {"packages": ["web"], "sections": digests})
+def add_machine(owner, label_value, sections):
+    agent = enroll(owner, "web", labels=dict.fromkeys(names, label_value))
+    summarize(agent, digests(sections))
     return agent
 
 
 def answer(agent, sections):
-    assert call(agent["key"], "GET", "/agent/work")["send_details"] == [odd_section]
-    call(agent["key"], "PUT", "/agent/sections/" + odd_section, {"settings": sections[odd_section]})
+    assert work(agent)["send_details"] == [odd_section]
+    upload(agent, odd_section, sections[odd_section])
 
 
 def poll_seconds(agents):
     began = time.monotonic()
     for agent in agents:
-        assert call(agent["key"], "GET", "/agent/work")["send_details"] == []
+        assert work(agent)["send_details"] == []
     return time.monotonic() - began
 
 
-def largest_groups():
+def largest_label_groups():
     owner = join("ann")
     call(owner, "PUT", "/peer-rules", rules)
     assert call(owner, "GET", "/peer-rules") == rules
-    agents = [report(owner, "v" * 64, usual if i else odd) for i in range(2000)]
+    agents = [add_machine(owner, "v" * 64, usual if i else odd) for i in range(2000)]
     assert call(owner, "GET", "/findings")["awaited"] == 2000
     answer(agents[0], odd)
     answer(agents[1], usual)
@@ -53,7 +51,7 @@ def largest_groups():
     assert finding["peers"] == {"agree": 1999, "disagree": 0, "awaited": 0, "unknown": 0}
     assert finding["group"] == ",".join(name + "=" + "v" * 64 for name in names)
     assert all(it["uncompared"] == [] for it in pages(owner, "/machines"))
-    adopt(owner, finding)
+    decide(owner, "adopt", finding)
 
     # Agents keep polling, and the rules mustn't make that much dearer.
     with_rules = poll_seconds(agents[:100])
@@ -62,10 +60,10 @@ def largest_groups():
     assert with_rules < 6 * without + 2, (with_rules, without)
 
 
-def most_groups():
+def most_label_groups():
     owner = join("bo")
     call(owner, "PUT", "/peer-rules", rules)
-    agents = [report(owner, f"{i // 3:064}", usual if i % 3 else odd) for i in range(2000)]
+    agents = [add_machine(owner, f"{i // 3:064}", usual if i % 3 else odd) for i in range(2000)]
     answer(agents[0], odd)
     answer(agents[1], usual)
 
@@ -74,7 +72,7 @@ def most_groups():
     assert [it["machine"] for it in findings] == [it["id"] for it in agents[:1998:3]]
     assert call(owner, "GET", "/unique-settings")["items"] == []
     assert len(call(owner, "GET", "/groups?section=" + odd_section)["items"]) == 667
-    adopt(owner, findings[0])
+    decide(owner, "adopt", findings[0])
 
     last = "/machines/" + agents[-1]["id"]
     assert call(owner, "GET", last)["uncompared"] == list(usual)
@@ -82,4 +80,4 @@ def most_groups():
     assert call(owner, "GET", last)["uncompared"] == []
 
 
-run(largest_groups, most_groups)
+run(largest_label_groups, most_label_groups)
