@@ -7,10 +7,10 @@ import server/private_rows { Private, Reader }
 import server/saved_state { Tx }
 import ./decision { Decision }
 import ./fleet { Candidate, Finding, Fleet, Group, Member, Section, Setting }
-import ./grouping { Placement }
-import ./membership
+import ./group_spec
+import ./package_groups { Placement }
+import ./peer_counts { Reading }
 import ./peer_rules { PeerRules, Profile, Rule }
-import ./peers { Reading }
 import ./sections { Details, Digest }
 import ./state { Machine, State }
 import ./uniqueness

@@ -3,13 +3,13 @@ import error
 import json { Json }
 import server/http { Request, Response, SignedIn }
 import server/private_rows { Private }
+import server/saved_state { Tx }
 import server/verbs { Verbs }
 import ./access { Viewer }
 import ./asking
 import ./corrections { Correction }
 import ./details
-import ./grouping { Packages }
-import ./groups
+import ./package_groups { Packages, Placement }
 import ./sections { Digest, Digested, SectionName, Settings, Summary }
 import ./state { database, Machine, State }
 
@@ -52,9 +52,28 @@ fn put_summary(caller: SignedIn<Text>, request: Request, new: NewSummary) -> Res
     machine = Machine { ..former, summary: Summary { at: tx.now, digests: Frozen.of(digests) } }
     state.machines.put((viewer.owner(), tx.user_id), Private(viewer.owner(), machine))
     details.release(edit state, viewer.owner(), former.summary)
-    if packages is some(listed) { groups.regroup(edit state, edit tx, viewer, listed) }
+    if packages is some(listed) { regroup(edit state, edit tx, viewer, listed) }
     http.empty(204)
   })
+}
+
+// Saves the packages that the change's agent has reported, and regroups its machine if they're new.
+fn regroup(edit state: State, edit tx: Tx, viewer: Viewer, packages: Frozen<Packages>) {
+  if viewer.placement(state, tx.user_id)?.packages == packages { return }
+  fleet = viewer.placements(state)
+  new_group = tx.new_id()
+  (group, strays) = package_groups.place(fleet, tx.user_id, packages, new_group)
+  owner = viewer.owner()
+  state.placements.put((owner, tx.user_id), Private(owner, Placement { group, packages }))
+  for id in strays {
+    invariant every anyone: Viewer, other: Text {
+      other == tx.user_id
+        or anyone.stored_placement(state, other)?.packages
+          == anyone.stored_placement(old state, other)?.packages
+    }
+
+    state.placements.put((owner, id), Private(owner, Placement { ..fleet[id], group }))
+  }
 }
 
 pub data Work is Json { send_details: List<Text>, corrections: List<Correction> }

@@ -2,7 +2,8 @@
 import ./access { Viewer }
 import ./agents
 import ./fleet { Member }
-import ./grouping { quorum }
+import ./package_groups
+import ./peer_counts
 import ./peer_rules { PeerRules, Profile, Rule }
 import ./sections { Summary }
 import ./state { State }
@@ -44,7 +45,7 @@ pub fn Inquiry.new(state: State, viewer: Viewer, now: Moment) -> Inquiry {
 }
 
 fn Inquiry.add(edit self, group: Str, section: Str, reports: Reports) {
-  if reports.machines < quorum { return }
+  if reports.machines < peer_counts.quorum { return }
   @comparable.get_or_insert(group, Set()).add(section)
   if reports.differ { @disputed.add(section) }
 }

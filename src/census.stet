@@ -3,7 +3,8 @@
 part proofs/census
 
 import ./fleet { Group, Member, Setting }
-import ./grouping { quorum }
+import ./package_groups
+import ./peer_counts
 import ./sections { Details }
 import ./uniqueness
 
@@ -29,7 +30,7 @@ pub fn Census.of(group: Group, section: Str) -> Census? {
 
   versions = versions_of(group, section)
   known = versions.sum(version => version.machines)
-  if known < quorum { return none }
+  if known < peer_counts.quorum { return none }
   Census { group, section, versions, known }
 }
 

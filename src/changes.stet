@@ -2,7 +2,7 @@
 // route, fleet and row.
 import ./access { Viewer }
 import ./fleet { Finding, Setting }
-import ./membership
+import ./group_spec
 import ./state { State }
 
 // So no agent can put words in another's mouth.
@@ -69,7 +69,7 @@ pub spec fn only_owner_sets_peers(
   keeps_both = identical(viewer.stored_peer_rules(after), viewer.stored_peer_rules(before))
     and identical(viewer.stored_machine(after, id)?.labels, labels)
   is_decided = labels is some(own)
-    and membership.label_group(viewer.stored_rule(before, section), own) is not none
+    and group_spec.label_group(viewer.stored_rule(before, section), own) is not none
   keeps_both
     and (not is_decided
       or viewer.stored_group(after, id, section) == viewer.stored_group(before, id, section))

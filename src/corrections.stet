@@ -3,7 +3,7 @@
 import json { Json }
 import ./access { Viewer }
 import ./fleet { Member, Setting }
-import ./peers { Reading }
+import ./peer_counts { Reading }
 import ./sections { Key, SectionName }
 import ./state { State }
 

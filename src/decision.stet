@@ -1,5 +1,5 @@
 // What an owner decided about one setting on one machine, and what follows from that.
-import ./peers { Reading }
+import ./peer_counts { Reading }
 
 pub type Choice = accept | adopt
 

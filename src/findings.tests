@@ -3,8 +3,8 @@ import tasks
 import server/private_rows { Private }
 import ./agents
 import ./decision { Decision }
-import ./grouping { Packages, Placement }
 import ./labels { Labels }
+import ./package_groups { Packages, Placement }
 import ./peer_rules { PeerRules, Rule, SectionRules }
 import ./sections { Digested, Settings }
 import ./state { Machine }

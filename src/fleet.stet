@@ -1,8 +1,8 @@
 // A fleet as it's known at one moment, in plain values that can be compared without the store.
 import json { Json }
-import ./membership
+import ./group_spec
+import ./peer_counts { Count, Reading }
 import ./peer_rules { Profile, Rule }
-import ./peers { Count, Reading }
 import ./sections { Details, Key, SectionName }
 
 pub data Setting { section: SectionName, key: Key }
@@ -50,7 +50,7 @@ pub spec fn Fleet.is_consistent(self) -> Bool {
 pub data Candidate { profile: Profile, member: Frozen<Member> }
 
 pub spec fn Candidate.group(self, rule: Rule) -> [u8]? {
-  membership.group(rule, @profile.labels, @profile.package_group)
+  group_spec.group(rule, @profile.labels, @profile.package_group)
 }
 
 // `groups` has each machine in the group that `rule` gives it, once, and in no other.
@@ -216,6 +216,6 @@ pub fn Group.finding(self, at: Size, setting: Setting, common: Text?) -> Finding
     key: setting.key,
     value,
     common,
-    peers: try peers.oddity(own, others, common),
+    peers: try peer_counts.oddity(own, others, common),
   }
 }

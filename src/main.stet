@@ -17,7 +17,7 @@ import ./accounts { SignUp }
 import ./agents
 import ./decisions
 import ./findings
-import ./groups
+import ./group_routes
 import ./machines
 import ./privacy
 import ./state { database, store_options }
@@ -37,7 +37,7 @@ fn add_routes(edit router: http.Router<Text>) {
   agents.add_routes(edit router)
   decisions.add_routes(edit router)
   findings.add_routes(edit router)
-  groups.add_routes(edit router)
+  group_routes.add_routes(edit router)
   machines.add_routes(edit router)
   router.health("/healthz", () => true)
 }

@@ -1,6 +1,6 @@
 // Finds what's normal in each group, and ranks those norms. It's proved to leave out the settings
 // that are naturally unique, and the own keys that are usual. Otherwise it only proposes where to
-// look, and each finding is then decided and counted by peers.stet.
+// look, and each finding is then decided and counted by peer_counts.stet.
 import ./census { Census }
 import ./fleet { Fleet, Group, Setting }
 import ./own_keys

@@ -2,7 +2,8 @@
 // other in its group has it, and it's usual if most of the group have one with the same value.
 import ./census { Census, Tally, Version, key_holders_in, with_own_key_in }
 import ./fleet { Group }
-import ./grouping { quorum }
+import ./package_groups
+import ./peer_counts
 import ./sections { Details }
 import ./uniqueness
 
@@ -96,7 +97,9 @@ fn usual_values(census: Census, only: Str?) -> Set<Str> {
   usual
 }
 
-fn is_most(machines: Int, known: Int) -> Bool { machines >= quorum and machines > known / 2 }
+fn is_most(machines: Int, known: Int) -> Bool {
+  machines >= peer_counts.quorum and machines > known / 2
+}
 
 fn may_have_own_key(version: Version, only: Str?) -> Bool {
   version.machines == 1

@@ -1,7 +1,7 @@
 // How an owner says which machines are peers, section by section.
 import json { Json }
+import ./group_spec
 import ./labels { LabelName, Labels }
-import ./membership
 import ./sections { SectionName }
 
 pub type LabelNames = List<LabelName>
@@ -39,7 +39,7 @@ pub data Profile { labels: Frozen<Labels>, package_group: Text? }
 
 // The id of the machine's group, for the sections that go by `rule`.
 pub fn Profile.group(self, rule: Rule) -> Text? {
-  claim result?.bytes == membership.group(rule, @labels, @package_group)
+  claim result?.bytes == group_spec.group(rule, @labels, @package_group)
 
   if rule is some(names) and names.all(name => @labels.has(name)) {
     return label_group(names, @labels)
@@ -53,7 +53,7 @@ fn label_group(names: [LabelName], labels: Labels) -> Text {
   if names.is_empty() { return "all" }
   var id = ""
   for at, name in names {
-    invariant id.bytes == membership.pairs(names[..at], labels)
+    invariant id.bytes == group_spec.pairs(names[..at], labels)
 
     if at > 0 { id.add(",") }
     id.add("{name}={labels[name]}")

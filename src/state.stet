@@ -8,8 +8,8 @@ import ./access { Viewer }
 import ./changes
 import ./decision { Decision }
 import ./fleet { Setting }
-import ./grouping { Placement }
 import ./labels { Labels }
+import ./package_groups { Placement }
 import ./peer_rules { PeerRules }
 import ./sections { Details, Summary }
 

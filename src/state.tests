@@ -34,7 +34,8 @@ test "an agent can edit its own machine, and no other" {
 }
 
 test "only a fleet's owner and agents change its groups" {
-  placement = Private("ann", Placement { group: "g", packages: Frozen.of(grouping.Packages([])) })
+  placement =
+    Private("ann", Placement { group: "g", packages: Frozen.of(package_groups.Packages([])) })
   expect is_allowed(each("ann", "m1"), state => state.placements.put(("ann", "m0"), placement))
   expect not is_allowed("bo", state => state.placements.put(("ann", "m0"), placement))
   expect not is_allowed("bo", state => state.placements.put(("bo", "m0"), placement))

@@ -98,7 +98,7 @@ pub spec fn Viewer.stored_rule(self, state: State, section: Str) -> Rule {
 // The id of a machine's group for one section.
 pub spec fn Viewer.stored_group(self, state: State, id: Str, section: Str) -> [u8]? {
   labels = (try @stored_machine(state, id)).labels
-  membership.group(@stored_rule(state, section), labels, @stored_placement(state, id)?.group)
+  group_spec.group(@stored_rule(state, section), labels, @stored_placement(state, id)?.group)
 }
 
 // `group` has each machine that belongs in it for `section`, once, and no others.

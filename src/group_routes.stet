@@ -1,39 +1,18 @@
-// Keeps each machine in a package group, and lets an owner set the peer rules and see the groups.
+// The routes by which an owner sets the peer rules and sees the groups.
 import error
 import json { Json }
 import server/http { Request, Response, SignedIn }
 import server/private_rows { Private }
-import server/saved_state { Tx }
 import server/verbs { Verbs }
 import ./access { Viewer }
-import ./grouping { Packages, Placement }
 import ./peer_rules { PeerRules, Rule, SectionRules }
 import ./sections { SectionName }
-import ./state { database, State }
+import ./state { database }
 
 pub fn add_routes(edit router: http.Router<Text>) {
   router.read("GET /groups", list)
   router.read("GET /peer-rules", show_rules)
   router.write("PUT /peer-rules", put_rules)
-}
-
-// Saves the packages that the change's agent has reported, and regroups its machine if they're new.
-pub fn regroup(edit state: State, edit tx: Tx, viewer: Viewer, packages: Frozen<Packages>) {
-  if viewer.placement(state, tx.user_id)?.packages == packages { return }
-  fleet = viewer.placements(state)
-  new_group = tx.new_id()
-  (group, strays) = grouping.place(fleet, tx.user_id, packages, new_group)
-  owner = viewer.owner()
-  state.placements.put((owner, tx.user_id), Private(owner, Placement { group, packages }))
-  for id in strays {
-    invariant every anyone: Viewer, other: Text {
-      other == tx.user_id
-        or anyone.stored_placement(state, other)?.packages
-          == anyone.stored_placement(old state, other)?.packages
-    }
-
-    state.placements.put((owner, id), Private(owner, Placement { ..fleet[id], group }))
-  }
 }
 
 data MemberView { id: Text, name: Text }

@@ -1,5 +1,8 @@
 // Counts a machine's peers on one setting, and decides whether that makes it odd.
 
+// Any fewer machines can't outvote one of their number.
+pub const quorum = 3
+
 // What's known of one setting on one machine.
 // - `unknown`: its agent didn't report the section.
 // - `awaited`: it sent the section's digest, but nobody has sent those details yet.

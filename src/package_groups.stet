@@ -1,8 +1,7 @@
-// Decides which machines are peers, from the names of their packages.
+// Puts machines that have similar packages in a package group. A peer rule can go by labels
+// instead, which is in peer_rules.stet.
 import sha256
-
-// Any fewer machines can't outvote one of their number.
-pub const quorum = 3
+import ./peer_counts
 
 // A machine's package names, as hashes in ascending order, which are quick to compare.
 pub data Packages { hashes: List<u64> }
@@ -53,7 +52,7 @@ pub fn place(
     if id == machine_id { continue }
     share = likeness(packages, other.packages)
     if share < least_likeness { continue }
-    has_quorum = sizes[other.group] >= quorum
+    has_quorum = sizes[other.group] >= peer_counts.quorum
     similar.push(Neighbor { id, group: other.group, has_quorum, likeness: share })
   }
 
