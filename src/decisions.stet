@@ -10,8 +10,9 @@ import ./decision { Choice, Decision, Status }
 import ./findings
 import ./fleet { Setting }
 import ./paging { Page, Wanted, WantedForMachine }
+import ./quotas { Quota }
 import ./sections { Key, SectionName }
-import ./state { database, DecisionKey, most_decisions, State }
+import ./state { database, DecisionKey, State }
 
 pub fn add_routes(edit router: http.Router<Text>) {
   // Telling whether an own key is usual can take a pass over a whole quota of details, and nearly
@@ -135,8 +136,8 @@ pub fn copy_acceptances(edit state: State, edit tx: Tx, original: Str, clone: St
   accepted = live_acceptances(state, viewer, original, tx.now)
 
   // `State.rules` would refuse these too, but only after they'd taken up to 430 MB.
-  if state.decisions.count_under(tx.user_id) + accepted.size > most_decisions {
-    fail error.conflict("A fleet can have at most 50,000 decisions.")
+  if state.decisions.count_under(tx.user_id) + accepted.size > Quota.decisions.most {
+    fail error.conflict("{Quota.decisions.refusal}")
   }
 
   for done, setting in accepted {

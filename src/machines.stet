@@ -33,8 +33,8 @@ pub fn add_routes(edit router: http.Router<Text>) {
   router.with(http.Options { cpu: 5s }, group => group.write("DELETE /machines/:id", remove))
 }
 
-// `sections` names those that are known.
-data MachineView {
+// What every reply about a machine has. `sections` names those that are known.
+data BasicView {
   id: Text,
   name: Text,
   labels: Frozen<Labels>,
@@ -42,11 +42,11 @@ data MachineView {
   sections: List<Text>,
 }
 
-MachineView is Json { writes_null = true }
+BasicView is Json { writes_null = true }
 
-fn view(id: Str, machine: Machine, now: Moment) -> MachineView {
+fn basic_view(id: Str, machine: Machine, now: Moment) -> BasicView {
   sections = machine.summary?.known_sections(now) else []
-  MachineView {
+  BasicView {
     id,
     name: machine.name,
     labels: machine.labels,
@@ -71,7 +71,7 @@ fn enroll(caller: SignedIn<Text>, request: Request, new: NewMachine) -> Response
   response.with_token("key", key)
 }
 
-fn add(edit state: State, edit tx: Tx, new: NewMachine, key_hash: Str) -> MachineView {
+fn add(edit state: State, edit tx: Tx, new: NewMachine, key_hash: Str) -> BasicView {
   // It has the labels that were sent, or else the original's, and nothing that was reported.
   claim if succeeds {
     every viewer: Viewer {
@@ -125,23 +125,24 @@ fn add(edit state: State, edit tx: Tx, new: NewMachine, key_hash: Str) -> Machin
     decisions.copy_acceptances(edit state, edit tx, original, id)
   }
 
-  view(id, machine, tx.now)
+  basic_view(id, machine, tx.now)
 }
 
-// `awaited` names the sections that its agent is being asked for, and `uncompared` those for which
-// it has too few peers.
-data Progress is Json {
-  machine: Flat<MachineView>,
+// What an owner sees of a machine. It's `silent` if it has no summary from the last week. `awaited`
+// names the sections that its agent is being asked for, and `uncompared` those for which it has too
+// few peers.
+data MachineView is Json {
+  basics: Flat<BasicView>,
   silent: Bool,
   awaited: List<Text>,
   uncompared: List<Text>,
 }
 
-fn progress(state: State, viewer: Viewer, inquiry: Inquiry, id: Str, now: Moment) -> Progress {
+fn view(state: State, viewer: Viewer, inquiry: Inquiry, id: Str, now: Moment) -> MachineView {
   machine = viewer.machine(state, id)
   member = viewer.member(state, id, now)
-  Progress {
-    machine: Flat(view(id, machine, now)),
+  MachineView {
+    basics: Flat(basic_view(id, machine, now)),
     silent: machine.is_silent(now),
     awaited: inquiry.awaited(state, viewer, member),
     uncompared: inquiry.uncompared(viewer.profile(state, id), member),
@@ -150,9 +151,9 @@ fn progress(state: State, viewer: Viewer, inquiry: Inquiry, id: Str, now: Moment
 
 data Cursor is Json { machine: Text }
 
-fn Cursor.new(last: Progress) -> Cursor { Cursor { machine: last.machine.value.id } }
+fn Cursor.new(last: MachineView) -> Cursor { Cursor { machine: last.basics.value.id } }
 
-fn list(caller: SignedIn<Text>, request: Request, wanted: Wanted) -> Page<Progress> {
+fn list(caller: SignedIn<Text>, request: Request, wanted: Wanted) -> Page<MachineView> {
   now = Clock.now()
   after = paging.decode_cursor<Cursor>(wanted.from)
   database.read(request, state => {
@@ -160,16 +161,16 @@ fn list(caller: SignedIn<Text>, request: Request, wanted: Wanted) -> Page<Progre
     inquiry = Inquiry(state, viewer, now)
     var rows = state.machines.all().under(viewer.owner())
     if after is some(last) { rows = rows.after((viewer.owner(), last.machine)) }
-    page = rows.page("", wanted.limit, ((_, id), _) => progress(state, viewer, inquiry, id, now))
+    page = rows.page("", wanted.limit, ((_, id), _) => view(state, viewer, inquiry, id, now))
     paging.page(take page.items, has_more: page.next is not none, Cursor.new)
   })
 }
 
-fn show(caller: SignedIn<Text>, request: Request, id: Str) -> Progress {
+fn show(caller: SignedIn<Text>, request: Request, id: Str) -> MachineView {
   now = Clock.now()
   database.read(request, state => {
     viewer = access.viewer_for(caller)
-    progress(state, viewer, Inquiry(state, viewer, now), id, now)
+    view(state, viewer, Inquiry(state, viewer, now), id, now)
   })
 }
 
@@ -180,7 +181,7 @@ fn replace_key(caller: SignedIn<Text>, request: Request, id: Str) -> Response {
     machine = Machine { ..access.writer_for(tx).machine(state, id), key_hash }
     tx.allow_when_full()  // A leaked key has to be stopped even then.
     state.machines.put((tx.user_id, id), Private(tx.user_id, machine))
-    http.json_of(200, view(id, machine, tx.now))
+    http.json_of(200, basic_view(id, machine, tx.now))
   })
 
   response.with_token("key", key)

@@ -11,6 +11,7 @@ import ./fleet { Setting }
 import ./labels { Labels }
 import ./package_groups { Placement }
 import ./peer_rules { PeerRules }
+import ./quotas { Quota }
 import ./sections { Details, Summary }
 
 pub type MachineName = Text where 1 <= it.size <= 255
@@ -87,8 +88,6 @@ pub State is store.Tables
 
 pub const database = saved_state.Database<State>.new()
 
-pub const most_decisions = 50_000
-
 // A machine and its copied decisions are saved as one change, so that a refusal or a crash can't
 // leave some of them. The quota has room for 25,000 copies, which take up to 220 MB.
 pub const store_options = saved_state.Options { max_change_bytes: 256 << 20 }
@@ -163,25 +162,25 @@ pub State is saved_state.Stored {
     proved require kept_own_details
 
     details_fit = details.all_changes(before.details, ((owner, _), _, row) => {
-      row is none or details.sum_by(it => it.weight, owner) <= 128_000_000
+      row is none or details.sum_by(it => it.weight, owner) <= Quota.detail_bytes.most
     })
 
     tx.guard_rule(
       "a fleet has at most 128 MB of details",
       details_fit,
-      message: "A fleet can store at most 128 MB of details.",
+      message: Quota.detail_bytes.refusal,
     )
 
     tx.guard_rule(
       "a fleet has at most 2,000 machines",
-      machines.count_under(tx.user_id) <= 2_000,
-      message: "A fleet can have at most 2,000 machines.",
+      machines.count_under(tx.user_id) <= Quota.machines.most,
+      message: Quota.machines.refusal,
     )
 
     tx.guard_rule(
       "a fleet has at most 50,000 decisions",
-      decisions.count_under(tx.user_id) <= most_decisions,
-      message: "A fleet can have at most 50,000 decisions.",
+      decisions.count_under(tx.user_id) <= Quota.decisions.most,
+      message: Quota.decisions.refusal,
     )
 
     // These look inside the rows, so they're proved for every route and never run. The `if` leaves
