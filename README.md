@@ -1,34 +1,42 @@
 # Odd Server Out
 
-An HTTP service that discovers what is normal among similar servers, asks unusual ones for more
-detail, and turns the norms that an owner confirms into desired settings.
+Odd Server Out is an HTTP service for teams that have inherited servers whose correct setup nobody
+wrote down. It learns what's normal among similar servers, shows you the ones that differ, and
+corrects those that you tell it to.
+
+1. You're the **owner** of a **fleet** of machines. Each one runs an **agent**, a small program that
+   you supply.
+2. An agent reports its machine's settings in **sections**. A section is any named set of keys and
+   values, such as the sshd settings or the packages' versions. The agent sends a **summary**, with
+   its packages and a hash of each section. It sends the settings themselves, the **details**, when
+   the service asks for them.
+3. The service compares each machine with its **peers**, the other machines in its **group**. A
+   **finding** is a setting on which a machine differs from most of them. Settings that are meant to
+   differ, such as hostnames, are left out where the reports show that.
+4. You make a **decision** about each finding. An **acceptance** says that the odd value is fine. An
+   **adoption** says that the machine should have the common value, which its agent then gets as a
+   **correction**. A majority alone never changes a machine.
+
+[What's proved](#whats-proved) includes that every correction is one that you approved, and that
+each finding's counts are exact. That every oddity is found is [only tested](#whats-only-tested).
+
+## Try it
+
+Build the server and start it.
 
     stet build
     tmp/main
 
-It listens on `HOST`:`PORT` (127.0.0.1:8080), and saves to the folder `DATA` (data). Settings are
-stored unencrypted, so agents should leave secrets out. One account owns one fleet, and there are no
-user roles, so a team shares an account.
-
-Anyone who can reach it may sign up, unless it starts with `JOIN_CODE` set. Then `POST /join` needs
-that code in a `Join-Code` header, and gets 403 without it. Logging in and agents' routes don't need
-it, so accounts that already exist keep working. A code under 16 bytes, even an empty one, stops the
-server from starting. Wrong guesses aren't limited, so use a random one, as from
-`openssl rand -hex 16`.
-
-Each fleet has quotas, but the server has none, so set a code if strangers can reach it. One owner's
-40,000 long decisions fill a 512 MB server, and everyone's writes that add data then get 507. They
-can still withdraw decisions, replace keys and remove machines. One owner's large pages of findings
-also make other large reads wait. Several that are read together can get 500 or 503, so read them
-one at a time.
-
-## Try it
-
-With the server running, this plays an owner and four agents. It needs curl and jq.
+Then run the following in another terminal, which needs curl 7.82 or later, jq and sha256sum. It
+signs you up, and plays the agents of four web servers. Only web4 lets root log in.
 
 ```sh
-api() { curl -s -X "$2" "127.0.0.1:8080$3" -H "Authorization: Bearer $1" ${4:+--json "$4"}; }
-owner=$(curl -s 127.0.0.1:8080/join --json '{"name":"ann","password":"a long password"}' | jq -r .token)
+api() {
+  curl -s -X "$2" "127.0.0.1:8080$3" -H "Authorization: Bearer $1" ${4:+--json} ${4:+"$4"}
+}
+
+login='{"name":"ann","password":"a long password"}'
+owner=$(curl -s 127.0.0.1:8080/join --json "$login" | jq -r .token)
 
 for host in web1:no web2:no web3:no web4:yes; do
   name=${host%:*} root=${host#*:}
@@ -38,20 +46,43 @@ for host in web1:no web2:no web3:no web4:yes; do
   api $key PUT /agent/sections/system '{"settings":{"hostname":"'$name'","root_login":"'$root'"}}'
 done
 
-api $owner GET /unique-settings   # hostname
-api $owner GET /findings          # web4 has root_login "yes", and its 3 peers agree on "no"
-api $key GET /agent/work          # no corrections
+api $owner GET /unique-settings | jq -c '.items[]'
+api $owner GET /findings | jq -c '.items[] | {name, key, value, common}, .peers'
+api $key GET /agent/work | jq -c .corrections
+```
 
-adoption=$(api $owner GET /findings | jq '.items[0] | {machine, section, key, value, common, choice: "adopt"}')
-api $owner POST /decisions "$adoption"
-api $key GET /agent/work          # root_login, from "yes" to "no"
+The service has learned that hostnames are meant to differ. Its one finding is web4's `root_login`,
+on which all three peers agree. You haven't decided yet, so web4's agent has no corrections.
+
+```text
+{"section":"system","key":"hostname","machines":4,"unshared":4}
+{"name":"web4","key":"root_login","value":"yes","common":"no"}
+{"agree":3,"disagree":0,"awaited":0,"unknown":0}
+[]
+```
+
+Now adopt the common value, by sending the finding back with your choice.
+
+```sh
+adoption=$(api $owner GET /findings |
+  jq '.items[0] | {machine, section, key, value, common, choice: "adopt"}')
+api $owner POST /decisions "$adoption" | jq -c '{choice, status}'
+api $key GET /agent/work | jq -c .corrections
+```
+
+The adoption is pending, and web4's agent is told to change "yes" to "no".
+
+```text
+{"choice":"adopt","status":"pending"}
+[{"section":"system","key":"root_login","current":"yes","desired":"no"}]
 ```
 
 ### Roles and sites
 
-Machines are peers if they have similar packages, until you say otherwise. This goes on from above,
-and compares `net` within a site, `sshd` over the whole fleet, and every other section within a
-role.
+Machines are peers if they have similar packages, until you say otherwise with **labels** and **peer
+rules**. This goes on from above, and compares `net` within a site, `sshd` over the whole fleet, and
+every other section within a role. It adds seven databases at two sites, and then mistypes the last
+one's site.
 
 ```sh
 api $owner PUT /peer-rules '{"default": ["role"], "sections": {"net": ["site"], "sshd": []}}'
@@ -65,74 +96,68 @@ for host in ams:ams ams:ams ams:ams ams:ams nyc:nyc nyc:nyc nyc:home; do
   api $key PUT /agent/sections/net '{"settings":{"dns":"'$dns'"}}'
 done
 
-api $owner GET '/groups?section=net'   # the unlabeled web servers, site=ams and site=nyc
-api $owner GET /findings               # in site=nyc, "home" against "nyc", and nothing against "ams"
+api $owner GET /findings | jq -c '.items[] | {group, key, value, common}'
 
 id=$(echo "$machine" | jq -r .id)
 api $owner PUT /machines/$id/labels '{"labels":{"role":"db","site":"ncy"}}'
-api $owner GET /machines/$id           # the mistyped site leaves "net" uncompared
+api $owner GET /machines/$id | jq -c '{labels, uncompared}'
 ```
 
-## For agents
+The odd database is compared with its own site, and not with the larger one. Once its label is
+mistyped it has no peers for `net`, and the service says so.
 
-An agent sends its machine's key as a bearer token, and repeats these steps.
+```text
+{"group":"site=nyc","key":"dns","value":"home","common":"nyc"}
+{"labels":{"role":"db","site":"ncy"},"uncompared":["net"]}
+```
 
-1. `PUT /agent/summary` with `{"packages": [name…], "sections": {name: digest…}}`. A section is any
-   set of keys and values, such as the sshd settings or the packages' versions. Its digest is the
-   SHA-256, in hex, of each key and then its value, each followed by a NUL, in the keys' byte order.
-   Whatever the agent failed to read is null or left out. For `sections` itself, that means the same
-   as `{}`. A summary that's refused changes nothing, so **the last one stands,** and keeps its vote
-   until it's a week old. The owner isn't told, so an agent that can't mend one should send `{}`.
-2. `GET /agent/work` returns `{"send_details": [name…], "corrections": […]}`.
-3. For each section that's asked for, `PUT /agent/sections/:section` with `{"settings": {key: value…}}`,
-   and then get the work again. If it doesn't match the summary, it gets 409. A section may also be
-   sent unasked, as above.
-4. Apply each correction, `{section, key, current, desired}`, if the machine still has `current`.
-   A null means that the setting is absent. A reply ends once its corrections reach 4 MB, and the
-   rest follow when those have been applied or withdrawn. An agent can't skip ahead to them.
+## Running a server
 
-An agent has to report at least once a week, or all of its machine's sections become unknown.
+The server listens on `HOST`:`PORT` (127.0.0.1:8080), and saves to the folder `DATA` (data).
+Settings are stored unencrypted, so agents should leave secrets out. One account owns one fleet, and
+there are no user roles, so a team shares an account.
 
-`packages` only decides the package group. List those that were installed on purpose, as
-`apt-mark showmanual` does, or a shared base system can make all machines look alike.
+Anyone who can reach it may sign up, unless you start it with `JOIN_CODE`. Then `POST /join` needs
+that code in a `Join-Code` header, and gets 403 without it. Logging in and agents' routes don't need
+it, so accounts that already exist keep working. A code under 16 bytes, even an empty one, stops the
+server from starting. Wrong guesses aren't limited, so use a random one, as from
+`openssl rand -hex 16`.
 
-An agent isn't asked for details that the fleet already has, so it can test guesses at a peer's
-whole section, about 1,500 a second. That finds a four-digit secret in seconds if it knows the rest.
-It can also tell from what it's asked for that some group in its fleet disputes a section, and that
-three of its own group report it. It's never sent labels or peer rules, and can't set them.
+Each fleet has [quotas](#limits-and-costs), but the server has none, so set a code if strangers can
+reach it.
 
 ## For owners
+
+An owner sends the `token` from joining or logging in as a bearer token.
 
 | Route | What it does |
 |-|-|
 | `POST /join`, `POST /login` | Take `{name, password}`, and return the bearer `token`. Joining may need the code |
 | `POST /logout`, `DELETE /me` | End the session, or delete the account and its fleet |
 | `POST /machines` | Enrolls `{name}`, with any `labels` and `like`, and shows its agent's `key` once |
-| `GET /machines`, `GET /machines/:id` | Each one's `labels`, when it last reported, whether it's `silent`, its known sections, and those that are `awaited` or `uncompared` |
+| `GET /machines`, `GET /machines/:id` | Show each one's `labels`, when it last reported, whether it's `silent`, its known sections, and those that are `awaited` or `uncompared` |
 | `PUT /machines/:id/labels` | Replaces all of its labels with `{labels}` |
 | `POST /machines/:id/key`, `DELETE /machines/:id` | Replace its key, or remove it and its decisions |
 | `PUT /peer-rules`, `GET /peer-rules` | Replace or show `{default, sections}`, both of which are needed |
-| `GET /groups` | The package groups, largest first. `?section=NAME` lists that section's groups instead |
-| `GET /findings` | The open oddities, strongest first, how many sections are `awaited`, and how many machines are `silent`. `?machine=ID` narrows the list |
-| `GET /unique-settings` | The settings that it has learned to ignore |
+| `GET /groups` | Lists the package groups, largest first. `?section=NAME` lists that section's groups instead |
+| `GET /findings` | Lists the open oddities, strongest first, and says how many sections are `awaited` and how many machines are `silent`. `?machine=ID` narrows the list |
+| `GET /unique-settings` | Lists the settings that it has learned to ignore |
 | `POST /decisions` | Takes a finding's `{machine, section, key, value, common}`, and a `choice` of `accept` or `adopt`. It gets 409 if that finding has changed or is already decided |
-| `GET /decisions` | The decisions, of which the adoptions are the desired settings. `?machine=ID` narrows it |
+| `GET /decisions` | Lists the decisions, of which the adoptions are the desired settings. `?machine=ID` narrows it |
 | `DELETE /decisions/:id` | Withdraws one, which stops its correction but doesn't undo it |
 
 The replies to enrolling a machine and replacing its key have just its `id`, `name`, `labels`,
 `reported_at`, `sections` and `key`.
 
-A list is `{items, next}`. Apart from the groups, it takes `?limit=` (up to 200) and `?from=`, which
-is the last page's `next`, or empty for the first page. A `next` still works once its item is gone,
-and a `from` that can't be read as that list's gets 400. An error is `{error, message}`.
+A list is `{items, next}`. Apart from the groups, it takes `?limit=` and `?from=`, which is the last
+page's `next`, or empty for the first page. A `next` still works once its item is gone, and a `from`
+that can't be read as that list's gets 400. An error is `{error, message}`.
 
 ### Labels and peer rules
 
-A machine has up to 8 labels. A label's name, like a section's, is 1 to 64 lower-case letters,
-digits, `-` or `_`. Its value is 1 to 64 ASCII letters, digits, `-`, `_` or `.`, and case matters.
-
-A peer rule is null, or a list of up to 8 different label names. Up to 64 sections can have one of
-their own, even a null, and the rest go by the `default`, which is null at first.
+A label is a name and a value, such as `site=ams`, and the value's case matters. A peer rule is
+null, or a list of different label names. A section can have one of its own, even a null, and the
+rest go by the `default`, which is null at first.
 
 - Null means the package groups.
 - With a list, the machines that have all of those labels, with the same values, form a group,
@@ -158,7 +183,7 @@ yours. These carry over, as they are at that moment:
 - **Its labels.** If you also send `labels`, even `{}`, the new machine has just those.
 - **Its acceptances** that are `accepted` or `unknown`. Each copy has the same section, key, value
   and common, its own id, and the time of the enrollment as its `decided_at`. It counts toward the
-  fleet's 50,000, and its status is `unknown` until the new machine's own details are known.
+  fleet's quota, and its status is `unknown` until the new machine's own details are known.
 
 These don't, and need no room in the quota:
 
@@ -192,10 +217,10 @@ It should reach 0 once every agent has checked in. If it stays above that, find 
   silent, and its sections are no longer awaited.
 - Otherwise see what the agent gets for its uploads. A 409 `wrong_digest` means that its digest is
   wrong, or that the section changes between the summary and the upload. A 400 or a 413 means that
-  the section breaks one of the limits below, and a 507 that the server is full.
+  the section breaks one of the [limits](#limits-and-costs), and a 507 that the server is full.
 - A 409 that names a limit means that the machine's share or the fleet's quota is full. Have the
   agents report fewer settings, and move those that differ on every machine, such as hostnames, to a
-  small section. Details are deleted once no machine's latest summary has their digest.
+  small section.
 
 ### Silent machines
 
@@ -208,6 +233,34 @@ clean fleet.**
 Find them in `GET /machines`. If a machine is gone for good, remove it. Otherwise start its agent,
 and see what that gets for its summaries. A 401 means that it doesn't have the machine's current
 key, and a 400 says what's wrong with the summary. One that's accepted ends the silence.
+
+## For agents
+
+An agent sends its machine's key as a bearer token, and repeats these steps.
+
+1. It sends `PUT /agent/summary` with `{"packages": [name…], "sections": {name: digest…}}`. A
+   section's digest is the SHA-256, in hex, of each key and then its value, each followed by a NUL,
+   in the keys' byte order. Whatever the agent failed to read is null or left out. For `sections`
+   itself, that means the same as `{}`. A summary that's refused changes nothing, so **the last one
+   stands,** and keeps its vote until it's a week old. The owner isn't told, so an agent that can't
+   mend one should send `{}`.
+2. It calls `GET /agent/work`, which returns `{"send_details": [name…], "corrections": […]}`.
+3. For each section that's asked for, it sends `PUT /agent/sections/:section` with
+   `{"settings": {key: value…}}`, and then gets the work again. Details that don't match the summary
+   get 409. A section may also be sent unasked, as in the examples above.
+4. It applies each correction, `{section, key, current, desired}`, if the machine still has
+   `current`. A null means that the setting is absent. A reply [may not hold them
+   all](#requests-and-replies).
+
+An agent has to report at least once a week, or all of its machine's sections become unknown.
+
+`packages` only decides the package group. List those that were installed on purpose, as
+`apt-mark showmanual` does, or a shared base system can make all machines look alike.
+
+An agent isn't asked for details that the fleet already has, so it can test guesses at a peer's
+whole section, about 1,500 a second. That finds a four-digit secret in seconds if it knows the rest.
+It can also tell from what it's asked for that some group in its fleet disputes a section, and that
+three of its own group report it. It's never sent labels or peer rules, and can't set them.
 
 ## How it decides
 
@@ -259,45 +312,77 @@ key, and a 400 says what's wrong with the summary. One that's accepted ends the 
   made. If the whole group later moves to the value that was once odd, that one machine is corrected
   back, and no finding shows until it has been. Withdraw the adoption first.
 
-A fleet can have 2,000 machines, 50,000 decisions and about 128 MB of details. A summary can have
-5,000 packages and 64 sections, and a section 5,000 settings in a body of 2 MB. Keys take up to 255
-bytes, and values 4,096. A section's details count as 256 bytes, plus each setting's key and value
-and 64 bytes more. A write that would pass a fleet's quota gets 409, and nothing is dropped to make
-room.
+## Limits and costs
 
-- A machine's share of the details is 16,000,000 bytes. An upload that the fleet doesn't have yet
-  gets 409 if it would take the stored details for that machine's latest summary past that. Details
-  that two of its sections have in common count once. A summary is never refused for this, so a
-  machine can be over its share through what others sent, and those details are still used.
-  Details that only other machines still report no longer count against their sender, so two agents
-  that work together can fill the fleet's quota.
-- Once the fleet's details are full, further ones get 409 and stay `awaited`. A section that has a
-  hostname in it is stored once for each machine, at about 100 KB for 1,000 settings.
-- With the details full of oddities, a page of findings takes 2 to 3 seconds and about 650 MB.
-  Deciding about an own key can then hold up other writes for about half a second.
+### Requests and replies
+
+- A summary can have 5,000 packages and 64 sections.
+- A section can have 5,000 settings, in a body of 2 MB. A key can take 255 bytes, and a value 4,096.
+- The name of a section or a label is 1 to 64 lower-case letters, digits, `-` or `_`.
+- A machine can have 8 labels. A label's value is 1 to 64 ASCII letters, digits, `-`, `_` or `.`.
+- A peer rule can list 8 labels, and 64 sections can have a rule of their own.
+- A page's `limit` is 1 to 200, and is 50 if it's left out.
+- An agent's work is full once its corrections reach 4 MB. The rest follow when those have been
+  applied or withdrawn, and an agent can't skip ahead to them.
+
+### Quotas
+
+A fleet can have 2,000 machines, 50,000 decisions and about 128 MB of details. A write that would
+pass one of those gets 409, and nothing is dropped to make room. Details that are refused stay
+`awaited`.
+
+A section's details count as 256 bytes, plus each setting's key and value and 64 bytes more. A
+section that has a hostname in it is stored once for each machine, at about 100 KB for 1,000
+settings. Details are deleted once no machine's latest summary has their digest.
+
+Each machine's share of the details is 16,000,000 bytes. An upload that the fleet doesn't have yet
+gets 409 if it would take the stored details for that machine's latest summary past that. Details
+that two of its sections have in common count once. A summary is never refused for this, so a
+machine can be over its share through what others sent, and those details are still used. Details
+that only other machines still report no longer count against their sender, so **two agents that
+work together can fill the fleet's quota.**
+
+### Memory
+
+These figures are rough.
+
+- Decisions are limited by number and not by size, so a fleet's longest can take over 400 MB. One
+  owner's 40,000 long decisions fill a 512 MB server, and **everyone's writes that add data then get
+  507.** They can still withdraw decisions, replace keys and remove machines.
+- Enrolling a clone with 25,000 of the longest acceptances takes the server to about 800 MB, and
+  needs a memory limit of over 1 GB. With less, that enrollment is refused.
+- With the details full of oddities, a page of findings takes about 650 MB. One owner's large pages
+  make other large reads wait. Several that are read together can get 500 or 503, so read them one
+  at a time.
+
+### Time
+
+These timings are rough too, and vary a good deal with the machine and its load.
+
+- With the details full of oddities, a page of findings takes 2 to 3 seconds.
 - A page also takes about a second for each 5 million settings that it compares, counting a
-  section's details once for each group that has them. At 30 seconds it gets 504, so a fleet that
-  compares over about 150 million can't list its findings. The limits allow four times that.
-  A section takes up to twice as long where it has own keys, and most machines' details differ.
-- Sections that are named for each machine, such as `container-17-3`, slow the findings. With 2,000
-  machines that each have 63 of those, a page takes 3 to 4 seconds, and that grows with the square
-  of the machines. Give a section the same name everywhere.
+  section's details once for each group that has them. At 30 seconds it gets 504, so **a fleet that
+  compares over about 150 million can't list its findings.** The limits allow four times that. A
+  section takes up to twice as long where it has own keys, and most machines' details differ.
+- Sections that are named for each machine, such as `container-17-3`, slow the findings. With 64 of
+  those on each of 2,000 machines, a page takes 5 to 10 seconds, and that grows with the square of
+  the machines. Give a section the same name everywhere.
 - Working out what's awaited takes a pass over the fleet's summaries, which is up to 20 ms at the
   limits. That grows to about 150 ms if 64 sections have a list of their own and few machines have
   the same labels. An agent's work takes one whenever the fleet lacks the details for any of its
   sections.
-- Decisions are limited by number and not by size, so the longest can take over 400 MB. Removing a
-  machine that has all 50,000 holds up other writes for about a second.
-- So does enrolling a clone with 25,000 of the longest acceptances. The server then takes about
-  800 MB, and needs a memory limit of over 1 GB. With less, that enrollment is refused.
+- Three kinds of write can hold up the others. Deciding about an own key, with the details full,
+  takes about half a second. Removing a machine that has a whole quota of decisions takes about a
+  second, and so does enrolling a clone with the most acceptances.
 
 ## What's proved
 
-The numbers are those of the rules in NOTES.md.
+The compiler proves the following, within the limits at the end of this list. The numbers are those
+of the rules in NOTES.md.
 
 - **Corrections (1).** An agent is sent a correction only if the owner adopted that very change for
   its machine, and the machine's current details show the old value. It's sent every such
-  correction, unless the reply has reached 4 MB. Details are only saved under their own digest.
+  correction, unless the reply is full. Details are only saved under their own digest.
 - **Decisions (1).** Only a fleet's owner can save or remove a decision. One is only saved for a
   finding that stands at that moment, with the same machine, setting and values. The one exception
   is that a new machine may get a copy of an acceptance that hasn't lapsed, but never of an
@@ -331,7 +416,7 @@ The numbers are those of the rules in NOTES.md.
 - **Silence (7).** The number on a page of findings is that of the owner's machines that have no
   summary, or one that's a week old. Each machine's own `silent` is only tested.
 - **Shares (8).** New details are only saved if they're in their sender's latest summary, and leave
-  that summary's stored details at 16,000,000 bytes or less.
+  that summary's stored details within the machine's share.
 - **Sign-up (9).** When `POST /join` has a join code to check, it signs nobody up without that code
   in the `Join-Code` header, and there's no other way to sign up with a password. That the code
   comes from `JOIN_CODE`, and isn't logged or saved, is only tested.
@@ -356,10 +441,12 @@ These limits apply to all of the proofs.
 ## What's checked as it runs
 
 A fleet's quotas, and who may change each table, are checked on every write, and a machine's share
-on every upload. The majority for each common value that's proposed is checked on every call,
-so a wrong proposal would fail the request.
+on every upload. The search for common values only proposes them. Each one's majority is checked on
+every call, so a wrong proposal would fail the request.
 
 ## What's only tested
+
+Tests cover the following, and no proof does.
 
 - Saving the digests and packages that an agent sent, forming the package groups, which details are
   asked for and deleted, and that a digest is the SHA-256 described above.
@@ -387,5 +474,8 @@ so a wrong proposal would fail the request.
 The server is compared with a plain model on generated histories, in which machines come, go, are
 cloned, change their packages and fall silent, and the owner changes labels and peer rules. The
 scripts in test/ run it at its limits of machines, groups, peer rules, details and decisions.
-slow/most_copies.py does that for a clone's copies, and takes too long for the gate. Run it from an
-empty folder, with the built server's path in `PROGRAM` and a free port in `PORT`.
+
+`stet prove --thorough` checks the proofs, and `stet test --thorough --scripts` runs the tests and
+those scripts. slow/most_copies.py tries the limits of a clone's copies, and takes too long to run
+with them. Run it from an empty folder, with the built server's path in `PROGRAM` and a free port in
+`PORT`. AGENTS.md says where things are in the code.
